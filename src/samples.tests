@@ -1,0 +1,37 @@
+// Zones and helpers that several modules' tests share. The zones are as they are in 2027.
+import time { Date, TimeOfDay }
+import ./clock { Change, Zone }
+
+// Reads "2027-03-14 02:00" as a wall time, or as an instant in UTC.
+pub fn at(text: Str) -> Int {
+  date = Date.parse(text[..10]) else panic("not a date")
+  time_of_day = TimeOfDay.parse(text[11..]) else panic("not a time")
+  date.at(time_of_day).seconds() / 60
+}
+
+pub type Place = utc | new_york | london | kolkata | lord_howe | santiago | nuuk
+
+fn seasons(first_offset: Int, there: Str, other_offset: Int, back: Str) -> Zone {
+  Zone {
+    first_offset,
+    changes: [
+      Change { at: at(there), offset: other_offset },
+      Change { at: at(back), offset: first_offset },
+    ],
+  }
+}
+
+// Lord Howe's clocks move by half an hour, and Santiago's and Nuuk's move at midnight.
+pub fn Place.zone(self) -> Zone {
+  match self {
+    :utc => Zone { first_offset: 0 }
+    :new_york => seasons(-300, "2027-03-14 07:00", -240, "2027-11-07 06:00")
+    :london => seasons(0, "2027-03-28 01:00", 60, "2027-10-31 01:00")
+    :kolkata => Zone { first_offset: 330 }
+    :lord_howe => seasons(660, "2027-04-03 15:00", 630, "2027-10-02 15:30")
+    :santiago => seasons(-180, "2027-04-04 03:00", -240, "2027-09-05 04:00")
+    :nuuk => seasons(-120, "2027-03-28 01:00", -60, "2027-10-31 01:00")
+  }
+}
+
+pub fn Place.year(self) -> clock.Year { clock.Year(2027, @zone()) }
