@@ -1,0 +1,109 @@
+// Reads a sentence a word at a time. A `take_` method moves on only if it finds what it looks for.
+import ./clock { TimeOfDay }
+
+// Something that the author has to mend.
+pub data Mistake { message: Text }
+
+pub type Words { words: List<Text>, at: Size = 0 }
+
+const number_words: List<Text> = [
+  "one", "two", "three", "four", "five", "six", "seven", "eight", "nine", "ten", "eleven", "twelve",
+]
+
+pub fn Words.new(sentence: Str) -> Words {
+  spaced = sentence.trim().trim_suffix(".").lower_ascii().replace(",", " , ")
+  Words { words: spaced.words().map(word => copy word) }
+}
+
+pub fn Words.is_done(self) -> Bool { @at >= @words.size }
+
+// Returns a word that's still to be read, or "" past the end.
+pub fn Words.peek(self, ahead: Size = 0) -> Text { @words.get(@at + ahead) else "" }
+
+pub fn Words.skip(edit self, count: Size = 1) { @at += count }
+
+// Takes a word, or several in a row. Choices are split by a bar, as in "to|through".
+pub fn Words.take_phrase(edit self, choices: Str) -> ignorable Bool {
+  for choice in choices.split('|') {
+    phrase = choice.words().list()
+    if every ahead in 0..phrase.size { @peek(ahead) == phrase[ahead] } {
+      @skip(phrase.size)
+      return true
+    }
+  }
+
+  false
+}
+
+pub fn Words.expected(self, what: Str) -> Mistake {
+  found = if @is_done() { "the sentence ends" } else { "found \"{@peek()}\"" }
+  Mistake { message: "expected {what}, but {found}" }
+}
+
+// Takes a list such as "a, b and c". A comma or an "and" that no item follows is left unread.
+pub fn Words.take_list<T>(edit self, take_item: fn(edit Words) -> T? fails Mistake) -> List<T> {
+  var items = List<T>(), end = @at
+  while take_item(edit self) is some(item) {
+    items.push(item)
+    end = @at
+    if not @take_phrase(", and|,|and") { break }
+  }
+
+  @at = end
+  items
+}
+
+// Takes "every 3 days" or "every other day", and returns the number. "every day" gives 1.
+pub fn Words.take_every(edit self, units: Str) -> Int? {
+  start = @at
+  if not @take_phrase("every|each") { return none }
+
+  count = if @take_phrase("other") { 2 } else { @take_number() else 1 }
+  if not @take_phrase(units) {
+    @at = start
+    return none
+  }
+
+  if count == 0 {
+    fail Mistake { message: "nothing can run every 0 {@words[@at - 1]}" }
+  }
+
+  count
+}
+
+fn Words.take_number(edit self) -> Int? {
+  word = @peek()
+  number = try (word.parse_digits(10) else number_words.find(word).map(at => at + 1))
+  @skip()
+  number
+}
+
+// Takes "17:30", "5:30pm", "5 pm", "noon" or "midnight". A bare "5" could be either end of the day.
+pub fn Words.take_time(edit self) -> TimeOfDay? {
+  if @take_phrase("noon|midday") { return 12 * 60 }
+  if @take_phrase("midnight") { return 0 }
+
+  size = if @peek(1) is "am" | "pm" { 2 } else { 1 }
+  time_of_day = try parse_time(if size == 2 { @peek() + @peek(1) } else { @peek() })
+  @skip(size)
+  time_of_day
+}
+
+pub fn parse_time(word: Str) -> TimeOfDay? {
+  half_day_digits = word.strip_suffix("am") else word.strip_suffix("pm")
+  (hour_digits, minute_digits) = (half_day_digits else word).cut(':')
+  hour = try hour_digits.parse_digits(10)
+  minute = try (minute_digits else "00").parse_digits(10)
+  if minute > 59 or (minute_digits is some(digits) and digits.size != 2) { return none }
+
+  if half_day_digits is none {
+    return if minute_digits is not none and hour <= 23 { hour * 60 + minute } else { none }
+  }
+
+  if hour < 1 or hour > 12 { return none }
+
+  (hour % 12 + if word.ends_with("pm") { 12 } else { 0 }) * 60 + minute
+}
+
+expect ["12am", "12:05pm", "5pm", "0:00", "23:59"].filter_map(parse_time) == [0, 725, 1020, 0, 1439]
+expect parse_time(each("5", "24:00", "9:5", "9:60", "0am", "13pm", "-1:00", "pm", "")) is none
