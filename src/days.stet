@@ -47,6 +47,13 @@ fn Group.has(self, date: Date) -> Bool {
   is_in_period and (@rules.is_empty() or @rules.any(rule => rule.has(date, @start)))
 }
 
+pub fn Period.is_one_day(self) -> Bool {
+  match self {
+    :yearly(first, last) => first == last
+    :dated(first, last) => first == last
+  }
+}
+
 fn Period.has(self, date: Date) -> Bool {
   day: MonthAndDay = (date.month, date.day)
   match self {

@@ -1,0 +1,209 @@
+// Reads the phrases that name days, such as "the last Friday of the month" or "in March and June".
+import time { Date }
+import ./days { MonthAndDay, Period, Position, Rule, Weekday }
+import ./words { Mistake, Words }
+
+pub type Phrase =
+  | rules(List<Rule>)     // "on Mondays"
+  | dates(List<Period>)   // "on December 24"
+  | within(List<Period>)  // "in March", which narrows the rules before it
+  | starting(Date)
+
+pub fn take_phrase(edit words: Words) -> Phrase? {
+  if words.take_phrase("starting on|starting") {
+    start = Date.parse(words.peek()) else fail words.expected("a date such as 2027-01-08")
+    words.skip()
+    return :starting(start)
+  }
+
+  if take_stride(edit words) is some(rules) { return :rules(rules) }
+
+  // Each of these may have a little word before it, which is left unread if the rest doesn't
+  // follow.
+  var rest = words
+  opening = rest.peek()
+  rest.take_phrase("on|every|each|in|of|during|from")
+  is_every = opening is "every" | "each"
+  weekdays = rest.take_list((edit item) => take_weekdays(edit item))
+  phrase: Phrase = if not weekdays.is_empty() {
+    :rules(weekdays.map(some_days => Rule.weekly(some_days)))
+  } else if take_monthly(edit rest, is_every) is some(rules) {
+    :rules(rules)
+  } else {
+    // In "Mondays in March and December 24", that last day isn't one of the stretches.
+    is_within = opening is "in" | "of" | "during" | "from"
+    periods = rest.take_list((edit item) => {
+      period = try take_period(edit item)
+      if is_within and period.is_one_day() { none } else { period }
+    })
+
+    if periods.is_empty() or is_every { return none }
+
+    if is_within { :within(periods) } else { :dates(periods) }
+  }
+
+  // "From March" would be taken for that one month.
+  if opening == "from" and not rest.has_read_since(words, ["to", "through", "until"]) {
+    fail Mistake { message: "\"from\" needs a \"to\", or else say \"starting\" and a full date" }
+  }
+
+  words = rest
+  phrase
+}
+
+// Takes "every day", "every 10 days", "every 2 weeks on Monday" or "every other Friday".
+fn take_stride(edit words: Words) -> List<Rule>? {
+  if words.take_phrase("daily") { return [:weekly(copy Weekday.all)] }
+  if words.take_every("days|day") is some(count) {
+    return [if count == 1 { :weekly(copy Weekday.all) } else { :every_nth_day(count, none) }]
+  }
+
+  if words.take_phrase("weekly") { return weeks_apart(1, edit words) }
+  if words.take_every("weeks|week") is some(count) { return weeks_apart(count, edit words) }
+  if words.peek(1) == "other" and weekday_named(words.peek(2)) is not none {
+    if words.take_phrase("every other") { return weeks_apart(2, edit words) }
+  }
+
+  none
+}
+
+fn weeks_apart(weeks: Int, edit words: Words) -> List<Rule> {
+  stride = weeks.checked_mul(7) else fail Mistake { message: "that's too many weeks to count" }
+  has_on = words.take_phrase("on")
+  weekdays = words.take_list((edit item) => take_weekday(edit item))
+  if weekdays.is_empty() {
+    if has_on { fail words.expected("a day such as Friday") }
+
+    return [:every_nth_day(stride, none)]
+  }
+
+  if weeks == 1 {
+    [:weekly(weekdays)]
+  } else {
+    weekdays.map(day => Rule.every_nth_day(stride, day))
+  }
+}
+
+fn weekday_named(word: Str) -> Weekday? {
+  Weekday.all.first_where(day => word == day.name or word == day.name[..3])
+}
+
+fn take_weekday(edit words: Words) -> Weekday? {
+  weekday = try weekday_named(words.peek())
+  words.skip()
+  weekday
+}
+
+// Takes "Monday", "Mondays", "Friday to Monday", "weekdays" or "weekends".
+fn take_weekdays(edit words: Words) -> List<Weekday>? {
+  if words.take_phrase("weekdays|weekday") { return days.working_week }
+  if words.take_phrase("weekends|weekend") { return [:saturday, :sunday] }
+
+  first = try weekday_named(words.peek().trim_suffix("s"))
+  words.skip()
+  if not words.take_phrase("to|through|until") { return [first] }
+
+  last = take_weekday(edit words) else fail words.expected("a day such as Friday")
+  List.filled_by(
+    (Int(last) - Int(first)).floor_mod(7) + 1,
+    at => Weekday.all[(Int(first) + at) % 7],
+  )
+}
+
+data Ordinal { position: Position, is_numeral: Bool }
+
+const ordinal_words: List<Text> = ["first", "second", "third", "fourth", "fifth"]
+
+fn numeral(word: Str) -> time.Day? {
+  digits = try ["st", "nd", "rd", "th"].filter_map(suffix => word.strip_suffix(suffix)).first()
+  time.Day.of(try digits.parse_digits(10))
+}
+
+fn take_ordinal(edit words: Words) -> Ordinal? {
+  size = if words.peek() == "the" { 2 } else { 1 }
+  word = words.peek(size - 1)
+  position: Position = if word == "last" {
+    :last
+  } else {
+    :nth(try (numeral(word) else ordinal_words.find(word).map(at => at + 1)))
+  }
+
+  words.skip(size)
+  Ordinal { position, is_numeral: numeral(word) is not none }
+}
+
+// Takes "the 1st and 15th", "the last weekday" or "the first and third Tuesday of the month".
+fn take_monthly(edit words: Words, is_every: Bool) -> List<Rule>? {
+  ordinals = words.take_list((edit item) => take_ordinal(edit item))
+  if ordinals.is_empty() { return none }
+
+  // Each of these is counted by itself.
+  var kinds =
+    words.take_list((edit item) => take_weekday(edit item)).map(day => List.filled(1, day))
+  if kinds.is_empty() and words.take_phrase("weekday") { kinds = [days.working_week] }
+
+  if kinds.is_empty() {
+    words.take_phrase("days|day")
+    kinds = [copy Weekday.all]
+  } else if ordinals.any(ordinal => ordinal.is_numeral != ordinals[0].is_numeral) {
+    fail Mistake {
+      message: "say \"the 1st day and the last Friday\", or \"the first and last Friday\"",
+    }
+  }
+
+  if not words.take_phrase("of the month|of every month|of each month") and is_every {
+    fail Mistake { message: "say \"every other\", or add \"of the month\"" }
+  }
+
+  var rules = List<Rule>()
+  for kind in kinds {
+    for ordinal in ordinals {
+      if ordinal.position is :nth(number) and number > 28 / 7 * kind.size + min(kind.size, 3) {
+        fail Mistake { message: "no month has {number} such days" }
+      }
+
+      rules.push(:monthly(ordinal.position, kind))
+    }
+  }
+
+  rules
+}
+
+// Takes a month, a day of the year or a full date, or two of a kind with "to" between them.
+fn take_period(edit words: Words) -> Period? {
+  first = try take_single_period(edit words)
+  if not words.take_phrase("to|through|until") { return first }
+
+  last = take_single_period(edit words) else fail words.expected("a month or a date")
+  match (first, last) {
+    (:yearly(from, _), :yearly(_, to)) => :yearly(from, to)
+    (:dated(from, _), :dated(_, to)) if not to.is_before(from) => :dated(from, to)
+    (:dated(from, _), :dated(_, to)) => fail Mistake { message: "{to} comes before {from}" }
+    else => fail Mistake { message: "give the year at both ends of the dates, or at neither" }
+  }
+}
+
+fn take_single_period(edit words: Words) -> Period? {
+  word = words.peek()
+  if Date.parse(word) is some(date) {
+    words.skip()
+    return :dated(date, date)
+  }
+
+  month = 1 + try time.month_names.find_where(name => {
+    word.equals_no_case_ascii(name) or word.equals_no_case_ascii(name[..3])
+  })
+
+  words.skip()
+
+  most_days = time.days_in_month(2000, month)  // That was a leap year.
+  day = (words.peek().parse_digits(10) else numeral(words.peek()))
+    else return :yearly((month, 1), (month, most_days))
+
+  if day < 1 or day > most_days {
+    fail Mistake { message: "{time.month_names[month - 1]} has no day {day}" }
+  }
+
+  words.skip()
+  :yearly((month, day), (month, day))
+}

@@ -1,0 +1,60 @@
+fn phrase(text: Str) -> Phrase? {
+  var words = Words(text)
+  found = take_phrase(edit words)
+  expect words.is_done() == (found is not none)
+  found
+}
+
+fn refusal(text: Str) -> Text {
+  _ = phrase(text) catch Mistake(mistake) { return mistake.message }
+  "accepted"
+}
+
+fn date(text: Str) -> Date { Date.parse(text) else panic("not a date") }
+
+test "days of the week" {
+  expect phrase(each("every Monday", "on Mondays", "mon", "every week on Monday"))
+    == :rules([:weekly([:monday])])
+  expect phrase(each("on weekdays", "from Monday to Friday"))
+    == :rules([:weekly(days.working_week)])
+  expect phrase("Saturday through Monday") == :rules([:weekly([:saturday, :sunday, :monday])])
+}
+
+test "places in the month" {
+  expect phrase(
+    each("the last Friday of the month", "on the last Friday", "every last Friday of the month")
+  ) == :rules([:monthly(:last, [:friday])])
+  expect phrase(each("the first and third Tuesday", "the 1st and the 3rd Tuesday"))
+    == :rules([:monthly(:nth(1), [:tuesday]), :monthly(:nth(3), [:tuesday])])
+  expect phrase("the 15th and last day of each month")
+    == :rules([:monthly(:nth(15), copy Weekday.all), :monthly(:last, copy Weekday.all)])
+  expect phrase("the 23rd weekday") == :rules([:monthly(:nth(23), days.working_week)])
+}
+
+test "strides" {
+  expect phrase(each("every other Friday", "every 2 weeks on Friday"))
+    == :rules([:every_nth_day(14, :friday)])
+  expect phrase("every 10 days") == :rules([:every_nth_day(10, none)])
+  expect phrase("starting 2027-01-08") == :starting(date("2027-01-08"))
+}
+
+test "months and dates" {
+  expect phrase("in February and May to July")
+    == :within([:yearly((2, 1), (2, 29)), :yearly((5, 1), (7, 31))])
+  expect phrase("from Dec 24th to Jan 2") == :within([:yearly((12, 24), (1, 2))])
+  expect phrase("on July 4 and 2027-11-25")
+    == :dates([:yearly((7, 4), (7, 4)), :dated(date("2027-11-25"), date("2027-11-25"))])
+}
+
+test "days that are unclear or don't exist are refused" {
+  expect refusal("every second Tuesday") == "say \"every other\", or add \"of the month\""
+  expect refusal("the 1st and the last Friday").starts_with("say \"the 1st day")
+  expect refusal("the 6th Friday") == "no month has 6 such days"
+  expect refusal("on February 30") == "February has no day 30"
+  expect refusal("from March").starts_with("\"from\" needs a \"to\"")
+  expect refusal("2027-05-02 to 2027-05-01") == "2027-05-01 comes before 2027-05-02"
+  expect refusal("May 1 to 2027-05-09").starts_with("give the year")
+  expect phrase(
+    each("every January", "from March 1", "the 32nd", "2027-02-29", "on", "every other weekday")
+  ) is none
+}
