@@ -1,9 +1,15 @@
-// Reads a sentence such as "every 90 minutes from 9am to 5pm". Its clauses may come in any order.
-// A wrong guess would run a job at the wrong time, so whatever is unclear is refused.
+// Reads a sentence such as "every 90 minutes during office hours". Its clauses may come in any
+// order. A wrong guess would run a job at the wrong time, so whatever is unclear is refused.
 import ./clock { TimeOfDay }
-import ./days { Days }
+import ./day_phrases { Phrase }
+import ./days { Days, Group }
 import ./schedule { Interval, Schedule, Times, Window, whole_day }
 import ./words { Mistake, Words }
+
+pub data OfficeHours {
+  window: Window = Window { first: 9 * 60, last: 17 * 60 - 1 },
+  days: Days = Days { included: [Group { rules: [:weekly(days.working_week)] }] },
+}
 
 // What a sentence has said so far.
 data Clauses {
@@ -11,26 +17,141 @@ data Clauses {
   interval: Interval? = none,
   window: Window? = none,
   days: Days = Days {},
+  office_days: Days = Days {},
+  says_monthly: Bool = false,
 }
+
+// What stands between a clause and the one before it.
+type Link = nothing | comma | conjunction
 
 const a_time = "a time such as 17:30 or 5:30pm"
 
-pub fn parse(sentence: Str) -> Schedule {
-  clauses = read_clauses(sentence)
-  Schedule { times: clauses.times(), days: clauses.days }
+pub fn parse(sentence: Str, office: OfficeHours = OfficeHours {}) -> Schedule {
+  clauses = read_clauses(sentence, office)
+  Schedule { times: clauses.times(), days: clauses.days, office_days: clauses.office_days }
 }
 
-fn read_clauses(sentence: Str) -> Clauses {
-  var words = Words(sentence), clauses = Clauses {}
-  loop {
-    if not clauses.take_time_clause(edit words) { fail words.expected("a time or an interval") }
-    if words.is_done() { return clauses }
+// Reads "9:00 to 17:00 on weekdays". The office is shut in its closing minute.
+pub fn parse_office_hours(text: Str) -> OfficeHours {
+  clauses = read_clauses("from {text.trim_prefix("from ")}", none)
+  if clauses.window is not some(window) or clauses.at is not none or clauses.interval is not none {
+    fail Mistake { message: "office hours look like \"9:00 to 17:00 on weekdays\"" }
+  }
 
-    words.take_phrase(",")
+  var office = OfficeHours { window: Window { ..window, last: clock.time_of(window.last - 1) } }
+  office.days.excluded = clauses.days.excluded
+  if not clauses.days.included.is_empty() { office.days.included = clauses.days.included }
+
+  office
+}
+
+fn read_clauses(sentence: Str, office: OfficeHours?) -> Clauses {
+  var words = Words(sentence), clauses = Clauses {}, link = Link.nothing
+  loop {
+    clauses.take_clause(edit words, link, office)
+    if words.is_done() { break }
+
+    link = if words.take_phrase(", and|and") {
+      :conjunction
+    } else if words.take_phrase(",") {
+      :comma
+    } else {
+      :nothing
+    }
+  }
+
+  clauses.check_days()
+  clauses
+}
+
+fn Clauses.take_clause(edit self, edit words: Words, link: Link, office: OfficeHours?) {
+  if link is not :conjunction and @take_time_clause(edit words, office) { return }
+
+  if words.take_phrase("every month|each month|monthly") {
+    @says_monthly = true
+    return
+  }
+
+  is_first_exception = words.take_phrase("except for|except")
+  if is_first_exception and not @days.excluded.is_empty() {
+    fail Mistake { message: "a sentence can have only one \"except\"" }
+  }
+
+  phrase = day_phrases.take_phrase(edit words) else fail words.expected(
+    if is_first_exception or link is :conjunction { "days" } else { "days or times" }
+  )
+
+  if is_first_exception or not @days.excluded.is_empty() {
+    if link is :comma and phrase is :within(_) and not is_first_exception {
+      fail Mistake { message: "in a list of exceptions, say \"and in\", or leave out the comma" }
+    }
+
+    add_phrase(edit @days.excluded, phrase, link)
+  } else {
+    add_phrase(edit @days.included, phrase, link)
   }
 }
 
-fn Clauses.take_time_clause(edit self, edit words: Words) -> Bool {
+// "Mondays and in March" are two groups of days, and "Mondays in March" is one.
+fn add_phrase(edit groups: List<Group>, phrase: Phrase, link: Link) {
+  var group = groups.pop() else Group {}
+  if begins_another(group, phrase, link) { groups.push(replace(edit group, Group {})) }
+
+  match phrase {
+    :rules(rules) => group.rules.extend(rules)
+    :dates(periods) | :within(periods) => group.periods.extend(periods)
+    :starting(date) => set_once(edit group.start, date, "\"starting\" for the same days")
+  }
+
+  groups.push(group)
+}
+
+fn begins_another(group: Group, phrase: Phrase, link: Link) -> Bool {
+  if group == Group {} { return false }
+
+  is_narrowed = not group.periods.is_empty() or group.start is not none
+  unclear = Mistake {
+    message: "join days with \"and\", and put months and \"starting\" after their days",
+  }
+
+  match phrase {
+    :starting(_) => false
+    :within(_) if group.periods.is_empty() => link is :conjunction
+    :within(_) => if link is :conjunction { false } else { fail unclear }
+    :rules(_) | :dates(_) => {
+      is_only_a_stretch =
+        group.rules.is_empty() and not group.periods.any(period => period.is_one_day())
+      if link is :nothing or (link is :comma and is_only_a_stretch) { fail unclear }
+
+      is_narrowed or phrase is :dates(_)
+    }
+  }
+}
+
+fn Clauses.check_days(self) {
+  for group in @days.included + @days.excluded {
+    if group.start is none and group.rules.any(rule => rule is :every_nth_day(_, _)) {
+      fail Mistake { message: "say when the count begins, as in \"starting 2027-01-08\"" }
+    }
+  }
+
+  // In "daily except Sundays starting 2027-03-01", it's unclear what starts then.
+  for group in @days.excluded {
+    if group.start is not none and not group.rules.any(rule => rule is :every_nth_day(_, _)) {
+      fail Mistake { message: "put \"starting\" before \"except\"" }
+    }
+  }
+
+  is_monthly = not @days.included.is_empty() and @days.included.all(group => {
+    not group.rules.is_empty() and group.rules.all(rule => rule is :monthly(_, _))
+  })
+
+  if @says_monthly and not is_monthly {
+    fail Mistake { message: "say which day of the month, as in \"on the 1st\"" }
+  }
+}
+
+fn Clauses.take_time_clause(edit self, edit words: Words, office: OfficeHours?) -> Bool {
   if words.take_phrase("at") {
     times = words.take_list((edit rest) => rest.take_time())
     if times.is_empty() { fail words.expected(a_time) }
@@ -39,12 +160,24 @@ fn Clauses.take_time_clause(edit self, edit words: Words) -> Bool {
   } else if take_interval(edit words) is some(interval) {
     set_once(edit @interval, interval, "interval")
   } else if take_window(edit words) is some(window) {
-    set_once(edit @window, window, "stretch of hours")
+    @set_window(window)
+  } else if office is some(hours) and words.take_phrase("during office hours|in office hours") {
+    @set_window(hours.window)
+    @office_days = hours.days
   } else {
     return false
   }
 
   true
+}
+
+fn Clauses.set_window(edit self, window: Window) {
+  // In "except on Sundays from 2am to 4am", the hours would seem to be part of the exception.
+  if not @days.excluded.is_empty() {
+    fail Mistake { message: "only whole days can be left out, so put the hours before \"except\"" }
+  }
+
+  set_once(edit @window, window, "stretch of hours")
 }
 
 fn set_once<T>(edit slot: T?, take value: T, what: Str) {

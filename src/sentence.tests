@@ -1,3 +1,5 @@
+import ./samples { Place }
+
 fn times(sentence: Str) -> Times { parse(sentence).times }
 
 fn refusal(sentence: Str) -> Text {
@@ -33,4 +35,105 @@ test "unclear times are refused" {
   expect refusal("every 24 hours from midnight").contains("too long")
   expect refusal(each("", "at 9:00 and", "at 9:00 sharp", "every 1.5 hours", "hourly between 9am"))
     .starts_with("expected")
+}
+
+// Lists a sentence's runs in 2027 that begin with `prefix`, and leaves that out.
+fn runs(sentence: Str, prefix: Str, office: OfficeHours = OfficeHours {}) -> Text {
+  year = Place.utc.year()
+  walls = schedule.expand([parse(sentence, office)], year)
+    .list()
+    .map(run => clock.wall_text(year.start + run))
+  walls.filter_map(wall => wall.strip_prefix(prefix)).join(", ")
+}
+
+test "the spec's two sentences" {
+  office = "every 90 minutes during office hours"
+  expect runs(office, "2027-01-08 ") == "09:00, 10:30, 12:00, 13:30, 15:00, 16:30"
+  expect runs(office, "2027-01-09 ") == ""
+  expect runs("the last Friday of the month", "2027-04-") == "30 00:00"
+}
+
+test "office hours can be set, and leave out the closing time" {
+  office = parse_office_hours("8am to 10am on Tuesday to Saturday except January 8")
+  expect runs("hourly during office hours", "2027-01-0", office)
+    == "1 08:00, 1 09:00, 2 08:00, 2 09:00, 5 08:00, 5 09:00, 6 08:00, 6 09:00, 7 08:00, 7 09:00, 9 08:00, 9 09:00"
+  expect parse_office_hours("9:00 to 17:00") == OfficeHours {}
+  expect parse_office_hours(each("9:00 to 17:00 hourly", "Monday to Friday")) fails Mistake { .. }
+}
+
+test "clauses come in any order" {
+  sentence = each(
+    "at 9am on the 1st in March",
+    "on the 1st at 9am in March",
+    "Every month, on the 1st of March, at 9am",
+  )
+  expect runs(sentence, "2027-") == "03-01 09:00"
+}
+
+test "months narrow the days before them, and \"and\" adds more days" {
+  expect runs("the first Monday of March and the last Friday of June", "2027-")
+    == "03-01 00:00, 06-25 00:00"
+  expect runs("the 2nd in March and in June", "2027-") == "03-02 00:00, 06-02 00:00"
+  expect runs("the 2nd in March and December 24", "2027-") == "03-02 00:00, 12-24 00:00"
+  expect runs("every other Friday at 5pm starting 2027-12-01", "2027-12-")
+    == "03 17:00, 17 17:00, 31 17:00"
+}
+
+test "exceptions" {
+  expect runs("Fridays except the last Friday, January 8 and in February", "2027-01-")
+    == "01 00:00, 15 00:00, 22 00:00"
+  expect runs("Fridays except Mondays and in February", "2027-02-") == ""
+  expect runs("every 12 hours except from January 2 to December 31", "2027-")
+    == "01-01 00:00, 01-01 12:00"
+}
+
+test "unclear days are refused" {
+  expect refusal(each("every Friday the 13th", "in March, every Monday", "in March on Mondays"))
+    .starts_with("join days")
+  expect refusal("every other Friday").starts_with("say when the count begins")
+  expect refusal(each("monthly", "every month on Friday")).starts_with("say which day")
+  expect refusal("hourly except Sundays from 2am to 4am").starts_with("only whole days")
+  expect refusal("daily except Sundays, in August").starts_with("in a list of exceptions")
+  expect refusal("daily except Sundays except Mondays").contains("only one \"except\"")
+  expect refusal("daily except Sundays starting 2027-03-01").starts_with("put \"starting\"")
+  expect refusal("hourly except at noon") == "expected days, but found \"at\""
+}
+
+const vocabulary: List<Text> = [
+  "every",
+  "other",
+  "2",
+  "minutes",
+  "hours",
+  "days",
+  "weeks",
+  "at",
+  "9:00",
+  "5pm",
+  "from",
+  "to",
+  "and",
+  ",",
+  "the",
+  "last",
+  "31st",
+  "Friday",
+  "of",
+  "in",
+  "March",
+  "2027-06-01",
+  "starting",
+  "except",
+  "on",
+  "daily",
+  "during office hours",
+  "every 9223372036854775807 minutes",
+  "every 9223372036854775807 days",
+  "é",
+]
+
+test "any run of words is refused or can be expanded" (picks: List<u8>) {
+  sentence = picks.first_items(6).map(pick => vocabulary[Int(pick) % vocabulary.size]).join(" ")
+  found = parse(sentence) catch Mistake(_) { return }
+  _ = schedule.expand([found], Place.new_york.year())
 }
