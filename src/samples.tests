@@ -1,6 +1,7 @@
 // Zones and helpers that several modules' tests share. The zones are as they are in 2027.
 import time { Date, TimeOfDay }
 import ./clock { Change, Zone }
+import ./outline
 
 // Reads "2027-03-14 02:00" as a wall time, or as an instant in UTC.
 pub fn at(text: Str) -> Int {
@@ -35,3 +36,32 @@ pub fn Place.zone(self) -> Zone {
 }
 
 pub fn Place.year(self) -> clock.Year { clock.Year(2027, @zone()) }
+
+pub const zone_tables = """
+  zone New_York
+    offset -05:00
+    change 2027-03-14 02:00 to -04:00
+    change 2027-11-07 02:00 to -05:00
+  zone London
+    offset +00:00
+    change 2027-03-28 01:00 to +01:00
+    change 2027-10-31 02:00 to +00:00
+  zone Kolkata
+    offset +05:30
+  """
+
+pub const small_plan = """
+  year 2027
+  home New_York
+  limit 6
+  server cloud
+    zone UTC
+  job report
+    when the last Friday of the month at 5pm
+    on cloud
+    run make-report # monthly
+  """
+
+pub fn sources(plan: Str) -> List<outline.Source> {
+  [outline.Source { name: "plan", text: plan }, outline.Source { name: "zones", text: zone_tables }]
+}

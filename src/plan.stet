@@ -1,0 +1,145 @@
+// All that the author has asked for: the year, her servers and their jobs.
+import time
+import ./clock { Year, YearNumber, Zone }
+import ./outline { Entry, Source }
+import ./schedule { Runs }
+import ./sentence { OfficeHours }
+import ./words { Mistake }
+import ./zone_table
+
+// The most lines that one job may have in a server's table.
+pub type Limit = Int where it >= 1
+
+pub data Server { name: Text, zone_name: Text, zone: Zone }
+
+pub data Job {
+  name: Text,
+  place: Text,
+  sentences: List<Text>,
+  runs: Runs,
+  servers: List<Text>,
+  command: Text,
+}
+
+pub data Plan { year: Year, home_name: Text, limit: Limit, servers: List<Server>, jobs: List<Job> }
+
+pub fn read(sources: [Source]) -> Plan {
+  entries = outline.read(sources)
+  outline.allow_only(entries, ["year", "home", "limit", "office", "zone", "server", "job"])
+  zones = read_zones(entries)
+
+  year_entry = required(entries, "year", "2027")
+  number = YearNumber.of(year_entry.value.parse_digits(10) else 0)
+    else fail year_entry.mistake("expected a year from 1970 to 9998")
+
+  limit_entry = required(entries, "limit", "6")
+  limit = Limit.of(limit_entry.value.parse_digits(10) else 0)
+    else fail limit_entry.mistake("expected a number of lines, which is at least 1")
+
+  home = required(entries, "home", "New_York")
+  year = Year(number, find_zone(zones, home, number))
+  office = read_office_hours(entries)
+  servers = named(entries, "server").map(entry => read_server(entry, zones, number))
+  jobs = named(entries, "job").map(entry => read_job(entry, year, office, servers))
+  Plan { year, home_name: home.value, limit, servers, jobs }
+}
+
+fn required(entries: [Entry], key: Str, example: Str) -> Entry {
+  outline.setting(entries, key)
+    else fail Mistake { message: "the plan needs a line such as \"{key} {example}\"" }
+}
+
+// Names that differ only in case are taken for the same, since a server's is also a file's.
+fn named(entries: [Entry], key: Str) -> List<Entry> {
+  found = outline.all(entries, key)
+  var places = Map<Text, Text>()
+  for entry in found {
+    if places.get(entry.value.lower_ascii()) is some(place) {
+      fail entry.mistake("{key} {entry.value} is already given at {place}")
+    }
+
+    places[entry.value.lower_ascii()] = entry.place
+  }
+
+  found
+}
+
+fn read_zones(entries: [Entry]) -> Map<Text, Zone> {
+  var zones = Map<Text, Zone>()
+  zones["UTC"] = Zone { first_offset: 0 }
+  for entry in named(entries, "zone") { zones[entry.value] = zone_table.read(entry) }
+
+  zones
+}
+
+fn find_zone(zones: Map<Text, Zone>, entry: Entry, year: YearNumber) -> Zone {
+  zone = zones.get(entry.value) else fail entry.mistake("there's no table for zone {entry.value}")
+
+  // Last year's table would otherwise pass for a zone whose clocks never change.
+  begins = clock.midnight(time.Date { year, month: 1, day: 1 })
+  if zone.changes.last() is some(last) and last.at + last.offset < begins {
+    fail entry.mistake(
+      "the table for {entry.value} ends before {year}, so add that year's changes, or give just an offset"
+    )
+  }
+
+  zone
+}
+
+fn read_office_hours(entries: [Entry]) -> OfficeHours {
+  entry = outline.setting(entries, "office") else return OfficeHours {}
+  hours = entry.value.strip_prefix("hours") else fail entry.mistake("expected \"office hours\"")
+  sentence.parse_office_hours(hours.trim()) catch Mistake(mistake) {
+    fail entry.mistake(mistake.message)
+  }
+}
+
+const server_name_bytes =
+  ascii_set_where(c => c.is_letter() or c.is_digit() or c is '-' | '_' | '.')
+
+fn read_server(entry: Entry, zones: Map<Text, Zone>, year: YearNumber) -> Server {
+  outline.allow_only(entry.details, ["zone"])
+  if entry.value.skip(0, server_name_bytes) < entry.value.size or entry.value.starts_with(".") {
+    fail entry.mistake(
+      "a server's name can have only letters, digits, - and _, and dots after those"
+    )
+  }
+
+  zone = entry.detail("zone")
+  Server { name: entry.value, zone_name: zone.value, zone: find_zone(zones, zone, year) }
+}
+
+fn read_job(entry: Entry, year: Year, office: OfficeHours, servers: [Server]) -> Job {
+  outline.allow_only(entry.details, ["when", "on", "run"])
+  whens = outline.all(entry.details, "when")
+  if whens.is_empty() {
+    fail entry.mistake("job {entry.value} needs an indented \"when\" line")
+  }
+
+  schedules = whens.map(when => {
+    sentence.parse(when.value, office) catch Mistake(mistake) { fail when.mistake(mistake.message) }
+  })
+
+  Job {
+    name: entry.value,
+    place: entry.place,
+    sentences: whens.map(when => when.value),
+    runs: schedule.expand(schedules, year),
+    servers: read_server_names(entry.detail("on"), servers),
+    command: entry.detail("run").value,
+  }
+}
+
+fn read_server_names(entry: Entry, servers: [Server]) -> List<Text> {
+  var names = List<Text>()
+  for part in entry.value.split(',') {
+    name = part.trim()
+    if not servers.any(server => server.name == name) {
+      fail entry.mistake("there's no server \"{name}\"")
+    }
+
+    names.push_unique(name)
+  }
+
+  names
+}

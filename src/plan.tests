@@ -1,0 +1,56 @@
+import ./samples { Place, small_plan, sources }
+
+// Reads the small plan with one piece of it replaced.
+fn refusal(piece: Str, replacement: Str) -> Text {
+  _ = read(sources(small_plan.replace(piece, replacement))) catch Mistake(mistake) {
+    return mistake.message
+  }
+
+  "accepted"
+}
+
+test "a plan may be spread over files" {
+  plan = read(sources(small_plan))
+  expect plan.year == Place.new_york.year() and plan.limit == 6
+  expect plan.servers.map(server => server.zone) == [Place.utc.zone()]
+  expect plan.jobs.map(job => (job.command, job.runs.count())) == [("make-report # monthly", 12)]
+}
+
+test "a job runs at the times of all its sentences" {
+  text = "{small_plan}\n  when hourly during office hours\noffice hours 9am to 11am on July 1"
+  expect read(sources(text)).jobs[0].runs.count() == 14
+}
+
+test "mistakes in the settings" {
+  expect refusal("year 2027", "") == "the plan needs a line such as \"year 2027\""
+  expect refusal("2027", each("27", "9999", "next")) == "plan:1: expected a year from 1970 to 9998"
+  expect refusal("limit 6", "limit 0") == "plan:3: expected a number of lines, which is at least 1"
+  expect refusal("New_York", "Paris") == "plan:2: there's no table for zone Paris"
+  expect refusal("year", " year") == "plan:1: this line is indented, but belongs to nothing"
+  expect refusal("limit", " limit").starts_with("the plan needs")
+  expect refusal("limit 6", "limit 6\n zone UTC")
+    == "plan:4: expected nothing indented here, but found \"zone\""
+}
+
+test "last year's table of clock changes is refused" {
+  expect refusal("2027", "2028").starts_with("plan:2: the table for New_York ends before 2028")
+}
+
+test "mistakes in servers and jobs" {
+  expect refusal("server cloud", each("server ../cloud", "server ..", "server my cloud"))
+    .starts_with("plan:4: a server's name")
+  expect refusal("job ", "server Cloud\n zone UTC\njob ")
+    == "plan:6: server Cloud is already given at plan:4"
+  expect refusal("on cloud", "on cloud, attic") == "plan:8: there's no server \"attic\""
+  expect refusal("when", "#") == "plan:6: job report needs an indented \"when\" line"
+  expect refusal("5pm", "teatime")
+    == "plan:7: expected a time such as 17:30 or 5:30pm, but found \"teatime\""
+}
+
+test "a damaged plan is read or refused" (position: u16, new_byte: u8?) {
+  var bytes = copy small_plan.bytes
+  index = Int(position) % bytes.size
+  if new_byte is some(byte) { bytes[index] = byte } else { bytes.truncate(index) }
+
+  _ = read(sources(bytes.utf8_lossy())) catch Mistake(_) { return }
+}
