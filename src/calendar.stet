@@ -1,0 +1,115 @@
+// Writes the year's runs for a person to read, a day at a time, on the home clock.
+import time { Date }
+import unicode
+import ./clock { Change, Year, Zone, time_text }
+import ./days
+import ./plan { Job, Plan }
+
+// A day with more runs than this shows the evenly spaced ones as a range.
+const most_listed = 6
+
+pub fn text(plan: Plan) -> Text {
+  var out = "Calendar for {plan.year.number}. Times are in {plan.home_name}.\n"
+  for job in plan.jobs {
+    out.add(
+      "\n{job.name}: {job.runs.count().with_noun("run", "runs")} on {job.servers.join(", ")}\n"
+    )
+    for sentence in job.sentences { out.add("  {sentence}\n") }
+  }
+
+  var month: time.YearMonth? = none
+  for entry in lines_by_date(plan).entry_list().sorted_by(entry => entry.key.day_number()) {
+    date = entry.key
+    if month != date.year_month() {
+      out.add("\n{time.month_names[date.month - 1]} {date.year}\n")
+      month = date.year_month()
+    }
+
+    weekday = days.weekday_of(date).name
+    label = "{weekday[..1].upper_ascii()}{weekday[1..3]} {"{date.day}".pad_start(2)}"
+    for at, line in entry.value {
+      out.add("  {if at == 0 { label } else { " ".repeat(label.size) }}  {line}\n")
+    }
+  }
+
+  out
+}
+
+fn lines_by_date(plan: Plan) -> Map<Date, List<Text>> {
+  var lines = Map<Date, List<Text>>(), zones = Map.of_pairs([(plan.home_name, plan.year.home)])
+  for server in plan.servers { zones[server.zone_name] = server.zone }
+
+  for name, zone in zones {
+    for change in plan.year.changes_in(zone) {
+      at_home = plan.year.home.wall_at(change.at)
+      remark = if name == plan.home_name { "" } else { ", at {time_text(at_home)} here" }
+      lines.get_or_insert(clock.date_of(at_home), [])
+        .push("* Clocks in {name} {movement(zone, change)}{remark}.")
+    }
+  }
+
+  name_width = plan.jobs.map(job => unicode.display_width(job.name)).max() else 0
+  for job in plan.jobs {
+    name = job.name + " ".repeat(name_width - unicode.display_width(job.name))
+    for date, instants in instants_by_date(job, plan.year) {
+      lines.get_or_insert(date, []).push("{name}  {times_text(instants, plan.year.home)}")
+    }
+  }
+
+  lines
+}
+
+fn movement(zone: Zone, change: Change) -> Text {
+  from = zone.wall_at(change.at - 1) + 1
+  to = zone.wall_at(change.at)
+  "go {if to > from { "forward" } else { "back" }} from {time_text(from)} to {time_text(to)}"
+}
+
+fn instants_by_date(job: Job, year: Year) -> Map<Date, List<Int>> {
+  var instants = Map<Date, List<Int>>()
+  for run in job.runs.iter() {
+    instant = year.start + run
+    instants.get_or_insert(clock.date_of(year.home.wall_at(instant)), []).push(instant)
+  }
+
+  instants
+}
+
+// A range never spans a clock change, so that its runs can be counted off on the clock.
+fn times_text(instants: [Int], home: Zone) -> Text {
+  var pieces = List<Text>()
+  for steady in instants.chunks_by(instant => home.offset_at(instant)) {
+    var rest = steady
+    while not rest.is_empty() {
+      count = evenly_spaced(rest)
+      if instants.size > most_listed and count > 3 {
+        gap = if rest[1] - rest[0] == 1 { "minute" } else { "{rest[1] - rest[0]} minutes" }
+        pieces.push("{run_text(rest[0], home)} to {run_text(rest[count - 1], home)} every {gap}")
+        rest = rest[count..]
+      } else {
+        pieces.push(run_text(rest[0], home))
+        rest = rest[1..]
+      }
+    }
+  }
+
+  pieces.join(", ")
+}
+
+// Counts the instants at the front that are all the same distance apart.
+fn evenly_spaced(instants: [Int]) -> Int {
+  for at in 2..instants.size {
+    if instants[at] - instants[at - 1] != instants[1] - instants[0] { return at }
+  }
+
+  instants.size
+}
+
+fn run_text(instant: Int, home: Zone) -> Text {
+  wall = home.wall_at(instant)
+  if home.first_reaching(wall) < instant {
+    "{time_text(wall)} (second pass)"
+  } else {
+    time_text(wall)
+  }
+}
