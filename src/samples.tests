@@ -2,6 +2,8 @@
 import time { Date, TimeOfDay }
 import ./clock { Change, Zone }
 import ./outline
+import ./schedule
+import ./sentence
 
 // Reads "2027-03-14 02:00" as a wall time, or as an instant in UTC.
 pub fn at(text: Str) -> Int {
@@ -64,4 +66,8 @@ pub const small_plan = """
 
 pub fn sources(plan: Str) -> List<outline.Source> {
   [outline.Source { name: "plan", text: plan }, outline.Source { name: "zones", text: zone_tables }]
+}
+
+pub fn runs_of(when: Str, home: Place) -> schedule.Runs {
+  schedule.expand(when.split(';').map(part => sentence.parse(part)), home.year())
 }

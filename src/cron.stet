@@ -1,0 +1,71 @@
+// Timer lines: what they look like, and when a server fires them. This module is the judge of every
+// table, so it's kept plain, and knows nothing of how lines are found.
+import time { Date }
+import ./mask { Mask, Member }
+import ./schedule { Runs }
+import ./timeline { Reading, Tick, WeekdayNumber }
+
+// A list of numbers, or none for a star.
+pub type Field = Mask?
+
+pub data DateFields { days: Field = none, months: Field = none, weekdays: Field = none }
+
+pub data Line { minutes: Field = none, hours: Field = none, dates: DateFields = DateFields {} }
+
+// Returns a star if the list has all `size` of the field's values.
+pub fn star_if_full(list: Mask, size: Int) -> Field {
+  if list.count() == size { none } else { list }
+}
+
+fn allows(field: Field, value: Member) -> Bool { field?.has(value) else true }
+
+pub fn DateFields.matches(self, date: Date, weekday: WeekdayNumber) -> Bool {
+  if not allows(@months, date.month) { return false }
+
+  // When both are lists, either is enough.
+  if @days is some(days) and @weekdays is some(weekdays) {
+    return days.has(date.day) or weekdays.has(weekday)
+  }
+
+  allows(@days, date.day) and allows(@weekdays, weekday)
+}
+
+fn Line.matches(self, shown: Reading) -> Bool {
+  allows(@minutes, shown.minute)
+    and allows(@hours, shown.hour)
+    and @dates.matches(shown.date, shown.weekday)
+}
+
+// Counts the times that this line starts its job in a minute.
+pub fn Line.starts(self, tick: Tick) -> Size {
+  if @matches(tick.shown) { 1 } else { 0 }
+}
+
+// The job starts once in a minute that's one of its runs, and not at all in any other.
+pub spec fn fire_exactly(lines: [Line], ticks: [Tick], runs: Runs) -> Bool {
+  every at in 0..ticks.size {
+    lines.sum(line => line.starts(ticks[at])) == if runs.has(at) { 1 } else { 0 }
+  }
+}
+
+pub fn are_exact(lines: [Line], ticks: [Tick], runs: Runs) -> Bool {
+  claim result == fire_exactly(lines, ticks, runs)
+
+  for at, tick in ticks {
+    if lines.sum(line => line.starts(tick)) != (if runs.has(at) { 1 } else { 0 }) { return false }
+  }
+
+  true
+}
+
+// Some servers take neither ranges nor steps, so every number is written out.
+pub fn Line.fields_text(self) -> Text {
+  fields = [@minutes, @hours, @dates.days, @dates.months, @dates.weekdays]
+  fields
+    .map(field => if field is some(list) {
+      list.list().map(value => "{value}").join(",")
+    } else {
+      "*"
+    })
+    .join(" ")
+}

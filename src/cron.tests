@@ -1,0 +1,51 @@
+import zone
+import ./samples { Place, runs_of }
+
+fn list(members: [Member]) -> Field { Mask.of(members) }
+
+fn daily(hour: Member, minute: Member) -> Line {
+  Line { minutes: list([minute]), hours: list([hour]) }
+}
+
+test "a line is written as five lists" {
+  line = Line {
+    ..daily(9, 0),
+    dates: DateFields { months: list([12, 1]), weekdays: Mask.span(1, 5) },
+  }
+
+  expect line.fields_text() == "0 9 * 1,12 1,2,3,4,5"
+}
+
+test "the check refuses a missing run, an extra one and a double one" {
+  ticks = timeline.ticks(Place.utc.year(), Place.kolkata.zone())
+  runs = runs_of("at 9:00", :utc)
+  expect are_exact([daily(14, 30)], ticks, runs)
+  expect not are_exact([], ticks, runs)
+  expect not are_exact([daily(14, 30), daily(14, 31)], ticks, runs)
+  expect not are_exact([daily(14, 30), daily(14, 30)], ticks, runs)
+}
+
+test "a line misses a skipped time, and fires twice at a repeated one" {
+  ticks = timeline.ticks(Place.new_york.year(), Place.new_york.zone())
+  expect ticks.sum(tick => daily(2, 30).starts(tick)) == 364
+  expect ticks.sum(tick => daily(1, 30).starts(tick)) == 366
+}
+
+test "lines fire when the library's cron reads their text as due" {
+  dates = DateFields {
+    days: each(none, list([1, 13, 31])),
+    months: each(none, list([2, 12])),
+    weekdays: each(none, list([0, 5])),
+  }
+
+  line = Line { ..daily(23, 59), dates }
+  year = Place.utc.year()
+  theirs = zone.parse_cron(line.fields_text())
+  for at, tick in timeline.ticks(year, year.home) {
+    if tick.shown.minute != 59 { continue }
+
+    is_due =
+      theirs.fires_exactly_at(zone.Zone.new_utc(), Moment.from_seconds((year.start + at) * 60))
+    expect line.starts(tick) == if is_due { 1 } else { 0 }
+  }
+}
