@@ -21,7 +21,7 @@ pub fn Mask.add(edit self, member: Member) { @bits |= u64(1) << member }
 
 pub fn Mask.union(self, other: Mask) -> Mask { Mask { bits: @bits | other.bits } }
 
-pub fn Mask.shared_with(self, other: Mask) -> Mask { Mask { bits: @bits & other.bits } }
+pub fn Mask.meets(self, other: Mask) -> Bool { (@bits & other.bits) != 0 }
 
 pub fn Mask.is_empty(self) -> Bool { @bits == 0 }
 

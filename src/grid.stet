@@ -1,0 +1,44 @@
+// A job's runs laid out on a server's clock, with a row for each day.
+import time { Date }
+import ./mask { Mask }
+import ./schedule { Runs }
+import ./timeline { Reading, Tick, WeekdayNumber }
+
+// For each hour, `runs` has the minutes that a line must match, and `quiet` those that it mustn't.
+// A minute that's in neither is *free*: it's outside the year, or the clock skips it.
+pub data Row {
+  date: Date,
+  weekday: WeekdayNumber,
+  runs: [Mask; 24] = [Mask {}; 24],
+  quiet: [Mask; 24] = [Mask {}; 24],
+}
+
+pub fn Row.is_whole(self) -> Bool {
+  every hour in 0..24 { @runs[hour].union(@quiet[hour]).count() == 60 }
+}
+
+pub fn Row.agrees_with(self, other: Row) -> Bool {
+  every hour in 0..24 {
+    not @runs[hour].meets(other.quiet[hour]) and not @quiet[hour].meets(other.runs[hour])
+  }
+}
+
+// This is so when a minute comes twice, and the job should run on only one of its passes.
+pub fn Row.contradicts_itself(self) -> Bool { not @agrees_with(self) }
+
+pub fn by_date(ticks: [Tick], runs: Runs) -> List<Row> {
+  var rows = List<Row>()
+  for at, tick in ticks { mark(edit rows, tick.shown, runs.has(at)) }
+
+  rows
+}
+
+fn mark(edit rows: List<Row>, shown: Reading, is_run: Bool) {
+  at = rows.find_last_where(row => row.date == shown.date) else {
+    rows.push(Row { date: shown.date, weekday: shown.weekday })
+    rows.size - 1
+  }
+
+  edit minutes = if is_run { rows[at].runs[shown.hour] } else { rows[at].quiet[shown.hour] }
+  minutes.add(shown.minute)
+}
