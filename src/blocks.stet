@@ -2,6 +2,7 @@
 // it's a timer line but for the fields that say which days.
 import bitset { BitSet }
 import time
+import ./cron { DateFields, Line, star_if_full }
 import ./grid { Row }
 import ./mask { Mask }
 
@@ -85,4 +86,37 @@ fn with_free_minutes_filled(rows: [Row]) -> List<Row> {
 
     Row { ..row, runs: twin?.runs else row.runs }
   })
+}
+
+// The days that a block's lines must match, and those that they mustn't. On any other day, the
+// block's times are all free.
+pub data Split { wanted: List<read Row> = [], unwanted: List<read Row> = [] }
+
+pub fn Block.split(self, rows: [Row]) -> Split {
+  var split = Split {}
+  hours = @hours.list()
+  for at, row in rows {
+    if hours.any(hour => row.quiet[hour].meets(@minutes)) {
+      split.unwanted.push(row)
+    } else if hours.any(hour => row.runs[hour].meets(@minutes)) {
+      // If the runs are another block's, matching them would start the job twice.
+      if @rows.has(at) { split.wanted.push(row) } else { split.unwanted.push(row) }
+    }
+  }
+
+  split
+}
+
+pub fn Block.line(self, dates: DateFields) -> Line {
+  Line { minutes: star_if_full(@minutes, 60), hours: star_if_full(@hours, 24), dates }
+}
+
+// Cuts a block in two by its hours, or else its minutes. Returns none for a single time of day.
+pub fn Block.halves(self) -> List<Block>? {
+  if @hours.count() > 1 { return @hours.halves().map(hours => Block { ..self, hours }) }
+  if @minutes.count() > 1 {
+    return @minutes.halves().map(minutes => Block { ..self, minutes })
+  }
+
+  none
 }

@@ -36,5 +36,10 @@ pub fn Mask.list(self) -> List<Member> {
   members
 }
 
+pub fn Mask.halves(self) -> List<Mask> {
+  members = @list()
+  [Mask.of(members[..members.size / 2]), Mask.of(members[members.size / 2..])]
+}
+
 expect Mask.span(2, 4) == Mask.of([4, 2, 3]) and Mask.span(0, 59).count() == 60
 expect Mask.of([59, 0]).list() == [0, 59]

@@ -1,0 +1,48 @@
+import ./samples { Place, runs_of }
+import ./timeline
+
+fn folded(when: Str, home: Place, server: Place) -> List<Text>? {
+  ticks = timeline.ticks(home.year(), server.zone())
+  runs = runs_of(when, home)
+  lines = try fold(grid.by_date(ticks, runs))
+  expect cron.are_exact(lines, ticks, runs)
+  lines.map(line => line.fields_text())
+}
+
+test "what the fields can say takes one line" {
+  expect folded("every minute", :london, :lord_howe) == ["* * * * *"]
+  expect folded("on weekdays at 2:00", :kolkata, :utc) == ["30 20 * * 0,1,2,3,4"]
+  expect folded("the 1st and 15th in March and June", :utc, :utc) == ["0 0 1,15 3,6 *"]
+  expect folded("the 1st and Mondays", :utc, :utc) == ["0 0 1 * 1"]
+}
+
+test "a job that never runs takes none" { expect folded("on February 29", :utc, :utc) == [] }
+
+test "months share a line when their days agree" {
+  expect folded("the last day", :utc, :utc)
+    == ["0 0 31 1,3,5,7,8,10,12 *", "0 0 28 2 *", "0 0 30 4,6,9,11 *"]
+  expect folded("the last Friday", :utc, :utc)?.size == 8
+}
+
+test "each season has its own lines" {
+  expect folded("on Mondays at 9:00", :new_york, :utc) == [
+    "0 14 * 1,2,12 1",
+    "0 14 1,8 3 *",
+    "0 14 8,15,22,29 11 *",
+    "0 13 15,22,29 3 *",
+    "0 13 * 4,5,6,7,8,9,10 1",
+    "0 13 1 11 *",
+  ]
+}
+
+test "a skipped time is made up by a line for that night" {
+  expect folded("at 2:30", :new_york, :new_york) == ["30 2 * * *", "0 3 14 3 *"]
+}
+
+test "plain lines can't run in just one pass of a repeated hour" {
+  expect folded("at 1:30", :new_york, :new_york) is none
+}
+
+test "a day of the month that the year both begins and ends on" {
+  expect folded("at 1:00 and 23:00 except January 1 and December 24", :kolkata, :utc) is not none
+}
