@@ -1,12 +1,13 @@
 // timetables FILE... --out FOLDER
 //
-// Reads a plan, and writes its calendar.
+// Reads a plan, and writes each server's table and the calendar.
 import cli
 import io
 import system
 import ./calendar
 import ./outline { Source }
 import ./plan
+import ./table
 import ./words { Mistake }
 
 // Compiles plainly worded job schedules into a timer table for each server, and a calendar.
@@ -22,7 +23,13 @@ Options is cli.Cli { files as "FILE", out as "-o --out FOLDER" }
 data Output { name: Text, text: Text }
 
 fn compile(sources: [Source]) -> List<Output> {
-  [Output { name: "calendar.txt", text: calendar.text(plan.read(sources)) }]
+  found = plan.read(sources)
+  tables = found.servers.map(server => Output {
+    name: "{server.name}.cron",
+    text: table.text(found, server),
+  })
+
+  tables + [Output { name: "calendar.txt", text: calendar.text(found) }]
 }
 
 fn run(options: Options) {

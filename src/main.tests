@@ -11,9 +11,11 @@ fn with_tool(scene: fn()) {
   )
 }
 
-test "writes the calendar" with scenarios {
+test "writes the tables and the calendar" with scenarios {
   with_tool(() => {
     expect run_command("plan zones --out tables") == CommandResult {}
+    expect read_file("tables/cloud.cron") is some(table)
+      and table.contains("\n0 22 29 1 * make-report")
     expect read_file("tables/calendar.txt") is some(text)
       and text.contains("  Fri 30  report  17:00\n")
   })

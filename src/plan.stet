@@ -126,7 +126,7 @@ fn read_job(entry: Entry, year: Year, office: OfficeHours, servers: [Server]) ->
     sentences: whens.map(when => when.value),
     runs: schedule.expand(schedules, year),
     servers: read_server_names(entry.detail("on"), servers),
-    command: entry.detail("run").value,
+    command: read_command(entry.detail("run")),
   }
 }
 
@@ -142,4 +142,13 @@ fn read_server_names(entry: Entry, servers: [Server]) -> List<Text> {
   }
 
   names
+}
+
+// A table has no way to write a backslash that's followed by %.
+fn read_command(entry: Entry) -> Text {
+  if entry.value.contains(`\%`) {
+    fail entry.mistake("write % with no backslash before it, since the table adds one")
+  }
+
+  entry.value
 }

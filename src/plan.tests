@@ -11,7 +11,7 @@ fn refusal(piece: Str, replacement: Str) -> Text {
 
 test "a plan may be spread over files" {
   plan = read(sources(small_plan))
-  expect plan.year == Place.new_york.year() and plan.limit == 6
+  expect plan.year == Place.new_york.year() and plan.limit == 12
   expect plan.servers.map(server => server.zone) == [Place.utc.zone()]
   expect plan.jobs.map(job => (job.command, job.runs.count())) == [("make-report # monthly", 12)]
 }
@@ -24,11 +24,11 @@ test "a job runs at the times of all its sentences" {
 test "mistakes in the settings" {
   expect refusal("year 2027", "") == "the plan needs a line such as \"year 2027\""
   expect refusal("2027", each("27", "9999", "next")) == "plan:1: expected a year from 1970 to 9998"
-  expect refusal("limit 6", "limit 0") == "plan:3: expected a number of lines, which is at least 1"
+  expect refusal("limit 12", "limit 0") == "plan:3: expected a number of lines, which is at least 1"
   expect refusal("New_York", "Paris") == "plan:2: there's no table for zone Paris"
   expect refusal("year", " year") == "plan:1: this line is indented, but belongs to nothing"
   expect refusal("limit", " limit").starts_with("the plan needs")
-  expect refusal("limit 6", "limit 6\n zone UTC")
+  expect refusal("limit 12", "limit 6\n zone UTC")
     == "plan:4: expected nothing indented here, but found \"zone\""
 }
 
@@ -42,6 +42,7 @@ test "mistakes in servers and jobs" {
   expect refusal("job ", "server Cloud\n zone UTC\njob ")
     == "plan:6: server Cloud is already given at plan:4"
   expect refusal("on cloud", "on cloud, attic") == "plan:8: there's no server \"attic\""
+  expect refusal("make-report", `date +\%F`).starts_with("plan:9: write % with no backslash")
   expect refusal("when", "#") == "plan:6: job report needs an indented \"when\" line"
   expect refusal("5pm", "teatime")
     == "plan:7: expected a time such as 17:30 or 5:30pm, but found \"teatime\""

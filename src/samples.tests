@@ -55,7 +55,7 @@ pub const zone_tables = """
 pub const small_plan = """
   year 2027
   home New_York
-  limit 6
+  limit 12
   server cloud
     zone UTC
   job report

@@ -16,6 +16,7 @@ END
 
 "$PROGRAM" plan --out new/tables
 test "$(grep -c 'backup  02:30$' new/tables/calendar.txt)" = 365
+grep -qxF "30 2 * * * backup" new/tables/cloud.cron
 
 code=0
 "$PROGRAM" missing --out tables 2> err || code=$?

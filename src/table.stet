@@ -1,0 +1,40 @@
+// Writes a server's timer table.
+import ./clock { wall_text }
+import ./fit
+import ./plan { Job, Plan, Server }
+import ./timeline { Tick }
+import ./words { Mistake }
+
+pub fn text(plan: Plan, server: Server) -> Text {
+  first = server.zone.wall_at(plan.year.start)
+  last = server.zone.wall_at(plan.year.start + plan.year.size - 1)
+  var out = """
+    # Timer table for {server.name}, whose clock is in {server.zone_name}. Written by timetables.
+    # It holds for {plan.year.number} in {plan.home_name}, which here is {wall_text(first)} to {wall_text(last)}.
+    # Replace it when that year ends.
+
+    """
+
+  ticks = timeline.ticks(plan.year, server.zone)
+  for job in plan.jobs {
+    if job.servers.has(server.name) { out.add(job_text(job, server, ticks, plan.limit)) }
+  }
+
+  out
+}
+
+fn job_text(job: Job, server: Server, ticks: [Tick], limit: plan.Limit) -> Text {
+  lines = fit.lines_for(job.runs, ticks, limit) catch fit.OverLimit(_) {
+    fail Mistake {
+      message: "{job.place}: job {job.name} doesn't fit in {limit.with_noun("line", "lines")} on {server.name}",
+    }
+  }
+
+  var out = "\n# {job.name}: {job.sentences.join("; ")}\n"
+  for line in lines { out.add("{line.fields_text()} {escaped(job.command)}\n") }
+
+  out
+}
+
+// A timer takes a bare % for the end of the command.
+fn escaped(command: Str) -> Text { command.replace("%", `\%`) }

@@ -1,0 +1,31 @@
+import ./samples { small_plan, sources }
+
+fn table_of(text_of_plan: Str) -> Text {
+  found = plan.read(sources(text_of_plan))
+  text(found, found.servers[0])
+}
+
+test "a table has its own server's jobs, on that server's clock" {
+  more = "\nserver attic\n zone UTC\njob other\n when daily\n on attic\n run other"
+  expect table_of(small_plan.replace("the month", "January and July") + more) == """
+    # Timer table for cloud, whose clock is in UTC. Written by timetables.
+    # It holds for 2027 in New_York, which here is 2027-01-01 05:00 to 2028-01-01 04:59.
+    # Replace it when that year ends.
+
+    # report: the last Friday of January and July at 5pm
+    0 22 29 1 * make-report # monthly
+    0 21 30 7 * make-report # monthly
+
+    """
+}
+
+test "a percent sign in a command is escaped" {
+  expect table_of(small_plan.replace("the month", "May").replace("make-report", "date +%F"))
+    .contains(` date +\%F `)
+}
+
+test "a job that doesn't fit is refused" {
+  expect table_of(small_plan.replace("limit 12", "limit 1")) fails Mistake {
+    message: "plan:6: job report doesn't fit in 1 line on cloud",
+  }
+}
