@@ -1,5 +1,6 @@
 // A job's runs laid out on a server's clock, with a row for each day.
 import time { Date }
+import ./clock { Offset }
 import ./mask { Mask }
 import ./schedule { Runs }
 import ./timeline { Reading, Tick, WeekdayNumber }
@@ -9,6 +10,7 @@ import ./timeline { Reading, Tick, WeekdayNumber }
 pub data Row {
   date: Date,
   weekday: WeekdayNumber,
+  offset: Offset? = none,  // Set if the row has only the part of the date that's at this offset.
   runs: [Mask; 24] = [Mask {}; 24],
   quiet: [Mask; 24] = [Mask {}; 24],
 }
@@ -28,14 +30,22 @@ pub fn Row.contradicts_itself(self) -> Bool { not @agrees_with(self) }
 
 pub fn by_date(ticks: [Tick], runs: Runs) -> List<Row> {
   var rows = List<Row>()
-  for at, tick in ticks { mark(edit rows, tick.shown, runs.has(at)) }
+  for at, tick in ticks { mark(edit rows, tick.shown, none, runs.has(at)) }
 
   rows
 }
 
-fn mark(edit rows: List<Row>, shown: Reading, is_run: Bool) {
-  at = rows.find_last_where(row => row.date == shown.date) else {
-    rows.push(Row { date: shown.date, weekday: shown.weekday })
+// A guard can tell the two sides of a clock change apart, so here each has its own row.
+pub fn by_date_and_offset(ticks: [Tick], runs: Runs) -> List<Row> {
+  var rows = List<Row>()
+  for at, tick in ticks { mark(edit rows, tick.shown, tick.offset, runs.has(at)) }
+
+  rows
+}
+
+fn mark(edit rows: List<Row>, shown: Reading, offset: Offset?, is_run: Bool) {
+  at = rows.find_last_where(row => row.date == shown.date and row.offset == offset) else {
+    rows.push(Row { date: shown.date, weekday: shown.weekday, offset })
     rows.size - 1
   }
 
