@@ -2,7 +2,7 @@
 // it's a timer line but for the fields that say which days.
 import bitset { BitSet }
 import time
-import ./cron { DateFields, Line, star_if_full }
+import ./cron { DateFields, Fields, star_if_full }
 import ./grid { Row }
 import ./mask { Mask }
 
@@ -107,8 +107,8 @@ pub fn Block.split(self, rows: [Row]) -> Split {
   split
 }
 
-pub fn Block.line(self, dates: DateFields) -> Line {
-  Line { minutes: star_if_full(@minutes, 60), hours: star_if_full(@hours, 24), dates }
+pub fn Block.fields(self, dates: DateFields) -> Fields {
+  Fields { minutes: star_if_full(@minutes, 60), hours: star_if_full(@hours, 24), dates }
 }
 
 // Cuts a block in two by its hours, or else its minutes. Returns none for a single time of day.

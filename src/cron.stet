@@ -1,6 +1,7 @@
 // Timer lines: what they look like, and when a server fires them. This module is the judge of every
 // table, so it's kept plain, and knows nothing of how lines are found.
 import time { Date }
+import ./guard { Guard }
 import ./mask { Mask, Member }
 import ./schedule { Runs }
 import ./timeline { Reading, Tick, WeekdayNumber }
@@ -10,7 +11,11 @@ pub type Field = Mask?
 
 pub data DateFields { days: Field = none, months: Field = none, weekdays: Field = none }
 
-pub data Line { minutes: Field = none, hours: Field = none, dates: DateFields = DateFields {} }
+pub data Fields { minutes: Field = none, hours: Field = none, dates: DateFields = DateFields {} }
+
+pub data Line { fields: Fields, guard: Guard? = none }
+
+pub fn unguarded(all_fields: [Fields]) -> List<Line> { all_fields.map(fields => Line { fields }) }
 
 // Returns a star if the list has all `size` of the field's values.
 pub fn star_if_full(list: Mask, size: Int) -> Field {
@@ -30,7 +35,7 @@ pub fn DateFields.matches(self, date: Date, weekday: WeekdayNumber) -> Bool {
   allows(@days, date.day) and allows(@weekdays, weekday)
 }
 
-fn Line.matches(self, shown: Reading) -> Bool {
+fn Fields.matches(self, shown: Reading) -> Bool {
   allows(@minutes, shown.minute)
     and allows(@hours, shown.hour)
     and @dates.matches(shown.date, shown.weekday)
@@ -38,7 +43,10 @@ fn Line.matches(self, shown: Reading) -> Bool {
 
 // Counts the times that this line starts its job in a minute.
 pub fn Line.starts(self, tick: Tick) -> Size {
-  if @matches(tick.shown) { 1 } else { 0 }
+  if not @fields.matches(tick.shown) { return 0 }
+  if @guard is some(guard) and not guard.allows(tick.shown.date, tick.offset) { return 0 }
+
+  1
 }
 
 // The job starts once in a minute that's one of its runs, and not at all in any other.
@@ -58,14 +66,21 @@ pub fn are_exact(lines: [Line], ticks: [Tick], runs: Runs) -> Bool {
   true
 }
 
-// Some servers take neither ranges nor steps, so every number is written out.
-pub fn Line.fields_text(self) -> Text {
-  fields = [@minutes, @hours, @dates.days, @dates.months, @dates.weekdays]
-  fields
-    .map(field => if field is some(list) {
-      list.list().map(value => "{value}").join(",")
-    } else {
-      "*"
-    })
+pub fn Line.text(self, command: Str) -> Text {
+  shell = (@guard?.text() else "") + command
+
+  // A timer takes a bare % for the end of the command.
+  "{@fields.text()} {shell.replace("%", `\%`)}"
+}
+
+pub fn Fields.text(self) -> Text {
+  [@minutes, @hours, @dates.days, @dates.months, @dates.weekdays]
+    .map(field => field_text(field))
     .join(" ")
+}
+
+// Some servers take neither ranges nor steps, so every number is written out.
+fn field_text(field: Field) -> Text {
+  list = field else return "*"
+  list.list().map(value => "{value}").join(",")
 }

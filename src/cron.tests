@@ -4,16 +4,16 @@ import ./samples { Place, runs_of }
 fn list(members: [Member]) -> Field { Mask.of(members) }
 
 fn daily(hour: Member, minute: Member) -> Line {
-  Line { minutes: list([minute]), hours: list([hour]) }
+  Line { fields: Fields { minutes: list([minute]), hours: list([hour]) } }
 }
 
 test "a line is written as five lists" {
-  line = Line {
-    ..daily(9, 0),
+  line = Fields {
+    ..daily(9, 0).fields,
     dates: DateFields { months: list([12, 1]), weekdays: Mask.span(1, 5) },
   }
 
-  expect line.fields_text() == "0 9 * 1,12 1,2,3,4,5"
+  expect line.text() == "0 9 * 1,12 1,2,3,4,5"
 }
 
 test "the check refuses a missing run, an extra one and a double one" {
@@ -38,9 +38,9 @@ test "lines fire when the library's cron reads their text as due" {
     weekdays: each(none, list([0, 5])),
   }
 
-  line = Line { ..daily(23, 59), dates }
+  line = Line { fields: Fields { ..daily(23, 59).fields, dates } }
   year = Place.utc.year()
-  theirs = zone.parse_cron(line.fields_text())
+  theirs = zone.parse_cron(line.fields.text())
   for at, tick in timeline.ticks(year, year.home) {
     if tick.shown.minute != 59 { continue }
 

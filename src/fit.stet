@@ -1,24 +1,41 @@
 // Chooses one job's lines for one server. Other modules propose lines, and none leaves here
 // unchecked.
-import ./cron { Line }
+import ./cron { Fields, Line }
 import ./grid
+import ./guarded
 import ./plain
 import ./plan { Limit }
 import ./schedule { Runs }
 import ./timeline { Tick }
 
-pub data OverLimit {}
+// The job takes this many lines even with guards.
+pub data OverLimit { lines: Size }
 
 pub fn lines_for(runs: Runs, ticks: [Tick], limit: Limit) -> List<Line> {
   claim if succeeds {
     cron.fire_exactly(result, ticks, runs) and result.size <= limit
   }
 
-  lines = plain.fold(grid.by_date(ticks, runs)) else fail OverLimit {}
-  if lines.size > limit { fail OverLimit {} }
+  // A guard is a last resort.
+  claim if succeeds and plain_within(runs, ticks, limit) is not none {
+    every line in result { line.guard is none }
+  }
+
+  lines = if plain_within(runs, ticks, limit) is some(all_fields) {
+    cron.unguarded(all_fields)
+  } else {
+    guarded.fold(grid.by_date_and_offset(ticks, runs))
+  }
+
+  if lines.size > limit { fail OverLimit { lines: lines.size } }
   if not cron.are_exact(lines, ticks, runs) {
     panic("the lines found don't fire at the job's runs")
   }
 
   lines
+}
+
+fn plain_within(runs: Runs, ticks: [Tick], limit: Limit) -> List<Fields>? {
+  folded = try plain.fold(grid.by_date(ticks, runs))
+  if folded.size <= limit { folded } else { none }
 }

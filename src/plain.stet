@@ -1,14 +1,14 @@
 // Folds a grid into lines without guards. They're few, though not always the fewest.
 import ./blocks { Block, Split }
-import ./cron { DateFields, Line, star_if_full }
+import ./cron { DateFields, Fields, star_if_full }
 import ./grid { Row }
 import ./mask { Mask }
 
 // Returns none if the fields can't tell some run from a quiet minute.
-pub fn fold(rows: [Row]) -> List<Line>? {
+pub fn fold(rows: [Row]) -> List<Fields>? {
   if rows.any(row => row.contradicts_itself()) { return none }
 
-  var best: List<Line>? = none
+  var best: List<Fields>? = none
   for division in blocks.divisions(rows).sorted_by(division => division.size) {
     // Each block takes at least a line.
     if best is some(lines) and lines.size <= division.size { break }
@@ -20,11 +20,11 @@ pub fn fold(rows: [Row]) -> List<Line>? {
   best
 }
 
-fn lines_for(division: [Block], rows: [Row]) -> List<Line>? {
-  var lines = List<Line>()
+fn lines_for(division: [Block], rows: [Row]) -> List<Fields>? {
+  var lines = List<Fields>()
   for block in division {
     if cover(block.split(rows)) is some(covers) {
-      lines.extend(covers.map(dates => block.line(dates)))
+      lines.extend(covers.map(dates => block.fields(dates)))
     } else {
       // The year may begin and end on the same day of the same month, at different times of day.
       lines.extend(try lines_for(try block.halves(), rows))

@@ -5,8 +5,8 @@ fn folded(when: Str, home: Place, server: Place) -> List<Text>? {
   ticks = timeline.ticks(home.year(), server.zone())
   runs = runs_of(when, home)
   lines = try fold(grid.by_date(ticks, runs))
-  expect cron.are_exact(lines, ticks, runs)
-  lines.map(line => line.fields_text())
+  expect cron.are_exact(cron.unguarded(lines), ticks, runs)
+  lines.map(line => line.text())
 }
 
 test "what the fields can say takes one line" {

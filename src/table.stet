@@ -24,17 +24,18 @@ pub fn text(plan: Plan, server: Server) -> Text {
 }
 
 fn job_text(job: Job, server: Server, ticks: [Tick], limit: plan.Limit) -> Text {
-  lines = fit.lines_for(job.runs, ticks, limit) catch fit.OverLimit(_) {
+  lines = fit.lines_for(job.runs, ticks, limit) catch fit.OverLimit(over) {
     fail Mistake {
-      message: "{job.place}: job {job.name} doesn't fit in {limit.with_noun("line", "lines")} on {server.name}",
+      message: "{job.place}: job {job.name} takes {over.lines} lines on {server.name} even with date guards, and the limit is {limit}",
     }
   }
 
   var out = "\n# {job.name}: {job.sentences.join("; ")}\n"
-  for line in lines { out.add("{line.fields_text()} {escaped(job.command)}\n") }
+  if lines.any(line => line.guard is not none) {
+    out.add("# Guarded, since plain lines can't say this within the limit of {limit}.\n")
+  }
+
+  for line in lines { out.add("{line.text(job.command)}\n") }
 
   out
 }
-
-// A timer takes a bare % for the end of the command.
-fn escaped(command: Str) -> Text { command.replace("%", `\%`) }

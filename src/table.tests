@@ -24,8 +24,17 @@ test "a percent sign in a command is escaped" {
     .contains(` date +\%F `)
 }
 
+test "a guard comes before the command" {
+  expect table_of(small_plan.replace("limit 12", "limit 1").replace("the month", "May and June"))
+    .ends_with(
+      "\n# Guarded, since plain lines can't say this within the limit of 1.\n"
+        + `0 21 * 5,6 5 case $(date +\%F) in 2027-05-28|2027-06-25) ;; *) exit 0;; esac; `
+        + "make-report # monthly\n"
+    )
+}
+
 test "a job that doesn't fit is refused" {
   expect table_of(small_plan.replace("limit 12", "limit 1")) fails Mistake {
-    message: "plan:6: job report doesn't fit in 1 line on cloud",
+    message: "plan:6: job report takes 2 lines on cloud even with date guards, and the limit is 1",
   }
 }

@@ -1,0 +1,44 @@
+import ./samples { Place, runs_of }
+import ./timeline
+
+fn fitted(when: Str, home: Place, server: Place, limit: Limit) -> List<Text> {
+  lines = lines_for(runs_of(when, home), timeline.ticks(home.year(), server.zone()), limit)
+  lines.map(line => line.text("go").replace(`\%`, "%"))
+}
+
+fn guard_count(lines: [Text]) -> Int { lines.count(line => line.contains("case")) }
+
+test "a guard appears only once plain lines are over the limit" {
+  expect guard_count(fitted("the last Friday", :utc, :utc, 8)) == 0
+  expect fitted("the last Friday", :utc, :utc, 7) == [
+    "0 0 * * 5 case $(date +%F) in 2027-01-29|2027-02-26|2027-03-26|2027-04-30|2027-05-28|2027-06-25|"
+      + "2027-07-30|2027-08-27|2027-09-24|2027-10-29|2027-11-26|2027-12-31) ;; *) exit 0;; esac; go",
+  ]
+}
+
+test "every 90 minutes during office hours, on a server in another zone" {
+  office = "every 90 minutes during office hours"
+  expect guard_count(fitted(office, :new_york, :utc, 12)) == 0
+
+  winter = "* 1,2,3,11,12 1,2,3,4,5 case $(date +%F) in "
+    + "2027-03-1[56789]|2027-03-2?|2027-03-3?|2027-11-0[12345]) exit 0;; esac; go"
+  summer = "* 3,4,5,6,7,8,9,10,11 1,2,3,4,5 case $(date +%F) in "
+    + "2027-03-0?|2027-03-1[012]|2027-11-0[89]|2027-11-1?|2027-11-2?|2027-11-30) exit 0;; esac; go"
+  expect fitted(office, :new_york, :utc, 4) == [
+    "0 14,17,20 {winter}",
+    "30 15,18,21 {winter}",
+    "0 13,16,19 {summer}",
+    "30 14,17,20 {summer}",
+  ]
+  expect fitted(office, :new_york, :utc, 3) fails OverLimit { lines: 4 }
+}
+
+test "a line that needs no guard gets none, beside one that does" {
+  lines = fitted("the last Friday at 5pm; on weekdays at 9:30", :utc, :utc, 2)
+  expect lines.has("30 9 * * 1,2,3,4,5 go") and guard_count(lines) == 1
+}
+
+test "a guard keeps a daily job from the second pass of a repeated hour, whatever the limit" {
+  expect fitted("at 1:30", :new_york, :new_york, 1000)
+    == ["30 1 * * * case $(date +%F%z) in 2027-11-07-0500) exit 0;; esac; go"]
+}
