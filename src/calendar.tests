@@ -5,7 +5,7 @@ fn calendar(sentence: Str) -> Text {
 }
 
 test "the whole calendar" {
-  more = "\nserver attic\n zone London\njob tidy up\n when on March 26\n on attic, cloud\n run tidy"
+  more = "\nserver attic\n zone London\n timer vixie\njob tidy up\n when on March 26\n on attic, cloud\n run tidy"
   expect text(plan.read(sources(small_plan.replace("the month", "March") + more))) == """
     Calendar for 2027. Times are in New_York.
 

@@ -41,12 +41,20 @@ fn Fields.matches(self, shown: Reading) -> Bool {
     and @dates.matches(shown.date, shown.weekday)
 }
 
+pub fn Fields.is_fixed(self) -> Bool { @minutes is not none and @hours is not none }
+
+pub fn Fields.fires(self, tick: Tick) -> Size {
+  by_the_clock = if @matches(tick.shown) { 1 } else { 0 }
+  if not @is_fixed() { return by_the_clock }
+  if tick.is_repeat { return 0 }
+
+  by_the_clock + tick.made_up.count(skipped => @matches(skipped))
+}
+
 // Counts the times that this line starts its job in a minute.
 pub fn Line.starts(self, tick: Tick) -> Size {
-  if not @fields.matches(tick.shown) { return 0 }
-  if @guard is some(guard) and not guard.allows(tick.shown.date, tick.offset) { return 0 }
-
-  1
+  fired = @fields.fires(tick)
+  if fired > 0 and @guard is some(guard) and not guard.allows(tick) { 0 } else { fired }
 }
 
 // The job starts once in a minute that's one of its runs, and not at all in any other.

@@ -49,3 +49,12 @@ test "lines fire when the library's cron reads their text as due" {
     expect line.starts(tick) == if is_due { 1 } else { 0 }
   }
 }
+
+test "a Vixie timer fires a fixed line once a day, and a starred one by the clock" {
+  ticks = timeline.ticks(Place.new_york.year(), Place.new_york.zone(), :vixie)
+  hour = each(1, 2)
+  expect ticks.sum(tick => daily(hour, 30).starts(tick)) == 365
+
+  starred = Line { fields: Fields { hours: list([hour]) } }
+  expect ticks.sum(tick => starred.starts(tick)) == 60 * if hour == 1 { 366 } else { 364 }
+}

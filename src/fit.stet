@@ -1,7 +1,6 @@
 // Chooses one job's lines for one server. Other modules propose lines, and none leaves here
 // unchecked.
 import ./cron { Fields, Line }
-import ./grid
 import ./guarded
 import ./plain
 import ./plan { Limit }
@@ -24,7 +23,7 @@ pub fn lines_for(runs: Runs, ticks: [Tick], limit: Limit) -> List<Line> {
   lines = if plain_within(runs, ticks, limit) is some(all_fields) {
     cron.unguarded(all_fields)
   } else {
-    guarded.fold(grid.by_date_and_offset(ticks, runs))
+    guarded.fold(runs, ticks)
   }
 
   if lines.size > limit { fail OverLimit { lines: lines.size } }
@@ -36,6 +35,6 @@ pub fn lines_for(runs: Runs, ticks: [Tick], limit: Limit) -> List<Line> {
 }
 
 fn plain_within(runs: Runs, ticks: [Tick], limit: Limit) -> List<Fields>? {
-  folded = try plain.fold(grid.by_date(ticks, runs))
+  folded = try plain.fold(runs, ticks)
   if folded.size <= limit { folded } else { none }
 }

@@ -1,8 +1,14 @@
 import ./samples { Place, runs_of }
-import ./timeline
+import ./timeline { Timer }
 
-fn fitted(when: Str, home: Place, server: Place, limit: Limit) -> List<Text> {
-  lines = lines_for(runs_of(when, home), timeline.ticks(home.year(), server.zone()), limit)
+fn fitted(
+  when: Str,
+  home: Place,
+  server: Place,
+  limit: Limit,
+  timer: Timer = :literal,
+) -> List<Text> {
+  lines = lines_for(runs_of(when, home), timeline.ticks(home.year(), server.zone(), timer), limit)
   lines.map(line => line.text("go").replace(`\%`, "%"))
 }
 
@@ -41,4 +47,11 @@ test "a line that needs no guard gets none, beside one that does" {
 test "a guard keeps a daily job from the second pass of a repeated hour, whatever the limit" {
   expect fitted("at 1:30", :new_york, :new_york, 1000)
     == ["30 1 * * * case $(date +%F%z) in 2027-11-07-0500) exit 0;; esac; go"]
+}
+
+test "a run in a second pass needs a star on a Vixie timer" {
+  expect fitted("at 1:30 on October 31", :utc, :london, 1, :vixie) == [
+    "30 * * 10 0 case $(date +%F%z) in 2027-10-31+0000) ;; *) exit 0;; esac; "
+      + "case $(date +%H) in 01) ;; *) exit 0;; esac; go",
+  ]
 }

@@ -1,6 +1,6 @@
 // A job's runs laid out on a server's clock, with a row for each day.
 import time { Date }
-import ./clock { Offset }
+import ./clock { Offset, minutes_per_day }
 import ./mask { Mask }
 import ./schedule { Runs }
 import ./timeline { Reading, Tick, WeekdayNumber }
@@ -39,6 +39,33 @@ pub fn by_date(ticks: [Tick], runs: Runs) -> List<Row> {
 pub fn by_date_and_offset(ticks: [Tick], runs: Runs) -> List<Row> {
   var rows = List<Row>()
   for at, tick in ticks { mark(edit rows, tick.shown, tick.offset, runs.has(at)) }
+
+  rows
+}
+
+// Lays the runs out for fixed lines on a Vixie timer. Returns none if one is in a second pass.
+pub fn for_fixed_lines(ticks: [Tick], runs: Runs) -> List<Row>? {
+  var rows = List<Row>()
+  for at, tick in ticks {
+    if tick.is_repeat {
+      if runs.has(at) { return none }
+
+      continue
+    }
+
+    // A run at a jump can be given by any one of the times that fire then. The one that the job had
+    // a week earlier is likely to need no line of its own.
+    var is_due = runs.has(at)
+    week_before = at - 7 * minutes_per_day
+    for which, skipped in tick.made_up {
+      is_chosen = is_due and runs.has(week_before + which)
+      if is_chosen { is_due = false }
+
+      mark(edit rows, skipped, none, is_chosen)
+    }
+
+    mark(edit rows, tick.shown, none, is_due)
+  }
 
   rows
 }

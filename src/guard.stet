@@ -3,15 +3,24 @@ import time { Date, YearMonth }
 import ./clock { Offset }
 import ./grid { Row }
 import ./mask { Mask }
+import ./timeline { Tick }
 
 // One shell pattern for a date, such as 2027-03-1[258]. None allows anything in that place.
 pub data Pattern { month: YearMonth, day: DayDigits? = none, offset: Offset? = none }
 
 pub data DayDigits { tens: Int, units: Mask? }
 
-pub type Guard = only(List<Pattern>) | except(List<Pattern>)
+pub type Dates = only(List<Pattern>) | except(List<Pattern>)
 
-pub fn Guard.allows(self, date: Date, offset: Offset) -> Bool {
+// `hours` stands in for a line's own field, where that has to be a star.
+pub data Guard { dates: Dates? = none, hours: Mask? = none }
+
+pub fn Guard.allows(self, tick: Tick) -> Bool {
+  (@dates?.allows(tick.shown.date, tick.offset) else true)
+    and (@hours?.has(tick.shown.hour) else true)
+}
+
+fn Dates.allows(self, date: Date, offset: Offset) -> Bool {
   match self {
     :only(patterns) => patterns.any(pattern => pattern.matches(date, offset))
     :except(patterns) => not patterns.any(pattern => pattern.matches(date, offset))
@@ -28,6 +37,12 @@ fn Pattern.matches(self, date: Date, offset: Offset) -> Bool {
 // The command follows on the same line, and isn't inside the `case`, so it may hold any shell at
 // all.
 pub fn Guard.text(self) -> Text {
+  dates = @dates?.text() else ""
+  hours = @hours else return dates
+  "{dates}case $(date +%H) in {hours.list().map(hour => hour.zero_pad(2)).join("|")}) ;; *) exit 0;; esac; "
+}
+
+fn Dates.text(self) -> Text {
   match self {
     :only(patterns) => "{case_text(patterns)} ;; *) exit 0;; esac; "
     :except(patterns) => "{case_text(patterns)} exit 0;; esac; "
@@ -57,10 +72,10 @@ fn offset_text(offset: Offset) -> Text {
   "{if offset < 0 { "-" } else { "+" }}{(offset.abs() / 60 * 100 + offset.abs() % 60).zero_pad(4)}"
 }
 
-// Returns a short guard that allows the wanted days and not the unwanted ones.
-pub fn between(wanted: [read Row], unwanted: [read Row]) -> Guard {
-  only = Guard.only(patterns_for(wanted, unwanted))
-  except = Guard.except(patterns_for(unwanted, wanted))
+// Returns a short test that allows the wanted days and not the unwanted ones.
+pub fn between(wanted: [read Row], unwanted: [read Row]) -> Dates {
+  only = Dates.only(patterns_for(wanted, unwanted))
+  except = Dates.except(patterns_for(unwanted, wanted))
   if except.text().size < only.text().size { except } else { only }
 }
 

@@ -5,7 +5,7 @@ fn row(date: Str, offset: Offset = 0) -> Row {
   Row { date: day, weekday: day.weekday() % 7, offset }
 }
 
-fn guard_for(wanted: [Row], unwanted: [Row]) -> Guard {
+fn guard_for(wanted: [Row], unwanted: [Row]) -> Dates {
   var wanted_refs = List<read Row>(), unwanted_refs = List<read Row>()
   for day in wanted { wanted_refs.push(day) }
   for day in unwanted { unwanted_refs.push(day) }

@@ -1,14 +1,29 @@
 // Folds a grid into lines that may have guards, so that each block takes just one.
 import ./blocks { Block, Split }
-import ./cron { DateFields, Line, star_if_full }
+import ./cron { DateFields, Fields, Line, star_if_full }
 import ./grid { Row }
-import ./guard
+import ./guard { Guard }
 import ./mask { Mask }
+import ./schedule { Runs }
+import ./timeline { Tick }
 
-pub fn fold(rows: [Row]) -> List<Line> {
+pub fn fold(runs: Runs, ticks: [Tick]) -> List<Line> {
+  rows = grid.by_date_and_offset(ticks, runs)
   divisions = blocks.divisions(rows)
   fewest = divisions.min_by(division => division.size) else panic("there's always a division")
-  fewest.map(block => line_for(block, rows))
+  adjusted = ticks.filter(tick => tick.is_adjusted())
+  fewest.map(block => following_the_clock(line_for(block, rows), adjusted))
+}
+
+// Blocks are laid out by what the clock shows. If a Vixie timer would fire a line otherwise, a star
+// for its hours makes it follow the clock, and its guard takes those hours over.
+fn following_the_clock(line: Line, adjusted: [Tick]) -> Line {
+  starred = Line {
+    fields: Fields { ..line.fields, hours: none },
+    guard: Guard { ..(line.guard else Guard {}), hours: line.fields.hours },
+  }
+
+  if adjusted.all(tick => line.starts(tick) == starred.starts(tick)) { line } else { starred }
 }
 
 // The fields say as much as they can, and the guard only has to sort out the days that they match.
@@ -34,6 +49,10 @@ fn line_with(dates: DateFields, block: Block, split: Split) -> Line {
   strays = split.unwanted.filter(row => dates.matches(row.date, row.weekday))
   Line {
     fields: block.fields(dates),
-    guard: if strays.is_empty() { none } else { guard.between(split.wanted, strays) },
+    guard: if strays.is_empty() {
+      none
+    } else {
+      Guard { dates: guard.between(split.wanted, strays) }
+    },
   }
 }

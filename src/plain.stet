@@ -3,9 +3,31 @@ import ./blocks { Block, Split }
 import ./cron { DateFields, Fields, star_if_full }
 import ./grid { Row }
 import ./mask { Mask }
+import ./schedule { Runs }
+import ./timeline { Tick }
 
-// Returns none if the fields can't tell some run from a quiet minute.
-pub fn fold(rows: [Row]) -> List<Fields>? {
+// Returns none if it finds no way to say the runs in plain lines.
+pub fn fold(runs: Runs, ticks: [Tick]) -> List<Fields>? {
+  by_the_clock = fold_rows(grid.by_date(ticks, runs))
+  if not ticks.any(tick => tick.is_adjusted()) { return by_the_clock }
+
+  // On a Vixie timer only the lines with a star are sure to follow the clock, so the others' runs
+  // are folded again.
+  starred = (by_the_clock else []).filter(fields => not fields.is_fixed())
+  var rest = Runs()
+  for at in runs.iter() {
+    if starred.all(fields => fields.fires(ticks[at]) == 0) { rest.add(at) }
+  }
+
+  fixed = try fold_rows(try grid.for_fixed_lines(ticks, rest))
+  starred + fixed.map(fields => Fields {
+    ..fields,
+    minutes: fields.minutes else Mask.span(0, 59),
+    hours: fields.hours else Mask.span(0, 23),
+  })
+}
+
+fn fold_rows(rows: [Row]) -> List<Fields>? {
   if rows.any(row => row.contradicts_itself()) { return none }
 
   var best: List<Fields>? = none

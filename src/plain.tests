@@ -1,10 +1,10 @@
 import ./samples { Place, runs_of }
-import ./timeline
+import ./timeline { Timer }
 
-fn folded(when: Str, home: Place, server: Place) -> List<Text>? {
-  ticks = timeline.ticks(home.year(), server.zone())
+fn folded(when: Str, home: Place, server: Place, timer: Timer = :literal) -> List<Text>? {
+  ticks = timeline.ticks(home.year(), server.zone(), timer)
   runs = runs_of(when, home)
-  lines = try fold(grid.by_date(ticks, runs))
+  lines = try fold(runs, ticks)
   expect cron.are_exact(cron.unguarded(lines), ticks, runs)
   lines.map(line => line.text())
 }
@@ -45,4 +45,16 @@ test "plain lines can't run in just one pass of a repeated hour" {
 
 test "a day of the month that the year both begins and ends on" {
   expect folded("at 1:00 and 23:00 except January 1 and December 24", :kolkata, :utc) is not none
+}
+
+test "a Vixie timer needs no help with a daily job in its own zone" {
+  expect folded("at 2:30", :new_york, :new_york, :vixie) == ["30 2 * * *"]
+  expect folded("at 1:30", :new_york, :new_york, :vixie) == ["30 1 * * *"]
+  expect folded("every 30 minutes", :new_york, :new_york, :vixie) == ["0,30 * * * *"]
+}
+
+test "a Vixie timer isn't left to make up a time that wasn't meant" {
+  expect folded("at 2:30 on Sundays in March", :new_york, :new_york, :vixie) == ["30 2 * 3 0"]
+  expect folded("at 2:15 and 2:45", :new_york, :new_york, :vixie)?.size == 3
+  expect folded("at 1:30 on October 31", :utc, :london, :vixie) is none
 }

@@ -4,13 +4,14 @@ import ./clock { Year, YearNumber, Zone }
 import ./outline { Entry, Source }
 import ./schedule { Runs }
 import ./sentence { OfficeHours }
+import ./timeline { Timer }
 import ./words { Mistake }
 import ./zone_table
 
 // The most lines that one job may have in a server's table.
 pub type Limit = Int where it >= 1
 
-pub data Server { name: Text, zone_name: Text, zone: Zone }
+pub data Server { name: Text, zone_name: Text, zone: Zone, timer: Timer }
 
 pub data Job {
   name: Text,
@@ -39,7 +40,7 @@ pub fn read(sources: [Source]) -> Plan {
   home = required(entries, "home", "New_York")
   year = Year(number, find_zone(zones, home, number))
   office = read_office_hours(entries)
-  servers = named(entries, "server").map(entry => read_server(entry, zones, number))
+  servers = named(entries, "server").map(entry => read_server(entry, zones, year))
   jobs = named(entries, "job").map(entry => read_job(entry, year, office, servers))
   Plan { year, home_name: home.value, limit, servers, jobs }
 }
@@ -97,16 +98,35 @@ fn read_office_hours(entries: [Entry]) -> OfficeHours {
 const server_name_bytes =
   ascii_set_where(c => c.is_letter() or c.is_digit() or c is '-' | '_' | '.')
 
-fn read_server(entry: Entry, zones: Map<Text, Zone>, year: YearNumber) -> Server {
-  outline.allow_only(entry.details, ["zone"])
+fn read_server(entry: Entry, zones: Map<Text, Zone>, year: Year) -> Server {
+  outline.allow_only(entry.details, ["zone", "timer"])
   if entry.value.skip(0, server_name_bytes) < entry.value.size or entry.value.starts_with(".") {
     fail entry.mistake(
       "a server's name can have only letters, digits, - and _, and dots after those"
     )
   }
 
-  zone = entry.detail("zone")
-  Server { name: entry.value, zone_name: zone.value, zone: find_zone(zones, zone, year) }
+  zone_entry = entry.detail("zone")
+  zone = find_zone(zones, zone_entry, year.number)
+  jumps = year.changes_in(zone).map(change => change.offset - zone.offset_at(change.at - 1))
+  Server { name: entry.value, zone_name: zone_entry.value, zone, timer: read_timer(entry, jumps) }
+}
+
+fn read_timer(server: Entry, jumps: [Int]) -> Timer {
+  choices = "\"timer vixie\" if it makes up skipped times and passes over repeated ones, as most "
+    + "Linux servers do, or \"timer literal\" if it just follows the clock"
+  entry = outline.setting(server.details, "timer") else {
+    if jumps.is_empty() { return :literal }  // The two kinds act alike.
+
+    fail server.mistake("{server.value}'s clocks change, so add {choices}")
+  }
+
+  timer = Timer.from_name(entry.value) else fail entry.mistake("expected {choices}")
+  if not jumps.all(jump => timer.can_predict(jump)) {
+    fail entry.mistake("a Vixie timer can be predicted only for changes of 5 to 179 minutes")
+  }
+
+  timer
 }
 
 fn read_job(entry: Entry, year: Year, office: OfficeHours, servers: [Server]) -> Job {

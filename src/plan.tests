@@ -55,3 +55,12 @@ test "a damaged plan is read or refused" (position: u16, new_byte: u8?) {
 
   _ = read(sources(bytes.utf8_lossy())) catch Mistake(_) { return }
 }
+
+test "a server whose clocks change has to say what its timer does" {
+  expect refusal("zone UTC", "zone London").starts_with("plan:4: cloud's clocks change, so add")
+  expect refusal("zone UTC", "zone London\n timer {each("vixie", "literal")}") == "accepted"
+  expect refusal("zone UTC", "zone UTC\n timer cron").starts_with("plan:6: expected")
+
+  leap = "zone Leap\n timer vixie\nzone Leap\n offset +08:00\n change 2027-05-01 00:00 to +11:00"
+  expect refusal("zone UTC", leap).starts_with("plan:6: a Vixie timer can be predicted only")
+}

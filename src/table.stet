@@ -15,7 +15,7 @@ pub fn text(plan: Plan, server: Server) -> Text {
 
     """
 
-  ticks = timeline.ticks(plan.year, server.zone)
+  ticks = timeline.ticks(plan.year, server.zone, server.timer)
   for job in plan.jobs {
     if job.servers.has(server.name) { out.add(job_text(job, server, ticks, plan.limit)) }
   }
