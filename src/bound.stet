@@ -1,0 +1,92 @@
+// Quick ways to show that a job needs many plain lines.
+import random
+import ./clock { minutes_per_day }
+import ./grid
+import ./mask { Mask }
+import ./schedule { Runs }
+import ./timeline { Reading, Tick }
+
+// Returns true if some run in a repeated hour is beyond any plain line.
+pub fn is_hopeless(runs: Runs, ticks: [Tick]) -> Bool {
+  rows = grid.by_date(ticks, runs)
+  if not ticks.any(tick => tick.is_adjusted()) { return rows.any(row => row.contradicts_itself()) }
+
+  // A Vixie timer needs a star for a second pass, which brings in every hour or every minute.
+  for at in runs.iter() {
+    if not ticks[at].is_repeat { continue }
+
+    shown = ticks[at].shown
+    row = rows.first_where(row => row.date == shown.date) else panic("each tick has a row")
+    if row.quiet.any(minutes => minutes.has(shown.minute))
+        and not row.quiet[shown.hour].is_empty() {
+      return true
+    }
+  }
+
+  false
+}
+
+const tries = 30_000
+
+// Looks for runs of which no two can share a plain line, so that each needs its own. Returns their
+// positions in the year, and stops once it has more than `enough`.
+pub fn loners(runs: Runs, ticks: [Tick], enough: Int) -> List<Size> {
+  quiet = QuietDays.new(grid.for_any_line(ticks, runs))
+  candidates = runs.list().filter(at => ticks[at].made_up.is_empty())
+  var found = List<Size>(), rng = random.new(1)
+  for _ in 0..tries {
+    candidate = rng.choice(candidates) else break
+    if found.has(candidate) { continue }
+
+    partners = found.filter(at => quiet.can_share(ticks[at].shown, ticks[candidate].shown))
+    if partners.size > 1 { continue }
+
+    // A swap gains nothing by itself, but may make room for another.
+    found.retain(at => not partners.has(at))
+    found.push(candidate)
+    if found.size > enough { break }
+  }
+
+  found
+}
+
+data DaysOff { days: Mask = Mask {}, weekdays: Mask = Mask {} }
+
+// For each month and time of day, the days and the weekdays on which that time is ever quiet.
+data QuietDays { cells: List<DaysOff> }
+
+fn cell(month: Int, hour: Int, minute: Int) -> Int {
+  (month - 1) * minutes_per_day + hour * 60 + minute
+}
+
+fn QuietDays.new(rows: [grid.Row]) -> QuietDays {
+  var cells = List.filled(12 * minutes_per_day, DaysOff {})
+  for row in rows {
+    for hour in 0..24 {
+      for minute in row.quiet[hour].list() {
+        edit off = cells[cell(row.date.month, hour, minute)]
+        off.days.add(row.date.day)
+        off.weekdays.add(row.weekday)
+      }
+    }
+  }
+
+  QuietDays { cells }
+}
+
+// A line with both runs has both their months, hours and minutes, in every combination. It also has
+// each run's day or weekday.
+fn QuietDays.can_share(self, a: Reading, b: Reading) -> Bool {
+  var days = Mask {}, weekdays = Mask {}
+  for month in [a.date.month, b.date.month] {
+    for hour in [a.hour, b.hour] {
+      for minute in [a.minute, b.minute] {
+        off = @cells[cell(month, hour, minute)]
+        days = days.union(off.days)
+        weekdays = weekdays.union(off.weekdays)
+      }
+    }
+  }
+
+  [a, b].all(run => not days.has(run.date.day) or not weekdays.has(run.weekday))
+}

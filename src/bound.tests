@@ -1,0 +1,28 @@
+import ./samples { Place, runs_of }
+import ./timeline { Timer }
+
+fn at_least(when: Str, home: Place, server: Place, timer: Timer = :literal) -> Int {
+  loners(runs_of(when, home), timeline.ticks(home.year(), server.zone(), timer), 100).size
+}
+
+fn hopeless(when: Str, timer: Timer) -> Bool {
+  is_hopeless(runs_of(when, :utc), timeline.ticks(Place.utc.year(), Place.london.zone(), timer))
+}
+
+test "the spec's two sentences need all the plain lines that they fold into" {
+  expect at_least("the last Friday", :utc, :utc) == 8
+  expect at_least("every 90 minutes during office hours", :new_york, :utc) == 12
+}
+
+test "what fits on one line is never said to need more" {
+  expect at_least(each("the 1st and Mondays", "every 20 minutes during office hours"), :utc, :utc)
+    == 1
+  expect at_least(each("at 1:30", "at 2:30"), :new_york, :new_york, :vixie) == 1
+  expect at_least("on February 29", :utc, :utc) == 0
+}
+
+test "which runs in a repeated hour are beyond plain lines" {
+  expect hopeless("at 0:30", :literal) and not hopeless("at 0:30", :vixie)
+  expect hopeless("at 0:30 and 1:30", :vixie) and not hopeless("at 0:30 and 1:30", :literal)
+  expect not hopeless(each("hourly", "every minute from 0:00 to 1:59"), :vixie)
+}
