@@ -35,7 +35,7 @@ pub fn DateFields.matches(self, date: Date, weekday: WeekdayNumber) -> Bool {
   allows(@days, date.day) and allows(@weekdays, weekday)
 }
 
-fn Fields.matches(self, shown: Reading) -> Bool {
+pub fn Fields.matches(self, shown: Reading) -> Bool {
   allows(@minutes, shown.minute)
     and allows(@hours, shown.hour)
     and @dates.matches(shown.date, shown.weekday)

@@ -1,29 +1,33 @@
 // Chooses one job's lines for one server. Other modules propose lines, and none leaves here
 // unchecked.
-import ./cron { Fields, Line }
+import ./cron { Line }
 import ./guarded
 import ./plain
 import ./plan { Limit }
 import ./schedule { Runs }
+import ./search { Outcome }
 import ./timeline { Tick }
+
+// `is_unsettled` means that the search for plain lines gave up, so the guards might be needless.
+pub data Fit { lines: List<Line>, is_unsettled: Bool }
 
 // The job takes this many lines even with guards.
 pub data OverLimit { lines: Size }
 
-pub fn lines_for(runs: Runs, ticks: [Tick], limit: Limit) -> List<Line> {
+pub fn lines_for(runs: Runs, ticks: [Tick], limit: Limit) -> Fit {
   claim if succeeds {
-    cron.fire_exactly(result, ticks, runs) and result.size <= limit
+    cron.fire_exactly(result.lines, ticks, runs) and result.lines.size <= limit
   }
 
   // A guard is a last resort.
-  claim if succeeds and plain_within(runs, ticks, limit) is not none {
-    every line in result { line.guard is none }
+  claim if succeeds and result.lines.any(line => line.guard is not none) {
+    plain_within(runs, ticks, limit) == if result.is_unsettled { :unsettled } else { :impossible }
   }
 
-  lines = if plain_within(runs, ticks, limit) is some(all_fields) {
-    cron.unguarded(all_fields)
-  } else {
-    guarded.fold(runs, ticks)
+  outcome = plain_within(runs, ticks, limit)
+  lines = match outcome {
+    :found(all_fields) => cron.unguarded(all_fields)
+    :impossible | :unsettled => guarded.fold(runs, ticks)
   }
 
   if lines.size > limit { fail OverLimit { lines: lines.size } }
@@ -31,10 +35,12 @@ pub fn lines_for(runs: Runs, ticks: [Tick], limit: Limit) -> List<Line> {
     panic("the lines found don't fire at the job's runs")
   }
 
-  lines
+  Fit { lines, is_unsettled: outcome is :unsettled }
 }
 
-fn plain_within(runs: Runs, ticks: [Tick], limit: Limit) -> List<Fields>? {
-  folded = try plain.fold(runs, ticks)
-  if folded.size <= limit { folded } else { none }
+// Folding is quick and gives the tidiest lines, so the search is only for when it gives too many.
+fn plain_within(runs: Runs, ticks: [Tick], limit: Limit) -> Outcome {
+  if plain.fold(runs, ticks) is some(folded) and folded.size <= limit { return :found(folded) }
+
+  search.plain_lines(runs, ticks, limit)
 }

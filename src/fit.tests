@@ -8,8 +8,8 @@ fn fitted(
   limit: Limit,
   timer: Timer = :literal,
 ) -> List<Text> {
-  lines = lines_for(runs_of(when, home), timeline.ticks(home.year(), server.zone(), timer), limit)
-  lines.map(line => line.text("go").replace(`\%`, "%"))
+  fit = lines_for(runs_of(when, home), timeline.ticks(home.year(), server.zone(), timer), limit)
+  fit.lines.map(line => line.text("go").replace(`\%`, "%"))
 }
 
 fn guard_count(lines: [Text]) -> Int { lines.count(line => line.contains("case")) }

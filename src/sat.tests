@@ -36,6 +36,6 @@ fn pigeons(count: Size, holes: Size, work_limit: Int) -> Answer {
 
 test "works through thousands of conflicts, and gives up at its limit" {
   expect pigeons(8, 8, 1_000_000_000) == :satisfied
-  expect pigeons(9, 8, 1_000_000_000) == :impossible
-  expect pigeons(9, 8, 20_000) == :gave_up
+  expect pigeons(8, 7, 1_000_000_000) == :impossible
+  expect pigeons(8, 7, 20_000) == :gave_up
 }

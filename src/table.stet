@@ -24,18 +24,24 @@ pub fn text(plan: Plan, server: Server) -> Text {
 }
 
 fn job_text(job: Job, server: Server, ticks: [Tick], limit: plan.Limit) -> Text {
-  lines = fit.lines_for(job.runs, ticks, limit) catch fit.OverLimit(over) {
+  found = fit.lines_for(job.runs, ticks, limit) catch fit.OverLimit(over) {
     fail Mistake {
       message: "{job.place}: job {job.name} takes {over.lines} lines on {server.name} even with date guards, and the limit is {limit}",
     }
   }
 
   var out = "\n# {job.name}: {job.sentences.join("; ")}\n"
-  if lines.any(line => line.guard is not none) {
-    out.add("# Guarded, since plain lines can't say this within the limit of {limit}.\n")
+  if found.lines.any(line => line.guard is not none) {
+    reason = if found.is_unsettled {
+      "a long search found no plain lines"
+    } else {
+      "plain lines can't say this"
+    }
+
+    out.add("# Guarded, since {reason} within the limit of {limit}.\n")
   }
 
-  for line in lines { out.add("{line.text(job.command)}\n") }
+  for line in found.lines { out.add("{line.text(job.command)}\n") }
 
   out
 }

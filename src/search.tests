@@ -1,0 +1,87 @@
+import ./clock
+import ./mask
+import ./plain
+import ./samples { Place, at, runs_of }
+import ./timeline { Timer }
+
+fn settled(when: Str, server: Place, limit: Int, work: Int = usual_work) -> Text {
+  ticks = timeline.ticks(Place.new_york.year(), server.zone())
+  runs = runs_of(when, :new_york)
+  match plain_lines(runs, ticks, limit, work) {
+    :found(lines) => {
+      expect cron.are_exact(cron.unguarded(lines), ticks, runs)
+      lines.map(fields => fields.text()).sorted().join("; ")
+    }
+    :impossible => "impossible"
+    :unsettled => "unsettled"
+  }
+}
+
+test "finds lines that folding misses" {
+  when = "the 1st in January and March; the 2nd in February and March"
+  ticks = timeline.ticks(Place.new_york.year(), Place.new_york.zone())
+  expect plain.fold(runs_of(when, :new_york), ticks)?.size == 3
+  expect settled(when, :new_york, 2) == "0 0 1 1,3 *; 0 0 2 2,3 *"
+}
+
+test "shows that five lines won't do, though no six runs keep apart" {
+  expect settled("at 9:00", :utc, 5) == "impossible"
+}
+
+test "says so when it runs out of work, however high the limit" {
+  expect settled("at 9:00", :utc, each(5, Int.max_value()), work: 100_000) == "unsettled"
+}
+
+// A few values for each field, which include those of London's clock changes.
+data Pick { minutes: u8, hours: u8, days: u8, months: u8, weekdays: u8 }
+
+fn picked(bits: u8, values: [mask.Member]) -> Field {
+  var list = Mask {}
+  for at, value in values {
+    if ((bits >> at) & 1) == 1 { list.add(value) }
+  }
+
+  unless_empty(list)
+}
+
+fn Pick.fields(self) -> Fields {
+  Fields {
+    minutes: picked(@minutes, [0, 30, 45]),
+    hours: picked(@hours, [0, 1, 2]),
+    dates: DateFields {
+      days: picked(@days, [1, 28, 30, 31]),
+      months: picked(@months, [3, 10]),
+      weekdays: picked(@weekdays, [0, 1, 6]),
+    },
+  }
+}
+
+// This is what makes "impossible" worth believing. It takes a few days for the year, to be quick.
+test "runs that some plain lines give are always found in as many" (
+  picks: [Pick; 3],
+  timer: Timer,
+  is_spring: Bool,
+) {
+  set_time_limit(120s)
+  start = at(if is_spring { "2027-03-26 12:20" } else { "2027-10-29 12:20" })
+  year = clock.Year { ..Place.utc.year(), start, size: if is_spring { 7 * 1440 } else { 4 * 1440 } }
+  ticks = timeline.ticks(year, Place.london.zone(), timer)
+
+  var runs = Runs(), count = 0
+  for pick in picks {
+    fields = pick.fields()
+    var more = runs, is_apart = true
+    for minute, tick in ticks {
+      fired = fields.fires(tick)
+      if fired > 1 or (fired == 1 and not more.add(minute)) { is_apart = false }
+    }
+
+    if is_apart {
+      runs = more
+      count += 1
+    }
+  }
+
+  :found(lines) = plain_lines(runs, ticks, count) else panic("the lines weren't found")
+  expect lines.size <= count and cron.are_exact(cron.unguarded(lines), ticks, runs)
+}
