@@ -74,11 +74,11 @@ pub fn are_exact(lines: [Line], ticks: [Tick], runs: Runs) -> Bool {
   true
 }
 
-pub fn Line.text(self, command: Str) -> Text {
-  shell = (@guard?.text() else "") + command
+pub fn Line.text(self, command: Str) -> Text { "{@fields.text()} {@shell(command)}" }
 
-  // A timer takes a bare % for the end of the command.
-  "{@fields.text()} {shell.replace("%", `\%`)}"
+// A timer takes a bare % for the end of the command.
+pub fn Line.shell(self, command: Str) -> Text {
+  ((@guard?.text() else "") + command).replace("%", `\%`)
 }
 
 pub fn Fields.text(self) -> Text {

@@ -22,14 +22,23 @@ Options is cli.Cli { files as "FILE", out as "-o --out FOLDER" }
 
 data Output { name: Text, text: Text }
 
-fn compile(sources: [Source]) -> List<Output> {
+fn compile(sources: [Source], edit warnings: List<Text>) -> List<Output> {
   found = plan.read(sources)
-  tables = found.servers.map(server => Output {
-    name: "{server.name}.cron",
-    text: table.text(found, server),
-  })
+  for job in found.jobs {
+    if job.runs.is_empty() {
+      warnings.push("{job.place}: job {job.name} never runs in {found.year.number}")
+    }
+  }
 
-  tables + [Output { name: "calendar.txt", text: calendar.text(found) }]
+  var outputs = List<Output>()
+  for server in found.servers {
+    outputs.push(Output {
+      name: "{server.name}.cron",
+      text: table.text(found, server, edit warnings),
+    })
+  }
+
+  outputs + [Output { name: "calendar.txt", text: calendar.text(found) }]
 }
 
 fn run(options: Options) {
@@ -38,7 +47,10 @@ fn run(options: Options) {
 
   sources =
     options.files.map(file => Source { name: "{file.path()}", text: io.read_text(file.path()) })
-  outputs = compile(sources)
+  var warnings = List<Text>()
+  outputs = compile(sources, edit warnings)
+  for warning in warnings { io.print_error("timetables: warning: {warning}") }
+
   folder = options.out.path()
   for output in outputs {
     if options.files.any(file => io.is_same_file(file.path(), "{folder}/{output.name}")) {

@@ -51,3 +51,17 @@ test "a wrong command line or an unusable file exits with 2" with scenarios {
     expect run_command("--help").stdout.contains("usage")
   })
 }
+
+test "a job that never runs, or has a very long command, gets a warning" with scenarios {
+  with_tool(() => {
+    write_file(
+      "more",
+      "job leap\n when on February 29\n on cloud\n run leap\n"
+        + "job long\n when on May 1\n on cloud\n run {"x".repeat(1000)}",
+    )
+    expect run_command("plan zones more -o tables") == CommandResult {
+      stderr: "timetables: warning: more:1: job leap never runs in 2027\n"
+        + "timetables: warning: more:5: job long on cloud has a command of over 999 bytes, which some timers cut short\n",
+    }
+  })
+}

@@ -5,7 +5,10 @@ import ./plan { Job, Plan, Server }
 import ./timeline { Tick }
 import ./words { Mistake }
 
-pub fn text(plan: Plan, server: Server) -> Text {
+// Vixie cron has room for this much after the five fields.
+const longest_safe_command = 999
+
+pub fn text(plan: Plan, server: Server, edit warnings: List<Text>) -> Text {
   first = server.zone.wall_at(plan.year.start)
   last = server.zone.wall_at(plan.year.start + plan.year.size - 1)
   var out = """
@@ -15,30 +18,48 @@ pub fn text(plan: Plan, server: Server) -> Text {
 
     """
 
+  if not plan.year.changes_in(server.zone).is_empty() {
+    out.add("# It's right only for a {server.timer.name} timer, since these clocks change.\n")
+  }
+
   ticks = timeline.ticks(plan.year, server.zone, server.timer)
   for job in plan.jobs {
-    if job.servers.has(server.name) { out.add(job_text(job, server, ticks, plan.limit)) }
+    if job.servers.has(server.name) {
+      out.add(job_text(job, server, ticks, plan.limit, edit warnings))
+    }
   }
 
   out
 }
 
-fn job_text(job: Job, server: Server, ticks: [Tick], limit: plan.Limit) -> Text {
+fn job_text(
+  job: Job,
+  server: Server,
+  ticks: [Tick],
+  limit: plan.Limit,
+  edit warnings: List<Text>,
+) -> Text {
+  subject = "{job.place}: job {job.name} on {server.name}"
   found = fit.lines_for(job.runs, ticks, limit) catch fit.OverLimit(over) {
     fail Mistake {
-      message: "{job.place}: job {job.name} takes {over.lines} lines on {server.name} even with date guards, and the limit is {limit}",
+      message: "{subject} takes {over.lines} lines even with date guards, and the limit is {limit}",
     }
   }
 
   var out = "\n# {job.name}: {job.sentences.join("; ")}\n"
   if found.lines.any(line => line.guard is not none) {
-    reason = if found.is_unsettled {
-      "a long search found no plain lines"
+    if found.is_unsettled {
+      out.add("# Guarded, since a long search found no plain lines within the limit of {limit}.\n")
+      warnings.push("{subject} has guards, but plain lines within the limit weren't ruled out")
     } else {
-      "plain lines can't say this"
+      out.add("# Guarded, since plain lines can't say this within the limit of {limit}.\n")
     }
+  }
 
-    out.add("# Guarded, since {reason} within the limit of {limit}.\n")
+  if found.lines.any(line => line.shell(job.command).size > longest_safe_command) {
+    warnings.push(
+      "{subject} has a command of over {longest_safe_command} bytes, which some timers cut short"
+    )
   }
 
   for line in found.lines { out.add("{line.text(job.command)}\n") }

@@ -2,7 +2,10 @@ import ./samples { small_plan, sources }
 
 fn table_of(text_of_plan: Str) -> Text {
   found = plan.read(sources(text_of_plan))
-  text(found, found.servers[0])
+  var warnings = List<Text>()
+  written = text(found, found.servers[0], edit warnings)
+  expect warnings.is_empty()
+  written
 }
 
 test "a table has its own server's jobs, on that server's clock" {
@@ -35,6 +38,11 @@ test "a guard comes before the command" {
 
 test "a job that doesn't fit is refused" {
   expect table_of(small_plan.replace("limit 12", "limit 1")) fails Mistake {
-    message: "plan:6: job report takes 2 lines on cloud even with date guards, and the limit is 1",
+    message: "plan:6: job report on cloud takes 2 lines even with date guards, and the limit is 1",
   }
+}
+
+test "a table says which timer it's for, if that matters" {
+  expect table_of(small_plan.replace("zone UTC", "zone London\n timer vixie"))
+    .contains("\n# It's right only for a vixie timer")
 }
