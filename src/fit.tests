@@ -1,3 +1,5 @@
+import ./bound
+import ./clock
 import ./samples { Place, runs_of }
 import ./timeline { Timer }
 
@@ -54,4 +56,45 @@ test "a run in a second pass needs a star on a Vixie timer" {
     "30 * * 10 0 case $(date +%F%z) in 2027-10-31+0000) ;; *) exit 0;; esac; "
       + "case $(date +%H) in 01) ;; *) exit 0;; esac; go",
   ]
+}
+
+const sample_days: List<Text> = [
+  "daily",
+  "on weekdays",
+  "on Saturdays",
+  "on Sundays except in April",
+  "the last Sunday",
+  "the 1st and last day",
+  "every 3 days starting 2026-12-31",
+  "on December 31 and January 1",
+  "on Thursdays except January 7",
+]
+
+type Pace = Int where 0 <= it <= 200
+
+// Nights are when clocks change, so the times are drawn from the evening on.
+test "any job fits exactly, with or without guards" (
+  home: Place,
+  server: Place,
+  timer: Timer,
+  days: u8,
+  quarter_hour: u8,
+  pace: Pace,
+) {
+  set_time_limit(120s)
+  first = 18 * 60 + Int(quarter_hour) % 48 * 15
+  times = if pace < 5 {
+    "at {clock.time_text(first)}"
+  } else {
+    "every {pace} minutes from {clock.time_text(first)} to {clock.time_text(first + 240)}"
+  }
+
+  runs = runs_of("{times} {sample_days[Int(days) % sample_days.size]}", home)
+  ticks = timeline.ticks(home.year(), server.zone(), timer)
+  expect cron.are_exact(guarded.fold(runs, ticks), ticks, runs)
+  if plain.fold(runs, ticks) is some(lines) {
+    expect cron.are_exact(cron.unguarded(lines), ticks, runs)
+    expect bound.loners(runs, ticks, lines.size).size <= lines.size
+      and not bound.is_hopeless(runs, ticks)
+  }
 }
