@@ -20,9 +20,10 @@ pub data Job {
   runs: Runs,
   servers: List<Text>,
   command: Text,
+  limit: Limit,
 }
 
-pub data Plan { year: Year, home_name: Text, limit: Limit, servers: List<Server>, jobs: List<Job> }
+pub data Plan { year: Year, home_name: Text, servers: List<Server>, jobs: List<Job> }
 
 pub fn read(sources: [Source]) -> Plan {
   entries = outline.read(sources)
@@ -33,21 +34,23 @@ pub fn read(sources: [Source]) -> Plan {
   number = YearNumber.of(year_entry.value.parse_digits(10) else 0)
     else fail year_entry.mistake("expected a year from 1970 to 9998")
 
-  limit_entry = required(entries, "limit", "6")
-  limit = Limit.of(limit_entry.value.parse_digits(10) else 0)
-    else fail limit_entry.mistake("expected a number of lines, which is at least 1")
-
+  limit = read_limit(required(entries, "limit", "6"))
   home = required(entries, "home", "New_York")
   year = Year(number, find_zone(zones, home, number))
   office = read_office_hours(entries)
   servers = named(entries, "server").map(entry => read_server(entry, zones, year))
-  jobs = named(entries, "job").map(entry => read_job(entry, year, office, servers))
-  Plan { year, home_name: home.value, limit, servers, jobs }
+  jobs = named(entries, "job").map(entry => read_job(entry, year, office, servers, limit))
+  Plan { year, home_name: home.value, servers, jobs }
 }
 
 fn required(entries: [Entry], key: Str, example: Str) -> Entry {
   outline.setting(entries, key)
     else fail Mistake { message: "the plan needs a line such as \"{key} {example}\"" }
+}
+
+fn read_limit(entry: Entry) -> Limit {
+  Limit.of(entry.value.parse_digits(10) else 0)
+    else fail entry.mistake("expected a number of lines, which is at least 1")
 }
 
 // Names that differ only in case are taken for the same, since a server's is also a file's.
@@ -129,8 +132,14 @@ fn read_timer(server: Entry, jumps: [Int]) -> Timer {
   timer
 }
 
-fn read_job(entry: Entry, year: Year, office: OfficeHours, servers: [Server]) -> Job {
-  outline.allow_only(entry.details, ["when", "on", "run"])
+fn read_job(
+  entry: Entry,
+  year: Year,
+  office: OfficeHours,
+  servers: [Server],
+  usual_limit: Limit,
+) -> Job {
+  outline.allow_only(entry.details, ["when", "on", "run", "limit"])
   whens = outline.all(entry.details, "when")
   if whens.is_empty() {
     fail entry.mistake("job {entry.value} needs an indented \"when\" line")
@@ -147,6 +156,11 @@ fn read_job(entry: Entry, year: Year, office: OfficeHours, servers: [Server]) ->
     runs: schedule.expand(schedules, year),
     servers: read_server_names(entry.detail("on"), servers),
     command: read_command(entry.detail("run")),
+    limit: if outline.setting(entry.details, "limit") is some(own) {
+      read_limit(own)
+    } else {
+      usual_limit
+    },
   }
 }
 

@@ -11,7 +11,7 @@ fn refusal(piece: Str, replacement: Str) -> Text {
 
 test "a plan may be spread over files" {
   plan = read(sources(small_plan))
-  expect plan.year == Place.new_york.year() and plan.limit == 12
+  expect plan.year == Place.new_york.year() and plan.jobs[0].limit == 12
   expect plan.servers.map(server => server.zone) == [Place.utc.zone()]
   expect plan.jobs.map(job => (job.command, job.runs.count())) == [("make-report # monthly", 12)]
 }

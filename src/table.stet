@@ -24,21 +24,14 @@ pub fn text(plan: Plan, server: Server, edit warnings: List<Text>) -> Text {
 
   ticks = timeline.ticks(plan.year, server.zone, server.timer)
   for job in plan.jobs {
-    if job.servers.has(server.name) {
-      out.add(job_text(job, server, ticks, plan.limit, edit warnings))
-    }
+    if job.servers.has(server.name) { out.add(job_text(job, server, ticks, edit warnings)) }
   }
 
   out
 }
 
-fn job_text(
-  job: Job,
-  server: Server,
-  ticks: [Tick],
-  limit: plan.Limit,
-  edit warnings: List<Text>,
-) -> Text {
+fn job_text(job: Job, server: Server, ticks: [Tick], edit warnings: List<Text>) -> Text {
+  limit = job.limit
   subject = "{job.place}: job {job.name} on {server.name}"
   found = fit.lines_for(job.runs, ticks, limit) catch fit.OverLimit(over) {
     fail Mistake {

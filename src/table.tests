@@ -46,3 +46,7 @@ test "a table says which timer it's for, if that matters" {
   expect table_of(small_plan.replace("zone UTC", "zone London\n timer vixie"))
     .contains("\n# It's right only for a vixie timer")
 }
+
+test "a job may have a limit of its own" {
+  expect not table_of(small_plan.replace("limit 12", "limit 1") + "\n limit 12").contains("case")
+}
