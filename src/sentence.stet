@@ -45,6 +45,7 @@ pub fn parse_office_hours(text: Str) -> OfficeHours {
   office
 }
 
+// `office` is none for the sentence that gives the office hours themselves.
 fn read_clauses(sentence: Str, office: OfficeHours?) -> Clauses {
   var words = Words(sentence), clauses = Clauses {}, link = Link.nothing
   loop {
@@ -159,7 +160,7 @@ fn Clauses.take_time_clause(edit self, edit words: Words, office: OfficeHours?) 
     set_once(edit @at, times, "\"at\"")
   } else if take_interval(edit words) is some(interval) {
     set_once(edit @interval, interval, "interval")
-  } else if take_window(edit words) is some(window) {
+  } else if take_window(edit words, needs_end: office is none) is some(window) {
     @set_window(window)
   } else if office is some(hours) and words.take_phrase("during office hours|in office hours") {
     @set_window(hours.window)
@@ -197,7 +198,7 @@ fn take_interval(edit words: Words) -> Interval? {
   hours.checked_mul(60) else fail Mistake { message: "that's too many hours to count" }
 }
 
-fn take_window(edit words: Words) -> Window? {
+fn take_window(edit words: Words, needs_end: Bool) -> Window? {
   var rest = words
   is_between = rest.take_phrase("between")
   if not is_between and not rest.take_phrase("from") { return none }
@@ -206,6 +207,7 @@ fn take_window(edit words: Words) -> Window? {
   words = rest
   if not words.take_phrase(if is_between { "and" } else { "to|through|until" }) {
     if is_between { fail words.expected("\"and\"") }
+    if needs_end { fail words.expected("\"to\"") }
 
     return Window { first, last: whole_day.last }
   }

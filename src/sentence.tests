@@ -58,7 +58,9 @@ test "office hours can be set, and leave out the closing time" {
   expect runs("hourly during office hours", "2027-01-0", office)
     == "1 08:00, 1 09:00, 2 08:00, 2 09:00, 5 08:00, 5 09:00, 6 08:00, 6 09:00, 7 08:00, 7 09:00, 9 08:00, 9 09:00"
   expect parse_office_hours("9:00 to 17:00") == OfficeHours {}
-  expect parse_office_hours(each("9:00 to 17:00 hourly", "Monday to Friday")) fails Mistake { .. }
+  expect parse_office_hours(
+    each("9:00 to 17:00 hourly", "Monday to Friday", "9:00 on weekdays")
+  ) fails Mistake { .. }
 }
 
 test "clauses come in any order" {
