@@ -1,5 +1,4 @@
 // All that the author has asked for: the year, her servers and their jobs.
-import time
 import ./clock { Year, YearNumber, Zone }
 import ./outline { Entry, Source }
 import ./schedule { Runs }
@@ -79,11 +78,10 @@ fn read_zones(entries: [Entry]) -> Map<Text, Zone> {
 fn find_zone(zones: Map<Text, Zone>, entry: Entry, year: YearNumber) -> Zone {
   zone = zones.get(entry.value) else fail entry.mistake("there's no table for zone {entry.value}")
 
-  // Last year's table would otherwise pass for a zone whose clocks never change.
-  begins = clock.midnight(time.Date { year, month: 1, day: 1 })
-  if zone.changes.last() is some(last) and last.at + last.offset < begins {
+  // Another year's table would otherwise pass for a zone whose clocks never change.
+  if not zone.changes.is_empty() and Year(year, zone).changes_in(zone).is_empty() {
     fail entry.mistake(
-      "the table for {entry.value} ends before {year}, so add that year's changes, or give just an offset"
+      "the table for {entry.value} has no change in {year}, so add them, or give just an offset"
     )
   }
 

@@ -32,8 +32,9 @@ test "mistakes in the settings" {
     == "plan:4: expected nothing indented here, but found \"zone\""
 }
 
-test "last year's table of clock changes is refused" {
-  expect refusal("2027", "2028").starts_with("plan:2: the table for New_York ends before 2028")
+test "another year's table of clock changes is refused" {
+  year = each("2026", "2028")
+  expect refusal("2027", year).starts_with("plan:2: the table for New_York has no change in {year}")
 }
 
 test "mistakes in servers and jobs" {
