@@ -22,3 +22,10 @@ code=0
 "$PROGRAM" missing --out tables 2> err || code=$?
 test "$code" = 2
 grep -q 'no such file or folder' err
+
+# The example in README.md.
+example=$(dirname "$0")/../example
+"$PROGRAM" "$example/plan.txt" "$example/zones.txt" --out tables 2> err
+test ! -s err
+test "$(ls tables | tr '\n' ' ')" = 'calendar.txt cloud.cron london.cron pune.cron '
+test "$(grep -c 'esac; sync-donors$' tables/london.cron)" = 4

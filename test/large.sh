@@ -1,0 +1,24 @@
+#!/bin/sh
+# Compiles a large plan: the densest job, the one with the most lines, and a hundred ordinary ones.
+set -eu
+
+job() { printf 'job %s\n when %s\n on %s\n run %s\n' "$1" "$2" "$3" "$1"; }
+
+{
+  printf 'year 2027\nhome New_York\nlimit 8\n'
+  printf 'server cloud\n zone UTC\nserver london\n zone London\n timer vixie\n'
+  job dense 'every minute' 'cloud, london'
+  job ragged 'every 61 minutes' cloud
+  echo ' limit 1440'
+  number=0
+  while [ $number -lt 100 ]; do
+    job "job$number" "on weekdays at $((number % 24)):$((10 + number / 2))" 'cloud, london'
+    number=$((number + 1))
+  done
+} > plan
+
+"$PROGRAM" plan "$(dirname "$0")/../example/zones.txt" --out tables
+grep -qxF '* * * * * dense' tables/london.cron
+test "$(grep -c ' ragged$' tables/cloud.cron)" = 1440
+test "$(grep -c '^# job' tables/london.cron)" = 100
+test "$(grep -c ' dense  *00:00 to' tables/calendar.txt)" = 365
