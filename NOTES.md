@@ -18,3 +18,28 @@
 4. No job takes more lines than my limit.
 5. A sentence that the program doesn't fully understand is refused, and then no file is written.
 6. The calendar shows the same runs that the tables start.
+
+## Other rules
+- An interval with no hours and no days counts on from the start of the year, so every gap is the same.
+  "Every 6 hours" therefore moves on the home clock in summer, and "every 6 hours from midnight" doesn't,
+  apart from on the day of the change.
+- Any other interval starts again each time that its hours begin, or at midnight. It has to be short
+  enough to come round twice in them.
+- "From 9am to 5pm" includes 5pm. Office hours leave out the closing minute.
+- "During office hours" also keeps a job to the office's days.
+- Hours that run past midnight belong to the day on which they begin. "Friday at midnight" is when
+  Friday begins.
+- A time needs a colon, "am" or "pm". With only a colon, it's on the 24-hour clock.
+- Runs of one job that fall in the same minute are one run, as with 2:15 and 2:45 when both are skipped.
+  Hours that are skipped altogether get one run, at the jump.
+- A month that has no 31st, or no fifth Friday, is passed over.
+- Months, "from … to" and "starting" narrow the days just before them. "And" adds more days.
+- "Except" leaves out whole days only.
+- A job that never runs in the year gets a warning and no lines.
+- Once a job needs guards, it's folded into as few lines as is easy, and each that needs a guard has one.
+- A zone's table that lists changes, but none in the stated year, is refused as another year's.
+- A Vixie server is refused if its clocks change by under 5 minutes, or by 3 hours or more.
+- A command is written as for the shell. The table escapes `%`, so `\%` in a command is refused. One of
+  over 999 bytes, with its guard, gets a warning.
+- Names of servers, jobs and zones may not differ only in case.
+- Each file is replaced whole. Other files in the folder are left, even a removed server's table.
