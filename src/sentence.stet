@@ -96,6 +96,12 @@ fn Clauses.take_clause(edit self, edit words: Words, link: Link, office: OfficeH
 // "Mondays and in March" are two groups of days, and "Mondays in March" is one.
 fn add_phrase(edit groups: List<Group>, phrase: Phrase, link: Link) {
   var group = groups.pop() else Group {}
+  if follows_a_date(group, phrase) {
+    fail Mistake {
+      message: "give each date its month, or put the days of every month before the dates",
+    }
+  }
+
   if begins_another(group, phrase, link) { groups.push(replace(edit group, Group {})) }
 
   match phrase {
@@ -105,6 +111,13 @@ fn add_phrase(edit groups: List<Group>, phrase: Phrase, link: Link) {
   }
 
   groups.push(group)
+}
+
+// In "December 24th and 25th", the last would otherwise be taken for the 25th of every month.
+fn follows_a_date(group: Group, phrase: Phrase) -> Bool {
+  :rules(rules) = phrase else return false
+  group.periods.any(period => period.is_one_day())
+    and rules.any(rule => rule is :monthly(:nth(_), weekdays) and weekdays.size == 7)
 }
 
 fn begins_another(group: Group, phrase: Phrase, link: Link) -> Bool {

@@ -92,6 +92,7 @@ test "exceptions" {
 test "unclear days are refused" {
   expect refusal(each("every Friday the 13th", "in March, every Monday", "in March on Mondays"))
     .starts_with("join days")
+  expect refusal("daily except December 24th and 25th").starts_with("give each date its month")
   expect refusal("every other Friday").starts_with("say when the count begins")
   expect refusal(each("monthly", "every month on Friday")).starts_with("say which day")
   expect refusal("hourly except Sundays from 2am to 4am").starts_with("only whole days")
