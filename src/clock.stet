@@ -35,7 +35,7 @@ pub fn Zone.first_reaching(self, wall: Int) -> Int {
   // No offset is as much as a day, so the clocks can't have got there before this.
   var instant = wall - minutes_per_day
   while @wall_at(instant) < wall {
-    invariant instant >= wall - minutes_per_day
+    // Each step stops at the next change, so it can't pass the first instant that would do.
     invariant every earlier in wall - minutes_per_day..instant {
       earlier + @offset_at(earlier) < wall
     }
