@@ -50,6 +50,14 @@ pub const zone_tables = """
     change 2027-10-31 02:00 to +00:00
   zone Kolkata
     offset +05:30
+  zone Sydney
+    offset +11:00
+    change 2027-04-04 03:00 to +10:00
+    change 2027-10-03 02:00 to +11:00
+  zone Los_Angeles
+    offset -08:00
+    change 2027-03-14 02:00 to -07:00
+    change 2027-11-07 02:00 to -08:00
   """
 
 pub const small_plan = """

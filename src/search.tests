@@ -28,6 +28,10 @@ test "shows that five lines won't do, though no six runs keep apart" {
   expect settled("at 9:00", :utc, 5) == "impossible"
 }
 
+test "takes no more lines for a higher limit" {
+  expect settled("at 9:00", :utc, each(6, 7, 40)).split(';').count() == 6
+}
+
 test "says so when it runs out of work, however high the limit" {
   expect settled("at 9:00", :utc, each(5, Int.max_value()), work: 100_000) == "unsettled"
 }

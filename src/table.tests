@@ -50,3 +50,29 @@ test "a table says which timer it's for, if that matters" {
 test "a job may have a limit of its own" {
   expect not table_of(small_plan.replace("limit 12", "limit 1") + "\n limit 12").contains("case")
 }
+
+// Returns a job's lines on a Vixie server, given how often it should run in the year.
+fn vixie_lines(zone: Str, when: Str, limit: Int, run_count: Int) -> List<Text> {
+  text_of_plan = "year 2027\nhome New_York\nlimit {limit}\nserver web\n zone {zone}\n timer vixie\n"
+    + "job poll\n when {when}\n on web\n run poll-forms"
+  expect plan.read(sources(text_of_plan)).jobs[0].runs.count() == run_count
+  table_of(text_of_plan).lines().filter(line => line.ends_with(" poll-forms")).map(line => "{line}")
+}
+
+test "a job that runs through a repeated hour gets a few plain lines, however much room it has" {
+  (zone, when, limit, run_count) = each(
+    ("London", "every 15 minutes on weekends", 100, 9984),
+    ("London", "every 30 minutes except on Mondays", 20, 15_024),
+    ("Sydney", "every 15 minutes on weekends", 20, 9984),
+    ("London", "hourly on weekends", 100, 2496),
+    ("London", "every 15 minutes on weekends", 8, 9984),
+  )
+  lines = vixie_lines(zone, when, limit, run_count)
+  expect lines.size <= min(limit, 12) and not lines.any(line => line.contains("case"))
+}
+
+test "a job whose day ends before the repeated one does keeps its guard, with no warning" {
+  expect vixie_lines("Los_Angeles", "every 15 minutes on weekends", 100, 9984)
+      .count(line => line.contains("case"))
+    == 1
+}
