@@ -44,3 +44,14 @@ fn plain_within(runs: Runs, ticks: [Tick], limit: Limit) -> Outcome {
 
   search.plain_lines(runs, ticks, limit)
 }
+
+// Room to spare never costs a job its plain lines, and the job doesn't spread out to fill it: it
+// keeps the very same lines, until there's room for the folded ones.
+pub proof fn more_room_is_harmless(runs: Runs, ticks: [Tick], limit: Limit, higher: Limit) {
+  require limit <= higher
+
+  claim if plain_within(runs, ticks, limit) is :found(lines) {
+    plain_within(runs, ticks, higher) is :found(roomy)
+      and (roomy == lines or plain.fold(runs, ticks) == roomy)
+  }
+}

@@ -98,3 +98,31 @@ test "any job fits exactly, with or without guards" (
       and not bound.is_hopeless(runs, ticks)
   }
 }
+
+const weekday_names: List<Text> = [
+  "Sundays", "Mondays", "Tuesdays", "Wednesdays", "Thursdays", "Fridays", "Saturdays",
+]
+
+// These run all day, so they often have runs in both passes of a repeated hour.
+test "with room to spare, any weekly job that plain lines can say folds into a few" (
+  home: Place,
+  server: Place,
+  days_off: [u8; 3],
+  pace: u8,
+) {
+  set_time_limit(120s)
+  interval = [60, 30, 20, 15, 10, 5][Int(pace) % 6]
+  except = days_off.map(day => weekday_names[Int(day) % 7]).join(" and ")
+  runs = runs_of("every {interval} minutes except on {except}", home)
+  ticks = timeline.ticks(home.year(), server.zone(), :vixie)
+  if plain.fold(runs, ticks) is some(lines) {
+    expect cron.are_exact(cron.unguarded(lines), ticks, runs)
+
+    // A Vixie timer's adjustments cost only a few lines more than a literal timer takes.
+    if plain.fold(runs, timeline.ticks(home.year(), server.zone())) is some(literal) {
+      expect lines.size <= literal.size + 4
+    }
+  } else {
+    expect bound.is_hopeless(runs, ticks)
+  }
+}

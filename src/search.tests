@@ -88,4 +88,8 @@ test "runs that some plain lines give are always found in as many" (
 
   :found(lines) = plain_lines(runs, ticks, count) else panic("the lines weren't found")
   expect lines.size <= count and cron.are_exact(cron.unguarded(lines), ticks, runs)
+
+  // Folding may take more lines, but a job with room to spare mustn't depend on the search.
+  expect plain.fold(runs, ticks) is some(folded)
+    and cron.are_exact(cron.unguarded(folded), ticks, runs)
 }
