@@ -88,6 +88,10 @@ fn with_free_minutes_filled(rows: [Row]) -> List<Row> {
   })
 }
 
+pub fn Block.meets_quiet(self, row: Row) -> Bool {
+  any hour in 0..24 { @hours.has(hour) and row.quiet[hour].meets(@minutes) }
+}
+
 // The days that a block's lines must match, and those that they mustn't. On any other day, the
 // block's times are all free.
 pub data Split { wanted: List<read Row> = [], unwanted: List<read Row> = [] }
@@ -96,7 +100,7 @@ pub fn Block.split(self, rows: [Row]) -> Split {
   var split = Split {}
   hours = @hours.list()
   for at, row in rows {
-    if hours.any(hour => row.quiet[hour].meets(@minutes)) {
+    if @meets_quiet(row) {
       split.unwanted.push(row)
     } else if hours.any(hour => row.runs[hour].meets(@minutes)) {
       // If the runs are another block's, matching them would start the job twice.

@@ -118,9 +118,9 @@ test "with room to spare, any weekly job that plain lines can say folds into a f
   if plain.fold(runs, ticks) is some(lines) {
     expect cron.are_exact(cron.unguarded(lines), ticks, runs)
 
-    // A Vixie timer's adjustments cost only a few lines more than a literal timer takes.
+    // A Vixie timer costs a line for the repeated day, and may split others at the skipped hour.
     if plain.fold(runs, timeline.ticks(home.year(), server.zone())) is some(literal) {
-      expect lines.size <= literal.size + 4
+      expect lines.size <= 2 * literal.size + 1
     }
   } else {
     expect bound.is_hopeless(runs, ticks)

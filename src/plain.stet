@@ -4,16 +4,27 @@ import ./cron { DateFields, Fields, star_if_full }
 import ./grid { Row }
 import ./mask { Mask }
 import ./schedule { Runs }
+import ./stars
 import ./timeline { Tick }
 
 // Returns none if it finds no way to say the runs in plain lines.
 pub fn fold(runs: Runs, ticks: [Tick]) -> List<Fields>? {
-  by_the_clock = fold_rows(grid.by_date(ticks, runs))
+  rows = grid.by_date(ticks, runs)
+  by_the_clock = fold_rows(rows)
   if not ticks.any(tick => tick.is_adjusted()) { return by_the_clock }
+  if with_fixed_lines(by_the_clock else [], runs, ticks) is some(lines) { return lines }
 
-  // On a Vixie timer only the lines with a star are sure to follow the clock, so the others' runs
-  // are folded again.
-  starred = (by_the_clock else []).filter(fields => not fields.is_fixed())
+  // That left a run in a second pass without a star, so the lines with stars are chosen first.
+  second_passes = runs.list().filter(at => ticks[at].is_repeat).map(at => ticks[at].shown)
+  stars.choices(second_passes, rows)
+    .filter_map(starred => with_fixed_lines(try lines_for(starred, rows), runs, ticks))
+    .min_by(lines => lines.size)
+}
+
+// On a Vixie timer only the lines with a star are sure to follow the clock, so those are kept, and
+// the rest of the runs are folded again.
+fn with_fixed_lines(by_the_clock: [Fields], runs: Runs, ticks: [Tick]) -> List<Fields>? {
+  starred = by_the_clock.filter(fields => not fields.is_fixed())
   var rest = Runs()
   for at in runs.iter() {
     if starred.all(fields => fields.fires(ticks[at]) == 0) { rest.add(at) }

@@ -58,3 +58,26 @@ test "a Vixie timer isn't left to make up a time that wasn't meant" {
   expect folded("at 2:15 and 2:45", :new_york, :new_york, :vixie)?.size == 3
   expect folded("at 1:30 on October 31", :utc, :london, :vixie) is none
 }
+
+test "on a Vixie timer, the day that repeats an hour gets a star for its hours" {
+  expect folded("hourly on weekends", :new_york, :london, :vixie) == [
+    "0 * * * 0",
+    "0 5,6,7,8,9,10,11,12,13,14,15,16,17,18,19,20,21,22,23 * * 6",
+    "0 0,1,2,3 * * 1",
+    "0 4 * 1,2,4,5,6,7,8,9,10,12 1",
+    "0 4 1,8,20,27,29 3 *",
+    "0 4 6,8,15,22,29 11 *",
+  ]
+}
+
+test "that day gets a star for its minutes, if the job doesn't run all day" {
+  // Two lines would do on a literal timer, one for each half of the hour.
+  when = "every minute from 1:00 to 2:29 in October; every minute from 4:30 to 4:59 in October"
+  expect folded(when, :london, :london)?.size == 2
+  expect folded(when, :london, :london, :vixie) is some([first, _, _]) and first == "* 1 * 10 *"
+}
+
+test "other days share that day's star where it saves lines" {
+  expect folded("every 10 minutes Friday to Monday", :new_york, :santiago, :vixie)?.size == 10
+  expect folded("hourly except December 25 and July 5", :new_york, :santiago, :vixie)?.size == 5
+}
