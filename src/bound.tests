@@ -26,3 +26,18 @@ test "which runs in a repeated hour are beyond plain lines" {
   expect hopeless("at 0:30 and 1:30", :vixie) and not hopeless("at 0:30 and 1:30", :literal)
   expect not hopeless(each("hourly", "every minute from 0:00 to 1:59"), :vixie)
 }
+
+test "two repeated hours can't have a star for the minutes of one and the hours of the other" {
+  ticks = timeline.ticks(Place.utc.year(), Place.troll.zone(), :vixie)
+  expect is_hopeless(
+    runs_of("hourly; every minute from 1:00 to 1:59; every minute from 23:00 to 23:59", :utc),
+    ticks,
+  )
+  expect not is_hopeless(runs_of("hourly; every minute from 23:00 to 23:59", :utc), ticks)
+}
+
+test "a time that comes at both ends of a server's year can only be told apart by its weekday" {
+  ticks = timeline.ticks(Place.utc.year(), Place.volgograd.zone(), each(Timer.all))
+  expect is_hopeless(runs_of("at 0:30 on January 1", :utc), ticks)
+  expect not is_hopeless(runs_of("at 0:30 on Fridays", :utc), ticks)
+}

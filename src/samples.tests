@@ -12,7 +12,7 @@ pub fn at(text: Str) -> Int {
   date.at(time_of_day).seconds() / 60
 }
 
-pub type Place = utc | new_york | london | kolkata | lord_howe | santiago | nuuk
+pub type Place = utc | new_york | london | kolkata | lord_howe | santiago | nuuk | troll | volgograd
 
 fn seasons(first_offset: Int, there: Str, other_offset: Int, back: Str) -> Zone {
   Zone {
@@ -24,7 +24,8 @@ fn seasons(first_offset: Int, there: Str, other_offset: Int, back: Str) -> Zone 
   }
 }
 
-// Lord Howe's clocks move by half an hour, and Santiago's and Nuuk's move at midnight.
+// Lord Howe's clocks move by half an hour, Troll's by two hours, and Santiago's and Nuuk's at
+// midnight. Volgograd's go forward for good, as they did in 2018.
 pub fn Place.zone(self) -> Zone {
   match self {
     :utc => Zone { first_offset: 0 }
@@ -34,6 +35,11 @@ pub fn Place.zone(self) -> Zone {
     :lord_howe => seasons(660, "2027-04-03 15:00", 630, "2027-10-02 15:30")
     :santiago => seasons(-180, "2027-04-04 03:00", -240, "2027-09-05 04:00")
     :nuuk => seasons(-120, "2027-03-28 01:00", -60, "2027-10-31 01:00")
+    :troll => seasons(0, "2027-03-28 01:00", 120, "2027-10-31 01:00")
+    :volgograd => Zone {
+      first_offset: 180,
+      changes: [Change { at: at("2027-10-30 23:00"), offset: 240 }],
+    }
   }
 }
 
