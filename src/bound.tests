@@ -1,3 +1,6 @@
+import ./clock
+import ./cron
+import ./plain
 import ./samples { Place, runs_of }
 import ./timeline { Timer }
 
@@ -40,4 +43,32 @@ test "a time that comes at both ends of a server's year can only be told apart b
   ticks = timeline.ticks(Place.utc.year(), Place.volgograd.zone(), each(Timer.all))
   expect is_hopeless(runs_of("at 0:30 on January 1", :utc), ticks)
   expect not is_hopeless(runs_of("at 0:30 on Fridays", :utc), ticks)
+}
+
+// Part of each day on a server's clock.
+type Patch = whole_hour(u8) | half_past(u8) | hourly(u8)
+
+fn Patch.has(self, shown: Reading) -> Bool {
+  match self {
+    :whole_hour(hour) => shown.hour == Int(hour) % 4
+    :half_past(hour) => shown.hour == Int(hour) % 4 and shown.minute == 30
+    :hourly(half) => shown.minute == Int(half) % 2 * 30
+  }
+}
+
+// So a job with room to spare is never left to the search. The year is three days, to be quick.
+test "runs around a repeated hour either fold, or are seen to be beyond plain lines" (
+  patches: [Patch; 3],
+  timer: Timer,
+) {
+  year = clock.Year { ..Place.utc.year(), start: samples.at("2027-10-29 12:20"), size: 3 * 1440 }
+  ticks = timeline.ticks(year, each(Place.london, :troll).zone(), timer)
+  var runs = Runs()
+  for at, tick in ticks {
+    if patches.any(patch => patch.has(tick.shown)) { runs.add(at) }
+  }
+
+  folded = plain.fold(runs, ticks)
+  expect is_hopeless(runs, ticks) == (folded is none)
+  if folded is some(lines) { expect cron.are_exact(cron.unguarded(lines), ticks, runs) }
 }

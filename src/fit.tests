@@ -96,6 +96,8 @@ test "any job fits exactly, with or without guards" (
     expect cron.are_exact(cron.unguarded(lines), ticks, runs)
     expect bound.loners(runs, ticks, lines.size).size <= lines.size
       and not bound.is_hopeless(runs, ticks)
+  } else {
+    expect bound.is_hopeless(runs, ticks)
   }
 }
 
