@@ -6,24 +6,26 @@ import ./mask { Mask }
 import ./schedule { Runs }
 import ./timeline { Reading, Tick }
 
-// Returns true if some run in a repeated hour is beyond any plain line.
+// Returns true if no number of plain lines will do.
 pub fn is_hopeless(runs: Runs, ticks: [Tick]) -> Bool {
-  rows = grid.by_date(ticks, runs)
-  if not ticks.any(tick => tick.is_adjusted()) { return rows.any(row => row.contradicts_itself()) }
+  // A time may be shown again in a repeated hour, or at the other end of the year.
+  quiet = QuietDays.new(grid.for_any_line(ticks, runs))
+  run_ticks = runs.list().map(at => ticks[at]).filter(tick => tick.made_up.is_empty())
+  if run_ticks.any(tick => not quiet.can_share(tick.shown, tick.shown)) { return true }
 
-  // A Vixie timer needs a star for a second pass, which brings in every hour or every minute.
-  for at in runs.iter() {
-    if not ticks[at].is_repeat { continue }
+  second_passes = run_ticks.filter(tick => tick.is_repeat).map(tick => tick.shown)
+  not second_passes.is_empty()
+    and grid.by_date(ticks, runs).any(row => stars_clash(row, second_passes))
+}
 
-    shown = ticks[at].shown
-    row = rows.first_where(row => row.date == shown.date) else panic("each tick has a row")
-    if row.quiet.any(minutes => minutes.has(shown.minute))
-        and not row.quiet[shown.hour].is_empty() {
-      return true
-    }
-  }
-
-  false
+// A Vixie timer needs a star for a second pass, which brings in every hour or every minute. If one
+// run can only have the star for its minutes, and one only for its hours, their lines would cross.
+// They may be the same run, which then can't have either.
+fn stars_clash(row: grid.Row, second_passes: [Reading]) -> Bool {
+  due = second_passes.filter(shown => shown.date == row.date)
+  whole_hours = due.filter(shown => row.quiet.any(minutes => minutes.has(shown.minute)))
+  all_day = due.filter(shown => not row.quiet[shown.hour].is_empty())
+  whole_hours.any(a => all_day.any(b => row.runs[a.hour].has(b.minute)))
 }
 
 const tries = 30_000
