@@ -31,8 +31,8 @@ fn stars_clash(row: grid.Row, second_passes: [Reading]) -> Bool {
 const tries = 30_000
 
 // Looks for runs of which no two can share a plain line, so that each needs its own. Returns their
-// positions in the year, and stops once it has more than `enough`.
-pub fn loners(runs: Runs, ticks: [Tick], enough: Int) -> List<Size> {
+// positions in the year.
+pub fn loners(runs: Runs, ticks: [Tick]) -> List<Size> {
   quiet = QuietDays.new(grid.for_any_line(ticks, runs))
   candidates = runs.list().filter(at => ticks[at].made_up.is_empty())
   var found = List<Size>(), rng = random.new(1)
@@ -46,7 +46,6 @@ pub fn loners(runs: Runs, ticks: [Tick], enough: Int) -> List<Size> {
     // A swap gains nothing by itself, but may make room for another.
     found.retain(at => not partners.has(at))
     found.push(candidate)
-    if found.size > enough { break }
   }
 
   found

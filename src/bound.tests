@@ -5,7 +5,7 @@ import ./samples { Place, runs_of }
 import ./timeline { Timer }
 
 fn at_least(when: Str, home: Place, server: Place, timer: Timer = :literal) -> Int {
-  loners(runs_of(when, home), timeline.ticks(home.year(), server.zone(), timer), 100).size
+  loners(runs_of(when, home), timeline.ticks(home.year(), server.zone(), timer)).size
 }
 
 fn hopeless(when: Str, timer: Timer) -> Bool {

@@ -24,6 +24,11 @@ pub fn lines_for(runs: Runs, ticks: [Tick], limit: Limit) -> Fit {
     plain_within(runs, ticks, limit) == if result.is_unsettled { :unsettled } else { :impossible }
   }
 
+  // Plain lines that were found are used.
+  claim if plain_within(runs, ticks, limit) is :found(found) {
+    succeeds and result.lines == cron.unguarded(found)
+  }
+
   outcome = plain_within(runs, ticks, limit)
   lines = match outcome {
     :found(all_fields) => cron.unguarded(all_fields)
@@ -50,8 +55,8 @@ fn plain_within(runs: Runs, ticks: [Tick], limit: Limit) -> Outcome {
 pub proof fn more_room_is_harmless(runs: Runs, ticks: [Tick], limit: Limit, higher: Limit) {
   require limit <= higher
 
-  claim if plain_within(runs, ticks, limit) is :found(lines) {
-    plain_within(runs, ticks, higher) is :found(roomy)
-      and (roomy == lines or plain.fold(runs, ticks) == roomy)
+  claim if plain_within(runs, ticks, limit) returns :found(lines)
+      and plain_within(runs, ticks, higher) returns outcome {
+    outcome is :found(roomy) and (roomy == lines or plain.fold(runs, ticks) == roomy)
   }
 }

@@ -94,8 +94,7 @@ test "any job fits exactly, with or without guards" (
   expect cron.are_exact(guarded.fold(runs, ticks), ticks, runs)
   if plain.fold(runs, ticks) is some(lines) {
     expect cron.are_exact(cron.unguarded(lines), ticks, runs)
-    expect bound.loners(runs, ticks, lines.size).size <= lines.size
-      and not bound.is_hopeless(runs, ticks)
+    expect bound.loners(runs, ticks).size <= lines.size and not bound.is_hopeless(runs, ticks)
   } else {
     expect bound.is_hopeless(runs, ticks)
   }

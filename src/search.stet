@@ -19,22 +19,64 @@ pub const usual_work = 150_000_000
 
 const corrections_per_round = 120
 
+// Tries the fewest lines that might do, then one more, and so on. The limit only says when to stop,
+// since a solver that's given spare lines is slower, and uses them all.
 pub fn plain_lines(runs: Runs, ticks: [Tick], limit: Int, work: Int = usual_work) -> Outcome {
+  claim if result is :found(lines) { lines.size <= limit }
+
+  // The lines come from a count that doesn't depend on the limit, and any limit that reaches it
+  // will do.
+  spec fewest = bound.loners(runs, ticks).size
+  claim if result is :found(_) {
+    any count in fewest..=limit { ends_at(count, runs, ticks, work) }
+  }
+
+  claim every count in fewest..=limit {
+    if ends_at(count, runs, ticks, work) { result == attempt(count, runs, ticks, work) }
+  }
+
   if bound.is_hopeless(runs, ticks) { return :impossible }
 
-  loners = bound.loners(runs, ticks, limit)
-  if loners.size > limit { return :impossible }
+  loners = bound.loners(runs, ticks)
+  var outcome: Outcome = :impossible
+  for line_count in loners.size..=limit {
+    invariant outcome == attempt(line_count - 1, runs, ticks, work) and outcome is not :found(_)
+    invariant every count in loners.size..line_count { not is_final_at(count, runs, ticks, work) }
 
-  // The fewest that might do is the quickest to try, as well as the best answer.
-  outcome = solve(runs, ticks, loners, loners.size, work)
-  if outcome is :found(_) or loners.size == limit {
-    outcome
-  } else {
-    solve(runs, ticks, loners, limit, work)
+    with_one_fewer = outcome
+    outcome = solve(runs, ticks, loners, line_count, work)
+    if is_final(outcome, with_one_fewer) { break }
   }
+
+  outcome
+}
+
+// One more line sometimes helps a solver that gave up, but more than that seldom does.
+fn is_final(outcome: Outcome, with_one_fewer: Outcome) -> Bool {
+  outcome is :found(_) or (outcome is :unsettled and with_one_fewer is :unsettled)
+}
+
+// A search with no limit would end once it had tried this many lines.
+spec fn ends_at(count: Int, runs: Runs, ticks: [Tick], work: Int) -> Bool {
+  not bound.is_hopeless(runs, ticks)
+    and is_final_at(count, runs, ticks, work)
+    and every fewer in bound.loners(runs, ticks).size..count {
+      not is_final_at(fewer, runs, ticks, work)
+    }
+}
+
+spec fn is_final_at(count: Int, runs: Runs, ticks: [Tick], work: Int) -> Bool {
+  is_final(attempt(count, runs, ticks, work), attempt(count - 1, runs, ticks, work))
+}
+
+spec fn attempt(count: Int, runs: Runs, ticks: [Tick], work: Int) -> Outcome {
+  loners = bound.loners(runs, ticks)
+  if count < loners.size { :impossible } else { solve(runs, ticks, loners, count, work) }
 }
 
 fn solve(runs: Runs, ticks: [Tick], loners: [Size], line_count: Int, work: Int) -> Outcome {
+  claim if result is :found(lines) { lines.size <= max(line_count, 0) }
+
   minute_twins = twins(runs, ticks, is_hours: false)
   hour_twins = twins(runs, ticks, is_hours: true)
   var puzzle = Puzzle { solver: Solver(work) }, rng = random.new(1)

@@ -29,3 +29,10 @@ example=$(dirname "$0")/../example
 test ! -s err
 test "$(ls tables | tr '\n' ' ')" = 'calendar.txt cloud.cron london.cron pune.cron '
 test "$(grep -c 'esac; sync-donors$' tables/london.cron)" = 4
+
+# This job needs 10 plain lines and folds into 12. A solver that's given 11 gives up.
+sed -e 's/^home UTC/home New_York/' -e 's/^limit 6/limit 11/' -e 's/zone UTC/zone Kolkata/' \
+  -e 's/every day at 2:30am/every 30 minutes except on Mondays/' plan > tight
+"$PROGRAM" tight "$example/zones.txt" --out tables 2> err
+test ! -s err
+test "$(grep -c '^[0-9,* ]* backup$' tables/cloud.cron)" = 10
