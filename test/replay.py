@@ -72,6 +72,11 @@ JOBS = {
         12, 0, lambda date: date.toordinal() - datetime.date(2027, 1, 8).toordinal() in range(0, 365, 2)
     ),
     "every 20 minutes": list(YEAR[::20]),
+    "hourly on weekends": [
+        at
+        for at, wall in zip(YEAR, walls("New_York"))
+        if wall % 60 == 0 and not is_weekday(date_of(wall // 1440))
+    ],
 }
 # These fall in or beside an hour that some server skips or repeats.
 for hour in [1, 2, 11, 12, 20, 21]:
@@ -188,6 +193,8 @@ if subprocess.run(["date", "-f", "-"], input=b"@0", capture_output=True).returnc
 compile_plan(1000)
 roomy = check_tables(1000)
 check_calendar()
+for zone in ["New_York", "London", "Sydney"]:
+    assert roomy[zone, "vixie", "hourly on weekends"] in range(1, 13), zone
 
 compile_plan(8)
 tight = check_tables(8)
