@@ -14,18 +14,22 @@ pub fn is_hopeless(runs: Runs, ticks: [Tick]) -> Bool {
   if run_ticks.any(tick => not quiet.can_share(tick.shown, tick.shown)) { return true }
 
   second_passes = run_ticks.filter(tick => tick.is_repeat).map(tick => tick.shown)
-  not second_passes.is_empty()
-    and grid.by_date(ticks, runs).any(row => stars_clash(row, second_passes))
+  not second_passes.is_empty() and stars_clash(second_passes, grid.by_date(ticks, runs))
 }
 
 // A Vixie timer needs a star for a second pass, which brings in every hour or every minute. If one
 // run can only have the star for its minutes, and one only for its hours, their lines would cross.
 // They may be the same run, which then can't have either.
-fn stars_clash(row: grid.Row, second_passes: [Reading]) -> Bool {
-  due = second_passes.filter(shown => shown.date == row.date)
-  whole_hours = due.filter(shown => row.quiet.any(minutes => minutes.has(shown.minute)))
-  all_day = due.filter(shown => not row.quiet[shown.hour].is_empty())
-  whole_hours.any(a => all_day.any(b => row.runs[a.hour].has(b.minute)))
+fn stars_clash(second_passes: [Reading], rows: [grid.Row]) -> Bool {
+  quiet = QuietDays.new(rows)
+  all_hours = List.filled_by(24, hour => hour)
+  all_minutes = List.filled_by(60, minute => minute)
+  whole_hours = second_passes.filter(run => not quiet.can_match([run], all_hours, [run.minute]))
+  all_day = second_passes.filter(run => not quiet.can_match([run], [run.hour], all_minutes))
+  whole_hours.any(a => {
+    row = rows.first_where(row => row.date == a.date) else panic("each tick has a row")
+    all_day.any(b => b.date == a.date and row.runs[a.hour].has(b.minute))
+  })
 }
 
 const tries = 30_000
@@ -75,19 +79,23 @@ fn QuietDays.new(rows: [grid.Row]) -> QuietDays {
   QuietDays { cells }
 }
 
-// A line with both runs has both their months, hours and minutes, in every combination. It also has
-// each run's day or weekday.
 fn QuietDays.can_share(self, a: Reading, b: Reading) -> Bool {
+  @can_match([a, b], [a.hour, b.hour], [a.minute, b.minute])
+}
+
+// A line with these runs has all their months, and its hours and minutes, in every combination. It
+// also has each run's day or weekday.
+fn QuietDays.can_match(self, runs: [Reading], hours: [Int], minutes: [Int]) -> Bool {
   var days = Mask {}, weekdays = Mask {}
-  for month in [a.date.month, b.date.month] {
-    for hour in [a.hour, b.hour] {
-      for minute in [a.minute, b.minute] {
-        off = @cells[cell(month, hour, minute)]
+  for run in runs {
+    for hour in hours {
+      for minute in minutes {
+        off = @cells[cell(run.date.month, hour, minute)]
         days = days.union(off.days)
         weekdays = weekdays.union(off.weekdays)
       }
     }
   }
 
-  [a, b].all(run => not days.has(run.date.day) or not weekdays.has(run.weekday))
+  runs.all(run => not days.has(run.date.day) or not weekdays.has(run.weekday))
 }

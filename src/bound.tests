@@ -45,6 +45,14 @@ test "a time that comes at both ends of a server's year can only be told apart b
   expect not is_hopeless(runs_of("at 0:30 on Fridays", :utc), ticks)
 }
 
+test "a star on the year's last day also matches the same date a year earlier" {
+  change = clock.Change { at: samples.at("2027-12-31 15:00"), offset: 0 }
+  ticks =
+    timeline.ticks(Place.kolkata.year(), clock.Zone { first_offset: 60, changes: [change] }, :vixie)
+  expect is_hopeless(runs_of("hourly on December 30 and December 31", :kolkata), ticks)
+  expect not is_hopeless(runs_of("hourly on Fridays and Saturdays", :kolkata), ticks)
+}
+
 // Part of each day on a server's clock.
 type Patch = whole_hour(u8) | half_past(u8) | hourly(u8)
 
