@@ -35,6 +35,8 @@ None.
 - Months, "from … to" and "starting" narrow the days just before them. "And" adds more days.
 - "Except" leaves out whole days only.
 - A job that never runs in the year gets a warning and no lines.
+- A job gets its folded lines whenever they fit. Otherwise it gets the fewest that the search finds,
+  however many more the limit allows.
 - Once a job needs guards, it's folded into as few lines as is easy, and each that needs a guard has one.
 - A zone's table that lists changes, but none in the stated year, is refused as another year's.
 - A Vixie server is refused if its clocks change by under 5 minutes, or by 3 hours or more.

@@ -59,13 +59,20 @@ A time that your clocks skip runs as they jump, and one that they repeat runs th
 interval counts real minutes. NOTES.md has the finer rules.
 
 ## Guards
-The fields hold only `*` and lists of numbers. If no such lines can say a job within its limit, it
-gets fewer, broader lines, with a little shell that checks the date first:
+The fields hold only `*` and lists of numbers. A job's runs are first *folded* into such plain lines,
+which is quick and tidy, though not always the fewest. If those are over its limit, a search looks for
+fewer. If no plain lines can say a job within its limit, it gets fewer, broader lines, with a little
+shell that checks the date first:
 
     0 5 * 1,2 5 case $(date +\%F) in 2027-01-29|2027-02-26) ;; *) exit 0;; esac; make-report
 
 On the night of a server's own clock change, a guard may check the offset or the hour too. If a job
 is over its limit even with guards, it's refused, with the number of lines that it would take.
+
+The search can give up, usually after 10 to 30 seconds. The job then gets guards, and you get a warning
+that they may be needless. That can only happen when folding has found no plain lines within the limit,
+so raising the limit to the folded number ends it. For a tangled job, that number may be twice the
+fewest lines that would do, or more. To see it, try a very high limit.
 
 ## How sure this is
 **Checked on every run.** Each job's lines are tried against every minute of the year, and have to
@@ -75,13 +82,14 @@ passing that check. It rests on the program's model of timers and guards, which 
 **Proved.**
 - The lines chosen for a job are within its limit.
 - They have a guard only if the search for plain lines said that there are none, or gave up.
+- If folding or the search finds plain lines at one limit, the job gets plain lines at every higher
+  limit too. They're the very same lines, or else the folded ones.
 - On a date when a job is due, each of its times of day becomes one instant, when the home clock
   reaches that time, whatever the clocks do. Choosing the dates and gathering the runs is only tested.
 - No file is saved unless the whole plan has compiled.
 
 **Only tested.** Reading plans and sentences, the text of the tables and the calendar, and that the
-search is right when it says that there are no plain lines. test/replay.py replays a year of tables on
-ten servers against a separate model, with the real shell and `date`. No real cron daemon was run.
-
-The search can give up, after 10 or 20 seconds, when a limit is just under what a tangled job needs.
-The job then gets guards, and you get a warning that they may be needless.
+search is right when it says that there are no plain lines. So is that folded lines are few, and that
+a job either folds or is seen at once to be beyond any plain lines. test/replay.py replays a year of
+tables on ten servers against a separate model, with the real shell and `date`. No real cron daemon was
+run.
