@@ -17,6 +17,8 @@ None.
 - The year is mine: from New Year to New Year on the home clock, wherever the server is.
 - A server whose clocks change has to say which kind of timer it has, since a wrong guess would run a
   job twice or never.
+- Every timer is taken to fire a line that lists both days and weekdays when either one matches. The
+  plan can't say otherwise, and a timer that needs both would miss runs.
 - A job that no number of plain lines can say counts as exceeding the limit, and gets a guard. For
   example, five fields can't tell the two passes of a repeated hour apart.
 - An interval with no hours and no days counts on from the start of the year, so every gap is the same.

@@ -74,6 +74,13 @@ that they may be needless. That can only happen when folding has found no plain 
 so raising the limit to the folded number ends it. For a tangled job, that number may be twice the
 fewest lines that would do, or more. To see it, try a very high limit.
 
+## What a server has to do
+- **Take either a day or a weekday as enough.** Many lines list both, and `0 9 1 * 1` has to fire on
+  the 1st and on every Monday. POSIX asks that of cron, and `man 5 crontab` says so on Linux. A timer
+  that wants both at once would miss runs, so don't give it these tables.
+- Count Sunday as weekday 0, and read `\%` in a command as `%`.
+- Run a command with a POSIX shell, whose `date` is in the same zone as the timer.
+
 ## How sure this is
 **Checked on every run.** Each job's lines are tried against every minute of the year, and have to
 start it once at each expanded run and never otherwise. It's proved that no lines are chosen without

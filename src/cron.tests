@@ -16,6 +16,13 @@ test "a line is written as five lists" {
   expect line.text() == "0 9 * 1,12 1,2,3,4,5"
 }
 
+test "a line with both days and weekdays fires when either matches" {
+  dates = DateFields { days: list([1]), months: list([1]), weekdays: list([1]) }
+  line = Line { fields: Fields { ..daily(9, 0).fields, dates } }
+  fired = timeline.ticks(Place.utc.year(), Place.utc.zone()).filter(tick => line.starts(tick) > 0)
+  expect fired.map(tick => tick.shown.date.day) == [1, 4, 11, 18, 25]
+}
+
 test "the check refuses a missing run, an extra one and a double one" {
   ticks = timeline.ticks(Place.utc.year(), Place.kolkata.zone())
   runs = runs_of("at 9:00", :utc)
