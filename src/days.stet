@@ -5,7 +5,11 @@ pub type Weekday = sunday | monday | tuesday | wednesday | thursday | friday | s
 
 pub const working_week: List<Weekday> = [:monday, :tuesday, :wednesday, :thursday, :friday]
 
-pub fn weekday_of(date: Date) -> Weekday { Weekday.all[date.weekday() % 7] }
+pub fn weekday_of(date: Date) -> Weekday {
+  claim result == weekday_on(date.day_number())
+
+  Weekday.all[date.weekday() % 7]
+}
 
 pub type Position = nth(time.Day) | last
 
@@ -31,6 +35,8 @@ pub data Group { rules: List<Rule> = [], periods: List<Period> = [], start: Date
 pub data Days { included: List<Group> = [], excluded: List<Group> = [] }
 
 pub fn Days.has(self, date: Date) -> Bool {
+  claim result == @names(date)
+
   // An exception always wins.
   claim if @excluded.any(group => group.has(date)) { not result }
 
@@ -41,6 +47,8 @@ pub fn Days.has(self, date: Date) -> Bool {
 pub fn Days.is_unrestricted(self) -> Bool { @included.is_empty() and @excluded.is_empty() }
 
 fn Group.has(self, date: Date) -> Bool {
+  claim result == @names(date)
+
   if @start is some(start) and date.is_before(start) { return false }
 
   is_in_period = @periods.is_empty() or @periods.any(period => period.has(date))
@@ -55,6 +63,8 @@ pub fn Period.is_one_day(self) -> Bool {
 }
 
 fn Period.has(self, date: Date) -> Bool {
+  claim result == @names(date)
+
   day: MonthAndDay = (date.month, date.day)
   match self {
     :yearly(first, last) if first <= last => first <= day <= last
@@ -64,23 +74,151 @@ fn Period.has(self, date: Date) -> Bool {
 }
 
 fn Rule.has(self, date: Date, start: Date?) -> Bool {
+  claim result == @names(date, start)
+
   match self {
     :weekly(weekdays) => weekdays.has(weekday_of(date))
-    :monthly(position, weekdays) => date_in_month(date.year_month(), position, weekdays) == date
+    :monthly(position, weekdays) => is_at(date, position, weekdays)
     :every_nth_day(stride, weekday) => {
       from = start else panic("a sentence that counts days has to say when it starts")
       wait = if weekday is some(first) { (Int(first) - from.weekday()).floor_mod(7) } else { 0 }
+      prove if weekday is some(wanted) {
+        every first in from.day_number()..from.day_number() + 7 {
+          (weekday_on(first) == wanted) == (first == from.day_number() + wait)
+        }
+      }
+
+      prove if weekday is some(wanted) { weekday_on(from.day_number() + wait) == wanted }
+
       passed = time.days_between(from, date) - wait
       passed >= 0 and passed % stride == 0
     }
   }
 }
 
-// Returns none if the month has no such day, as with a fifth Friday or the 31st.
-fn date_in_month(month: time.YearMonth, position: Position, weekdays: [Weekday]) -> Date? {
-  dates = month.first_day().through(month.last_day()).filter(date => weekdays.has(weekday_of(date)))
+// A month may have no such day, as with a fifth Friday or the 31st.
+fn is_at(date: Date, position: Position, weekdays: [Weekday]) -> Bool {
+  claim result == is_placed(date, position, weekdays)
+
+  if not weekdays.has(weekday_of(date)) { return false }
+
+  month = date.year_month()
+  proof first_day_apart(weekdays, date.day_number(), month.last_day().day_number() + 1)
   match position {
-    :nth(number) => dates.get(number - 1)
-    :last => dates.last()
+    :nth(number) => count_on(weekdays, month.first_day(), date) == number
+    :last => count_on(weekdays, date, month.last_day()) == 1
   }
+}
+
+fn count_on(weekdays: [Weekday], first: Date, last: Date) -> Size {
+  claim result == days_on(weekdays, first.day_number(), last.day_number() + 1)
+
+  dates = first.through(last)
+  prove every n in 0..=dates.size {
+    dates[..n].count(date => weekdays.has(weekday_of(date)))
+      == days_on(weekdays, first.day_number(), first.day_number() + n)
+  }
+
+  dates.count(date => weekdays.has(weekday_of(date)))
+}
+
+// The rest says what the words mean, for the claims above. It shares no code with them.
+
+pub spec fn Days.names(self, date: Date) -> Bool {
+  (@included.size == 0 or any group in @included { group.names(date) })
+    and every group in @excluded { not group.names(date) }
+}
+
+spec fn Group.names(self, date: Date) -> Bool {
+  (if @start is some(start) { start.day_number() <= date.day_number() })
+    and (@periods.size == 0 or any period in @periods { period.names(date) })
+    and (@rules.size == 0 or any rule in @rules { rule.names(date, @start) })
+}
+
+spec fn Period.names(self, date: Date) -> Bool {
+  match self {
+    :yearly(first, last) => {
+      steps_between(first, (date.month, date.day)) <= steps_between(first, last)
+    }
+    :dated(first, last) => first.day_number() <= date.day_number() <= last.day_number()
+  }
+}
+
+// Counts forward, and round past New Year, on a calendar in which every month has 31 days.
+spec fn steps_between(from: MonthAndDay, to: MonthAndDay) -> Int {
+  ((to.0 - from.0) * 31 + to.1 - from.1).floor_mod(12 * 31)
+}
+
+spec fn Rule.names(self, date: Date, start: Date?) -> Bool {
+  day = date.day_number()
+  match self {
+    :weekly(weekdays) => weekdays.has(weekday_on(day))
+    :monthly(position, weekdays) => is_placed(date, position, weekdays)
+    :every_nth_day(stride, weekday) => {
+      from = start?.day_number() else return false
+      any first in from..from + 7 {
+        (if weekday is some(wanted) { weekday_on(first) == wanted } else { first == from })
+          and first <= day
+          and (day - first) % stride == 0
+      }
+    }
+  }
+}
+
+// The date falls on one of the weekdays, and has the right number of such days before or after it.
+spec fn is_placed(date: Date, position: Position, weekdays: [Weekday]) -> Bool {
+  day = date.day_number()
+  first = day - date.day + 1
+  end = first + time.days_in_month(date.year, date.month)
+  weekdays.has(weekday_on(day)) and match position {
+    :nth(number) => days_on(weekdays, first, day) == number - 1
+    :last => days_on(weekdays, day + 1, end) == 0
+  }
+}
+
+// Counts the days from `first` up to `end` that fall on these weekdays.
+spec fn days_on(weekdays: [Weekday], first: Int, end: Int) -> Int {
+  claim result >= 0
+  decreases end - first
+
+  if end <= first { return 0 }
+
+  days_on(weekdays, first, end - 1) + Int(weekdays.has(weekday_on(end - 1)))
+}
+
+// Day 0, which is January 1, 1970, was a Thursday.
+spec fn weekday_on(day: Int) -> Weekday { Weekday.all[(day + Int(Weekday.thursday)).floor_mod(7)] }
+
+// The usual positions, as a person would find them on a wall calendar.
+pub proof fn positions_are_as_on_a_calendar(date: Date, weekday: Weekday, number: time.Day) {
+  spec falls_on_it = weekday_on(date.day_number()) == weekday
+  spec month_size = time.days_in_month(date.year, date.month)
+
+  claim is_placed(date, :last, [weekday]) == (falls_on_it and date.day + 7 > month_size)
+  claim is_placed(date, :nth(number), [weekday]) == (falls_on_it and date.day.ceil_div(7) == number)
+  claim is_placed(date, :last, Weekday.all) == (date.day == month_size)
+  claim is_placed(date, :nth(number), Weekday.all) == (date.day == number)
+
+  day = date.day_number()
+  one_in_seven(weekday, day - date.day + 1, day)
+  one_in_seven(weekday, day + 1, day - date.day + 1 + month_size)
+  all_are_counted(day - date.day + 1, day)
+  all_are_counted(day + 1, day - date.day + 1 + month_size)
+}
+
+proof fn first_day_apart(weekdays: [Weekday], first: Int, end: Int) {
+  require first < end
+  claim days_on(weekdays, first, end)
+    == Int(weekdays.has(weekday_on(first))) + days_on(weekdays, first + 1, end)
+}
+
+proof fn one_in_seven(weekday: Weekday, first: Int, end: Int) {
+  require first <= end
+  claim days_on([weekday], first, end)
+    == (end + 10 - Int(weekday)).floor_div(7) - (first + 10 - Int(weekday)).floor_div(7)
+}
+
+proof fn all_are_counted(first: Int, end: Int) {
+  require first <= end
+  claim days_on(Weekday.all, first, end) == end - first
 }
