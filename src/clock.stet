@@ -20,6 +20,8 @@ pub data Zone { first_offset: Offset, changes: List<Change> = [] }
   where every later in 1..changes.size { changes[later - 1].at < changes[later].at }
 
 pub fn Zone.offset_at(self, instant: Int) -> Offset {
+  claim result == @offset_then(instant)
+
   @changes.last_where(change => change.at <= instant)?.offset else @first_offset
 }
 
@@ -31,6 +33,7 @@ pub fn Zone.first_reaching(self, wall: Int) -> Int {
   claim result + @offset_at(result) >= wall
   claim every earlier in wall - minutes_per_day..result { earlier + @offset_at(earlier) < wall }
   claim result > wall - minutes_per_day
+  claim result == @reaches(wall)
 
   // No offset is as much as a day, so the clocks can't have got there before this.
   var instant = wall - minutes_per_day
@@ -52,6 +55,8 @@ pub fn Zone.first_reaching(self, wall: Int) -> Int {
 pub data Year { number: YearNumber, home: Zone, start: Int, size: Size }
 
 pub fn Year.new(number: YearNumber, home: Zone) -> Year {
+  claim result.number == number and result.home == home and result.is_whole()
+
   start = home.first_reaching(midnight(Date { year: number, month: 1, day: 1 }))
   end = home.first_reaching(midnight(Date { year: number + 1, month: 1, day: 1 }))
   Year { number, home, start, size: end - start }
@@ -75,3 +80,52 @@ pub fn time_text(wall: Int) -> Text {
 }
 
 pub fn wall_text(wall: Int) -> Text { "{date_of(wall)} {time_text(wall)}" }
+
+// The rest says what clocks do, for claims.
+
+// The offset that the latest change so far has left.
+pub spec fn Zone.offset_then(self, instant: Int) -> Int {
+  claim -minutes_per_day < result < minutes_per_day
+
+  @changes.last_where(change => change.at <= instant)?.offset else @first_offset
+}
+
+pub spec fn Zone.shows(self, instant: Int) -> Int { instant + @offset_then(instant) }
+
+// When someone who watched the clocks would first see `wall`, or a later time.
+pub spec fn Zone.reaches(self, wall: Int) -> Int {
+  opaque
+
+  claim wall - minutes_per_day < result < wall + minutes_per_day and @shows(result) >= wall
+  claim every earlier in wall - minutes_per_day..result { @shows(earlier) < wall }
+
+  @watched_from(wall - minutes_per_day, wall)
+}
+
+spec fn Zone.watched_from(self, instant: Int, wall: Int) -> Int {
+  claim instant <= result <= max(instant, wall + minutes_per_day - 1) and @shows(result) >= wall
+  claim every earlier in instant..result { @shows(earlier) < wall }
+  decreases wall + minutes_per_day - instant
+
+  if @shows(instant) >= wall { instant } else { @watched_from(instant + 1, wall) }
+}
+
+// The clocks never reach a later time first, and if they jump past two times, they reach both then.
+pub proof fn times_are_reached_in_order(zone: Zone, wall: Int, later: Int) {
+  require wall <= later
+
+  claim zone.reaches(wall) <= zone.reaches(later)
+  claim if zone.shows(zone.reaches(wall)) >= later { zone.reaches(wall) == zone.reaches(later) }
+}
+
+pub spec fn new_year(number: Int) -> Date {
+  require 1970 <= number <= 9999
+
+  Date { year: number, month: 1, day: 1 }
+}
+
+// It runs from New Year to New Year on the home clock.
+pub spec fn Year.is_whole(self) -> Bool {
+  @start == @home.reaches(new_year(@number).day_number() * minutes_per_day)
+    and @start + @size == @home.reaches(new_year(@number + 1).day_number() * minutes_per_day)
+}

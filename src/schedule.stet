@@ -24,24 +24,63 @@ pub data Schedule { times: Times, days: Days = Days {}, office_days: Days = Days
 pub type Runs = BitSet
 
 pub fn expand(schedules: [Schedule], year: Year) -> Runs {
+  claim are_meant(result, schedules, year)
+
   var runs = BitSet()
 
   // The night of last New Year's Eve may reach into this year.
   eve = Date { year: year.number - 1, month: 12, day: 31 }
-  for date in eve.through(Date { year: year.number, month: 12, day: 31 }) {
-    for schedule in schedules {
-      if not schedule.days.has(date) or not schedule.office_days.has(date) { continue }
-
-      for instant in schedule.times.instants_on(date, year) {
-        if year.has(instant) { runs.add(instant - year.start) }
-      }
+  dates = eve.through(Date { year: year.number, month: 12, day: 31 })
+  for done, date in dates {
+    invariant every minute: Int {
+      runs.has(minute)
+        == (0 <= minute < year.size and any earlier in dates[..done] {
+          any schedule in schedules { schedule.means(year.start + minute, earlier, year) }
+        })
     }
+
+    add_runs(edit runs, schedules, date, year)
   }
 
   runs
 }
 
+fn add_runs(edit runs: Runs, schedules: [Schedule], date: Date, year: Year) {
+  claim every minute: Int {
+    runs.has(minute)
+      == ((old runs).has(minute)
+        or 0 <= minute < year.size
+          and any schedule in schedules { schedule.means(year.start + minute, date, year) })
+  }
+
+  for done, schedule in schedules {
+    invariant every minute: Int {
+      runs.has(minute)
+        == ((old runs).has(minute)
+          or 0 <= minute < year.size
+            and any earlier in schedules[..done] { earlier.means(year.start + minute, date, year) })
+    }
+
+    if not schedule.days.has(date) or not schedule.office_days.has(date) { continue }
+
+    add_instants(edit runs, schedule.times.instants_on(date, year), year)
+  }
+}
+
+fn add_instants(edit runs: Runs, instants: [Int], year: Year) {
+  claim every minute: Int {
+    runs.has(minute)
+      == ((old runs).has(minute) or 0 <= minute < year.size and instants.has(year.start + minute))
+  }
+
+  for instant in instants {
+    if year.has(instant) { runs.add(instant - year.start) }
+  }
+}
+
 fn Times.instants_on(self, date: Date, year: Year) -> List<Int> {
+  claim every instant: Int { result.has(instant) == @means(instant, date, year) }
+
   match self {
     :at(times) => fixed_instants(times, date, year.home)
     :repeating(interval, window) => {
@@ -86,6 +125,111 @@ fn spaced(first: Int, end: Int, interval: Interval) -> List<Int> {
   // The runs are exactly an interval apart, and go on until another wouldn't fit.
   claim every at, instant in result { instant == first + at * interval and instant < end }
   claim first + result.size * interval >= end
+  claim every instant: Int {
+    result.has(instant) == (first <= instant < end and (instant - first) % interval == 0)
+  }
 
-  List.filled_by((end - 1 - first) / interval + 1, at => first + at * interval)
+  instants = List.filled_by((end - 1 - first) / interval + 1, at => first + at * interval)
+  prove every instant in first..end {
+    if (instant - first) % interval == 0 { instants[(instant - first) / interval] == instant }
+  }
+
+  instants
+}
+
+// Whatever the clocks do, a job that's due at a time of day is neither missed nor run twice.
+pub proof fn a_daily_job_runs_once(
+  runs: Runs,
+  daily: Schedule,
+  time_of_day: TimeOfDay,
+  date: Date,
+  year: Year,
+) {
+  require daily.times == :at([time_of_day]), daily.days.names(date), daily.office_days.names(date)
+  require are_meant(runs, [daily], year), year.is_whole(), date.year == year.number
+
+  spec due = date.day_number() * minutes_per_day + time_of_day
+  spec reached = year.home.reaches(due)
+
+  // It runs as the clocks reach its time, unless they jump from there into the next year.
+  claim runs.has(reached - year.start)
+    or year.home.shows(reached) >= clock.new_year(year.number + 1).day_number() * minutes_per_day
+
+  // It has no other run until they show that time on the next day.
+  claim every minute: Int {
+    if runs.has(minute) and due <= year.home.shows(year.start + minute) < due + minutes_per_day {
+      year.start + minute == reached
+    }
+  }
+
+  first = clock.new_year(year.number)
+  next = clock.new_year(year.number + 1)
+  time.epoch_day_is_monotonic(date, first)
+  time.epoch_day_is_monotonic(date, next)
+  clock.times_are_reached_in_order(year.home, first.day_number() * minutes_per_day, due)
+  clock.times_are_reached_in_order(year.home, due, next.day_number() * minutes_per_day)
+  prove daily.means(reached, date, year)
+  prove is_meant(reached, [daily], year)
+  prove year.start <= reached <= year.start + year.size
+  prove if reached < year.start + year.size { runs.has(reached - year.start) }
+  prove every instant: Int {
+    if is_meant(instant, [daily], year) {
+      any other: Date {
+        instant == year.home.reaches(other.day_number() * minutes_per_day + time_of_day)
+      }
+    }
+  }
+
+  prove every other: Date {
+    spec other_due = other.day_number() * minutes_per_day + time_of_day
+    if due <= year.home.shows(year.home.reaches(other_due)) < due + minutes_per_day {
+      year.home.reaches(other_due) == reached
+    }
+  } by {
+    if other.day_number() <= date.day_number() {
+      clock.times_are_reached_in_order(
+        year.home,
+        other.day_number() * minutes_per_day + time_of_day,
+        due,
+      )
+    }
+  }
+}
+
+// The rest says what a schedule means, for the claims above. It shares no code with them.
+
+// The runs are all the minutes of the year that a schedule means, and no others.
+pub spec fn are_meant(runs: Runs, schedules: [Schedule], year: Year) -> Bool {
+  every minute: Int {
+    runs.has(minute) == (0 <= minute < year.size and is_meant(year.start + minute, schedules, year))
+  }
+}
+
+spec fn is_meant(instant: Int, schedules: [Schedule], year: Year) -> Bool {
+  any date: Date {
+    (date.year == year.number or date == Date { year: year.number - 1, month: 12, day: 31 })
+      and any schedule in schedules { schedule.means(instant, date, year) }
+  }
+}
+
+spec fn Schedule.means(self, instant: Int, date: Date, year: Year) -> Bool {
+  @days.names(date) and @office_days.names(date) and @times.means(instant, date, year)
+}
+
+spec fn Times.means(self, instant: Int, date: Date, year: Year) -> Bool {
+  home = year.home
+  begins = date.day_number() * minutes_per_day
+  match self {
+    :at(times) => any time_of_day in times { instant == home.reaches(begins + time_of_day) }
+    :repeating(interval, window) => {
+      last = if window.last < window.first { window.last + minutes_per_day } else { window.last }
+      opens = home.reaches(begins + window.first)
+      instant == opens
+        or opens < instant < home.reaches(begins + last + 1) and (instant - opens) % interval == 0
+    }
+    :nonstop(interval) => {
+      home.reaches(begins) <= instant < home.reaches(begins + minutes_per_day)
+        and (instant - year.start).floor_mod(interval) == 0
+    }
+  }
 }
