@@ -67,11 +67,24 @@ pub spec fn fire_exactly(lines: [Line], ticks: [Tick], runs: Runs) -> Bool {
 pub fn are_exact(lines: [Line], ticks: [Tick], runs: Runs) -> Bool {
   claim result == fire_exactly(lines, ticks, runs)
 
+  by_minute = List.filled_by(60, minute => lines_at(minute, lines))
   for at, tick in ticks {
-    if lines.sum(line => line.starts(tick)) != (if runs.has(at) { 1 } else { 0 }) { return false }
+    candidates = if tick.made_up.is_empty() { by_minute[tick.shown.minute][..] } else { lines }
+    if candidates.sum(line => line.starts(tick)) != Int(runs.has(at)) { return false }
   }
 
   true
+}
+
+// Unless skipped times are being made up, only the lines that allow a minute can fire in it.
+fn lines_at(minute: Member, lines: [Line]) -> List<Line> {
+  claim every tick: Tick {
+    if tick.made_up.is_empty() and tick.shown.minute == minute {
+      result.sum(line => line.starts(tick)) == lines.sum(line => line.starts(tick))
+    }
+  }
+
+  lines.filter(line => allows(line.fields.minutes, minute))
 }
 
 pub fn Line.text(self, command: Str) -> Text { "{@fields.text()} {@shell(command)}" }
