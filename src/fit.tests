@@ -1,5 +1,7 @@
 import ./bound
 import ./clock
+import ./plan { Job }
+import ./printed
 import ./samples { Place, runs_of }
 import ./timeline { Timer }
 
@@ -72,6 +74,14 @@ const sample_days: List<Text> = [
 
 type Pace = Int where 0 <= it <= 200
 
+fn are_printed_rightly(lines: [Line], ticks: [Tick], runs: Runs) -> Bool {
+  command = "date +%F"
+  limit = max(lines.size, 1)
+  job = Job { name: "job", place: "plan:1", sentences: [], runs, servers: [], command, limit }
+  text = lines.map(line => "{line.text(command)}\n").join("")
+  printed.keeps_to("# Heading\n\n# job\n{text}", [job], ticks)
+}
+
 // Nights are when clocks change, so the times are drawn from the evening on.
 test "any job fits exactly, with or without guards" (
   home: Place,
@@ -91,9 +101,11 @@ test "any job fits exactly, with or without guards" (
 
   runs = runs_of("{times} {sample_days[Int(days) % sample_days.size]}", home)
   ticks = timeline.ticks(home.year(), server.zone(), timer)
-  expect cron.are_exact(guarded.fold(runs, ticks), ticks, runs)
+  with_guards = guarded.fold(runs, ticks)
+  expect cron.are_exact(with_guards, ticks, runs) and are_printed_rightly(with_guards, ticks, runs)
   if plain.fold(runs, ticks) is some(lines) {
     expect cron.are_exact(cron.unguarded(lines), ticks, runs)
+    expect are_printed_rightly(cron.unguarded(lines), ticks, runs)
     expect bound.loners(runs, ticks).size <= lines.size and not bound.is_hopeless(runs, ticks)
   } else {
     expect bound.is_hopeless(runs, ticks)

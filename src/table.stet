@@ -2,6 +2,7 @@
 import ./clock { wall_text }
 import ./fit
 import ./plan { Job, Plan, Server }
+import ./printed
 import ./timeline { Tick }
 import ./words { Mistake }
 
@@ -9,6 +10,8 @@ import ./words { Mistake }
 const longest_safe_command = 999
 
 pub fn text(plan: Plan, server: Server, edit warnings: List<Text>) -> Text {
+  claim if succeeds { is_right(result, plan, server) }
+
   first = server.zone.wall_at(plan.year.start)
   last = server.zone.wall_at(plan.year.start + plan.year.size - 1)
   var out = """
@@ -23,16 +26,35 @@ pub fn text(plan: Plan, server: Server, edit warnings: List<Text>) -> Text {
   }
 
   ticks = timeline.ticks(plan.year, server.zone, server.timer)
-  for job in plan.jobs {
-    if job.servers.has(server.name) { out.add(job_text(job, server, ticks, edit warnings)) }
+  jobs = plan.jobs.filter(job => job.servers.has(server.name))
+  for job in jobs { out.add(job_text(job, server, ticks, edit warnings)) }
+
+  if not printed.keeps_to(out, jobs, ticks) {
+    panic("the table's text doesn't start its jobs at their runs")
   }
 
   out
 }
 
+// As it's printed, the table starts the server's jobs at their runs, and starts nothing else.
+pub spec fn is_right(text: Str, plan: Plan, server: Server) -> Bool {
+  printed.keeps_to(
+    text,
+    plan.jobs.filter(job => job.servers.has(server.name)),
+    timeline.ticks(plan.year, server.zone, server.timer),
+  )
+}
+
 fn job_text(job: Job, server: Server, ticks: [Tick], edit warnings: List<Text>) -> Text {
+  // Guards that may be needless always come with a warning.
+  claim if fit.lines_for(job.runs, ticks, job.limit) returns found {
+    if found.is_unsettled and found.lines.any(line => line.guard is not none) {
+      warnings.has(doubt(job, server))
+    }
+  }
+
   limit = job.limit
-  subject = "{job.place}: job {job.name} on {server.name}"
+  subject = subject_of(job, server)
   found = fit.lines_for(job.runs, ticks, limit) catch fit.OverLimit(over) {
     fail Mistake {
       message: "{subject} takes {over.lines} lines even with date guards, and the limit is {limit}",
@@ -43,7 +65,7 @@ fn job_text(job: Job, server: Server, ticks: [Tick], edit warnings: List<Text>) 
   if found.lines.any(line => line.guard is not none) {
     if found.is_unsettled {
       out.add("# Guarded, since a long search found no plain lines within the limit of {limit}.\n")
-      warnings.push("{subject} has guards, but plain lines within the limit weren't ruled out")
+      warnings.push(doubt(job, server))
     } else {
       out.add("# Guarded, since plain lines can't say this within the limit of {limit}.\n")
     }
@@ -58,4 +80,10 @@ fn job_text(job: Job, server: Server, ticks: [Tick], edit warnings: List<Text>) 
   for line in found.lines { out.add("{line.text(job.command)}\n") }
 
   out
+}
+
+fn subject_of(job: Job, server: Server) -> Text { "{job.place}: job {job.name} on {server.name}" }
+
+fn doubt(job: Job, server: Server) -> Text {
+  "{subject_of(job, server)} has guards, but plain lines within the limit weren't ruled out"
 }
