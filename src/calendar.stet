@@ -1,12 +1,10 @@
 // Writes the year's runs for a person to read, a day at a time, on the home clock.
 import time { Date }
 import unicode
-import ./clock { Change, Year, Zone, time_text }
+import ./clock { Change, Zone, time_text }
 import ./days
-import ./plan { Job, Plan }
-
-// A day with more runs than this shows the evenly spaced ones as a range.
-const most_listed = 6
+import ./listing { Stretch }
+import ./plan { Plan }
 
 pub fn text(plan: Plan) -> Text {
   var out = "Calendar for {plan.year.number}. Times are in {plan.home_name}.\n"
@@ -51,8 +49,9 @@ fn lines_by_date(plan: Plan) -> Map<Date, List<Text>> {
   name_width = plan.jobs.map(job => unicode.display_width(job.name)).max() else 0
   for job in plan.jobs {
     name = job.name + " ".repeat(name_width - unicode.display_width(job.name))
-    for date, instants in instants_by_date(job, plan.year) {
-      lines.get_or_insert(date, []).push("{name}  {times_text(instants, plan.year.home)}")
+    for day in listing.of(job.runs, plan.year) {
+      times = day.stretches.map(stretch => stretch_text(stretch, plan.year.home)).join(", ")
+      lines.get_or_insert(day.date, []).push("{name}  {times}")
     }
   }
 
@@ -65,44 +64,11 @@ fn movement(zone: Zone, change: Change) -> Text {
   "go {if to > from { "forward" } else { "back" }} from {time_text(from)} to {time_text(to)}"
 }
 
-fn instants_by_date(job: Job, year: Year) -> Map<Date, List<Int>> {
-  var instants = Map<Date, List<Int>>()
-  for run in job.runs.iter() {
-    instant = year.start + run
-    instants.get_or_insert(clock.date_of(year.home.wall_at(instant)), []).push(instant)
-  }
+fn stretch_text(stretch: Stretch, home: Zone) -> Text {
+  if stretch.first == stretch.last { return run_text(stretch.first, home) }
 
-  instants
-}
-
-// A range never spans a clock change, so that its runs can be counted off on the clock.
-fn times_text(instants: [Int], home: Zone) -> Text {
-  var pieces = List<Text>()
-  for steady in instants.chunks_by(instant => home.offset_at(instant)) {
-    var rest = steady
-    while not rest.is_empty() {
-      count = evenly_spaced(rest)
-      if instants.size > most_listed and count > 3 {
-        gap = if rest[1] - rest[0] == 1 { "minute" } else { "{rest[1] - rest[0]} minutes" }
-        pieces.push("{run_text(rest[0], home)} to {run_text(rest[count - 1], home)} every {gap}")
-        rest = rest[count..]
-      } else {
-        pieces.push(run_text(rest[0], home))
-        rest = rest[1..]
-      }
-    }
-  }
-
-  pieces.join(", ")
-}
-
-// Counts the instants at the front that are all the same distance apart.
-fn evenly_spaced(instants: [Int]) -> Int {
-  for at in 2..instants.size {
-    if instants[at] - instants[at - 1] != instants[1] - instants[0] { return at }
-  }
-
-  instants.size
+  gap = if stretch.gap == 1 { "minute" } else { "{stretch.gap} minutes" }
+  "{run_text(stretch.first, home)} to {run_text(stretch.last, home)} every {gap}"
 }
 
 fn run_text(instant: Int, home: Zone) -> Text {

@@ -1,4 +1,8 @@
-import ./samples { small_plan, sources }
+import random
+import ./clock { Year }
+import ./plan { Job }
+import ./samples { Place, small_plan, sources }
+import ./schedule { Runs }
 
 fn calendar(sentence: Str) -> Text {
   text(plan.read(sources(small_plan.replace("the last Friday of the month at 5pm", sentence))))
@@ -42,4 +46,81 @@ test "a range stops at a clock change" {
   expect quarters.contains(
     "00:00 to 01:45 every 15 minutes, 01:00 (second pass) to 23:45 every 15 minutes\n"
   )
+}
+
+// A wall time as the calendar writes it, and whether it's marked as a second pass.
+fn read_time(text: Str, date: Date) -> (Int, Bool) {
+  (
+    samples.at("{date} {text[..5]}"),
+    match text[5..] {
+      "" => false
+      " (second pass)" => true
+      else => panic("not a time")
+    },
+  )
+}
+
+// Reads the minutes of the year that a calendar gives for a job, as its reader would.
+fn read_runs(written: Str, name: Str, year: Year) -> List<Int> {
+  var passes = Map<Int, List<Int>>()
+  for minute in 0..year.size {
+    passes.get_or_insert(year.home.wall_at(year.start + minute), []).push(minute)
+  }
+
+  var runs = List<Int>(), month = 0, day = 0
+  for line in written.lines() {
+    if time.month_names.find_where(month_name => line == "{month_name} {year.number}") is some(at) {
+      month = at + 1
+    }
+
+    if month == 0 or not line.starts_with("  ") { continue }
+
+    if not line[..8].is_blank() { day = line[6..8].trim().to_int() else panic("not a day") }
+
+    date = Date { year: year.number, month, day }
+    expect line[..8].is_blank()
+      or line[2..5] == "MonTueWedThuFriSatSun"[3 * date.weekday() - 3..][..3]
+    for piece in (line[10..].strip_prefix("{name} ") else continue).trim().split_text(", ") {
+      (range, pace) = piece.cut_text(" every ")
+      (from, to) = range.cut_text(" to ")
+      (first, is_second_pass) = read_time(from, date)
+      last = read_time(to else from, date).0
+      gap = pace?.trim_suffix(" minutes").to_int() else 1
+      start = (passes.get(first) else panic("that time is skipped"))[Int(is_second_pass)]
+      for step in 0..=(last - first) / gap { runs.push(start + step * gap) }
+    }
+  }
+
+  runs
+}
+
+// Each job has a few bursts of runs, mostly at a clock change or at an end of the year.
+fn bursts(edit rng: random.Rng, year: Year) -> Runs {
+  moments =
+    year.home.changes.map(change => change.at - year.start) + [0, year.size, rng.below(year.size)]
+  var runs = Runs()
+  for _ in 0..6 {
+    gap = [1, 7, 15, 30, 60, 90][rng.below(6)]
+    first = moments[rng.below(moments.size)] - rng.below(8) * gap
+    for step in 0..rng.below(20) {
+      if 0 <= first + step * gap < year.size { runs.add(first + step * gap) }
+    }
+  }
+
+  runs
+}
+
+test "the calendar's text reads back as just each job's runs" (home: Place, seed: u32) {
+  set_time_limit(120s)
+  year = home.year()
+  var rng = random.new(seed)
+  jobs = ["tidy", "report"].map(name => {
+    runs = bursts(edit rng, year)
+    Job { name, place: "plan:1", sentences: [], runs, servers: [], command: "go", limit: 1 }
+  })
+
+  written = text(Plan { year, home_name: "Here", servers: [], jobs })
+  for job in jobs {
+    expect read_runs(written, job.name, year) == job.runs.list().map(run => Int(run))
+  }
 }
