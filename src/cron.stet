@@ -22,7 +22,7 @@ pub fn star_if_full(list: Mask, size: Int) -> Field {
   if list.count() == size { none } else { list }
 }
 
-fn allows(field: Field, value: Member) -> Bool { field?.has(value) else true }
+pub fn allows(field: Field, value: Member) -> Bool { field?.has(value) else true }
 
 pub fn DateFields.matches(self, date: Date, weekday: WeekdayNumber) -> Bool {
   if not allows(@months, date.month) { return false }
@@ -62,6 +62,10 @@ pub spec fn fire_exactly(lines: [Line], ticks: [Tick], runs: Runs) -> Bool {
   every at in 0..ticks.size {
     lines.sum(line => line.starts(ticks[at])) == if runs.has(at) { 1 } else { 0 }
   }
+}
+
+pub spec fn say_plainly(lines: [Line], ticks: [Tick], runs: Runs) -> Bool {
+  fire_exactly(lines, ticks, runs) and every line in lines { line.guard is none }
 }
 
 pub fn are_exact(lines: [Line], ticks: [Tick], runs: Runs) -> Bool {

@@ -70,18 +70,6 @@ pub fn for_fixed_lines(ticks: [Tick], runs: Runs) -> List<Row>? {
   rows
 }
 
-// Has only what's so for every kind of line: it fires at a quiet minute that it matches, and has to
-// match a run to start it.
-pub fn for_any_line(ticks: [Tick], runs: Runs) -> List<Row> {
-  var rows = List<Row>()
-  for at, tick in ticks {
-    is_unsure = if runs.has(at) { not tick.made_up.is_empty() } else { tick.is_repeat }
-    if not is_unsure { mark(edit rows, tick.shown, none, runs.has(at)) }
-  }
-
-  rows
-}
-
 fn mark(edit rows: List<Row>, shown: Reading, offset: Offset?, is_run: Bool) {
   at = rows.find_last_where(row => row.date == shown.date and row.offset == offset) else {
     rows.push(Row { date: shown.date, weekday: shown.weekday, offset })
