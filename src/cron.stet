@@ -68,6 +68,13 @@ pub spec fn say_plainly(lines: [Line], ticks: [Tick], runs: Runs) -> Bool {
   fire_exactly(lines, ticks, runs) and every line in lines { line.guard is none }
 }
 
+// Any plain lines that said the job would be over the limit.
+pub spec fn is_beyond(limit: Int, ticks: [Tick], runs: Runs) -> Bool {
+  every lines: List<Line> {
+    if say_plainly(lines, ticks, runs) { lines.size > limit }
+  }
+}
+
 pub fn are_exact(lines: [Line], ticks: [Tick], runs: Runs) -> Bool {
   claim result == fire_exactly(lines, ticks, runs)
 

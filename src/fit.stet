@@ -24,6 +24,13 @@ pub fn lines_for(runs: Runs, ticks: [Tick], limit: Limit) -> Fit {
     plain_within(runs, ticks, limit) == if result.is_unsettled { :unsettled } else { :impossible }
   }
 
+  // So a guard is never needless, unless the job is marked as unsettled or the solver is wrong.
+  claim if succeeds and result.lines.any(line => line.guard is not none) {
+    cron.is_beyond(limit, ticks, runs)
+      or result.is_unsettled
+      or search.solver_rules_out(limit, runs, ticks, search.usual_work)
+  }
+
   // Plain lines that were found are used.
   claim if plain_within(runs, ticks, limit) is :found(found) {
     succeeds and result.lines == cron.unguarded(found)

@@ -24,6 +24,11 @@ const corrections_per_round = 120
 pub fn plain_lines(runs: Runs, ticks: [Tick], limit: Int, work: Int = usual_work) -> Outcome {
   claim if result is :found(lines) { lines.size <= limit }
 
+  // The bounds never rule out lines that exist. Only the solver is taken at its word.
+  claim if result is :impossible and not solver_rules_out(limit, runs, ticks, work) {
+    cron.is_beyond(limit, ticks, runs)
+  }
+
   // The lines come from a count that doesn't depend on the limit, and any limit that reaches it
   // will do.
   spec fewest = bound.loners(runs, ticks).size
@@ -54,6 +59,13 @@ pub fn plain_lines(runs: Runs, ticks: [Tick], limit: Int, work: Int = usual_work
 // One more line sometimes helps a solver that gave up, but more than that seldom does.
 fn is_final(outcome: Outcome, with_one_fewer: Outcome) -> Bool {
   outcome is :found(_) or (outcome is :unsettled and with_one_fewer is :unsettled)
+}
+
+// The bounds left this many lines open, and the solver then said that they won't do.
+pub spec fn solver_rules_out(count: Int, runs: Runs, ticks: [Tick], work: Int) -> Bool {
+  not bound.is_hopeless(runs, ticks)
+    and count >= bound.loners(runs, ticks).size
+    and attempt(count, runs, ticks, work) is :impossible
 }
 
 // A search with no limit would end once it had tried this many lines.
