@@ -6,7 +6,7 @@ import io
 import system
 import ./calendar
 import ./outline { Source }
-import ./plan
+import ./plan { Plan, Server }
 import ./table
 import ./words { Mistake }
 
@@ -22,7 +22,28 @@ Options is cli.Cli { files as "FILE", out as "-o --out FOLDER" }
 
 data Output { name: Text, text: Text }
 
+// Nothing is written unless the whole plan has compiled.
+claim before io.save(_, _, _) { compile returned _ }
+claim never uses files except [files.read, io.make_folders, io.save]
+
+// There's a table for each server, under its own name, and one more file.
+spec fn are_right(outputs: [Output], found: Plan) -> Bool {
+  outputs.size == found.servers.size + 1
+    and every at, server in found.servers { outputs[at].is_table_of(server, found) }
+}
+
+spec fn Output.is_table_of(self, server: Server, found: Plan) -> Bool {
+  @name == "{server.name}.cron" and table.is_right(@text, found, server)
+}
+
 fn compile(sources: [Source], edit warnings: List<Text>) -> List<Output> {
+  // The tables and the calendar are all of the same plan.
+  claim if succeeds {
+    plan.read(sources) returns found
+      and are_right(result, found)
+      and result[found.servers.size].text == calendar.text(found)
+  }
+
   found = plan.read(sources)
   for job in found.jobs {
     if job.runs.is_empty() {
@@ -31,7 +52,10 @@ fn compile(sources: [Source], edit warnings: List<Text>) -> List<Output> {
   }
 
   var outputs = List<Output>()
-  for server in found.servers {
+  for done, server in found.servers {
+    invariant outputs.size == done
+    invariant every at, output in outputs { output.is_table_of(found.servers[at], found) }
+
     outputs.push(Output {
       name: "{server.name}.cron",
       text: table.text(found, server, edit warnings),
@@ -41,9 +65,15 @@ fn compile(sources: [Source], edit warnings: List<Text>) -> List<Output> {
   outputs + [Output { name: "calendar.txt", text: calendar.text(found) }]
 }
 
+fn Options.path_of(self, output: Output) -> Path { "{@out.path()}/{output.name}" }
+
 fn run(options: Options) {
-  // Nothing is written unless the whole plan has compiled.
-  claim before io.save(_, _, _) { compile returned _ }
+  // Each text is saved under its own name.
+  claim before io.save(path, saved, _) {
+    any compile(_, _) returned outputs {
+      outputs.any(output => output.text.bytes == saved and path == options.path_of(output))
+    }
+  }
 
   sources =
     options.files.map(file => Source { name: "{file.path()}", text: io.read_text(file.path()) })
@@ -51,15 +81,14 @@ fn run(options: Options) {
   outputs = compile(sources, edit warnings)
   for warning in warnings { io.print_error("timetables: warning: {warning}") }
 
-  folder = options.out.path()
   for output in outputs {
-    if options.files.any(file => io.is_same_file(file.path(), "{folder}/{output.name}")) {
+    if options.files.any(file => io.is_same_file(file.path(), options.path_of(output))) {
       fail Mistake { message: "{output.name} would overwrite an input, so choose another folder" }
     }
   }
 
-  io.make_folders(folder)
-  for output in outputs { io.save("{folder}/{output.name}", output.text) }
+  io.make_folders(options.out.path())
+  for output in outputs { io.save(options.path_of(output), output.text) }
 }
 
 fn main() -> u8 {

@@ -33,6 +33,38 @@ test "a mistake exits with 1, and writes nothing" with scenarios {
   })
 }
 
+test "a job that's refused on the last server leaves the earlier tables as they were"
+    with scenarios {
+  with_tool(() => {
+    expect run_command("plan zones -o tables").exit_code == 0
+    names = ["cloud.cron", "attic.cron", "calendar.txt"]
+    before = names.map(name => read_file("tables/{name}"))
+
+    write_file("plan", small_plan.replace("5pm", "6pm"))
+    write_file(
+      "more",
+      "server attic\n zone UTC\njob big\n when at 9:00\n on attic\n run big\n limit 1",
+    )
+    expect run_command("plan zones more -o tables") == CommandResult {
+      exit_code: 1,
+      stderr: "timetables: more:3: job big on attic takes 2 lines even with date guards, and the limit is 1\n",
+    }
+
+    expect names.map(name => read_file("tables/{name}")) == before
+  })
+}
+
+test "a file is replaced whole, and others in the folder are left" with scenarios {
+  with_tool(() => {
+    expect run_command("plan zones -o fresh").exit_code == 0
+    write_file("tables/cloud.cron", "* * * * * old\n".repeat(1000))
+    write_file("tables/removed.cron", "kept")
+    expect run_command("plan zones -o tables").exit_code == 0
+    expect read_file("tables/cloud.cron") == read_file("fresh/cloud.cron")
+    expect read_file("tables/removed.cron") == "kept"
+  })
+}
+
 test "an input is never overwritten" with scenarios {
   with_tool(() => {
     write_file("calendar.txt", small_plan)

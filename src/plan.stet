@@ -25,6 +25,10 @@ pub data Job {
 pub data Plan { year: Year, home_name: Text, servers: List<Server>, jobs: List<Job> }
 
 pub fn read(sources: [Source]) -> Plan {
+  // One sentence that isn't understood is enough to refuse the plan.
+  claim if succeeds { sentence.parse never failed }
+  claim if succeeds { result.year.is_whole() }
+
   entries = outline.read(sources)
   outline.allow_only(entries, ["year", "home", "limit", "office", "zone", "server", "job"])
   zones = read_zones(entries)
@@ -137,6 +141,16 @@ fn read_job(
   servers: [Server],
   usual_limit: Limit,
 ) -> Job {
+  // The job runs when its own sentences say, all of them.
+  claim if succeeds {
+    result.sentences == outline.all(entry.details, "when").map(when => when.value)
+      and schedule.are_meant(
+        result.runs,
+        result.sentences.map(when => sentence.parse(when, office)),
+        year,
+      )
+  }
+
   outline.allow_only(entry.details, ["when", "on", "run", "limit"])
   whens = outline.all(entry.details, "when")
   if whens.is_empty() {

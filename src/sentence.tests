@@ -102,6 +102,35 @@ test "unclear days are refused" {
   expect refusal("hourly except at noon") == "expected days, but found \"at\""
 }
 
+// Between them, these have every kind of clause.
+const understood: List<Text> = [
+  "every 90 minutes during office hours except July 5 and in August",
+  "at 9:00 , noon and 5:30 pm on the first and third Tuesday of the month",
+  "every half an hour between 10pm and 6am Friday to Monday from May 15 to September 10",
+  "hourly from 0:15 every 2 weeks on Monday and Friday starting on 2027-01-08",
+  "every other Friday starting 2027-01-08 and on 2027-11-25 except for the last weekday",
+  "every month on the 1st and 15th day in March and June",
+  "every 10 days starting 2027-01-01 at midnight except 2027-06-01 to 2027-06-30",
+]
+
+test "no word is passed over, wherever it stands" {
+  sentence = understood[each(0..understood.size)]
+  expect refusal(sentence) == "accepted"
+
+  all = sentence.words().map(word => copy word)
+  strays: List<Text> = ["not", "or", "only", "x", "9.5", "Fridayish", ";"]
+  for stray in strays {
+    for at in 0..all.size {
+      for rest in [all[at..], all[at + 1..]] {
+        changed = (all[..at] + [stray] + rest).join(" ")
+        expect "{refusal(changed)}: {changed}" != "accepted: {changed}"
+      }
+    }
+
+    expect refusal("{sentence} {stray} .") != "accepted"
+  }
+}
+
 const vocabulary: List<Text> = [
   "every",
   "other",
