@@ -60,20 +60,10 @@ fn Pick.fields(self) -> Fields {
   }
 }
 
-// This is what makes "impossible" worth believing. It takes a few days for the year, to be quick.
-test "runs that some plain lines give are always found in as many" (
-  picks: [Pick; 3],
-  timer: Timer,
-  is_spring: Bool,
-) {
-  set_time_limit(120s)
-  start = at(if is_spring { "2027-03-26 12:20" } else { "2027-10-29 12:20" })
-  year = clock.Year { ..Place.utc.year(), start, size: if is_spring { 7 * 1440 } else { 4 * 1440 } }
-  ticks = timeline.ticks(year, Place.london.zone(), timer)
-
+// Takes each line that never starts the job twice in a minute. Returns their runs and their number.
+fn planted(lines: [Fields], ticks: [Tick]) -> (Runs, Int) {
   var runs = Runs(), count = 0
-  for pick in picks {
-    fields = pick.fields()
+  for fields in lines {
     var more = runs, is_apart = true
     for minute, tick in ticks {
       fired = fields.fires(tick)
@@ -86,10 +76,76 @@ test "runs that some plain lines give are always found in as many" (
     }
   }
 
+  (runs, count)
+}
+
+// This is what makes "impossible" worth believing. It takes a few days for the year, to be quick.
+test "runs that some plain lines give are always found in as many" (
+  picks: [Pick; 3],
+  timer: Timer,
+  is_spring: Bool,
+) {
+  set_time_limit(120s)
+  start = at(if is_spring { "2027-03-26 12:20" } else { "2027-10-29 12:20" })
+  year = clock.Year { ..Place.utc.year(), start, size: if is_spring { 7 * 1440 } else { 4 * 1440 } }
+  ticks = timeline.ticks(year, Place.london.zone(), timer)
+
+  (runs, count) = planted(picks.map(pick => pick.fields()), ticks)
   :found(lines) = plain_lines(runs, ticks, count) else panic("the lines weren't found")
   expect lines.size <= count and cron.are_exact(cron.unguarded(lines), ticks, runs)
 
   // Folding may take more lines, but a job with room to spare mustn't depend on the search.
   expect plain.fold(runs, ticks) is some(folded)
     and cron.are_exact(cron.unguarded(folded), ticks, runs)
+}
+
+// A star, or some of these values.
+fn drawn(edit rng: random.Rng, values: [mask.Member]) -> Field {
+  if rng.below(4) == 0 { return none }
+
+  share = rng.between(1, 4)
+  var list = Mask.of([values[rng.below(values.size)]])
+  for value in values {
+    if rng.below(5) < share { list.add(value) }
+  }
+
+  list
+}
+
+fn numbers(first: mask.Member, last: mask.Member) -> List<mask.Member> {
+  Mask.span(first, last).list()
+}
+
+// The solver is all that's taken on trust when a job gets guards, so it's tried on every kind of
+// clock, over a whole year with both its ends. To be quick, the year has only a few times of day.
+test "the solver never rules out plain lines that exist" (
+  home: Place,
+  server: Place,
+  timer: Timer,
+  seed: u32,
+) {
+  set_time_limit(120s)
+  minutes: List<mask.Member> = [0, 30, 45]
+  hours: List<mask.Member> = [0, 1, 2, 3, 23]
+  ticks = timeline.ticks(home.year(), server.zone(), timer)
+    .filter(tick => minutes.has(tick.shown.minute) and hours.has(tick.shown.hour))
+
+  var rng = random.new(seed)
+  for _ in 0..3 {
+    (runs, count) = planted(
+      List.filled_by(rng.between(1, 4), _ => Fields {
+        minutes: drawn(edit rng, minutes),
+        hours: drawn(edit rng, hours),
+        dates: DateFields {
+          days: drawn(edit rng, numbers(1, 31)),
+          months: drawn(edit rng, numbers(1, 12)),
+          weekdays: drawn(edit rng, numbers(0, 6)),
+        },
+      }),
+      ticks,
+    )
+
+    :found(lines) = plain_lines(runs, ticks, count) else panic("the lines weren't found")
+    expect lines.size <= count and cron.are_exact(cron.unguarded(lines), ticks, runs)
+  }
 }
