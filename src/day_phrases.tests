@@ -35,7 +35,21 @@ test "strides" {
   expect phrase(each("every other Friday", "every 2 weeks on Friday"))
     == :rules([:every_nth_day(14, :friday)])
   expect phrase("every 10 days") == :rules([:every_nth_day(10, none)])
+  expect phrase(each("every 3 weeks", "every three weeks")) == :rules([:every_nth_day(21, none)])
+  expect phrase("weekly") == :rules([:every_nth_day(7, none)])
+  expect phrase("weekly on Monday and Friday") == :rules([:weekly([:monday, :friday])])
+  expect refusal("every 9223372036854775807 weeks") == "that's too many weeks to count"
   expect phrase("starting 2027-01-08") == :starting(date("2027-01-08"))
+}
+
+test "numbers that are spelled out" {
+  for at, word in "one two three four five six seven eight nine ten eleven twelve".words().list() {
+    expect phrase("every {word} weeks") == :rules([:every_nth_day(7 * (at + 1), none)])
+  }
+
+  for at, word in "first second third fourth fifth".words().list() {
+    expect phrase("the {word} Friday") == :rules([:monthly(:nth(at + 1), [:friday])])
+  }
 }
 
 test "months and dates" {

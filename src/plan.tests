@@ -35,6 +35,31 @@ test "mistakes in the settings" {
 test "another year's table of clock changes is refused" {
   year = each("2026", "2028")
   expect refusal("2027", year).starts_with("plan:2: the table for New_York has no change in {year}")
+
+  stale = "zone Old\n timer vixie\nzone Old\n offset +00:00\n change {year}-03-29 01:00 to +01:00"
+  expect refusal("zone UTC", stale).starts_with("plan:5: the table for Old has no change in 2027")
+}
+
+test "a misspelled key is refused, and not passed over" {
+  expect refusal("limit 12", "limit 12\nofice hours 8am to 4pm")
+    .starts_with("plan:4: expected year or")
+  expect refusal("zone UTC", "zone UTC\n timr vixie").starts_with("plan:6: expected zone or timer")
+  expect refusal("on cloud", "on cloud\n wehn daily").starts_with("plan:9: expected when or on")
+}
+
+test "office hours that aren't understood are refused" {
+  expect refusal("limit 12", "limit 12\noffice 8am to 4pm") == "plan:4: expected \"office hours\""
+  expect refusal("limit 12", "limit 12\noffice hours 8am to 4pm sharp")
+    == "plan:4: expected days or times, but found \"sharp\""
+}
+
+test "a job or a zone can't be given twice, and a server that's named twice counts once" {
+  expect refusal("job report", "job Report\n when daily\n on cloud\n run other\njob report")
+    == "plan:10: job report is already given at plan:6"
+  expect refusal("limit 12", "limit 12\nzone LONDON\n offset +01:00")
+    == "zones:5: zone London is already given at plan:4"
+  expect read(sources(small_plan.replace("on cloud", "on cloud, cloud"))).jobs[0].servers
+    == ["cloud"]
 }
 
 test "mistakes in servers and jobs" {
@@ -64,4 +89,15 @@ test "a server whose clocks change has to say what its timer does" {
 
   leap = "zone Leap\n timer vixie\nzone Leap\n offset +08:00\n change 2027-05-01 00:00 to +11:00"
   expect refusal("zone UTC", leap).starts_with("plan:6: a Vixie timer can be predicted only")
+}
+
+test "a Vixie server's clocks may go either way by 5 to 179 minutes" {
+  (offset, is_accepted) = each(("00:04", false), ("00:05", true), ("02:59", true), ("03:00", false))
+  odd = "zone Odd\n timer vixie\nzone Odd\n offset +00:00\n change 2027-05-01 00:00 to {each("+", "-")}{offset}"
+  expect refusal("zone UTC", odd)
+    == if is_accepted {
+      "accepted"
+    } else {
+      "plan:6: a Vixie timer can be predicted only for changes of 5 to 179 minutes"
+    }
 }

@@ -23,6 +23,11 @@ test "intervals" {
   expect times("every hour from 0:15") == :repeating(60, Window { first: 15, last: 1439 })
 }
 
+test "an interval with any days, or any exception, starts again at midnight" {
+  expect times("every 50 minutes {each("daily", "on Mondays", "in March", "except July 5")}")
+    == :repeating(50, whole_day)
+}
+
 test "unclear times are refused" {
   expect refusal("at 5") == "expected a time such as 17:30 or 5:30pm, but found \"5\""
   expect refusal("at") == "expected a time such as 17:30 or 5:30pm, but the sentence ends"

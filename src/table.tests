@@ -36,6 +36,17 @@ test "a guard comes before the command" {
     )
 }
 
+test "a command's guard counts towards its length" {
+  long = small_plan
+    .replace("the month", "May and June")
+    .replace("make-report # monthly", "x".repeat(999))
+  (limit, warning_count) = each((2, 0), (1, 1))
+  found = plan.read(sources(long.replace("limit 12", "limit {limit}")))
+  var warnings = List<Text>()
+  _ = text(found, found.servers[0], edit warnings)
+  expect warnings.size == warning_count
+}
+
 test "a job that doesn't fit is refused" {
   expect table_of(small_plan.replace("limit 12", "limit 1")) fails Mistake {
     message: "plan:6: job report on cloud takes 2 lines even with date guards, and the limit is 1",
