@@ -1,5 +1,6 @@
 // Writes a server's timer table.
 import ./clock { wall_text }
+import ./cron { Line }
 import ./fit
 import ./plan { Job, Plan, Server }
 import ./printed
@@ -46,6 +47,11 @@ pub spec fn is_right(text: Str, plan: Plan, server: Server) -> Bool {
 }
 
 fn job_text(job: Job, server: Server, ticks: [Tick], edit warnings: List<Text>) -> Text {
+  // The lines are those chosen for the job's own limit.
+  claim if fit.lines_for(job.runs, ticks, job.limit) returns found {
+    succeeds and result.ends_with(lines_text(found.lines, job.command))
+  }
+
   // Guards that may be needless always come with a warning.
   claim if fit.lines_for(job.runs, ticks, job.limit) returns found {
     if found.is_unsettled and found.lines.any(line => line.guard is not none) {
@@ -77,9 +83,11 @@ fn job_text(job: Job, server: Server, ticks: [Tick], edit warnings: List<Text>) 
     )
   }
 
-  for line in found.lines { out.add("{line.text(job.command)}\n") }
+  out + lines_text(found.lines, job.command)
+}
 
-  out
+fn lines_text(lines: [Line], command: Str) -> Text {
+  lines.map(line => "{line.text(command)}\n").join("")
 }
 
 fn subject_of(job: Job, server: Server) -> Text { "{job.place}: job {job.name} on {server.name}" }
