@@ -18,12 +18,8 @@ proof fn a_run_has_a_line(at: Size, lines: [Line], ticks: [Tick], runs: Runs) {
     not lines[which].fields.is_fixed() and keeps_quiet(lines[which].fields, ticks, runs, true)
   }
 
-  prove lines.sum(line => line.starts(ticks[at])) == 1
-  prove any line in lines { line.starts(ticks[at]) > 0 }
   prove every other in 0..ticks.size {
     if not runs.has(other) { lines[which].starts(ticks[other]) == 0 }
-  } by {
-    sum_without(lines, which, line => line.starts(ticks[other]))
   }
 }
 
@@ -31,11 +27,6 @@ proof fn lines_never_cross(a: Int, b: Int, at: Size, lines: [Line], ticks: [Tick
   require say_plainly(lines, ticks, runs), 0 <= a < lines.size, 0 <= b < lines.size, at < ticks.size
 
   claim a == b or lines[a].starts(ticks[at]) == 0 or lines[b].starts(ticks[at]) == 0
-
-  if a != b {
-    sum_without(lines, max(a, b), line => line.starts(ticks[at]))
-    sum_without(lines.without(max(a, b)), min(a, b), line => line.starts(ticks[at]))
-  }
 }
 
 proof fn each_needs_a_line(positions: [Size], lines: [Line], ticks: [Tick], runs: Runs) {

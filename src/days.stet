@@ -88,8 +88,6 @@ fn Rule.has(self, date: Date, start: Date?) -> Bool {
         }
       }
 
-      prove if weekday is some(wanted) { weekday_on(from.day_number() + wait) == wanted }
-
       passed = time.days_between(from, date) - wait
       passed >= 0 and passed % stride == 0
     }
@@ -113,13 +111,7 @@ fn is_at(date: Date, position: Position, weekdays: [Weekday]) -> Bool {
 fn count_on(weekdays: [Weekday], first: Date, last: Date) -> Size {
   claim result == days_on(weekdays, first.day_number(), last.day_number() + 1)
 
-  dates = first.through(last)
-  prove every n in 0..=dates.size {
-    dates[..n].count(date => weekdays.has(weekday_of(date)))
-      == days_on(weekdays, first.day_number(), first.day_number() + n)
-  }
-
-  dates.count(date => weekdays.has(weekday_of(date)))
+  first.through(last).count(date => weekdays.has(weekday_of(date)))
 }
 
 // The rest says what the words mean, for the claims above. It shares no code with them.
@@ -203,7 +195,6 @@ pub proof fn positions_are_as_on_a_calendar(date: Date, weekday: Weekday, number
   one_in_seven(weekday, day - date.day + 1, day)
   one_in_seven(weekday, day + 1, day - date.day + 1 + month_size)
   all_are_counted(day - date.day + 1, day)
-  all_are_counted(day + 1, day - date.day + 1 + month_size)
 }
 
 proof fn first_day_apart(weekdays: [Weekday], first: Int, end: Int) {

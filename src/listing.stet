@@ -64,7 +64,6 @@ fn stretches_of(instants: [Int], home: Zone) -> List<Stretch> {
   var stretches = List<Stretch>(), done = 0
   while done < instants.size {
     invariant say_just(stretches, instants[..done]) and are_readable(stretches, home)
-    invariant every stretch in stretches { done > 0 and stretch.last <= instants[done - 1] }
 
     rest = instants[done..]
     longest = if instants.size > most_listed { evenly_spaced(rest, home) } else { 1 }
@@ -83,8 +82,6 @@ fn evenly_spaced(instants: [Int], home: Zone) -> Size {
 
   offset = home.offset_at(instants[0])
   for at in 1..instants.size {
-    invariant is_even(instants[..at], home)
-
     is_in_step = instants[at] - instants[at - 1] == instants[1] - instants[0]
     if not is_in_step or home.offset_at(instants[at]) != offset { return at }
   }

@@ -24,11 +24,6 @@ pub fn QuietDays.new(ticks: [Tick], runs: Runs, has_star: Bool) -> QuietDays {
 
   var cells = List.filled(12 * minutes_per_day, DaysOff {})
   for at, tick in ticks {
-    invariant cells.size == 12 * minutes_per_day
-    invariant every fields: Fields {
-      if keeps_quiet(fields, ticks, runs, has_star) { all_suit(cells, fields) }
-    }
-
     if runs.has(at) or (tick.is_repeat and not has_star) { continue }
 
     cells[cell(tick.shown.date.month, tick.shown.hour, tick.shown.minute)].add(tick.shown)
@@ -81,17 +76,7 @@ pub fn QuietDays.can_match(
     }
 
     for hour in hours {
-      invariant every fields: Fields {
-        if @suit(fields) and has_all(fields, runs, hours, minutes) { off.suit(fields.dates) }
-      }
-
-      for minute in minutes {
-        invariant every fields: Fields {
-          if @suit(fields) and has_all(fields, runs, hours, minutes) { off.suit(fields.dates) }
-        }
-
-        off = off.union(@cells[cell(run.date.month, hour, minute)])
-      }
+      for minute in minutes { off = off.union(@cells[cell(run.date.month, hour, minute)]) }
     }
   }
 

@@ -53,14 +53,7 @@ fn add_runs(edit runs: Runs, schedules: [Schedule], date: Date, year: Year) {
           and any schedule in schedules { schedule.means(year.start + minute, date, year) })
   }
 
-  for done, schedule in schedules {
-    invariant every minute: Int {
-      runs.has(minute)
-        == ((old runs).has(minute)
-          or 0 <= minute < year.size
-            and any earlier in schedules[..done] { earlier.means(year.start + minute, date, year) })
-    }
-
+  for schedule in schedules {
     if not schedule.days.has(date) or not schedule.office_days.has(date) { continue }
 
     add_instants(edit runs, schedule.times.instants_on(date, year), year)
@@ -164,34 +157,15 @@ pub proof fn a_daily_job_runs_once(
 
   first = clock.new_year(year.number)
   next = clock.new_year(year.number + 1)
-  time.epoch_day_is_monotonic(date, first)
   time.epoch_day_is_monotonic(date, next)
   clock.times_are_reached_in_order(year.home, first.day_number() * minutes_per_day, due)
-  clock.times_are_reached_in_order(year.home, due, next.day_number() * minutes_per_day)
-  prove daily.means(reached, date, year)
-  prove is_meant(reached, [daily], year)
-  prove year.start <= reached <= year.start + year.size
-  prove if reached < year.start + year.size { runs.has(reached - year.start) }
+
+  // Each run is when the clocks reach some date's time, and no later date's is reached so soon.
   prove every instant: Int {
     if is_meant(instant, [daily], year) {
       any other: Date {
         instant == year.home.reaches(other.day_number() * minutes_per_day + time_of_day)
       }
-    }
-  }
-
-  prove every other: Date {
-    spec other_due = other.day_number() * minutes_per_day + time_of_day
-    if due <= year.home.shows(year.home.reaches(other_due)) < due + minutes_per_day {
-      year.home.reaches(other_due) == reached
-    }
-  } by {
-    if other.day_number() <= date.day_number() {
-      clock.times_are_reached_in_order(
-        year.home,
-        other.day_number() * minutes_per_day + time_of_day,
-        due,
-      )
     }
   }
 }

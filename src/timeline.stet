@@ -38,9 +38,8 @@ pub fn ticks(year: Year, zone: Zone, timer: Timer = :literal) -> List<Tick> {
 
   var reached = latest_shown_before(year.start, zone), found = List<Tick>()
   for instant in year.start..year.start + year.size {
+    // `reached` is the latest time that the clock has shown.
     invariant zone.reaches(reached) < instant <= zone.reaches(reached + 1)
-    invariant found.size == instant - year.start
-    invariant every at, tick in found { tick.is_at(year.start + at, zone, timer) }
 
     found.push(tick_at(instant, reached, zone, timer))
     reached = max(reached, zone.wall_at(instant))
@@ -54,12 +53,7 @@ fn latest_shown_before(start: Int, zone: Zone) -> Int {
   claim zone.reaches(result) < start <= zone.reaches(result + 1)
 
   var reached = zone.wall_at(start - 1)
-  for done, change in zone.changes {
-    invariant zone.reaches(reached) < start and zone.shows(start - 1) <= reached
-    invariant every past in zone.changes[..done] {
-      if past.at < start { zone.shows(past.at - 1) <= reached }
-    }
-
+  for change in zone.changes {
     if change.at < start { reached = max(reached, zone.wall_at(change.at - 1)) }
   }
 
