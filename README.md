@@ -83,20 +83,40 @@ fewest lines that would do, or more. To see it, try a very high limit.
 
 ## How sure this is
 **Checked on every run.** Each job's lines are tried against every minute of the year, and have to
-start it once at each expanded run and never otherwise. It's proved that no lines are chosen without
-passing that check. It rests on the program's model of timers and guards, which is only tested.
+start it once at each of its runs and never otherwise. Then each table's printed text, with its fields,
+guards and commands, is read back by separate code and tried in the same way. It also has to keep to each
+job's limit, and hold nothing else but comments. It's proved that no table is saved without passing both
+checks. If one failed, the program would stop and write nothing. The reader, and the rule for when five
+fields fire, which both checks use, are only tested.
 
 **Proved.**
-- The lines chosen for a job are within its limit.
-- They have a guard only if the search for plain lines said that there are none, or gave up.
-- If folding or the search finds plain lines at one limit, the job gets plain lines at every higher
-  limit too. They're the very same lines, or else the folded ones.
-- On a date when a job is due, each of its times of day becomes one instant, when the home clock
-  reaches that time, whatever the clocks do. Choosing the dates and gathering the runs is only tested.
-- No file is saved unless the whole plan has compiled.
+- *Runs.* A job's runs are just the minutes of your year that its sentences mean, once they've been read.
+  That covers choosing the dates, the exceptions, times of day and intervals, for any clock changes.
+- *Daily jobs.* On each of its dates, a job with one time of day runs as the home clock reaches that
+  time, and not again before that time on the next day. If clocks jump from there past New Year, that
+  run is the next year's.
+- *Servers' clocks.* The minutes that the checks try are those of your year, as the server's clock shows
+  them, with just the skipped and repeated times that a Vixie timer would see.
+- *The calendar.* What it has to list for a job is just the minutes at which the lines start it, each
+  once and under its home date, and no range of times hides a change of offset. Putting that list into
+  words, under the right job and heading, is only tested.
+- *The limit.* The lines chosen for a job are within its limit.
+- *Guards.* A job has a guard only if no plain lines within its limit exist, or the search gave up and
+  you're warned, or the search's solver said that so many lines won't do. So the quick ways of ruling
+  out plain lines are never wrong. That the solver is right is only tested.
+- *Room to spare.* If folding or the search finds plain lines at one limit, the job gets plain lines at
+  every higher limit too. They're the very same lines, or else the folded ones.
+- *Files.* A sentence that's refused stops the whole plan. No file is saved unless the whole plan has
+  compiled, and each table is saved under its own server's name.
 
-**Only tested.** Reading plans and sentences, the text of the tables and the calendar, and that the
-search is right when it says that there are no plain lines. So is that folded lines are few, and that
-a job either folds or is seen at once to be beyond any plain lines. test/replay.py replays a year of
-tables on ten servers against a separate model, with the real shell and `date`. No real cron daemon was
-run.
+The proofs are about runs of the program that finish, and don't rule out a crash.
+
+**Only tested.**
+- Reading plans, zone tables and sentences, and which sentences are refused.
+- The solver. It's given jobs made from known plain lines, on every kind of clock, and has to find as few.
+- That folded lines are few, and that a job either folds or is seen at once to be beyond any plain lines.
+- The calendar's words, and the comments in the tables.
+- That timers, the shell and `date` act as the program expects. test/replay.py replays a year of chosen
+  sentences on ten servers against a separate model, with the real shell and `date`, and reads the
+  calendar back. test/replay_drawn.py does so for drawn sentences, in twelve home zones and various
+  years. No real cron daemon was run.
