@@ -85,29 +85,29 @@ fewest lines that would do, or more. To see it, try a very high limit.
 **Checked on every run.** Each job's lines are tried against every minute of the year, and have to
 start it once at each of its runs and never otherwise. Then each table's printed text, with its fields,
 guards and commands, is read back by separate code and tried in the same way. It also has to keep to each
-job's limit, and hold nothing else but comments. It's proved that no table is saved without passing both
-checks. If one failed, the program would stop and write nothing. The reader, and the rule for when five
-fields fire, which both checks use, are only tested.
+job's limit, and hold nothing else but comments. It's proved that no lines are chosen without passing
+the first check, and no table is saved without passing the second. If one failed, the program would stop
+and write nothing. The reader is only tested. So is the rule for when five fields fire, which both use.
 
 **Proved.**
 - *Runs.* A job's runs are just the minutes of your year that its sentences mean, once they've been read.
   That covers choosing the dates, the exceptions, times of day and intervals, for any clock changes.
 - *Daily jobs.* On each of its dates, a job with one time of day runs as the home clock reaches that
   time, and not again before that time on the next day. If clocks jump from there past New Year, that
-  run is the next year's.
+  run falls outside the year.
 - *Servers' clocks.* The minutes that the checks try are those of your year, as the server's clock shows
   them, with just the skipped and repeated times that a Vixie timer would see.
 - *The calendar.* What it has to list for a job is just the minutes at which the lines start it, each
   once and under its home date, and no range of times hides a change of offset. Putting that list into
   words, under the right job and heading, is only tested.
 - *The limit.* The lines chosen for a job are within its limit.
-- *Guards.* A job has a guard only if no plain lines within its limit exist, or the search gave up and
-  you're warned, or the search's solver said that so many lines won't do. So the quick ways of ruling
-  out plain lines are never wrong. That the solver is right is only tested.
+- *Guards.* They have a guard only if no plain lines within the limit exist, or the search gave up,
+  which makes a warning, or the search's solver said that so many lines won't do. So the quick ways of
+  ruling out plain lines are never wrong. That the solver is right is only tested.
 - *Room to spare.* If folding or the search finds plain lines at one limit, the job gets plain lines at
   every higher limit too. They're the very same lines, or else the folded ones.
 - *Files.* A sentence that's refused stops the whole plan. No file is saved unless the whole plan has
-  compiled, and each table is saved under its own server's name.
+  compiled, and a table is only ever saved under its own server's name.
 
 The proofs are about runs of the program that finish, and don't rule out a crash.
 
