@@ -107,6 +107,18 @@ test "unclear days are refused" {
   expect refusal("hourly except at noon") == "expected days, but found \"at\""
 }
 
+test "a comma that may say which days are meant isn't taken for \"and\"" {
+  sentence = each(
+    "on Friday, December 24 at 5pm",
+    "on weekdays at 9am except Thursday, November 25",
+    "daily at 9am, Monday to Friday",
+    "on weekdays, May 15 to September 10",
+    "every 2 weeks, on Friday, starting 2027-01-04",
+    "at 9am except July 5, on weekdays",
+  )
+  expect refusal(sentence).starts_with("this comma")
+}
+
 // Between them, these have every kind of clause.
 const understood: List<Text> = [
   "every 90 minutes during office hours except July 5 and in August",
