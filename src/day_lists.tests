@@ -1,0 +1,74 @@
+// How phrases for days combine in a sentence. Any of these sentences may be refused, but one that's
+// accepted has to mean what a person would take it to.
+import time { Date }
+import ./days
+import ./sentence
+import ./words { Mistake }
+
+fn all_dates() -> List<Date> {
+  Date { year: 2027, month: 1, day: 1 }.through(Date { year: 2027, month: 12, day: 31 })
+}
+
+// Returns none if the sentence is refused.
+fn read(text: Str) -> List<Date>? {
+  found = sentence.parse(text) catch Mistake(_) { return none }
+  all_dates().filter(date => found.days.has(date) and found.office_days.has(date))
+}
+
+fn alone(phrase: Str) -> List<Date> { read(phrase) else panic("the phrase is clear by itself") }
+
+// Tries the words as a job's days, and as its exceptions.
+fn expect_no_misreading(text: Str, meant: [Date]) {
+  others = all_dates().filter(date => not meant.has(date))
+  for (whole, dates) in [("{text}", copy meant), ("daily except {text}", others)] {
+    misread = if (read(whole) else dates) == dates { "" } else { whole }
+    expect misread == ""
+  }
+}
+
+const ordinals: List<Text> = ["first", "second", "third", "fourth", "fifth"]
+
+test "a date that's given with its weekday is just that date" (day_of_year: u16) {
+  date = all_dates()[Int(day_of_year) % 365]
+  weekday = days.weekday_of(date).name
+  month = time.month_names[date.month - 1]
+  position = if date.day > 24 { "last" } else { ordinals[(date.day - 1) / 7] }
+  for name in ["{weekday}", "{weekday[..3]}", "the {position} {weekday}"] {
+    for spelled in ["{month} {date.day}", "{date}", "the {date.day}th of {month}"] {
+      expect_no_misreading("{name}, {spelled}", [date])
+      expect_no_misreading("{name} at 5pm, {spelled}", [date])
+      expect_no_misreading("{spelled}, {name}", [date])
+    }
+  }
+}
+
+const broad_days: List<Text> = [
+  "daily",
+  "on weekdays",
+  "Monday to Friday",
+  "on Mondays in March and June",
+  "the 1st and 15th",
+  "every day starting 2027-03-01",
+  "every 2 days starting 2027-01-01",
+  "daily from May 15 to September 10",
+]
+
+const narrower_days: List<Text> = [
+  "on Mondays",
+  "on weekdays",
+  "every Tuesday to Thursday",
+  "in June",
+  "on March to June",
+  "on June 1 to September 10",
+  "from 2027-06-01 to 2027-07-31",
+]
+
+test "days with a comma and then narrower ones are just those in both" {
+  broad = broad_days[each(0..broad_days.size)]
+  for narrower in narrower_days {
+    narrow_dates = alone(narrower)
+    both = alone(broad).filter(date => narrow_dates.has(date))
+    expect_no_misreading("{broad}, {narrower}", both)
+    expect_no_misreading("{broad} at 9am, {narrower}", both)
+  }
+}
