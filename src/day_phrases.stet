@@ -88,6 +88,11 @@ fn weekday_named(word: Str) -> Weekday? {
   Weekday.all.first_where(day => word == day.name or word == day.name[..3])
 }
 
+pub fn is_plural(word: Str) -> Bool {
+  one = word.strip_suffix("s") else return false
+  one is "weekday" | "weekend" or Weekday.all.any(day => one == day.name)
+}
+
 fn take_weekday(edit words: Words) -> Weekday? {
   weekday = try weekday_named(words.peek())
   words.skip()

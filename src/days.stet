@@ -55,6 +55,18 @@ fn Group.has(self, date: Date) -> Bool {
   is_in_period and (@rules.is_empty() or @rules.any(rule => rule.has(date, @start)))
 }
 
+pub fn Group.is_monthly(self) -> Bool {
+  not @rules.is_empty() and @rules.all(rule => rule is :monthly(_, _))
+}
+
+// Returns the day of the month on which it begins.
+pub fn Period.first_day(self) -> time.Day {
+  match self {
+    :yearly((_, day), _) => day
+    :dated(first, _) => first.day
+  }
+}
+
 pub fn Period.is_one_day(self) -> Bool {
   match self {
     :yearly(first, last) => first == last

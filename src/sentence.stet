@@ -1,8 +1,9 @@
 // Reads a sentence such as "every 90 minutes during office hours". Its clauses may come in any
 // order. A wrong guess would run a job at the wrong time, so whatever is unclear is refused.
+import time
 import ./clock { TimeOfDay }
 import ./day_phrases { Phrase }
-import ./days { Days, Group }
+import ./days { Days, Group, Rule }
 import ./schedule { Interval, Schedule, Times, Window, whole_day }
 import ./words { Mistake, Words }
 
@@ -22,7 +23,7 @@ data Clauses {
 }
 
 // What stands between a clause and the one before it.
-type Link = nothing | comma | conjunction
+type Link = nothing | comma(word_before: Text) | conjunction
 
 const a_time = "a time such as 17:30 or 5:30pm"
 
@@ -52,10 +53,11 @@ fn read_clauses(sentence: Str, office: OfficeHours?) -> Clauses {
     clauses.take_clause(edit words, link, office)
     if words.is_done() { break }
 
+    word_before = words.previous()
     link = if words.take_phrase(", and|and") {
       :conjunction
     } else if words.take_phrase(",") {
-      :comma
+      :comma(word_before)
     } else {
       :nothing
     }
@@ -83,18 +85,49 @@ fn Clauses.take_clause(edit self, edit words: Words, link: Link, office: OfficeH
   )
 
   if is_first_exception or not @days.excluded.is_empty() {
-    if link is :comma and phrase is :within(_) and not is_first_exception {
+    if link is :comma(_) and phrase is :within(_) and not is_first_exception {
       fail Mistake { message: "in a list of exceptions, say \"and in\", or leave out the comma" }
     }
 
-    add_phrase(edit @days.excluded, phrase, link)
+    add_phrase(edit @days.excluded, phrase, link, words.peek())
   } else {
-    add_phrase(edit @days.included, phrase, link)
+    add_phrase(edit @days.included, phrase, link, words.peek())
+  }
+}
+
+// A comma adds days only in a list of holidays, as in "Sundays, July 5 and the last Monday of May".
+// Elsewhere it may say which days are meant, as in "Friday, December 24" or "daily, on weekdays".
+fn is_next_in_list(before: Group, word_before: Str, phrase: Phrase, word_after: Str) -> Bool {
+  if before == Group {} { return true }
+
+  is_holiday = match before.rules {
+    [] => before.periods.any(period => period.is_one_day())
+    else => before.is_monthly() and not before.periods.is_empty()
+  }
+
+  match phrase {
+    :within(_) | :starting(_) => true  // These add no days.
+    :rules(rules) => is_holiday and Group { rules }.is_monthly() and word_after is "of" | "in"
+    :dates(_) if is_holiday => true
+    :dates(periods) if periods.any(period => not period.is_one_day()) => false
+    :dates(periods) if before.is_monthly() => {
+      not before.rules.any(rule => could_be_on(rule, periods[0].first_day()))
+    }
+    :dates(_) => not before.periods.is_empty() or day_phrases.is_plural(word_before)
+  }
+}
+
+// "The last Friday" could be on the 29th, but never on the 8th.
+fn could_be_on(rule: Rule, day: time.Day) -> Bool {
+  match rule {
+    :monthly(:nth(number), [_]) => day.ceil_div(7) == number
+    :monthly(:last, _) => day > 21
+    else => false
   }
 }
 
 // "Mondays and in March" are two groups of days, and "Mondays in March" is one.
-fn add_phrase(edit groups: List<Group>, phrase: Phrase, link: Link) {
+fn add_phrase(edit groups: List<Group>, phrase: Phrase, link: Link, word_after: Str) {
   var group = groups.pop() else Group {}
   if follows_a_date(group, phrase) {
     fail Mistake {
@@ -102,7 +135,14 @@ fn add_phrase(edit groups: List<Group>, phrase: Phrase, link: Link) {
     }
   }
 
-  if begins_another(group, phrase, link) { groups.push(replace(edit group, Group {})) }
+  is_another = begins_another(group, phrase, link)
+  if link is :comma(word_before) and not is_next_in_list(group, word_before, phrase, word_after) {
+    fail Mistake {
+      message: "this comma may add days or say which are meant, so use \"and\", or name them once",
+    }
+  }
+
+  if is_another { groups.push(replace(edit group, Group {})) }
 
   match phrase {
     :rules(rules) => group.rules.extend(rules)
@@ -135,7 +175,7 @@ fn begins_another(group: Group, phrase: Phrase, link: Link) -> Bool {
     :rules(_) | :dates(_) => {
       is_only_a_stretch =
         group.rules.is_empty() and not group.periods.any(period => period.is_one_day())
-      if link is :nothing or (link is :comma and is_only_a_stretch) { fail unclear }
+      if link is :nothing or (link is :comma(_) and is_only_a_stretch) { fail unclear }
 
       is_narrowed or phrase is :dates(_)
     }
@@ -156,9 +196,7 @@ fn Clauses.check_days(self) {
     }
   }
 
-  is_monthly = not @days.included.is_empty() and @days.included.all(group => {
-    not group.rules.is_empty() and group.rules.all(rule => rule is :monthly(_, _))
-  })
+  is_monthly = not @days.included.is_empty() and @days.included.all(group => group.is_monthly())
 
   if @says_monthly and not is_monthly {
     fail Mistake { message: "say which day of the month, as in \"on the 1st\"" }

@@ -119,6 +119,13 @@ test "a comma that may say which days are meant isn't taken for \"and\"" {
   expect refusal(sentence).starts_with("this comma")
 }
 
+test "a list of holidays may have commas" {
+  expect runs("daily except Sundays, December 24 and 2027-12-28", "2027-12-2")
+    == "0 00:00, 1 00:00, 2 00:00, 3 00:00, 5 00:00, 7 00:00, 9 00:00"
+  holidays = "January 1, the last Monday of May, the first Monday in September, on December 24"
+  expect runs(holidays, "2027-") == "01-01 00:00, 05-31 00:00, 09-06 00:00, 12-24 00:00"
+}
+
 // Between them, these have every kind of clause.
 const understood: List<Text> = [
   "every 90 minutes during office hours except July 5 and in August",

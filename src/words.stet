@@ -20,6 +20,8 @@ pub fn Words.is_done(self) -> Bool { @at >= @words.size }
 // Returns a word that's still to be read, or "" past the end.
 pub fn Words.peek(self, ahead: Size = 0) -> Text { @words.get(@at + ahead) else "" }
 
+pub fn Words.previous(self) -> Text { @words[@at - 1] }
+
 pub fn Words.skip(edit self, count: Size = 1) { @at += count }
 
 // Takes a word, or several in a row. Choices are split by a bar, as in "to|through".
@@ -69,7 +71,7 @@ pub fn Words.take_every(edit self, units: Str) -> Int? {
   }
 
   if count == 0 {
-    fail Mistake { message: "nothing can run every 0 {@words[@at - 1]}" }
+    fail Mistake { message: "nothing can run every 0 {@previous()}" }
   }
 
   count
