@@ -126,6 +126,16 @@ test "a list of holidays may have commas" {
   expect runs(holidays, "2027-") == "01-01 00:00, 05-31 00:00, 09-06 00:00, 12-24 00:00"
 }
 
+test "a month or a start doesn't reach back over \"and\"" {
+  sentence = each(
+    "daily except Sundays and the fourth Thursday of November",
+    "the 1st of every month and the last Friday of June",
+    "every Monday and every other Friday starting 2027-06-04",
+    "daily except Sundays and every other Friday starting 2027-06-04",
+  )
+  expect refusal(sentence).starts_with("it's unclear which days are narrowed")
+}
+
 // Between them, these have every kind of clause.
 const understood: List<Text> = [
   "every 90 minutes during office hours except July 5 and in August",
