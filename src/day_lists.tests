@@ -72,3 +72,39 @@ test "days with a comma and then narrower ones are just those in both" {
     expect_no_misreading("{broad} at 9am, {narrower}", both)
   }
 }
+
+// Each of these is whole in itself, so it has nothing to share with its neighbors in a list.
+const items: List<Text> = [
+  "on Sundays",
+  "every Monday and Tuesday",
+  "the 15th of every month",
+  "on the last weekday of the month",
+  "every other Friday starting 2027-06-04",
+  "every 10 days starting 2027-09-01",
+  "on the fourth Thursday of November",
+  "on the 4th of July",
+  "on the first Monday of March and June",
+  "on Wednesdays in April",
+  "every Saturday from May 15 to September 10",
+  "on January 18",
+  "on 2027-10-13",
+]
+
+fn expect_all_are_added(listed: [Text], link: Str) {
+  each_alone = listed.map(item => alone(item))
+  meant = all_dates().filter(date => each_alone.any(dates => dates.has(date)))
+  expect_no_misreading(listed.join(link), meant)
+}
+
+test "a list names the days of all its items, and no others" (picks: [u8; 4], size: u8) {
+  listed = picks[..2 + Int(size) % 3].map(pick => items[Int(pick) % items.size])
+  for link in [" and ", ", and ", ", "] { expect_all_are_added(listed, link) }
+}
+
+test "any two items can be listed, in one order or the other" {
+  first = items[each(0..items.size)]
+  for second in items {
+    expect_all_are_added([first, second], " and ")
+    expect read("{first} and {second}") is not none or read("{second} and {first}") is not none
+  }
+}
