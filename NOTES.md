@@ -35,6 +35,8 @@ None.
   Hours that are skipped altogether get one run, at the jump.
 - A month that has no 31st, or no fifth Friday, is passed over.
 - Months, "from … to" and "starting" narrow the days just before them. "And" adds more days.
+  They cover a whole list of like things, as in "Mondays and Fridays in March". "Sundays and the last Friday
+  in March" could be read either way, and is refused, so days that aren't narrowed have to come last.
 - A comma joins like things ("Mondays, Fridays") or lists holidays ("Sundays, July 5, the last Monday of
   May"). One that may say which days are meant ("Friday, December 24", "daily, on weekdays") is refused.
 - "Except" leaves out whole days only.

@@ -55,6 +55,8 @@ fn Group.has(self, date: Date) -> Bool {
   is_in_period and (@rules.is_empty() or @rules.any(rule => rule.has(date, @start)))
 }
 
+pub fn Group.is_narrowed(self) -> Bool { not @periods.is_empty() or @start is not none }
+
 pub fn Group.is_monthly(self) -> Bool {
   not @rules.is_empty() and @rules.all(rule => rule is :monthly(_, _))
 }

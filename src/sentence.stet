@@ -95,6 +95,10 @@ fn Clauses.take_clause(edit self, edit words: Words, link: Link, office: OfficeH
   }
 }
 
+fn narrows(phrase: Phrase, group: Group) -> Bool {
+  phrase is :starting(_) or (phrase is :within(_) and not group.rules.is_empty())
+}
+
 // A comma adds days only in a list of holidays, as in "Sundays, July 5 and the last Monday of May".
 // Elsewhere it may say which days are meant, as in "Friday, December 24" or "daily, on weekdays".
 fn is_next_in_list(before: Group, word_before: Str, phrase: Phrase, word_after: Str) -> Bool {
@@ -142,7 +146,17 @@ fn add_phrase(edit groups: List<Group>, phrase: Phrase, link: Link, word_after: 
     }
   }
 
-  if is_another { groups.push(replace(edit group, Group {})) }
+  if is_another {
+    groups.push(replace(edit group, Group {}))
+  } else if narrows(phrase, group)
+      and groups.last() is some(earlier)
+      and not earlier.is_narrowed() {
+    // In "Sundays and the last Friday in March", the Sundays may or may not be just March's.
+    fail Mistake {
+      message: "it's unclear which days are narrowed, so give each its own months or "
+        + "\"starting\", and put any that have none last",
+    }
+  }
 
   match phrase {
     :rules(rules) => group.rules.extend(rules)
@@ -163,7 +177,6 @@ fn follows_a_date(group: Group, phrase: Phrase) -> Bool {
 fn begins_another(group: Group, phrase: Phrase, link: Link) -> Bool {
   if group == Group {} { return false }
 
-  is_narrowed = not group.periods.is_empty() or group.start is not none
   unclear = Mistake {
     message: "join days with \"and\", and put months and \"starting\" after their days",
   }
@@ -177,7 +190,7 @@ fn begins_another(group: Group, phrase: Phrase, link: Link) -> Bool {
         group.rules.is_empty() and not group.periods.any(period => period.is_one_day())
       if link is :nothing or (link is :comma(_) and is_only_a_stretch) { fail unclear }
 
-      is_narrowed or phrase is :dates(_)
+      true
     }
   }
 }
