@@ -136,6 +136,19 @@ test "a month or a start doesn't reach back over \"and\"" {
   expect refusal(sentence).starts_with("it's unclear which days are narrowed")
 }
 
+test "a stretch of dates after a holiday isn't taken for more of its months" {
+  christmas =
+    "daily except the fourth Thursday of November{each(" and", ",")} December 21 to December 29"
+  expect runs(christmas, "2027-12-2") == "0 00:00"
+
+  sentence = each(
+    "daily except the 4th of July and in August",
+    "daily except Fridays in August and from December 24 to December 31",
+  )
+  expect refusal(sentence).starts_with("these dates may narrow")
+  expect refusal("daily except the 24th of December to January 2") != "accepted"
+}
+
 // Between them, these have every kind of clause.
 const understood: List<Text> = [
   "every 90 minutes during office hours except July 5 and in August",
