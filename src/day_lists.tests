@@ -88,9 +88,23 @@ const items: List<Text> = [
   "every Saturday from May 15 to September 10",
   "on January 18",
   "on 2027-10-13",
+  "in August",
+  "from December 24 to January 2",
+  "December 1 to December 31",
+  "2027-02-10 to 2027-03-05",
 ]
 
+// These carry on the months or the stretches before them, as in "Wednesdays in April and in
+// August".
+fn carries_on(before: Str, item: Str) -> Bool {
+  if before.contains(" in ") { return item.starts_with("in ") }
+
+  before.contains(" from ") and item.contains(" to ") and not item.contains(" from ")
+}
+
 fn expect_all_are_added(listed: [Text], link: Str) {
+  if any at in 1..listed.size { carries_on(listed[at - 1], listed[at]) } { return }
+
   each_alone = listed.map(item => alone(item))
   meant = all_dates().filter(date => each_alone.any(dates => dates.has(date)))
   expect_no_misreading(listed.join(link), meant)
@@ -107,4 +121,13 @@ test "any two items can be listed, in one order or the other" {
     expect_all_are_added([first, second], " and ")
     expect read("{first} and {second}") is not none or read("{second} and {first}") is not none
   }
+}
+
+test "a stretch that begins with its day before its month isn't cut down to that day" (
+  ends: [u16; 2],
+) {
+  [first, last] = ends.map(end => all_dates()[Int(end) % 365]).sorted() else return
+  from = "the {first.day}th of {time.month_names[first.month - 1]}"
+  to = "{time.month_names[last.month - 1]} {last.day}"
+  expect_no_misreading("{from} to {to}", first.through(last))
 }
