@@ -30,10 +30,15 @@ pub fn take_phrase(edit words: Words) -> Phrase? {
   } else if take_monthly(edit rest, is_every) is some(rules) {
     :rules(rules)
   } else {
-    // In "Mondays in March and December 24", that last day isn't one of the stretches.
+    // In "Mondays in March and December 24 to January 2", those dates aren't among the months.
     is_within = opening is "in" | "of" | "during" | "from"
     periods = rest.take_list((edit item) => {
-      period = try take_period(edit item)
+      period = try if opening is "in" | "of" {
+        take_months(edit item)
+      } else {
+        take_period(edit item)
+      }
+
       if is_within and period.is_one_day() { none } else { period }
     })
 
@@ -43,7 +48,8 @@ pub fn take_phrase(edit words: Words) -> Phrase? {
   }
 
   // "From March" would be taken for that one month.
-  if opening == "from" and not rest.has_read_since(words, ["to", "through", "until"]) {
+  if opening == "from"
+      and not rest.read_since(words).any(word => word is "to" | "through" | "until") {
     fail Mistake { message: "\"from\" needs a \"to\", or else say \"starting\" and a full date" }
   }
 
@@ -172,6 +178,16 @@ fn take_monthly(edit words: Words, is_every: Bool) -> List<Rule>? {
   }
 
   rules
+}
+
+// Takes "March" or "May to July".
+fn take_months(edit words: Words) -> Period? {
+  var rest = words
+  period = try take_period(edit rest)
+  if rest.read_since(words).any(word => word[0].is_digit()) { return none }
+
+  words = rest
+  period
 }
 
 // Takes a month, a day of the year or a full date, or two of a kind with "to" between them.

@@ -20,6 +20,7 @@ data Clauses {
   days: Days = Days {},
   office_days: Days = Days {},
   says_monthly: Bool = false,
+  last_opening: Text = "",  // the first word of the latest phrase for days
 }
 
 // What stands between a clause and the one before it.
@@ -80,19 +81,34 @@ fn Clauses.take_clause(edit self, edit words: Words, link: Link, office: OfficeH
     fail Mistake { message: "a sentence can have only one \"except\"" }
   }
 
+  opening = words.peek()
   phrase = day_phrases.take_phrase(edit words) else fail words.expected(
     if is_first_exception or link is :conjunction { "days" } else { "days or times" }
   )
 
-  if is_first_exception or not @days.excluded.is_empty() {
-    if link is :comma(_) and phrase is :within(_) and not is_first_exception {
-      fail Mistake { message: "in a list of exceptions, say \"and in\", or leave out the comma" }
-    }
-
-    add_phrase(edit @days.excluded, phrase, link, words.peek())
-  } else {
-    add_phrase(edit @days.included, phrase, link, words.peek())
+  is_exception = is_first_exception or not @days.excluded.is_empty()
+  if is_exception and link is :comma(_) and phrase is :within(_) and not is_first_exception {
+    fail Mistake { message: "in a list of exceptions, say \"and in\", or leave out the comma" }
   }
+
+  edit groups = if is_exception { @days.excluded } else { @days.included }
+
+  // "Fridays in July and in August" are all Fridays, but "the 4th of July and in August" may not
+  // be.
+  is_after_months =
+    groups.last() is some(last) and not last.rules.is_empty() and not last.periods.is_empty()
+  if link is :conjunction
+      and phrase is :within(_)
+      and is_after_months
+      and opening != @last_opening {
+    fail Mistake {
+      message: "these dates may narrow the days before them or add to them, so repeat the days, or "
+        + "put the dates first",
+    }
+  }
+
+  add_phrase(edit groups, phrase, link, words.peek())
+  @last_opening = opening
 }
 
 fn narrows(phrase: Phrase, group: Group) -> Bool {

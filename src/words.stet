@@ -37,9 +37,7 @@ pub fn Words.take_phrase(edit self, choices: Str) -> ignorable Bool {
   false
 }
 
-pub fn Words.has_read_since(self, earlier: Words, any_of: [Text]) -> Bool {
-  @words[earlier.at..@at].any(word => any_of.has(word))
-}
+pub fn Words.read_since(self, earlier: Words) -> List<Text> { copy @words[earlier.at..@at] }
 
 pub fn Words.expected(self, what: Str) -> Mistake {
   found = if @is_done() { "the sentence ends" } else { "found \"{@peek()}\"" }
