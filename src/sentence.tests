@@ -149,6 +149,16 @@ test "a stretch of dates after a holiday isn't taken for more of its months" {
   expect refusal("daily except the 24th of December to January 2") != "accepted"
 }
 
+test "\"and\" after times or hours doesn't take days away" {
+  sentence = each(
+    "hourly during office hours and on December 24",
+    "hourly from 9am to 5pm and on weekends",
+    "on weekdays except July 5 at 9am and on Saturdays",
+  )
+  expect refusal(sentence).starts_with("\"and\" joins days")
+  expect parse_office_hours("9:00 to 17:00 and on Saturdays") fails Mistake { .. }
+}
+
 // Between them, these have every kind of clause.
 const understood: List<Text> = [
   "every 90 minutes during office hours except July 5 and in August",
