@@ -17,13 +17,15 @@ fn read(text: Str) -> List<Date>? {
 
 fn alone(phrase: Str) -> List<Date> { read(phrase) else panic("the phrase is clear by itself") }
 
+fn expect_read_as(text: Str, meant: List<Date>) {
+  misread = if (read(text) else meant) == meant { "" } else { text }
+  expect misread == ""
+}
+
 // Tries the words as a job's days, and as its exceptions.
-fn expect_no_misreading(text: Str, meant: [Date]) {
-  others = all_dates().filter(date => not meant.has(date))
-  for (whole, dates) in [("{text}", copy meant), ("daily except {text}", others)] {
-    misread = if (read(whole) else dates) == dates { "" } else { whole }
-    expect misread == ""
-  }
+fn expect_no_misreading(text: Str, meant: List<Date>) {
+  expect_read_as(text, meant)
+  expect_read_as("daily except {text}", all_dates().filter(date => not meant.has(date)))
 }
 
 const ordinals: List<Text> = ["first", "second", "third", "fourth", "fifth"]
@@ -130,4 +132,25 @@ test "a stretch that begins with its day before its month isn't cut down to that
   from = "the {first.day}th of {time.month_names[first.month - 1]}"
   to = "{time.month_names[last.month - 1]} {last.day}"
   expect_no_misreading("{from} to {to}", first.through(last))
+}
+
+const beginnings: List<Text> = [
+  "at 9am",
+  "hourly",
+  "hourly from 9am to 5pm",
+  "hourly during office hours",
+  "on Fridays hourly during office hours",
+  "on Fridays at 9am",
+  "except July 5 at 9am",
+  "on the 1st of every month every 90 minutes",
+]
+
+test "days after \"and\" are added to whatever was said before it" {
+  beginning = beginnings[each(0..beginnings.size)]
+  before = alone(beginning)
+  for item in items {
+    added = alone(item)
+    meant = all_dates().filter(date => before.has(date) or added.has(date))
+    for link in [" and ", ", and "] { expect_read_as("{beginning}{link}{item}", meant) }
+  }
 }
