@@ -37,6 +37,7 @@ None.
 - Months, "from … to" and "starting" narrow the days just before them. "And" adds more days.
   They cover a whole list of like things, as in "Mondays and Fridays in March". "Sundays and the last Friday
   in March" could be read either way, and is refused, so days that aren't narrowed have to come last.
+- Days after "and" have to follow other days, so "during office hours and on Saturdays" is refused.
 - "In" and "of" take whole months. More months or stretches narrow the same days if they're worded alike, as
   in "Fridays in July and in August". "The 4th of July and in August" is refused.
 - A comma joins like things ("Mondays, Fridays") or lists holidays ("Sundays, July 5, the last Monday of

@@ -20,7 +20,7 @@ data Clauses {
   days: Days = Days {},
   office_days: Days = Days {},
   says_monthly: Bool = false,
-  last_opening: Text = "",  // the first word of the latest phrase for days
+  last_opening: Text? = none,  // the first word of the latest clause, if that was for days
 }
 
 // What stands between a clause and the one before it.
@@ -69,6 +69,7 @@ fn read_clauses(sentence: Str, office: OfficeHours?) -> Clauses {
 }
 
 fn Clauses.take_clause(edit self, edit words: Words, link: Link, office: OfficeHours?) {
+  last_opening = @last_opening.take()
   if link is not :conjunction and @take_time_clause(edit words, office) { return }
 
   if words.take_phrase("every month|each month|monthly") {
@@ -86,6 +87,14 @@ fn Clauses.take_clause(edit self, edit words: Words, link: Link, office: OfficeH
     if is_first_exception or link is :conjunction { "days" } else { "days or times" }
   )
 
+  // In "during office hours and on Saturdays", the Saturdays would become the only days.
+  if link is :conjunction and last_opening is none and not is_first_exception {
+    fail Mistake {
+      message: "\"and\" joins days to the days just before it, so move it, leave it out, or add "
+        + "another \"when\" line",
+    }
+  }
+
   is_exception = is_first_exception or not @days.excluded.is_empty()
   if is_exception and link is :comma(_) and phrase is :within(_) and not is_first_exception {
     fail Mistake { message: "in a list of exceptions, say \"and in\", or leave out the comma" }
@@ -97,10 +106,7 @@ fn Clauses.take_clause(edit self, edit words: Words, link: Link, office: OfficeH
   // be.
   is_after_months =
     groups.last() is some(last) and not last.rules.is_empty() and not last.periods.is_empty()
-  if link is :conjunction
-      and phrase is :within(_)
-      and is_after_months
-      and opening != @last_opening {
+  if link is :conjunction and phrase is :within(_) and is_after_months and opening != last_opening {
     fail Mistake {
       message: "these dates may narrow the days before them or add to them, so repeat the days, or "
         + "put the dates first",
