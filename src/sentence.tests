@@ -159,6 +159,11 @@ test "\"and\" after times or hours doesn't take days away" {
   expect parse_office_hours("9:00 to 17:00 and on Saturdays") fails Mistake { .. }
 }
 
+test "a day with no month isn't taken for every month's, however the date before it is written" {
+  dates = each("the 24th of December and 25th", "December 24 to December 26 and the 31st")
+  expect refusal("daily except {dates}").starts_with("give each date its month")
+}
+
 // Between them, these have every kind of clause.
 const understood: List<Text> = [
   "every 90 minutes during office hours except July 5 and in August",
