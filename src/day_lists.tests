@@ -154,3 +154,26 @@ test "days after \"and\" are added to whatever was said before it" {
     for link in [" and ", ", and "] { expect_read_as("{beginning}{link}{item}", meant) }
   }
 }
+
+test "a day that follows a date is in that date's month, unless it has its own" (
+  month_number: time.Month,
+  day_number: time.Day,
+) {
+  month = time.month_names[month_number - 1]
+  day = (day_number - 1) % 20 + 1
+  first = Date { year: 2027, month: month_number, day }
+  later = Date { ..first, day: day + 5 }
+  for spelled in [
+    "{month} {day}",
+    "{first}",
+    "the {day}th of {month}",
+    "the {day}th in {month}",
+    "{month} {day} to {month} {day + 2}",
+    "from {first} to {Date { ..first, day: day + 2 }}",
+  ] {
+    meant = alone(spelled) + [later]
+    for link in [" and ", " and the ", " and on the ", ", "] {
+      expect_no_misreading("{spelled}{link}{later.day}th", meant)
+    }
+  }
+}
