@@ -175,5 +175,7 @@ test "a day that follows a date is in that date's month, unless it has its own" 
     for link in [" and ", " and the ", " and on the ", ", "] {
       expect_no_misreading("{spelled}{link}{later.day}th", meant)
     }
+
+    expect read("{spelled} and the {later.day}th of {month}") == meant
   }
 }

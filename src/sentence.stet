@@ -113,6 +113,11 @@ fn Clauses.take_clause(edit self, edit words: Words, link: Link, office: OfficeH
     }
   }
 
+  has_months = words.previous() == "month" or words.peek() is "of" | "in"
+  if not has_months and groups.last() is some(last) and follows_a_date(last, phrase) {
+    fail Mistake { message: "give each date its month, or say \"of every month\"" }
+  }
+
   add_phrase(edit groups, phrase, link, words.peek())
   @last_opening = opening
 }
@@ -155,12 +160,6 @@ fn could_be_on(rule: Rule, day: time.Day) -> Bool {
 // "Mondays and in March" are two groups of days, and "Mondays in March" is one.
 fn add_phrase(edit groups: List<Group>, phrase: Phrase, link: Link, word_after: Str) {
   var group = groups.pop() else Group {}
-  if follows_a_date(group, phrase) {
-    fail Mistake {
-      message: "give each date its month, or put the days of every month before the dates",
-    }
-  }
-
   is_another = begins_another(group, phrase, link)
   if link is :comma(word_before) and not is_next_in_list(group, word_before, phrase, word_after) {
     fail Mistake {
@@ -192,9 +191,11 @@ fn add_phrase(edit groups: List<Group>, phrase: Phrase, link: Link, word_after: 
 // In "December 24th and 25th", the last would otherwise be taken for the 25th of every month.
 fn follows_a_date(group: Group, phrase: Phrase) -> Bool {
   :rules(rules) = phrase else return false
-  group.periods.any(period => period.is_one_day())
-    and rules.any(rule => rule is :monthly(:nth(_), weekdays) and weekdays.size == 7)
+  is_date = not group.periods.is_empty() and group.rules.all(rule => is_day_number(rule))
+  is_date and rules.any(rule => is_day_number(rule))
 }
+
+fn is_day_number(rule: Rule) -> Bool { rule is :monthly(:nth(_), weekdays) and weekdays.size == 7 }
 
 fn begins_another(group: Group, phrase: Phrase, link: Link) -> Bool {
   if group == Group {} { return false }
