@@ -74,6 +74,11 @@ test "mistakes in servers and jobs" {
     == "plan:7: expected a time such as 17:30 or 5:30pm, but found \"teatime\""
 }
 
+test "jobs aren't lost in a comment when lines end in a lone carriage return" {
+  more = "# More\rjob late\r when daily\r on cloud\r run late"
+  expect refusal("limit 12", "limit 12\n{more}") == "plan:4: this line has a control character"
+}
+
 test "a damaged plan is read or refused" (position: u16, new_byte: u8?) {
   var bytes = copy small_plan.bytes
   index = Int(position) % bytes.size
