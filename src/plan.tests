@@ -79,6 +79,14 @@ test "jobs aren't lost in a comment when lines end in a lone carriage return" {
   expect refusal("limit 12", "limit 12\n{more}") == "plan:4: this line has a control character"
 }
 
+// Some editor shows each of these as the end of a line.
+test "whatever ends a comment, the line after it is read or the plan is refused" {
+  ending = each("\n", "\r\n", "\r", "\u{b}", "\u{c}", "\u{85}", "\u{2028}", "\u{2029}")
+  text = "{small_plan}\n{each("", "  ")}# And at Christmas{ending}  when on December 24"
+  found = read(sources(text)) catch Mistake(_) { return }
+  expect found.jobs[0].runs.count() == 13
+}
+
 test "a damaged plan is read or refused" (position: u16, new_byte: u8?) {
   var bytes = copy small_plan.bytes
   index = Int(position) % bytes.size
