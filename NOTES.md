@@ -52,5 +52,6 @@ None.
 - A Vixie server is refused if its clocks change by under 5 minutes, or by 3 hours or more.
 - A command is written as for the shell. The table escapes `%`, so `\%` in a command is refused. One of
   over 999 bytes, with its guard, gets a warning.
+- A line with a control character other than a tab is refused, even in a comment.
 - Names of servers, jobs and zones may not differ only in case.
 - Each file is replaced whole. Other files in the folder are left, even a removed server's table.

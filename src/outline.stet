@@ -13,13 +13,15 @@ pub fn read(sources: [Source]) -> List<Entry> {
     earlier_count = entries.size
     for index, line in source.text.trim_prefix("\u{feff}").lines() {
       text = line.trim()
-      if text.is_empty() or text.starts_with("#") { continue }
-
       key = text[..text.find_in(ascii_set(" \t")) else text.size]
       entry = Entry { place: "{source.name}:{index + 1}", key, value: text[key.size..].trim() }
+
+      // Comments are checked too, since an editor may show such a character as a line break.
       if text.char_list().any(char => char != '\t' and char.is_unsafe_to_print()) {
         fail entry.mistake("this line has a control character")
       }
+
+      if text.is_empty() or text.starts_with("#") { continue }
 
       if line.starts_with(key) {
         entries.push(entry)
