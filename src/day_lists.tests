@@ -98,14 +98,16 @@ const items: List<Text> = [
 
 // These carry on the months or the stretches before them, as in "Wednesdays in April and in
 // August".
-fn carries_on(before: Str, item: Str) -> Bool {
+fn carries_on(before: Str, link: Str, item: Str) -> Bool {
+  // "On Sundays, in August" narrows the Sundays, as the test above expects.
+  if link == ", " and (item.starts_with("in ") or item.starts_with("from ")) { return true }
   if before.contains(" in ") { return item.starts_with("in ") }
 
   before.contains(" from ") and item.contains(" to ") and not item.contains(" from ")
 }
 
 fn expect_all_are_added(listed: [Text], link: Str) {
-  if any at in 1..listed.size { carries_on(listed[at - 1], listed[at]) } { return }
+  if any at in 1..listed.size { carries_on(listed[at - 1], link, listed[at]) } { return }
 
   each_alone = listed.map(item => alone(item))
   meant = all_dates().filter(date => each_alone.any(dates => dates.has(date)))
