@@ -1,9 +1,7 @@
 // How phrases for days combine in a sentence. Any of these sentences may be refused, but one that's
 // accepted has to mean what a person would take it to.
 import time { Date }
-import ./days
 import ./sentence
-import ./words { Mistake }
 
 fn all_dates() -> List<Date> {
   Date { year: 2027, month: 1, day: 1 }.through(Date { year: 2027, month: 12, day: 31 })

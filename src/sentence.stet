@@ -1,11 +1,11 @@
 // Reads a sentence such as "every 90 minutes during office hours". Its clauses may come in any
 // order. A wrong guess would run a job at the wrong time, so whatever is unclear is refused.
-import time
 import ./clock { TimeOfDay }
-import ./day_phrases { Phrase }
-import ./days { Days, Group, Rule }
+import ./day_lists { Link, Wording }
+import ./day_phrases
+import ./days { Days, Group }
 import ./schedule { Interval, Schedule, Times, Window, whole_day }
-import ./words { Mistake, Words }
+import ./words { Mistake, Words, set_once }
 
 pub data OfficeHours {
   window: Window = Window { first: 9 * 60, last: 17 * 60 - 1 },
@@ -22,9 +22,6 @@ data Clauses {
   says_monthly: Bool = false,
   last_opening: Text? = none,  // the first word of the latest clause, if that was for days
 }
-
-// What stands between a clause and the one before it.
-type Link = nothing | comma(word_before: Text) | conjunction
 
 const a_time = "a time such as 17:30 or 5:30pm"
 
@@ -69,7 +66,7 @@ fn read_clauses(sentence: Str, office: OfficeHours?) -> Clauses {
 }
 
 fn Clauses.take_clause(edit self, edit words: Words, link: Link, office: OfficeHours?) {
-  last_opening = @last_opening.take()
+  opening_before = @last_opening.take()
   if link is not :conjunction and @take_time_clause(edit words, office) { return }
 
   if words.take_phrase("every month|each month|monthly") {
@@ -88,134 +85,33 @@ fn Clauses.take_clause(edit self, edit words: Words, link: Link, office: OfficeH
   )
 
   // In "during office hours and on Saturdays", the Saturdays would become the only days.
-  if link is :conjunction and last_opening is none and not is_first_exception {
+  if link is :conjunction and opening_before is none and not is_first_exception {
     fail Mistake {
       message: "\"and\" joins days to the days just before it, so move it, leave it out, or add "
         + "another \"when\" line",
     }
   }
 
-  is_exception = is_first_exception or not @days.excluded.is_empty()
-  if is_exception and link is :comma(_) and phrase is :within(_) and not is_first_exception {
+  if not @days.excluded.is_empty() and link is :comma(_) and phrase is :within(_) {
     fail Mistake { message: "in a list of exceptions, say \"and in\", or leave out the comma" }
   }
 
-  edit groups = if is_exception { @days.excluded } else { @days.included }
-
-  // "Fridays in July and in August" are all Fridays, but "the 4th of July and in August" may not
-  // be.
-  is_after_months =
-    groups.last() is some(last) and not last.rules.is_empty() and not last.periods.is_empty()
-  if link is :conjunction and phrase is :within(_) and is_after_months and opening != last_opening {
-    fail Mistake {
-      message: "these dates may narrow the days before them or add to them, so repeat the days, or "
-        + "put the dates first",
-    }
+  wording = Wording {
+    link,
+    opening_before,
+    opening,
+    last_word: words.previous(),
+    word_after: words.peek(),
   }
 
-  has_months = words.previous() == "month" or words.peek() is "of" | "in"
-  if not has_months and groups.last() is some(last) and follows_a_date(last, phrase) {
-    fail Mistake { message: "give each date its month, or say \"of every month\"" }
+  edit groups = if is_first_exception or not @days.excluded.is_empty() {
+    @days.excluded
+  } else {
+    @days.included
   }
 
-  add_phrase(edit groups, phrase, link, words.peek())
+  day_lists.add(edit groups, phrase, wording)
   @last_opening = opening
-}
-
-fn narrows(phrase: Phrase, group: Group) -> Bool {
-  phrase is :starting(_) or (phrase is :within(_) and not group.rules.is_empty())
-}
-
-// A comma adds days only in a list of holidays, as in "Sundays, July 5 and the last Monday of May".
-// Elsewhere it may say which days are meant, as in "Friday, December 24" or "daily, on weekdays".
-fn is_next_in_list(before: Group, word_before: Str, phrase: Phrase, word_after: Str) -> Bool {
-  if before == Group {} { return true }
-
-  is_holiday = match before.rules {
-    [] => before.periods.any(period => period.is_one_day())
-    else => before.is_monthly() and not before.periods.is_empty()
-  }
-
-  match phrase {
-    :within(_) | :starting(_) => true  // These add no days.
-    :rules(rules) => is_holiday and Group { rules }.is_monthly() and word_after is "of" | "in"
-    :dates(_) if is_holiday => true
-    :dates(periods) if periods.any(period => not period.is_one_day()) => false
-    :dates(periods) if before.is_monthly() => {
-      not before.rules.any(rule => could_be_on(rule, periods[0].first_day()))
-    }
-    :dates(_) => not before.periods.is_empty() or day_phrases.is_plural(word_before)
-  }
-}
-
-// "The last Friday" could be on the 29th, but never on the 8th.
-fn could_be_on(rule: Rule, day: time.Day) -> Bool {
-  match rule {
-    :monthly(:nth(number), [_]) => day.ceil_div(7) == number
-    :monthly(:last, _) => day > 21
-    else => false
-  }
-}
-
-// "Mondays and in March" are two groups of days, and "Mondays in March" is one.
-fn add_phrase(edit groups: List<Group>, phrase: Phrase, link: Link, word_after: Str) {
-  var group = groups.pop() else Group {}
-  is_another = begins_another(group, phrase, link)
-  if link is :comma(word_before) and not is_next_in_list(group, word_before, phrase, word_after) {
-    fail Mistake {
-      message: "this comma may add days or say which are meant, so use \"and\", or name them once",
-    }
-  }
-
-  if is_another {
-    groups.push(replace(edit group, Group {}))
-  } else if narrows(phrase, group)
-      and groups.last() is some(earlier)
-      and not earlier.is_narrowed() {
-    // In "Sundays and the last Friday in March", the Sundays may or may not be just March's.
-    fail Mistake {
-      message: "it's unclear which days are narrowed, so give each its own months or "
-        + "\"starting\", and put any that have none last",
-    }
-  }
-
-  match phrase {
-    :rules(rules) => group.rules.extend(rules)
-    :dates(periods) | :within(periods) => group.periods.extend(periods)
-    :starting(date) => set_once(edit group.start, date, "\"starting\" for the same days")
-  }
-
-  groups.push(group)
-}
-
-// In "December 24th and 25th", the last would otherwise be taken for the 25th of every month.
-fn follows_a_date(group: Group, phrase: Phrase) -> Bool {
-  :rules(rules) = phrase else return false
-  is_date = not group.periods.is_empty() and group.rules.all(rule => is_day_number(rule))
-  is_date and rules.any(rule => is_day_number(rule))
-}
-
-fn is_day_number(rule: Rule) -> Bool { rule is :monthly(:nth(_), weekdays) and weekdays.size == 7 }
-
-fn begins_another(group: Group, phrase: Phrase, link: Link) -> Bool {
-  if group == Group {} { return false }
-
-  unclear = Mistake {
-    message: "join days with \"and\", and put months and \"starting\" after their days",
-  }
-
-  match phrase {
-    :starting(_) => false
-    :within(_) if group.periods.is_empty() => link is :conjunction
-    :within(_) => if link is :conjunction { false } else { fail unclear }
-    :rules(_) | :dates(_) => {
-      is_only_a_stretch =
-        group.rules.is_empty() and not group.periods.any(period => period.is_one_day())
-      if link is :nothing or (link is :comma(_) and is_only_a_stretch) { fail unclear }
-
-      true
-    }
-  }
 }
 
 fn Clauses.check_days(self) {
@@ -266,14 +162,6 @@ fn Clauses.set_window(edit self, window: Window) {
   }
 
   set_once(edit @window, window, "stretch of hours")
-}
-
-fn set_once<T>(edit slot: T?, take value: T, what: Str) {
-  if slot is not none {
-    fail Mistake { message: "a sentence can have only one {what}, so add another \"when\" line" }
-  }
-
-  slot = value
 }
 
 fn take_interval(edit words: Words) -> Interval? {

@@ -4,6 +4,15 @@ import ./clock { TimeOfDay }
 // Something that the author has to mend.
 pub data Mistake { message: Text }
 
+// Keeps something that a sentence may say only once.
+pub fn set_once<T>(edit slot: T?, take value: T, what: Str) {
+  if slot is not none {
+    fail Mistake { message: "a sentence can have only one {what}, so add another \"when\" line" }
+  }
+
+  slot = value
+}
+
 pub type Words { words: List<Text>, at: Size = 0 }
 
 const number_words: List<Text> = [

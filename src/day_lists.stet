@@ -1,0 +1,140 @@
+// Joins phrases into a list of days. A wrong guess at how two of them go together would add or lose
+// runs without a word, so whatever could be read in two ways is refused.
+import time
+import ./day_phrases { Phrase }
+import ./days { Group, Rule }
+import ./words { Mistake }
+
+// What stands between a clause and the one before it.
+pub type Link = nothing | comma(word_before: Text) | conjunction
+
+// The words in and around a phrase that show how it goes with the days before it.
+pub data Wording {
+  link: Link,
+  opening_before: Text?,  // the first word of the clause before, if that was for days
+  opening: Text,
+  last_word: Text,
+  word_after: Text,
+}
+
+// "Mondays and in March" are two groups of days, and "Mondays in March" is one.
+pub fn add(edit groups: List<Group>, phrase: Phrase, wording: Wording) {
+  if groups.last() is some(last) { check_join(last, phrase, wording) }
+
+  var group = if begins_another(groups.last(), phrase, wording.link) {
+    Group {}
+  } else {
+    groups.pop() else panic("there are days to go on from")
+  }
+
+  // In "Sundays and the last Friday in March", the Sundays may or may not be just March's.
+  if narrows(phrase, group) and groups.last() is some(earlier) and not earlier.is_narrowed() {
+    fail Mistake {
+      message: "it's unclear which days are narrowed, so give each its own months or "
+        + "\"starting\", and put any that have none last",
+    }
+  }
+
+  match phrase {
+    :rules(rules) => group.rules.extend(rules)
+    :dates(periods) | :within(periods) => group.periods.extend(periods)
+    :starting(date) => words.set_once(edit group.start, date, "\"starting\" for the same days")
+  }
+
+  groups.push(group)
+}
+
+fn begins_another(before: read Group?, phrase: Phrase, link: Link) -> Bool {
+  group = before else return true
+  match phrase {
+    :starting(_) => false
+    :within(_) => group.periods.is_empty() and link is :conjunction
+    :rules(_) | :dates(_) => true
+  }
+}
+
+fn narrows(phrase: Phrase, group: Group) -> Bool {
+  phrase is :starting(_) or (phrase is :within(_) and not group.rules.is_empty())
+}
+
+fn check_join(before: Group, phrase: Phrase, wording: Wording) {
+  if lacks_its_month(before, phrase, wording) {
+    fail Mistake { message: "give each date its month, or say \"of every month\"" }
+  }
+
+  if lacks_and(before, phrase, wording.link) {
+    fail Mistake {
+      message: "join days with \"and\", and put months and \"starting\" after their days",
+    }
+  }
+
+  if wording.link is :comma(word_before)
+      and not is_next_in_list(before, word_before, phrase, wording.word_after) {
+    fail Mistake {
+      message: "this comma may add days or say which are meant, so use \"and\", or name them once",
+    }
+  }
+
+  // "Fridays in July and in August" are all Fridays. "The 4th of July and in August" is unclear.
+  has_months = not before.rules.is_empty() and not before.periods.is_empty()
+  if phrase is :within(_) and has_months and wording.opening != wording.opening_before {
+    fail Mistake {
+      message: "these dates may narrow the days before them or add to them, so repeat the days, or "
+        + "put the dates first",
+    }
+  }
+}
+
+// In "December 24th and 25th", the last would otherwise be taken for the 25th of every month.
+fn lacks_its_month(before: Group, phrase: Phrase, wording: Wording) -> Bool {
+  :rules(rules) = phrase else return false
+  if wording.last_word == "month" or wording.word_after is "of" | "in" { return false }
+
+  is_date = not before.periods.is_empty() and before.rules.all(rule => is_day_number(rule))
+  is_date and rules.any(rule => is_day_number(rule))
+}
+
+fn is_day_number(rule: Rule) -> Bool { rule is :monthly(:nth(_), weekdays) and weekdays.size == 7 }
+
+fn lacks_and(before: Group, phrase: Phrase, link: Link) -> Bool {
+  if link is :conjunction { return false }
+
+  match phrase {
+    :starting(_) => false
+    :within(_) => not before.periods.is_empty()
+    :rules(_) | :dates(_) =>
+      link is :nothing or (before.rules.is_empty() and not is_holiday(before))
+  }
+}
+
+// As with "July 5" or "the last Monday of May".
+fn is_holiday(group: Group) -> Bool {
+  if group.rules.is_empty() { return group.periods.any(period => period.is_one_day()) }
+
+  group.is_monthly() and not group.periods.is_empty()
+}
+
+// A comma adds days only in a list of holidays, as in "Sundays, July 5 and the last Monday of May".
+// Elsewhere it may say which days are meant, as in "Friday, December 24" or "daily, on weekdays".
+fn is_next_in_list(before: Group, word_before: Str, phrase: Phrase, word_after: Str) -> Bool {
+  match phrase {
+    :within(_) | :starting(_) => true  // These add no days.
+    :rules(rules) =>
+      is_holiday(before) and Group { rules }.is_monthly() and word_after is "of" | "in"
+    :dates(_) if is_holiday(before) => true
+    :dates(periods) if periods.any(period => not period.is_one_day()) => false
+    :dates(periods) if before.is_monthly() => {
+      not before.rules.any(rule => could_be_on(rule, periods[0].first_day()))
+    }
+    :dates(_) => not before.periods.is_empty() or day_phrases.is_plural(word_before)
+  }
+}
+
+// "The last Friday" could be on the 29th, but never on the 8th.
+fn could_be_on(rule: Rule, day: time.Day) -> Bool {
+  match rule {
+    :monthly(:nth(number), [_]) => day.ceil_div(7) == number
+    :monthly(:last, _) => day > 21
+    else => false
+  }
+}
