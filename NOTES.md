@@ -1,7 +1,16 @@
 # Notes
 
 ## Open questions
-None.
+1. Should a job be refused when the search for plain lines gives up? Today it gets guards and a warning, which
+   can break rule 3. For 2028, with Sydney for home and a literal timer in Nuuk, "every 15 minutes during office
+   hours except July 5, December 24 and in August" gets guards at limit 12, though 12 plain lines would do.
+   Refusing would keep the rule, but you'd have to raise the limit, here to 15, to get any table.
+2. Is it worth a search for the fewest guarded lines? Today a job with several "when" lines is sometimes refused
+   at a limit that cleverer guarded lines would meet, as by taking 4 where 3 would do.
+3. Should "9:00 to 5:00" and "from 1:00 to 3:00pm" be refused? On the 24-hour clock they're 9am to 5am and 1am
+   to 3pm, and there's no warning. You'd then have to write such hours as "05:00" or "5am".
+4. Should an exception that leaves out nothing get a warning? Last year's "except 2026-11-26" gets none. Nor
+   does "on weekdays except July 5, and on Saturdays", where the Saturdays are taken for another exception.
 
 ## Rules that must always hold
 1. Over my year, a server starts a job at every minute that I meant, once, and at no other minute.
@@ -43,7 +52,7 @@ None.
   in "Fridays in July and in August". "The 4th of July and in August" is refused.
 - A comma joins like things ("Mondays, Fridays") or lists holidays ("Sundays, July 5, the last Monday of
   May"). One that may say which days are meant ("Friday, December 24", "daily, on weekdays") is refused.
-- "Except" leaves out whole days only.
+- "Except" leaves out whole days only, and all the days after it are exceptions.
 - A job that never runs in the year gets a warning and no lines.
 - A job gets its folded lines whenever they fit. Otherwise it gets the fewest that the search finds,
   however many more the limit allows.
@@ -55,3 +64,4 @@ None.
 - A line with a control character other than a tab is refused, even in a comment.
 - Names of servers, jobs and zones may not differ only in case.
 - Each file is replaced whole. Other files in the folder are left, even a removed server's table.
+  If one can't be saved, the exit code is 2 and those before it are already new, so install none until a run succeeds.

@@ -55,6 +55,10 @@ A sentence has times, days or both. With no time it means midnight, and with no 
 | Part of the year | `on Mondays in March and June`, `on weekdays from May 15 to September 10` |
 | Exceptions | `on weekdays at 9am except July 5, December 24 and in August` |
 
+Join days with "and", and give a date without its weekday. Wording that could mean two things, such as
+`Friday, December 24` or `Sundays and the last Friday of June`, is refused. Write `December 24`, or
+`the last Friday of June and Sundays`.
+
 A time that your clocks skip runs as they jump, and one that they repeat runs the first time. An
 interval counts real minutes. NOTES.md has the finer rules.
 
@@ -67,7 +71,8 @@ shell that checks the date first:
     0 5 * 1,2 5 case $(date +\%F) in 2027-01-29|2027-02-26) ;; *) exit 0;; esac; make-report
 
 On the night of a server's own clock change, a guard may check the offset or the hour too. If a job
-is over its limit even with guards, it's refused, with the number of lines that it would take.
+is over its limit even with guards, it's refused, with the number of lines that it would take. Guarded
+lines aren't always the fewest, so that number can be higher than it need be.
 
 The search can give up, usually after 10 to 30 seconds. The job then gets guards, and you get a warning
 that they may be needless. That can only happen when folding has found no plain lines within the limit,
@@ -103,16 +108,18 @@ and write nothing. The reader is only tested. So is the rule for when five field
 - *The limit.* The lines chosen for a job are within its limit.
 - *Guards.* They have a guard only if no plain lines within the limit exist, or the search gave up,
   which makes a warning, or the search's solver said that so many lines won't do. So the quick ways of
-  ruling out plain lines are never wrong. That the solver is right is only tested.
+  ruling out plain lines are never wrong. That the solver is right is only tested. So is the way from
+  there to you: that the chosen lines are the ones printed, and that warnings are shown.
 - *Room to spare.* If folding or the search finds plain lines at one limit, the job gets plain lines at
   every higher limit too. They're the very same lines, or else the folded ones.
 - *Files.* A sentence that's refused stops the whole plan. No file is saved unless the whole plan has
   compiled, and a table is only ever saved under its own server's name.
 
-The proofs are about runs of the program that finish, and don't rule out a crash.
+The proofs are about runs of the program that finish. They don't rule out a crash, or a needless refusal.
 
 **Only tested.**
-- Reading plans, zone tables and sentences, and which sentences are refused.
+- Reading plans, zone tables and sentences, and which sentences are refused. The checks and proofs all
+  start from what was read, so they can't see a sentence that's misread. **Look over the calendar.**
 - The solver. It's given jobs made from known plain lines, on every kind of clock, and has to find as few.
 - That folded lines are few, and that a job either folds or is seen at once to be beyond any plain lines.
 - The calendar's words, and the comments in the tables.
