@@ -97,3 +97,35 @@ test "a job that never runs, or has a very long command, gets a warning" with sc
     }
   })
 }
+
+// Compiles the small plan with some more lines, which are in the file "more".
+fn run_with(more: Str) -> CommandResult {
+  write_file("more", more)
+  run_command("plan zones more -o tables")
+}
+
+fn sync_job(when: Str, command: Str = "sync-donors") -> Text {
+  "job sync\n when {when}\n on cloud\n run {command}\n limit 20\n"
+}
+
+test "a time that may be meant for the other half of the day is refused" with scenarios {
+  (more, line, unclear) = each(
+    (
+      "office hours 9:00 to 5:00 on weekdays\n" + sync_job("every 90 minutes during office hours"),
+      1,
+      "5:00",
+    ),
+    (sync_job("every 30 minutes from 1:00 to 3:00pm"), 2, "1:00"),
+    (sync_job("on Fridays at 10:00 and 11:30pm"), 2, "10:00"),
+    (sync_job("hourly from noon to 3:00"), 2, "3:00"),
+  )
+  with_tool(() => {
+    expect run_with(more) == CommandResult {
+      exit_code: 1,
+      stderr: "timetables: more:{line}: \"{unclear}\" could be {unclear}am or {unclear}pm, "
+        + "so write this line's times with am or pm\n",
+    }
+
+    expect read_file("tables/cloud.cron") is none and read_file("tables/calendar.txt") is none
+  })
+}
