@@ -7,9 +7,7 @@
    Refusing would keep the rule, but you'd have to raise the limit, here to 15, to get any table.
 2. Is it worth a search for the fewest guarded lines? Today a job with several "when" lines is sometimes refused
    at a limit that cleverer guarded lines would meet, as by taking 4 where 3 would do.
-3. Should "9:00 to 5:00" and "from 1:00 to 3:00pm" be refused? On the 24-hour clock they're 9am to 5am and 1am
-   to 3pm, and there's no warning. You'd then have to write such hours as "05:00" or "5am".
-4. Should an exception that leaves out nothing get a warning? Last year's "except 2026-11-26" gets none. Nor
+3. Should an exception that leaves out nothing get a warning? Last year's "except 2026-11-26" gets none. Nor
    does "on weekdays except July 5, and on Saturdays", where the Saturdays are taken for another exception.
 
 ## Rules that must always hold
@@ -39,7 +37,8 @@
 - "During office hours" also keeps a job to the office's days.
 - Hours that run past midnight belong to the day on which they begin. "Friday at midnight" is when
   Friday begins.
-- A time needs a colon, "am" or "pm". With only a colon, it's on the 24-hour clock.
+- A time needs a colon, "am" or "pm". With only a colon, it's on the 24-hour clock, unless it's refused as
+  README.md says. "Noon" and "midnight" don't count as having am or pm, so "at 9:00 and noon" is accepted.
 - Runs of one job that fall in the same minute are one run, as with 2:15 and 2:45 when both are skipped.
   Hours that are skipped altogether get one run, at the jump.
 - A month that has no 31st, or no fifth Friday, is passed over.

@@ -59,6 +59,14 @@ Join days with "and", and give a date without its weekday. Wording that could me
 `Friday, December 24` or `Sundays and the last Friday of June`, is refused. Write `December 24`, or
 `the last Friday of June and Sundays`.
 
+A time is *unmarked* if its hour is from 1 to 12, with no leading zero and no am or pm. In any one `when`
+or `office hours` line, these are refused:
+- an unmarked time when another has am or pm, even in `from 9:00 to 5pm`;
+- hours that begin before 13:00, run past midnight and end at an unmarked time, as in `9:00 to 5:00`.
+
+Any other time without am or pm is on the 24-hour clock, as in `9:00 to 17:00`, `22:00 to 6:00` and
+`9:00 to 05:00`. So **a lone `at 5:00` is still 5am**.
+
 A time that your clocks skip runs as they jump, and one that they repeat runs the first time. An
 interval counts real minutes. NOTES.md has the finer rules.
 

@@ -5,7 +5,7 @@ import ./day_lists { Link, Wording }
 import ./day_phrases
 import ./days { Days, Group }
 import ./schedule { Interval, Schedule, Times, Window, whole_day }
-import ./words { Mistake, Words, set_once }
+import ./words { Mistake, Time, Words, set_once }
 
 pub data OfficeHours {
   window: Window = Window { first: 9 * 60, last: 17 * 60 - 1 },
@@ -47,6 +47,7 @@ pub fn parse_office_hours(text: Str) -> OfficeHours {
 // `office` is none for the sentence that gives the office hours themselves.
 fn read_clauses(sentence: Str, office: OfficeHours?) -> Clauses {
   var words = Words(sentence), clauses = Clauses {}, link = Link.nothing
+  check_one_clock(words.times())
   loop {
     clauses.take_clause(edit words, link, office)
     if words.is_done() { break }
@@ -63,6 +64,19 @@ fn read_clauses(sentence: Str, office: OfficeHours?) -> Clauses {
 
   clauses.check_days()
   clauses
+}
+
+// In "from 1:00 to 3:00pm", the "pm" may be meant for both.
+fn check_one_clock(times: [Time]) {
+  unmarked = times.first_where(time => time.is_unmarked()) else return
+  if times.any(time => time.has_am_or_pm()) { fail am_or_pm(unmarked) }
+}
+
+fn am_or_pm(unmarked: Time) -> Mistake {
+  text = unmarked.text
+  Mistake {
+    message: "\"{text}\" could be {text}am or {text}pm, so write this line's times with am or pm",
+  }
 }
 
 fn Clauses.take_clause(edit self, edit words: Words, link: Link, office: OfficeHours?) {
@@ -137,7 +151,7 @@ fn Clauses.check_days(self) {
 
 fn Clauses.take_time_clause(edit self, edit words: Words, office: OfficeHours?) -> Bool {
   if words.take_phrase("at") {
-    times = words.take_list((edit rest) => rest.take_time())
+    times = words.take_list((edit rest) => rest.take_time()?.of_day)
     if times.is_empty() { fail words.expected(a_time) }
 
     set_once(edit @at, times, "\"at\"")
@@ -184,15 +198,18 @@ fn take_window(edit words: Words, needs_end: Bool) -> Window? {
     if is_between { fail words.expected("\"and\"") }
     if needs_end { fail words.expected("\"to\"") }
 
-    return Window { first, last: whole_day.last }
+    return Window { first: first.of_day, last: whole_day.last }
   }
 
   last = words.take_time() else fail words.expected(a_time)
-  if last == first {
+  if last.of_day == first.of_day {
     fail Mistake { message: "the hours begin and end at the same time" }
   }
 
-  Window { first, last }
+  // "9:00 to 5:00" may well end in the afternoon, but "22:00 to 6:00" can only be a night.
+  if last.of_day < first.of_day < 13 * 60 and last.is_unmarked() { fail am_or_pm(last) }
+
+  Window { first: first.of_day, last: last.of_day }
 }
 
 fn Clauses.times(self) -> Times {

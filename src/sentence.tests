@@ -167,7 +167,7 @@ test "a day with no month isn't taken for every month's, however the date before
 // Between them, these have every kind of clause.
 const understood: List<Text> = [
   "every 90 minutes during office hours except July 5 and in August",
-  "at 9:00 , noon and 5:30 pm on the first and third Tuesday of the month",
+  "at 09:00 , noon and 5:30 pm on the first and third Tuesday of the month",
   "every half an hour between 10pm and 6am Friday to Monday from May 15 to September 10",
   "hourly from 0:15 every 2 weeks on Monday and Friday starting on 2027-01-08",
   "every other Friday starting 2027-01-08 and on 2027-11-25 except for the last weekday",

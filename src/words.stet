@@ -91,15 +91,35 @@ fn Words.take_number(edit self) -> Int? {
   number
 }
 
+pub data Time { of_day: TimeOfDay, text: Text }
+
+pub fn Time.has_am_or_pm(self) -> Bool { @text.ends_with("am") or @text.ends_with("pm") }
+
+// "5:00" and "12:30" could be on either clock, unlike "05:00", "0:15", "17:00" and "noon".
+pub fn Time.is_unmarked(self) -> Bool {
+  @text[0] is '1'..='9' and @of_day < 13 * 60 and not @has_am_or_pm()
+}
+
 // Takes "17:30", "5:30pm", "5 pm", "noon" or "midnight". A bare "5" could be either end of the day.
-pub fn Words.take_time(edit self) -> TimeOfDay? {
-  if @take_phrase("noon|midday") { return 12 * 60 }
-  if @take_phrase("midnight") { return 0 }
+pub fn Words.take_time(edit self) -> Time? {
+  if @take_phrase("noon|midday") { return Time { of_day: 12 * 60, text: @previous() } }
+  if @take_phrase("midnight") { return Time { of_day: 0, text: @previous() } }
 
   size = if @peek(1) is "am" | "pm" { 2 } else { 1 }
-  time_of_day = try parse_time(if size == 2 { @peek() + @peek(1) } else { @peek() })
+  text = if size == 2 { @peek() + @peek(1) } else { @peek() }
+  of_day = try parse_time(text)
   @skip(size)
-  time_of_day
+  Time { of_day, text }
+}
+
+// Lists the times that are still to be read, whichever clauses they're in.
+pub fn Words.times(self) -> List<Time> {
+  var rest = self, times = List<Time>()
+  while not rest.is_done() {
+    if rest.take_time() is some(time) { times.push(time) } else { rest.skip() }
+  }
+
+  times
 }
 
 pub fn parse_time(word: Str) -> TimeOfDay? {
