@@ -129,3 +129,74 @@ test "a time that may be meant for the other half of the day is refused" with sc
     expect read_file("tables/cloud.cron") is none and read_file("tables/calendar.txt") is none
   })
 }
+
+fn idle_warning(line: Int, exception: Str) -> Text {
+  "more:{line}: the exception \"{exception}\" leaves out nothing in 2027"
+}
+
+// Returns what's in the files, apart from where they quote the job's sentence.
+fn files_without(when: Str) -> List<Text> {
+  ["cloud.cron", "calendar.txt"].map(name => {
+    (read_file("tables/{name}") else panic("it was written")).replace(when, "")
+  })
+}
+
+test "an exception that leaves out nothing gets a warning, and the same files" with scenarios {
+  (exceptions, idle, useful) = each(
+    ("2026-11-26 and 2027-12-24", "2026-11-26", "2027-12-24"),
+    ("July 5, and on Saturdays", "on Saturdays", "July 5"),
+  )
+  with_tool(() => {
+    when = "on weekdays at 9am except"
+    expect run_with(sync_job("{when} {useful}")) == CommandResult {}
+    files = files_without("{when} {useful}")
+
+    expect run_with(sync_job("{when} {exceptions}"))
+      == CommandResult { stderr: "timetables: warning: {idle_warning(2, idle)}\n" }
+    expect files_without("{when} {exceptions}") == files
+  })
+}
+
+test "an exception gets one warning, however many jobs and servers it touches" with scenarios {
+  with_tool(() => {
+    more = """
+      office hours 9:00 to 17:00 except July 4 and July 5
+      job first
+        when hourly during office hours except July 6
+        when at noon during March except Apr 1st
+        on cloud, attic
+        run first
+        limit 100
+      job second
+        when hourly during office hours
+        on cloud, attic
+        run second
+        limit 100
+      server attic
+        zone Kolkata
+      """
+    expect run_with(more) == CommandResult {
+      stderr: "timetables: warning: {idle_warning(1, "July 4")}\n"
+        + "timetables: warning: {idle_warning(4, "Apr 1st")}\n",
+    }
+  })
+}
+
+test "clear times, useful exceptions and single backslashes pass in silence" with scenarios {
+  (when, run_count) = each(
+    ("hourly from 22:00 to 6:00 except 2026-12-31", 365 * 9 - 7),
+    ("hourly from 9:00 to 05:00", 365 * 21),
+    ("at 9:00, noon and 17:30", 365 * 3),
+    ("at 2:30am, 06:00 and 17:30", 365 * 3),
+    ("on weekdays at 5:00 except August 2 and in August", 261 - 22),
+    ("hourly during office hours", 260 * 8),
+  )
+  with_tool(() => {
+    office = "office hours 9:00 to 17:00 on weekdays except July 5\n"
+    expect run_with(office + sync_job(when, `printf 'sync %s\n' 1`)) == CommandResult {}
+    expect read_file("tables/calendar.txt") is some(text)
+      and text.contains("sync: {run_count.with_commas()} runs")
+    expect read_file("tables/cloud.cron") is some(table)
+      and table.contains(` printf 'sync \%s\n' 1`)
+  })
+}
