@@ -183,7 +183,7 @@ test "an exception gets one warning, however many jobs and servers it touches" w
 }
 
 test "clear times, useful exceptions and single backslashes pass in silence" with scenarios {
-  (when, run_count) = each(
+  (when, count) = each(
     ("hourly from 22:00 to 6:00 except 2026-12-31", 365 * 9 - 7),
     ("hourly from 9:00 to 05:00", 365 * 21),
     ("at 9:00, noon and 17:30", 365 * 3),
@@ -195,8 +195,89 @@ test "clear times, useful exceptions and single backslashes pass in silence" wit
     office = "office hours 9:00 to 17:00 on weekdays except July 5\n"
     expect run_with(office + sync_job(when, `printf 'sync %s\n' 1`)) == CommandResult {}
     expect read_file("tables/calendar.txt") is some(text)
-      and text.contains("sync: {run_count.with_commas()} runs")
+      and text.contains("sync: {count.with_commas()} runs")
     expect read_file("tables/cloud.cron") is some(table)
       and table.contains(` printf 'sync \%s\n' 1`)
   })
 }
+
+// Some words that can follow "except", and the exceptions that they name. Any two can be joined by
+// "and" in this order.
+const exception_lists: List<(Text, List<Text>)> = [
+  ("the 24th and 25th of December", ["the 24th of December", "25th of December"]),
+  (
+    "the first and the fifth Monday and Saturday of February",
+    [
+      "the first Monday of February",
+      "the fifth Monday of February",
+      "the first Saturday of February",
+      "the fifth Saturday of February",
+    ],
+  ),
+  (
+    "Fridays and Sundays during March and August and on May 3",
+    [
+      "Fridays during March",
+      "Fridays during August",
+      "Sundays during March",
+      "Sundays during August",
+      "on May 3",
+    ],
+  ),
+  (
+    "every other Friday and Sunday starting 2027-12-27",
+    ["every other Friday starting 2027-12-27", "every other Sunday starting 2027-12-27"],
+  ),
+  ("every 10 days starting on 2028-01-01", ["every 10 days starting on 2028-01-01"]),
+  ("on 2026-12-31, 2027-12-31 and 2028-01-01", ["on 2026-12-31", "on 2027-12-31", "on 2028-01-01"]),
+  ("from JULY 3 through Jul 4th", ["from JULY 3 through Jul 4th"]),
+  ("in March and July to August", ["in March", "in July to August"]),
+  ("on February 29, July 5, and August 2", ["on February 29", "on July 5", "on August 2"]),
+  (
+    "on the 31st and last day of the month",
+    ["on the 31st day of the month", "on last day of the month"],
+  ),
+  ("the last weekday", ["the last weekday"]),
+  ("Saturdays, Sunday to Monday and weekends", ["Saturdays", "Sunday to Monday", "weekends"]),
+  ("every week on Tue and Sat", ["every week on Tue", "every week on Sat"]),
+]
+
+// Each of these has room for exceptions on its second line.
+const excepting_plans: List<Text> = [
+  sync_job("on weekdays at 9am EXCEPT"),
+  sync_job("on weekends in August EXCEPT"),
+  sync_job("daily in February EXCEPT"),
+  sync_job("every 4 hours from 22:00 to 6:00 EXCEPT"),
+  sync_job("every 90 minutes from 22:00 to 0:30 EXCEPT"),
+  sync_job("hourly during office hours EXCEPT") + "office hours 9am to 5pm except July 5",
+  "\noffice hours 9:00 to 17:00 EXCEPT\n" + sync_job("every minute during office hours"),
+  "\noffice hours 23:00 to midnight daily EXCEPT\n" + sync_job("every minute during office hours"),
+  "\noffice hours 23:00 to 0:01 on Thursdays EXCEPT\n"
+    + sync_job("every minute during office hours"),
+]
+
+test "an exception gets a warning just if its line runs as often with it alone as with none" (
+  picks: [u8; 2],
+) {
+  set_time_limit(120s)
+  more = excepting_plans[each(0..excepting_plans.size)].replace("limit 20", "limit 1000")
+  var positions = picks.map(pick => Int(pick) % exception_lists.size).sorted()
+  positions.dedup()
+  lists = positions.map(at => exception_lists[at])
+
+  all_runs = run_count(excepting(more, ""))
+  idle = lists
+    .flat_map(list => list.1)
+    .filter(exception => run_count(excepting(more, "except {exception}")) == all_runs)
+
+  var warnings = List<Text>()
+  _ = compile(excepting(more, "except {lists.map(list => list.0).join(" and ")}"), edit warnings)
+  expect warnings == idle.map(exception => idle_warning(2, exception))
+}
+
+fn excepting(more: Str, exceptions: Str) -> List<Source> {
+  samples.sources("year 2027\nhome New_York\nlimit 1\nserver cloud\n zone UTC")
+    + [Source { name: "more", text: more.replace("EXCEPT", exceptions) }]
+}
+
+fn run_count(sources: [Source]) -> Size { plan.read(sources).jobs[0].runs.count() }
