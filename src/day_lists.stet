@@ -1,9 +1,9 @@
 // Joins phrases into a list of days. A wrong guess at how two of them go together would add or lose
 // runs without a word, so whatever could be read in two ways is refused.
-import time
+import time { Date }
 import ./day_phrases { Phrase }
-import ./days { Group, Rule }
-import ./words { Mistake }
+import ./days { Exception, Group, Period, Rule }
+import ./words { Mistake, Written, written }
 
 // What stands between a clause and the one before it.
 pub type Link = nothing | comma(word_before: Text) | conjunction
@@ -17,18 +17,54 @@ pub data Wording {
   word_after: Text,
 }
 
-// "Mondays and in March" are two groups of days, and "Mondays in March" is one.
-pub fn add(edit groups: List<Group>, phrase: Phrase, wording: Wording) {
-  if groups.last() is some(last) { check_join(last, phrase, wording) }
+// A group of days, with the words for each of its parts.
+pub data WrittenGroup {
+  rules: List<Written<Rule>> = [],
+  periods: List<Written<Period>> = [],
+  start: Written<Date>? = none,
+}
 
-  var group = if begins_another(groups.last(), phrase, wording.link) {
-    Group {}
+pub fn WrittenGroup.meaning(self) -> Group {
+  Group {
+    rules: @rules.map(rule => rule.value),
+    periods: @periods.map(period => period.value),
+    start: @start?.value,
+  }
+}
+
+// "The 24th and 25th of December" are two exceptions, and so are "Fridays in July and August".
+pub fn WrittenGroup.exceptions(self) -> List<Exception> {
+  singly(@rules).flat_map(rules => {
+    singly(@periods)
+      .map(periods => WrittenGroup { rules: copy rules, periods, start: @start }.as_exception())
+  })
+}
+
+// An empty list allows all, so it's kept as the only choice.
+fn singly<T: Copy>(choices: [T]) -> List<List<T>> {
+  if choices.is_empty() { [[]] } else { choices.map(choice => List.filled(1, choice)) }
+}
+
+fn WrittenGroup.as_exception(self) -> Exception {
+  parts = @rules.map(rule => rule.text) + @periods.map(period => period.text)
+  written(@meaning(), parts + [@start?.text else ""])
+}
+
+// "Mondays and in March" are two groups of days, and "Mondays in March" is one.
+pub fn add(edit groups: List<WrittenGroup>, phrase: Phrase, wording: Wording) {
+  before = groups.last()?.meaning()
+  if before is some(last) { check_join(last, phrase, wording) }
+
+  var group = if begins_another(before, phrase, wording.link) {
+    WrittenGroup {}
   } else {
     groups.pop() else panic("there are days to go on from")
   }
 
   // In "Sundays and the last Friday in March", the Sundays may or may not be just March's.
-  if narrows(phrase, group) and groups.last() is some(earlier) and not earlier.is_narrowed() {
+  if narrows(phrase, group)
+      and groups.last() is some(earlier)
+      and not earlier.meaning().is_narrowed() {
     fail Mistake {
       message: "it's unclear which days are narrowed, so give each its own months or "
         + "\"starting\", and put any that have none last",
@@ -44,7 +80,7 @@ pub fn add(edit groups: List<Group>, phrase: Phrase, wording: Wording) {
   groups.push(group)
 }
 
-fn begins_another(before: read Group?, phrase: Phrase, link: Link) -> Bool {
+fn begins_another(before: Group?, phrase: Phrase, link: Link) -> Bool {
   group = before else return true
   match phrase {
     :starting(_) => false
@@ -53,7 +89,7 @@ fn begins_another(before: read Group?, phrase: Phrase, link: Link) -> Bool {
   }
 }
 
-fn narrows(phrase: Phrase, group: Group) -> Bool {
+fn narrows(phrase: Phrase, group: WrittenGroup) -> Bool {
   phrase is :starting(_) or (phrase is :within(_) and not group.rules.is_empty())
 }
 
@@ -91,7 +127,7 @@ fn lacks_its_month(before: Group, phrase: Phrase, wording: Wording) -> Bool {
   if wording.last_word == "month" or wording.word_after is "of" | "in" { return false }
 
   is_date = not before.periods.is_empty() and before.rules.all(rule => is_day_number(rule))
-  is_date and rules.any(rule => is_day_number(rule))
+  is_date and rules.any(rule => is_day_number(rule.value))
 }
 
 fn is_day_number(rule: Rule) -> Bool { rule is :monthly(:nth(_), weekdays) and weekdays.size == 7 }
@@ -119,12 +155,13 @@ fn is_holiday(group: Group) -> Bool {
 fn is_next_in_list(before: Group, word_before: Str, phrase: Phrase, word_after: Str) -> Bool {
   match phrase {
     :within(_) | :starting(_) => true  // These add no days.
-    :rules(rules) =>
-      is_holiday(before) and Group { rules }.is_monthly() and word_after is "of" | "in"
+    :rules(rules) => is_holiday(before)
+      and WrittenGroup { rules }.meaning().is_monthly()
+      and word_after is "of" | "in"
     :dates(_) if is_holiday(before) => true
-    :dates(periods) if periods.any(period => not period.is_one_day()) => false
+    :dates(periods) if periods.any(period => not period.value.is_one_day()) => false
     :dates(periods) if before.is_monthly() => {
-      not before.rules.any(rule => could_be_on(rule, periods[0].first_day()))
+      not before.rules.any(rule => could_be_on(rule, periods[0].value.first_day()))
     }
     :dates(_) => not before.periods.is_empty() or day_phrases.is_plural(word_before)
   }

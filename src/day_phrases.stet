@@ -1,19 +1,21 @@
 // Reads the phrases that name days, such as "the last Friday of the month" or "in March and June".
 import time { Date }
 import ./days { MonthAndDay, Period, Position, Rule, Weekday }
-import ./words { Mistake, Words }
+import ./words { Mistake, Words, Written, written }
 
+// Each rule or period has the words that name it alone, such as "in June" for "in March and June".
 pub type Phrase =
-  | rules(List<Rule>)     // "on Mondays"
-  | dates(List<Period>)   // "on December 24"
-  | within(List<Period>)  // "in March", which narrows the rules before it
-  | starting(Date)
+  | rules(List<Written<Rule>>)     // "on Mondays"
+  | dates(List<Written<Period>>)   // "on December 24"
+  | within(List<Written<Period>>)  // "in March", which narrows the rules before it
+  | starting(Written<Date>)
 
 pub fn take_phrase(edit words: Words) -> Phrase? {
+  beginning = words
   if words.take_phrase("starting on|starting") {
     start = Date.parse(words.peek()) else fail words.expected("a date such as 2027-01-08")
     words.skip()
-    return :starting(start)
+    return :starting(written(start, [words.text_since(beginning)]))
   }
 
   if take_stride(edit words) is some(rules) { return :rules(rules) }
@@ -23,16 +25,20 @@ pub fn take_phrase(edit words: Words) -> Phrase? {
   var rest = words
   opening = rest.peek()
   rest.take_phrase("on|every|each|in|of|during|from")
+  prefix = rest.text_since(beginning)
   is_every = opening is "every" | "each"
   weekdays = rest.take_list((edit item) => take_weekdays(edit item))
   phrase: Phrase = if not weekdays.is_empty() {
-    :rules(weekdays.map(some_days => Rule.weekly(some_days)))
+    :rules(weekdays.map(some_days => written(Rule.weekly(some_days.value), [
+      prefix,
+      some_days.text,
+    ])))
   } else if take_monthly(edit rest, is_every) is some(rules) {
-    :rules(rules)
+    :rules(rules.map(rule => written(rule.value, [prefix, rule.text])))
   } else {
     // In "Mondays in March and December 24 to January 2", those dates aren't among the months.
     is_within = opening is "in" | "of" | "during" | "from"
-    periods = rest.take_list((edit item) => {
+    listed = rest.take_list((edit item) => {
       period = try if opening is "in" | "of" {
         take_months(edit item)
       } else {
@@ -42,8 +48,9 @@ pub fn take_phrase(edit words: Words) -> Phrase? {
       if is_within and period.is_one_day() { none } else { period }
     })
 
-    if periods.is_empty() or is_every { return none }
+    if listed.is_empty() or is_every { return none }
 
+    periods = listed.map(period => written(period.value, [prefix, period.text]))
     if is_within { :within(periods) } else { :dates(periods) }
   }
 
@@ -58,36 +65,41 @@ pub fn take_phrase(edit words: Words) -> Phrase? {
 }
 
 // Takes "every day", "every 10 days", "every 2 weeks on Monday" or "every other Friday".
-fn take_stride(edit words: Words) -> List<Rule>? {
-  if words.take_phrase("daily") { return [:weekly(copy Weekday.all)] }
-  if words.take_every("days|day") is some(count) {
-    return [if count == 1 { :weekly(copy Weekday.all) } else { :every_nth_day(count, none) }]
+fn take_stride(edit words: Words) -> List<Written<Rule>>? {
+  beginning = words
+  days_apart = if words.take_phrase("daily") { 1 } else { words.take_every("days|day") }
+  if days_apart is some(count) {
+    rule: Rule = if count == 1 { :weekly(copy Weekday.all) } else { :every_nth_day(count, none) }
+    return [written(rule, [words.text_since(beginning)])]
   }
 
-  if words.take_phrase("weekly") { return weeks_apart(1, edit words) }
-  if words.take_every("weeks|week") is some(count) { return weeks_apart(count, edit words) }
+  if words.take_phrase("weekly") { return weeks_apart(1, edit words, beginning) }
+  if words.take_every("weeks|week") is some(count) {
+    return weeks_apart(count, edit words, beginning)
+  }
+
   if words.peek(1) == "other" and weekday_named(words.peek(2)) is not none {
-    if words.take_phrase("every other") { return weeks_apart(2, edit words) }
+    if words.take_phrase("every other") { return weeks_apart(2, edit words, beginning) }
   }
 
   none
 }
 
-fn weeks_apart(weeks: Int, edit words: Words) -> List<Rule> {
+fn weeks_apart(weeks: Int, edit words: Words, beginning: Words) -> List<Written<Rule>> {
   stride = weeks.checked_mul(7) else fail Mistake { message: "that's too many weeks to count" }
   has_on = words.take_phrase("on")
+  prefix = words.text_since(beginning)
   weekdays = words.take_list((edit item) => take_weekday(edit item))
   if weekdays.is_empty() {
     if has_on { fail words.expected("a day such as Friday") }
 
-    return [:every_nth_day(stride, none)]
+    return [written(Rule.every_nth_day(stride, none), [prefix])]
   }
 
-  if weeks == 1 {
-    [:weekly(weekdays)]
-  } else {
-    weekdays.map(day => Rule.every_nth_day(stride, day))
-  }
+  weekdays.map(day => {
+    rule: Rule = if weeks == 1 { :weekly([day.value]) } else { :every_nth_day(stride, day.value) }
+    written(rule, [prefix, day.text])
+  })
 }
 
 fn weekday_named(word: Str) -> Weekday? {
@@ -144,19 +156,21 @@ fn take_ordinal(edit words: Words) -> Ordinal? {
 }
 
 // Takes "the 1st and 15th", "the last weekday" or "the first and third Tuesday of the month".
-fn take_monthly(edit words: Words, is_every: Bool) -> List<Rule>? {
+fn take_monthly(edit words: Words, is_every: Bool) -> List<Written<Rule>>? {
   ordinals = words.take_list((edit item) => take_ordinal(edit item))
   if ordinals.is_empty() { return none }
 
   // Each of these is counted by itself.
-  var kinds =
-    words.take_list((edit item) => take_weekday(edit item)).map(day => List.filled(1, day))
-  if kinds.is_empty() and words.take_phrase("weekday") { kinds = [days.working_week] }
+  var kinds = words
+    .take_list((edit item) => take_weekday(edit item))
+    .map(day => written(List.filled(1, day.value), [day.text]))
+  after_lists = words
+  if kinds.is_empty() and words.take_phrase("weekday") { kinds = [written(days.working_week, [])] }
 
   if kinds.is_empty() {
     words.take_phrase("days|day")
-    kinds = [copy Weekday.all]
-  } else if ordinals.any(ordinal => ordinal.is_numeral != ordinals[0].is_numeral) {
+    kinds = [written(copy Weekday.all, [])]
+  } else if ordinals.any(ordinal => ordinal.value.is_numeral != ordinals[0].value.is_numeral) {
     fail Mistake {
       message: "say \"the 1st day and the last Friday\", or \"the first and last Friday\"",
     }
@@ -166,14 +180,16 @@ fn take_monthly(edit words: Words, is_every: Bool) -> List<Rule>? {
     fail Mistake { message: "say \"every other\", or add \"of the month\"" }
   }
 
-  var rules = List<Rule>()
+  suffix = words.text_since(after_lists)
+  var rules = List<Written<Rule>>()
   for kind in kinds {
     for ordinal in ordinals {
-      if ordinal.position is :nth(number) and number > 28 / 7 * kind.size + min(kind.size, 3) {
+      (position, weekdays) = (ordinal.value.position, kind.value)
+      if position is :nth(number) and number > 28 / 7 * weekdays.size + min(weekdays.size, 3) {
         fail Mistake { message: "no month has {number} such days" }
       }
 
-      rules.push(:monthly(ordinal.position, kind))
+      rules.push(written(Rule.monthly(position, weekdays), [ordinal.text, kind.text, suffix]))
     }
   }
 

@@ -1,8 +1,16 @@
-fn phrase(text: Str) -> Phrase? {
+// A phrase without its words.
+type Meaning = rules(List<Rule>) | dates(List<Period>) | within(List<Period>) | starting(Date)
+
+fn phrase(text: Str) -> Meaning? {
   var words = Words(text)
   found = take_phrase(edit words)
   expect words.is_done() == (found is not none)
-  found
+  match try found {
+    :rules(rules) => :rules(rules.map(rule => rule.value))
+    :dates(periods) => :dates(periods.map(period => period.value))
+    :within(periods) => :within(periods.map(period => period.value))
+    :starting(start) => :starting(start.value)
+  }
 }
 
 fn refusal(text: Str) -> Text {
@@ -37,7 +45,7 @@ test "strides" {
   expect phrase("every 10 days") == :rules([:every_nth_day(10, none)])
   expect phrase(each("every 3 weeks", "every three weeks")) == :rules([:every_nth_day(21, none)])
   expect phrase("weekly") == :rules([:every_nth_day(7, none)])
-  expect phrase("weekly on Monday and Friday") == :rules([:weekly([:monday, :friday])])
+  expect phrase("weekly on Monday and Friday") == :rules([:weekly([:monday]), :weekly([:friday])])
   expect refusal("every 9223372036854775807 weeks") == "that's too many weeks to count"
   expect phrase("starting 2027-01-08") == :starting(date("2027-01-08"))
 }

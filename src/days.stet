@@ -1,5 +1,6 @@
 // The dates on which a job runs.
 import time { Date }
+import ./words { Written }
 
 pub type Weekday = sunday | monday | tuesday | wednesday | thursday | friday | saturday
 
@@ -31,17 +32,20 @@ pub type Period = yearly(MonthAndDay, MonthAndDay) | dated(Date, Date)
 // The dates that meet any of the rules and lie in any of the periods. An empty list allows all.
 pub data Group { rules: List<Rule> = [], periods: List<Period> = [], start: Date? = none }
 
+// One date, stretch, month or kind of day that's left out.
+pub type Exception = Written<Group>
+
 // With nothing included, every date is.
-pub data Days { included: List<Group> = [], excluded: List<Group> = [] }
+pub data Days { included: List<Group> = [], excluded: List<Exception> = [] }
 
 pub fn Days.has(self, date: Date) -> Bool {
   claim result == @names(date)
 
   // An exception always wins.
-  claim if @excluded.any(group => group.has(date)) { not result }
+  claim if @excluded.any(exception => exception.value.has(date)) { not result }
 
   is_included = @included.is_empty() or @included.any(group => group.has(date))
-  is_included and not @excluded.any(group => group.has(date))
+  is_included and not @excluded.any(exception => exception.value.has(date))
 }
 
 pub fn Days.is_unrestricted(self) -> Bool { @included.is_empty() and @excluded.is_empty() }
@@ -132,7 +136,7 @@ fn count_on(weekdays: [Weekday], first: Date, last: Date) -> Size {
 
 pub spec fn Days.names(self, date: Date) -> Bool {
   (@included.size == 0 or any group in @included { group.names(date) })
-    and every group in @excluded { not group.names(date) }
+    and every exception in @excluded { not exception.value.names(date) }
 }
 
 spec fn Group.names(self, date: Date) -> Bool {

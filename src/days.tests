@@ -44,7 +44,7 @@ test "every other Friday counts from the first Friday after the start" {
 test "an exception takes days out" {
   days = Days {
     included: [Group { periods: [:dated(date("2027-05-06"), date("2027-05-10"))] }],
-    excluded: [Group { rules: [:weekly([:saturday, :sunday])] }],
+    excluded: [words.written(Group { rules: [:weekly([:saturday, :sunday])] }, ["weekends"])],
   }
 
   expect listed(days) == "05-06 05-07 05-10"

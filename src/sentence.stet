@@ -1,7 +1,7 @@
 // Reads a sentence such as "every 90 minutes during office hours". Its clauses may come in any
 // order. A wrong guess would run a job at the wrong time, so whatever is unclear is refused.
 import ./clock { TimeOfDay }
-import ./day_lists { Link, Wording }
+import ./day_lists { Link, Wording, WrittenGroup }
 import ./day_phrases
 import ./days { Days, Group }
 import ./schedule { Interval, Schedule, Times, Window, whole_day }
@@ -17,7 +17,8 @@ data Clauses {
   at: List<TimeOfDay>? = none,
   interval: Interval? = none,
   window: Window? = none,
-  days: Days = Days {},
+  included: List<WrittenGroup> = [],
+  excluded: List<WrittenGroup> = [],
   office_days: Days = Days {},
   says_monthly: Bool = false,
   last_opening: Text? = none,  // the first word of the latest clause, if that was for days
@@ -27,7 +28,7 @@ const a_time = "a time such as 17:30 or 5:30pm"
 
 pub fn parse(sentence: Str, office: OfficeHours = OfficeHours {}) -> Schedule {
   clauses = read_clauses(sentence, office)
-  Schedule { times: clauses.times(), days: clauses.days, office_days: clauses.office_days }
+  Schedule { times: clauses.times(), days: clauses.days(), office_days: clauses.office_days }
 }
 
 // Reads "9:00 to 17:00 on weekdays". The office is shut in its closing minute.
@@ -38,8 +39,9 @@ pub fn parse_office_hours(text: Str) -> OfficeHours {
   }
 
   var office = OfficeHours { window: Window { ..window, last: clock.time_of(window.last - 1) } }
-  office.days.excluded = clauses.days.excluded
-  if not clauses.days.included.is_empty() { office.days.included = clauses.days.included }
+  given = clauses.days()
+  office.days.excluded = given.excluded
+  if not given.included.is_empty() { office.days.included = given.included }
 
   office
 }
@@ -89,7 +91,7 @@ fn Clauses.take_clause(edit self, edit words: Words, link: Link, office: OfficeH
   }
 
   is_first_exception = words.take_phrase("except for|except")
-  if is_first_exception and not @days.excluded.is_empty() {
+  if is_first_exception and not @excluded.is_empty() {
     fail Mistake { message: "a sentence can have only one \"except\"" }
   }
 
@@ -106,7 +108,7 @@ fn Clauses.take_clause(edit self, edit words: Words, link: Link, office: OfficeH
     }
   }
 
-  if not @days.excluded.is_empty() and link is :comma(_) and phrase is :within(_) {
+  if not @excluded.is_empty() and link is :comma(_) and phrase is :within(_) {
     fail Mistake { message: "in a list of exceptions, say \"and in\", or leave out the comma" }
   }
 
@@ -118,31 +120,27 @@ fn Clauses.take_clause(edit self, edit words: Words, link: Link, office: OfficeH
     word_after: words.peek(),
   }
 
-  edit groups = if is_first_exception or not @days.excluded.is_empty() {
-    @days.excluded
-  } else {
-    @days.included
-  }
+  edit groups = if is_first_exception or not @excluded.is_empty() { @excluded } else { @included }
 
   day_lists.add(edit groups, phrase, wording)
   @last_opening = opening
 }
 
 fn Clauses.check_days(self) {
-  for group in @days.included + @days.excluded {
-    if group.start is none and group.rules.any(rule => rule is :every_nth_day(_, _)) {
+  for group in @included + @excluded {
+    if group.start is none and group.rules.any(rule => rule.value is :every_nth_day(_, _)) {
       fail Mistake { message: "say when the count begins, as in \"starting 2027-01-08\"" }
     }
   }
 
   // In "daily except Sundays starting 2027-03-01", it's unclear what starts then.
-  for group in @days.excluded {
-    if group.start is not none and not group.rules.any(rule => rule is :every_nth_day(_, _)) {
+  for group in @excluded {
+    if group.start is not none and not group.rules.any(rule => rule.value is :every_nth_day(_, _)) {
       fail Mistake { message: "put \"starting\" before \"except\"" }
     }
   }
 
-  is_monthly = not @days.included.is_empty() and @days.included.all(group => group.is_monthly())
+  is_monthly = not @included.is_empty() and @included.all(group => group.meaning().is_monthly())
 
   if @says_monthly and not is_monthly {
     fail Mistake { message: "say which day of the month, as in \"on the 1st\"" }
@@ -151,10 +149,10 @@ fn Clauses.check_days(self) {
 
 fn Clauses.take_time_clause(edit self, edit words: Words, office: OfficeHours?) -> Bool {
   if words.take_phrase("at") {
-    times = words.take_list((edit rest) => rest.take_time()?.of_day)
+    times = words.take_list((edit rest) => rest.take_time())
     if times.is_empty() { fail words.expected(a_time) }
 
-    set_once(edit @at, times, "\"at\"")
+    set_once(edit @at, times.map(time => time.value.of_day), "\"at\"")
   } else if take_interval(edit words) is some(interval) {
     set_once(edit @interval, interval, "interval")
   } else if take_window(edit words, needs_end: office is none) is some(window) {
@@ -171,7 +169,7 @@ fn Clauses.take_time_clause(edit self, edit words: Words, office: OfficeHours?) 
 
 fn Clauses.set_window(edit self, window: Window) {
   // In "except on Sundays from 2am to 4am", the hours would seem to be part of the exception.
-  if not @days.excluded.is_empty() {
+  if not @excluded.is_empty() {
     fail Mistake { message: "only whole days can be left out, so put the hours before \"except\"" }
   }
 
@@ -212,6 +210,13 @@ fn take_window(edit words: Words, needs_end: Bool) -> Window? {
   Window { first: first.of_day, last: last.of_day }
 }
 
+fn Clauses.days(self) -> Days {
+  Days {
+    included: @included.map(group => group.meaning()),
+    excluded: @excluded.flat_map(group => group.exceptions()),
+  }
+}
+
 fn Clauses.times(self) -> Times {
   interval = @interval else {
     if @window is not none {
@@ -225,7 +230,7 @@ fn Clauses.times(self) -> Times {
     fail Mistake { message: "an interval can't have an \"at\", so say \"from\" for its first run" }
   }
 
-  if @window is none and @days.is_unrestricted() { return :nonstop(interval) }
+  if @window is none and @days().is_unrestricted() { return :nonstop(interval) }
 
   window = @window else whole_day
   if interval >= window.size() {

@@ -94,6 +94,18 @@ test "exceptions" {
     == "01-01 00:00, 01-01 12:00"
 }
 
+test "each exception is kept by itself, in the author's words" {
+  found = parse("daily EXCEPT the 1st and 3rd Fri of July and Aug, Dec 24th and on weekends.")
+  expect found.days.excluded.map(exception => exception.text) == [
+    "the 1st Fri of July",
+    "the 1st Fri of Aug",
+    "3rd Fri of July",
+    "3rd Fri of Aug",
+    "Dec 24th",
+    "on weekends",
+  ]
+}
+
 test "unclear days are refused" {
   expect refusal(each("every Friday the 13th", "in March, every Monday", "in March on Mondays"))
     .starts_with("join days")

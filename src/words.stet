@@ -13,6 +13,15 @@ pub fn set_once<T>(edit slot: T?, take value: T, what: Str) {
   slot = value
 }
 
+// Something that was read, with the author's own words for it, which a message can quote.
+pub data Written<T> { value: T, text: Text }
+
+// Joins whichever of the parts aren't empty.
+pub fn written<T>(take value: T, parts: [Text]) -> Written<T> {
+  Written { value, text: parts.filter(part => not part.is_empty()).join(" ") }
+}
+
+// The words keep their capitals, for quoting, but they're read in lower case.
 pub type Words { words: List<Text>, at: Size = 0 }
 
 const number_words: List<Text> = [
@@ -20,16 +29,16 @@ const number_words: List<Text> = [
 ]
 
 pub fn Words.new(sentence: Str) -> Words {
-  spaced = sentence.trim().trim_suffix(".").lower_ascii().replace(",", " , ")
+  spaced = sentence.trim().trim_suffix(".").replace(",", " , ")
   Words { words: spaced.words().map(word => copy word) }
 }
 
 pub fn Words.is_done(self) -> Bool { @at >= @words.size }
 
 // Returns a word that's still to be read, or "" past the end.
-pub fn Words.peek(self, ahead: Size = 0) -> Text { @words.get(@at + ahead) else "" }
+pub fn Words.peek(self, ahead: Size = 0) -> Text { @words.get(@at + ahead)?.lower_ascii() else "" }
 
-pub fn Words.previous(self) -> Text { @words[@at - 1] }
+pub fn Words.previous(self) -> Text { @words[@at - 1].lower_ascii() }
 
 pub fn Words.skip(edit self, count: Size = 1) { @at += count }
 
@@ -46,7 +55,11 @@ pub fn Words.take_phrase(edit self, choices: Str) -> ignorable Bool {
   false
 }
 
-pub fn Words.read_since(self, earlier: Words) -> List<Text> { copy @words[earlier.at..@at] }
+pub fn Words.read_since(self, earlier: Words) -> List<Text> {
+  @words[earlier.at..@at].map(word => word.lower_ascii())
+}
+
+pub fn Words.text_since(self, earlier: Words) -> Text { @words[earlier.at..@at].join(" ") }
 
 pub fn Words.expected(self, what: Str) -> Mistake {
   found = if @is_done() { "the sentence ends" } else { "found \"{@peek()}\"" }
@@ -54,11 +67,16 @@ pub fn Words.expected(self, what: Str) -> Mistake {
 }
 
 // Takes a list such as "a, b and c". A comma or an "and" that no item follows is left unread.
-pub fn Words.take_list<T>(edit self, take_item: fn(edit Words) -> T? fails Mistake) -> List<T> {
-  var items = List<T>(), end = @at
-  while take_item(edit self) is some(item) {
-    items.push(item)
+pub fn Words.take_list<T>(
+  edit self,
+  take_item: fn(edit Words) -> T? fails Mistake,
+) -> List<Written<T>> {
+  var items = List<Written<T>>(), end = @at
+  loop {
+    start = @at
+    item = take_item(edit self) else break
     end = @at
+    items.push(written(item, @words[start..end]))
     if not @take_phrase(", and|,|and") { break }
   }
 
