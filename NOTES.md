@@ -7,8 +7,6 @@
    Refusing would keep the rule, but you'd have to raise the limit, here to 15, to get any table.
 2. Is it worth a search for the fewest guarded lines? Today a job with several "when" lines is sometimes refused
    at a limit that cleverer guarded lines would meet, as by taking 4 where 3 would do.
-3. Should an exception that leaves out nothing get a warning? Last year's "except 2026-11-26" gets none. Nor
-   does "on weekdays except July 5, and on Saturdays", where the Saturdays are taken for another exception.
 
 ## Rules that must always hold
 1. Over my year, a server starts a job at every minute that I meant, once, and at no other minute.
@@ -19,6 +17,7 @@
 4. No job takes more lines than my limit. One that's over it even with guards is refused.
 5. A sentence that the program doesn't fully understand is refused, and then no file is written.
 6. The calendar shows the same runs that the tables start.
+7. Every exception that leaves out nothing gets a warning, and no other does.
 
 ## Other rules
 - The year is mine: from New Year to New Year on the home clock, wherever the server is.
@@ -52,6 +51,12 @@
 - A comma joins like things ("Mondays, Fridays") or lists holidays ("Sundays, July 5, the last Monday of
   May"). One that may say which days are meant ("Friday, December 24", "daily, on weekdays") is refused.
 - "Except" leaves out whole days only, and all the days after it are exceptions.
+- Each item of a list after "except" is judged by itself. "Saturdays and Sundays" is two exceptions, and so are
+  "the 24th and 25th of December" and "Fridays in July and August". "Weekends" and "July to August" are one each.
+- The office's holidays still count when a sentence's exception is judged, so repeating one after "during office
+  hours" gets the warning. The job's other sentences don't count.
+- Even an exception that leaves out nothing makes an interval start again each midnight. So when you take the
+  last one from "every 50 minutes except …", add "daily" to keep the same runs.
 - A job that never runs in the year gets a warning and no lines.
 - A job gets its folded lines whenever they fit. Otherwise it gets the fewest that the search finds,
   however many more the limit allows.

@@ -59,6 +59,12 @@ Join days with "and", and give a date without its weekday. Wording that could me
 `Friday, December 24` or `Sundays and the last Friday of June`, is refused. Write `December 24`, or
 `the last Friday of June and Sundays`.
 
+Each date, stretch, month or kind of day after `except` is judged as if it were its line's only exception.
+If it takes no run of the year from its sentence, you get one warning that it "leaves out nothing", and
+the files are written all the same. That catches last year's dates, and `on weekdays except July 5, and on
+Saturdays`, where the Saturdays are an exception too. On the `office hours` line, it has to take away some
+of the year's office hours.
+
 A time is *unmarked* if its hour is from 1 to 12, with no leading zero and no am or pm. In any one `when`
 or `office hours` line, these are refused:
 - an unmarked time when another has am or pm, even in `from 9:00 to 5pm`;

@@ -45,7 +45,9 @@ fn compile(sources: [Source], edit warnings: List<Text>) -> List<Output> {
   }
 
   found = plan.read(sources)
+  warnings.extend(found.office_warnings)
   for job in found.jobs {
+    warnings.extend(job.warnings)
     if job.runs.is_empty() {
       warnings.push("{job.place}: job {job.name} never runs in {found.year.number}")
     }

@@ -1,7 +1,7 @@
 // All that the author has asked for: the year, her servers and their jobs.
 import ./clock { Year, YearNumber, Zone }
 import ./outline { Entry, Source }
-import ./schedule { Runs }
+import ./schedule { Runs, Schedule }
 import ./sentence { OfficeHours }
 import ./timeline { Timer }
 import ./words { Mistake }
@@ -20,9 +20,16 @@ pub data Job {
   servers: List<Text>,
   command: Text,
   limit: Limit,
+  warnings: List<Text> = [],  // about its sentences
 }
 
-pub data Plan { year: Year, home_name: Text, servers: List<Server>, jobs: List<Job> }
+pub data Plan {
+  year: Year,
+  home_name: Text,
+  servers: List<Server>,
+  jobs: List<Job>,
+  office_warnings: List<Text> = [],
+}
 
 pub fn read(sources: [Source]) -> Plan {
   // One sentence that isn't understood is enough to refuse the plan.
@@ -40,10 +47,10 @@ pub fn read(sources: [Source]) -> Plan {
   limit = read_limit(required(entries, "limit", "6"))
   home = required(entries, "home", "New_York")
   year = Year(number, find_zone(zones, home, number))
-  office = read_office_hours(entries)
+  (office, office_warnings) = read_office_hours(entries, year)
   servers = named(entries, "server").map(entry => read_server(entry, zones, year))
   jobs = named(entries, "job").map(entry => read_job(entry, year, office, servers, limit))
-  Plan { year, home_name: home.value, servers, jobs }
+  Plan { year, home_name: home.value, servers, jobs, office_warnings }
 }
 
 fn required(entries: [Entry], key: Str, example: Str) -> Entry {
@@ -92,12 +99,21 @@ fn find_zone(zones: Map<Text, Zone>, entry: Entry, year: YearNumber) -> Zone {
   zone
 }
 
-fn read_office_hours(entries: [Entry]) -> OfficeHours {
-  entry = outline.setting(entries, "office") else return OfficeHours {}
+// Returns the hours, and the warnings about them.
+fn read_office_hours(entries: [Entry], year: Year) -> (OfficeHours, List<Text>) {
+  entry = outline.setting(entries, "office") else return (OfficeHours {}, [])
   hours = entry.value.strip_prefix("hours") else fail entry.mistake("expected \"office hours\"")
-  sentence.parse_office_hours(hours.trim()) catch Mistake(mistake) {
+  office = sentence.parse_office_hours(hours.trim()) catch Mistake(mistake) {
     fail entry.mistake(mistake.message)
   }
+
+  (office, idle_warnings(entry, office.every_minute(), year))
+}
+
+fn idle_warnings(line: Entry, meaning: Schedule, year: Year) -> List<Text> {
+  meaning.idle_exceptions(year).map(exception => {
+    "{line.place}: the exception \"{exception.text}\" leaves out nothing in {year.number}"
+  })
 }
 
 const server_name_bytes =
@@ -161,6 +177,9 @@ fn read_job(
     sentence.parse(when.value, office) catch Mistake(mistake) { fail when.mistake(mistake.message) }
   })
 
+  var warnings = List<Text>()
+  for at, when in whens { warnings.extend(idle_warnings(when, schedules[at], year)) }
+
   Job {
     name: entry.value,
     place: entry.place,
@@ -173,6 +192,7 @@ fn read_job(
     } else {
       usual_limit
     },
+    warnings,
   }
 }
 

@@ -21,6 +21,19 @@ test "a job runs at the times of all its sentences" {
   expect read(sources(text)).jobs[0].runs.count() == 14
 }
 
+test "an exception is judged by its own sentence, whatever the job's others say" {
+  text = "{small_plan}\n when on Mondays except July 5 and July 6\n when daily"
+  expect read(sources(text)).jobs[0].warnings
+    == ["plan:10: the exception \"July 6\" leaves out nothing in 2027"]
+}
+
+test "the office's exceptions are judged by its hours, whether or not a job runs in them" {
+  office = "office hours 9:00 to 17:00 except July 4 and July 5"
+  text = "{office}\n{small_plan}{each("", "\n when hourly during office hours on Fridays")}"
+  expect read(sources(text)).office_warnings
+    == ["plan:1: the exception \"July 4\" leaves out nothing in 2027"]
+}
+
 test "mistakes in the settings" {
   expect refusal("year 2027", "") == "the plan needs a line such as \"year 2027\""
   expect refusal("2027", each("27", "9999", "next")) == "plan:1: expected a year from 1970 to 9998"

@@ -2,7 +2,7 @@
 import bitset { BitSet }
 import time { Date }
 import ./clock { TimeOfDay, Year, Zone, midnight, minutes_per_day }
-import ./days { Days }
+import ./days { Days, Exception }
 
 pub type Interval = Int where it >= 1
 
@@ -43,6 +43,21 @@ pub fn expand(schedules: [Schedule], year: Year) -> Runs {
   }
 
   runs
+}
+
+// Returns the exceptions that leave out nothing. Each is judged as if it were the only one in
+// `days`, so two that overlap are fine. Those in `office_days` are another line's, and stay.
+pub fn Schedule.idle_exceptions(self, year: Year) -> List<Exception> {
+  claim result == @days.excluded.filter(exception => not @loses_a_run_to(exception, year))
+
+  if @days.excluded.is_empty() { return [] }
+
+  all_runs = expand([@excepting([])], year)
+  @days.excluded.filter(exception => expand([@excepting([exception])], year).has_all(all_runs))
+}
+
+fn Schedule.excepting(self, take excluded: List<Exception>) -> Schedule {
+  Schedule { ..self, days: Days { included: @days.included, excluded } }
 }
 
 fn add_runs(edit runs: Runs, schedules: [Schedule], date: Date, year: Year) {
@@ -176,6 +191,16 @@ pub proof fn a_daily_job_runs_once(
 pub spec fn are_meant(runs: Runs, schedules: [Schedule], year: Year) -> Bool {
   every minute: Int {
     runs.has(minute) == (0 <= minute < year.size and is_meant(year.start + minute, schedules, year))
+  }
+}
+
+// Some minute of the year is meant with no exceptions, but not with just this one.
+pub spec fn Schedule.loses_a_run_to(self, exception: Exception, year: Year) -> Bool {
+  with_none = Schedule { ..self, days: Days { ..@days, excluded: [] } }
+  with_one = Schedule { ..self, days: Days { ..@days, excluded: [exception] } }
+  any minute in 0..year.size {
+    is_meant(year.start + minute, [with_none], year)
+      and not is_meant(year.start + minute, [with_one], year)
   }
 }
 

@@ -12,6 +12,10 @@ pub data OfficeHours {
   days: Days = Days { included: [Group { rules: [:weekly(days.working_week)] }] },
 }
 
+pub fn OfficeHours.every_minute(self) -> Schedule {
+  Schedule { times: :repeating(1, @window), days: @days }
+}
+
 // What a sentence has said so far.
 data Clauses {
   at: List<TimeOfDay>? = none,
