@@ -24,10 +24,9 @@ pub fn lines_for(runs: Runs, ticks: [Tick], limit: Limit) -> Fit {
     plain_within(runs, ticks, limit) == if result.is_unsettled { :unsettled } else { :impossible }
   }
 
-  // So a guard is never needless, unless the job is marked as unsettled or the solver is wrong.
+  // So a guard is never needless, unless the solver is wrong.
   claim if succeeds and result.lines.any(line => line.guard is not none) {
     cron.is_beyond(limit, ticks, runs)
-      or result.is_unsettled
       or search.solver_rules_out(limit, runs, ticks, search.usual_work)
   }
 
@@ -65,5 +64,17 @@ pub proof fn more_room_is_harmless(runs: Runs, ticks: [Tick], limit: Limit, high
   claim if plain_within(runs, ticks, limit) returns :found(lines)
       and plain_within(runs, ticks, higher) returns outcome {
     outcome is :found(roomy) and (roomy == lines or plain.fold(runs, ticks) == roomy)
+  }
+}
+
+// The limit that a refusal names is never refused in its turn.
+pub proof fn a_refusal_names_a_limit_that_works(
+  runs: Runs,
+  ticks: [Tick],
+  limit: Limit,
+  named: Limit,
+) {
+  claim if lines_for(runs, ticks, limit) fails OverLimit(over) and over.lines == named {
+    not (lines_for(runs, ticks, named) fails _)
   }
 }
