@@ -1,20 +1,17 @@
 # Notes
 
 ## Open questions
-1. Should a job be refused when the search for plain lines gives up? Today it gets guards and a warning, which
-   can break rule 3. For 2028, with Sydney for home and a literal timer in Nuuk, "every 15 minutes during office
-   hours except July 5, December 24 and in August" gets guards at limit 12, though 12 plain lines would do.
-   Refusing would keep the rule, but you'd have to raise the limit, here to 15, to get any table.
-2. Is it worth a search for the fewest guarded lines? Today a job with several "when" lines is sometimes refused
-   at a limit that cleverer guarded lines would meet, as by taking 4 where 3 would do.
+1. Is "except Fridays in July and August" one exception or two? It's taken for two, so you get a warning if
+   either month's Fridays leave out nothing. As one, "the 4th of July and August" would hide a useless date.
 
 ## Rules that must always hold
 1. Over my year, a server starts a job at every minute that I meant, once, and at no other minute.
 2. A daily job runs once on the night when clocks go forward and once when they go back, whether
    they are my clocks or the server's.
-3. A job gets a date guard only when plain lines would exceed my limit. Room to spare never costs a
-   job its plain lines.
-4. No job takes more lines than my limit. One that's over it even with guards is refused.
+3. A job gets a date guard only when plain lines within my limit have been ruled out, so it's refused if the
+   search gives up. Room to spare never costs a job its plain lines.
+4. No job takes more lines than my limit. One that's over it even with guards is refused. Guarded lines
+   needn't be the fewest, but the refusal tells me a limit that works on that server.
 5. A sentence that the program doesn't fully understand is refused, and then no file is written.
 6. The calendar shows the same runs that the tables start.
 7. Every exception that leaves out nothing gets a warning, and no other does.
@@ -60,6 +57,7 @@
 - A job that never runs in the year gets a warning and no lines.
 - A job gets its folded lines whenever they fit. Otherwise it gets the fewest that the search finds,
   however many more the limit allows.
+- A refusal is about one job on one server. The job's next server may need a higher limit still.
 - Once a job needs guards, it's folded into as few lines as is easy, and each that needs a guard has one.
 - A zone's table that lists changes, but none in the stated year, is refused as another year's.
 - A Vixie server is refused if its clocks change by under 5 minutes, or by 3 hours or more.

@@ -88,10 +88,11 @@ On the night of a server's own clock change, a guard may check the offset or the
 is over its limit even with guards, it's refused, with the number of lines that it would take. Guarded
 lines aren't always the fewest, so that number can be higher than it need be.
 
-The search can give up, usually after 10 to 30 seconds. The job then gets guards, and you get a warning
-that they may be needless. That can only happen when folding has found no plain lines within the limit,
-so raising the limit to the folded number ends it. For a tangled job, that number may be twice the
-fewest lines that would do, or more. To see it, try a very high limit.
+The search can give up, usually after 10 to 30 seconds. The job is then refused, since its guards might be
+needless. So a job that has guards at one limit may be refused at a slightly higher one. The message names
+the number of its folded lines, if it folds, and that limit is sure to give it plain lines on that server.
+For a tangled job, it may be twice the fewest lines that would do, or more. A job that's over its limit
+even with guards is told that number too, if the search might give up with just enough room for the guards.
 
 ## What a server has to do
 - **Take either a day or a weekday as enough.** Many lines list both, and `0 9 1 * 1` has to fire on
@@ -111,6 +112,8 @@ and write nothing. The reader is only tested. So is the rule for when five field
 **Proved.**
 - *Runs.* A job's runs are just the minutes of your year that its sentences mean, once they've been read.
   That covers choosing the dates, the exceptions, times of day and intervals, for any clock changes.
+- *Exceptions.* Those found to leave out nothing are just the ones that, alone, take no minute of the year
+  from their line. Splitting a line into its exceptions, and warning once of each that's found, are only tested.
 - *Daily jobs.* On each of its dates, a job with one time of day runs as the home clock reaches that
   time, and not again before that time on the next day. If clocks jump from there past New Year, that
   run falls outside the year.
@@ -120,10 +123,12 @@ and write nothing. The reader is only tested. So is the rule for when five field
   once and under its home date, and no range of times hides a change of offset. Putting that list into
   words, under the right job and heading, is only tested.
 - *The limit.* The lines chosen for a job are within its limit.
-- *Guards.* They have a guard only if no plain lines within the limit exist, or the search gave up,
-  which makes a warning, or the search's solver said that so many lines won't do. So the quick ways of
-  ruling out plain lines are never wrong. That the solver is right is only tested. So is the way from
-  there to you: that the chosen lines are the ones printed, and that warnings are shown.
+- *Guards.* They have a guard only if no plain lines within the limit exist, or the search's solver said
+  that so many lines won't do. So the quick ways of ruling out plain lines are never wrong, and a job whose
+  search gives up is refused. That the solver is right is only tested. So is the way from there to you:
+  that the chosen lines are the ones printed.
+- *Refusals.* A job isn't refused again on the same server at the limit that its refusal advises, and the
+  folded number gives it plain lines. Putting those numbers into the message is only tested.
 - *Room to spare.* If folding or the search finds plain lines at one limit, the job gets plain lines at
   every higher limit too. They're the very same lines, or else the folded ones.
 - *Files.* A sentence that's refused stops the whole plan. No file is saved unless the whole plan has

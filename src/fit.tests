@@ -12,8 +12,8 @@ fn fitted(
   limit: Limit,
   timer: Timer = :literal,
 ) -> List<Text> {
-  fit = lines_for(runs_of(when, home), timeline.ticks(home.year(), server.zone(), timer), limit)
-  fit.lines.map(line => line.text("go").replace(`\%`, "%"))
+  lines = lines_for(runs_of(when, home), timeline.ticks(home.year(), server.zone(), timer), limit)
+  lines.map(line => line.text("go").replace(`\%`, "%"))
 }
 
 fn guard_count(lines: [Text]) -> Int { lines.count(line => line.contains("case")) }
@@ -40,7 +40,7 @@ test "every 90 minutes during office hours, on a server in another zone" {
     "0 13,16,19 {summer}",
     "30 14,17,20 {summer}",
   ]
-  expect fitted(office, :new_york, :utc, 3) fails OverLimit { lines: 4 }
+  expect fitted(office, :new_york, :utc, 3) fails :over_limit(4)
 }
 
 test "a line that needs no guard gets none, beside one that does" {
@@ -58,6 +58,18 @@ test "a run in a second pass needs a star on a Vixie timer" {
     "30 * * 10 0 case $(date +%F%z) in 2027-10-31+0000) ;; *) exit 0;; esac; "
       + "case $(date +%H) in 01) ;; *) exit 0;; esac; go",
   ]
+}
+
+test "a job is refused if the search gives up, though guards would fit" {
+  runs = runs_of("at 9:00", :new_york)
+  ticks = timeline.ticks(Place.new_york.year(), Place.utc.zone())
+  expect lines_for(runs, ticks, 5, work: 0) fails :gave_up(some(6))
+  expect lines_for(runs, ticks, 6, work: 0).all(line => line.guard is none)
+
+  // It keeps its guards where the search finishes, or isn't needed.
+  expect lines_for(runs, ticks, 5).any(line => line.guard is not none)
+  expect lines_for(runs, ticks, 2, work: 0).any(line => line.guard is not none)
+  expect lines_for(runs, ticks, 1, work: 0) fails :over_limit(2)
 }
 
 const sample_days: List<Text> = [

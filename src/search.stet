@@ -40,6 +40,9 @@ pub fn plain_lines(runs: Runs, ticks: [Tick], limit: Int, work: Int = usual_work
     if ends_at(count, runs, ticks, work) { result == attempt(count, runs, ticks, work) }
   }
 
+  // It can't give up at a limit that the bounds rule out.
+  claim if bound.is_hopeless(runs, ticks) or limit < fewest { result is :impossible }
+
   if bound.is_hopeless(runs, ticks) { return :impossible }
 
   loners = bound.loners(runs, ticks)

@@ -48,50 +48,53 @@ pub spec fn is_right(text: Str, plan: Plan, server: Server) -> Bool {
 
 fn job_text(job: Job, server: Server, ticks: [Tick], edit warnings: List<Text>) -> Text {
   // The lines are those chosen for the job's own limit.
-  claim if fit.lines_for(job.runs, ticks, job.limit) returns found {
-    succeeds and result.ends_with(lines_text(found.lines, job.command))
+  claim if fit.lines_for(job.runs, ticks, job.limit) returns chosen {
+    succeeds and result.ends_with(lines_text(chosen, job.command))
   }
 
-  // Guards that may be needless always come with a warning.
-  claim if fit.lines_for(job.runs, ticks, job.limit) returns found {
-    if found.is_unsettled and found.lines.any(line => line.guard is not none) {
-      warnings.has(doubt(job, server))
-    }
-  }
+  // A job that's refused gets no lines at all.
+  claim if fit.lines_for(job.runs, ticks, job.limit) fails _ { fails }
 
   limit = job.limit
-  subject = subject_of(job, server)
-  found = fit.lines_for(job.runs, ticks, limit) catch fit.OverLimit(over) {
-    fail Mistake {
-      message: "{subject} takes {over.lines} lines even with date guards, and the limit is {limit}",
-    }
+  subject = "{job.place}: job {job.name} on {server.name}"
+  lines = fit.lines_for(job.runs, ticks, limit) catch fit.Refusal(refusal) {
+    fail Mistake { message: "{subject} {refusal_text(refusal, limit)}" }
   }
 
   var out = "\n# {job.name}: {job.sentences.join("; ")}\n"
-  if found.lines.any(line => line.guard is not none) {
-    if found.is_unsettled {
-      out.add("# Guarded, since a long search found no plain lines within the limit of {limit}.\n")
-      warnings.push(doubt(job, server))
-    } else {
-      out.add("# Guarded, since plain lines can't say this within the limit of {limit}.\n")
-    }
+  if lines.any(line => line.guard is not none) {
+    out.add("# Guarded, since plain lines can't say this within the limit of {limit}.\n")
   }
 
-  if found.lines.any(line => line.shell(job.command).size > longest_safe_command) {
+  if lines.any(line => line.shell(job.command).size > longest_safe_command) {
     warnings.push(
       "{subject} has a command of over {longest_safe_command} bytes, which some timers cut short"
     )
   }
 
-  out + lines_text(found.lines, job.command)
+  out + lines_text(lines, job.command)
 }
 
 fn lines_text(lines: [Line], command: Str) -> Text {
   lines.map(line => "{line.text(command)}\n").join("")
 }
 
-fn subject_of(job: Job, server: Server) -> Text { "{job.place}: job {job.name} on {server.name}" }
+fn refusal_text(refusal: fit.Refusal, limit: Int) -> Text {
+  match refusal {
+    :gave_up(folded) =>
+      "may not need guards, but the search for plain lines gave up at limit {limit}. "
+        + advice(folded)
+    :over_limit(lines) => over_limit_text(lines, limit)
+    :over_limit_and_unsure(lines, folded) => over_limit_text(lines, limit)
+      + ". At limit {lines} the search for plain lines might give up. {advice(folded)}"
+  }
+}
 
-fn doubt(job: Job, server: Server) -> Text {
-  "{subject_of(job, server)} has guards, but plain lines within the limit weren't ruled out"
+fn over_limit_text(lines: Size, limit: Int) -> Text {
+  "takes {lines} lines even with date guards, and the limit is {limit}"
+}
+
+fn advice(folded: Size?) -> Text {
+  enough = folded else return "No limit is sure to give it plain lines, so try splitting the job"
+  "It's sure to get plain lines at limit {enough}"
 }

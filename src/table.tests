@@ -53,6 +53,32 @@ test "a job that doesn't fit is refused" {
   }
 }
 
+// The search does give up on this job at limit 11.
+test "a refusal names a limit that's sure to work, where room for guards might not" {
+  tangled = """
+    job poll
+      when hourly from 10pm to 6am in August
+      when every 50 minutes from 10pm to 6am on Mondays, Fridays and Saturdays
+      on web
+      run poll
+    year 2028
+    home UTC
+    server web
+      zone UTC
+    """
+  expect table_of("{tangled}\nlimit 3") fails Mistake {
+    message: "plan:1: job poll on web takes 11 lines even with date guards, and the limit is 3. At limit 11 the search for plain lines might give up. It's sure to get plain lines at limit 15",
+  }
+
+  expect not table_of("{tangled}\nlimit 15").contains("case")
+}
+
+test "a refusal names no limit if none is known" {
+  expect refusal_text(:gave_up(none), 12)
+    == "may not need guards, but the search for plain lines gave up at limit 12. "
+      + "No limit is sure to give it plain lines, so try splitting the job"
+}
+
 test "a table says which timer it's for, if that matters" {
   expect table_of(small_plan.replace("zone UTC", "zone London\n timer vixie"))
     .contains("\n# It's right only for a vixie timer")

@@ -1,5 +1,5 @@
 #!/bin/sh
-# Tries jobs on which the search for plain lines really gives up, which takes seconds each time.
+# Tries a job on which the search for plain lines really gives up, which takes seconds each time.
 set -eu
 
 # Compiles the file "plan" at a limit, and expects an exit code. A refusal has to write nothing.
@@ -10,10 +10,8 @@ compile() {
   "$PROGRAM" plan limit --out tables 2> err || code=$?
   cat err
   test "$code" = "$2"
-  if [ "$code" = 0 ]; then test ! -s err; else test ! -e tables; fi
+  test "$code" = 0 || test ! -e tables
 }
-
-plain_lines() { grep -c '^[0-9,* ]* poll$' tables/web.cron; }
 
 # Twelve plain lines can say this job, but the search doesn't find them.
 cat > plan <<'END'
@@ -36,7 +34,11 @@ server web
   timer literal
 END
 
+# That's a Sunday.
+warning='timetables: warning: plan:2: the exception "December 24" leaves out nothing in 2028'
+
 compile 11 0
+test "$(cat err)" = "$warning"
 grep -q 'esac; poll$' tables/web.cron
 
 for limit in 12 14; do
@@ -45,4 +47,5 @@ for limit in 12 14; do
 done
 
 compile 15 0
-test "$(plain_lines)" = 15
+test "$(cat err)" = "$warning"
+test "$(grep -c '^[0-9,* ]* poll$' tables/web.cron)" = 15
