@@ -281,3 +281,15 @@ fn excepting(more: Str, exceptions: Str) -> List<Source> {
 }
 
 fn run_count(sources: [Source]) -> Size { plan.read(sources).jobs[0].runs.count() }
+
+test "a command with two backslashes in a row is refused" with scenarios {
+  with_tool(() => {
+    expect run_with(sync_job("every day at 3am", `sed 's/\\/-/' in`)) == CommandResult {
+      exit_code: 1,
+      stderr: "timetables: more:4: some timers may turn two backslashes into one, "
+        + "so put this command in a script\n",
+    }
+
+    expect read_file("tables/cloud.cron") is none and read_file("tables/calendar.txt") is none
+  })
+}
