@@ -112,9 +112,10 @@ fn take_field(edit rest: Str, least: Member, most: Member) -> Field? {
   some(list)
 }
 
-// Returns what the timer gives the shell, or none if a % would cut that short.
+// Returns what the timer gives the shell, or none if a % would cut that short. Timers may differ
+// over two backslashes in a row.
 fn unescaped(text: Str) -> Text? {
-  if text.count("%") != text.count(`\%`) or text.contains(`\\%`) { return none }
+  if text.count("%") != text.count(`\%`) or text.contains(`\\`) { return none }
 
   text.replace(`\%`, "%")
 }

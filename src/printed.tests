@@ -83,6 +83,11 @@ test "a command has its percent signs escaped, and may look like a guard" {
   expect not is_kept("#\n\n0 9 * * * {command}\n", [job("at 9am", command)])
 }
 
+test "a command may have single backslashes, but not two in a row" {
+  (command, is_sure) = each((`echo \a\b`, true), (`echo \\`, false))
+  expect is_kept("#\n\n0 9 * * * {command}\n", [job("at 9am", command)]) == is_sure
+}
+
 test "a table has each of its jobs, and nothing else" {
   jobs = [job("at 9am", "first"), job("on February 29", "never"), job("at noon", "second")]
   text = "# Heading\n\n0 9 * * * first\n\n# never\n\n0 12 * * * second\n"

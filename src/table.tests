@@ -113,3 +113,24 @@ test "a job whose day ends before the repeated one does keeps its guard, with no
       .count(line => line.contains("case"))
     == 1
 }
+
+// What a timer gives the shell if it reads two backslashes as one, as well as `\%` as %.
+fn as_some_timers_read(text: Str) -> Text {
+  text.split_text(`\\`).map(part => part.replace(`\%`, "%")).join(`\`)
+}
+
+const command_pieces: List<Text> = [`\`, "%", "n", " '"]
+
+test "a command reaches the shell as it was written on any timer, or else is refused" {
+  ending = List.filled_by(4, _ => command_pieces[each(0..command_pieces.size)]).join("")
+  command = "echo {ending}"
+  is_intact = as_some_timers_read(Line { fields: cron.Fields {} }.shell(command)) == command
+  found = plan.read(
+    sources(small_plan.replace("make-report # monthly", command))
+  ) catch Mistake(mistake) {
+    expect not is_intact and mistake.message.contains("script") == command.contains(`\\`)
+    return
+  }
+
+  expect (found.jobs[0].command, is_intact) == (command, true)
+}
