@@ -37,6 +37,8 @@ It may be in one file or several. A line that begins with `#` is a comment.
 - A zone has its first offset from UTC, and then each change: the time that the clocks were about to
   show, and the new offset. UTC needs no table.
 - A job may have several `when` lines, and several servers with commas between them.
+- A `run` command with two backslashes in a row is refused, since some timers may turn them into one. Put
+  it in a script. Single backslashes stay as they are.
 - A server whose clocks change also needs a `timer` line. Say `timer vixie` if its timer makes up a
   skipped time and passes over a repeated one, as the cron of most Linux servers does (`man 8 cron`
   says). Say `timer literal` if it just fires whenever the clock matches.
@@ -98,7 +100,7 @@ even with guards is told that number too, if the search might give up with just 
 - **Take either a day or a weekday as enough.** Many lines list both, and `0 9 1 * 1` has to fire on
   the 1st and on every Monday. POSIX asks that of cron, and `man 5 crontab` says so on Linux. A timer
   that wants both at once would miss runs, so don't give it these tables.
-- Count Sunday as weekday 0, and read `\%` in a command as `%`.
+- Count Sunday as weekday 0, read `\%` in a command as `%`, and leave other single backslashes alone.
 - Run a command with a POSIX shell, whose `date` is in the same zone as the timer.
 
 ## How sure this is

@@ -210,8 +210,14 @@ fn read_server_names(entry: Entry, servers: [Server]) -> List<Text> {
   names
 }
 
-// A table has no way to write a backslash that's followed by %.
 fn read_command(entry: Entry) -> Text {
+  if entry.value.contains(`\\`) {
+    fail entry.mistake(
+      "some timers may turn two backslashes into one, so put this command in a script"
+    )
+  }
+
+  // A table has no way to write a backslash that's followed by %.
   if entry.value.contains(`\%`) {
     fail entry.mistake("write % with no backslash before it, since the table adds one")
   }
