@@ -114,9 +114,13 @@ test "a job whose day ends before the repeated one does keeps its guard, with no
     == 1
 }
 
-// What a timer gives the shell if it reads two backslashes as one, as well as `\%` as %.
-fn as_some_timers_read(text: Str) -> Text {
-  text.split_text(`\\`).map(part => part.replace(`\%`, "%")).join(`\`)
+// Returns what a timer gives the shell if it reads two backslashes as one, as well as `\%` as %, or
+// none if a bare % would cut that short.
+fn as_some_timers_read(text: Str) -> Text? {
+  parts = text.split_text(`\\`).list()
+  if parts.any(part => part.count("%") > part.count(`\%`)) { return none }
+
+  parts.map(part => part.replace(`\%`, "%")).join(`\`)
 }
 
 const command_pieces: List<Text> = [`\`, "%", "n", " '"]
