@@ -36,7 +36,7 @@
 - A time needs a colon, "am" or "pm". With only a colon, it's on the 24-hour clock, unless it's refused as
   README.md says. "Noon" and "midnight" don't count as having am or pm, so "at 9:00 and noon" is accepted.
 - Runs of one job that fall in the same minute are one run, as with 2:15 and 2:45 when both are skipped.
-  Hours that are skipped altogether get one run, at the jump.
+  Hours that are skipped altogether get one run, at the jump, so an exception for that day does leave out something.
 - A month that has no 31st, or no fifth Friday, is passed over.
 - Months, "from … to" and "starting" narrow the days just before them. "And" adds more days.
   They cover a whole list of like things, as in "Mondays and Fridays in March". "Sundays and the last Friday

@@ -130,7 +130,8 @@ and write nothing. The reader is only tested. So is the rule for when five field
   search gives up is refused. That the solver is right is only tested. So is the way from there to you:
   that the chosen lines are the ones printed.
 - *Refusals.* A job isn't refused again on the same server at the limit that its refusal advises, and the
-  folded number gives it plain lines. Putting those numbers into the message is only tested.
+  folded number gives it plain lines. That there's always a limit to advise is only tested, and so is
+  putting it into the message.
 - *Room to spare.* If folding or the search finds plain lines at one limit, the job gets plain lines at
   every higher limit too. They're the very same lines, or else the folded ones.
 - *Files.* A sentence that's refused stops the whole plan. No file is saved unless the whole plan has

@@ -29,10 +29,7 @@ pub fn take_phrase(edit words: Words) -> Phrase? {
   is_every = opening is "every" | "each"
   weekdays = rest.take_list((edit item) => take_weekdays(edit item))
   phrase: Phrase = if not weekdays.is_empty() {
-    :rules(weekdays.map(some_days => written(Rule.weekly(some_days.value), [
-      prefix,
-      some_days.text,
-    ])))
+    :rules(weekdays.map(kind => written(Rule.weekly(kind.value), [prefix, kind.text])))
   } else if take_monthly(edit rest, is_every) is some(rules) {
     :rules(rules.map(rule => written(rule.value, [prefix, rule.text])))
   } else {
