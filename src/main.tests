@@ -270,9 +270,13 @@ test "an exception gets a warning just if its line runs as often with it alone a
     .flat_map(list => list.1)
     .filter(exception => run_count(excepting(more, "except {exception}")) == all_runs)
 
-  var warnings = List<Text>()
-  _ = compile(excepting(more, "except {lists.map(list => list.0).join(" and ")}"), edit warnings)
-  expect warnings == idle.map(exception => idle_warning(2, exception))
+  whole = excepting(more, "except {lists.map(list => list.0).join(" and ")}")
+  var expected = idle.map(exception => idle_warning(2, exception)), warnings = List<Text>()
+  job = plan.read(whole).jobs[0]
+  if job.runs.is_empty() { expected.push("{job.place}: job sync never runs in 2027") }
+
+  _ = compile(whole, edit warnings)
+  expect warnings == expected
 }
 
 fn excepting(more: Str, exceptions: Str) -> List<Source> {
