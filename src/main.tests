@@ -204,6 +204,8 @@ test "clear times, useful exceptions and single backslashes pass in silence" wit
 // Some words that can follow "except", and the exceptions that they name. Any two can be joined by
 // "and" in this order.
 const exception_lists: List<(Text, List<Text>)> = [
+  ("from JULY 3 through Jul 4th", ["from JULY 3 through Jul 4th"]),
+  ("in March and July to August", ["in March", "in July to August"]),
   ("the 24th and 25th of December", ["the 24th of December", "25th of December"]),
   (
     "the first and the fifth Monday and Saturday of February",
@@ -230,8 +232,6 @@ const exception_lists: List<(Text, List<Text>)> = [
   ),
   ("every 10 days starting on 2028-01-01", ["every 10 days starting on 2028-01-01"]),
   ("on 2026-12-31, 2027-12-31 and 2028-01-01", ["on 2026-12-31", "on 2027-12-31", "on 2028-01-01"]),
-  ("from JULY 3 through Jul 4th", ["from JULY 3 through Jul 4th"]),
-  ("in March and July to August", ["in March", "in July to August"]),
   ("on February 29, July 5, and August 2", ["on February 29", "on July 5", "on August 2"]),
   (
     "on the 31st and last day of the month",
