@@ -260,7 +260,7 @@ test "an exception gets a warning just if its line runs as often with it alone a
   picks: [u8; 2],
 ) {
   set_time_limit(120s)
-  more = excepting_plans[each(0..excepting_plans.size)].replace("limit 20", "limit 1000")
+  more = excepting_plans[each(0..excepting_plans.size)]
   var positions = picks.map(pick => Int(pick) % exception_lists.size).sorted()
   positions.dedup()
   lists = positions.map(at => exception_lists[at])
@@ -270,21 +270,17 @@ test "an exception gets a warning just if its line runs as often with it alone a
     .flat_map(list => list.1)
     .filter(exception => run_count(excepting(more, "except {exception}")) == all_runs)
 
-  whole = excepting(more, "except {lists.map(list => list.0).join(" and ")}")
-  var expected = idle.map(exception => idle_warning(2, exception)), warnings = List<Text>()
-  job = plan.read(whole).jobs[0]
-  if job.runs.is_empty() { expected.push("{job.place}: job sync never runs in 2027") }
-
-  _ = compile(whole, edit warnings)
-  expect warnings == expected
+  found = excepting(more, "except {lists.map(list => list.0).join(" and ")}")
+  expect found.office_warnings + found.jobs[0].warnings
+    == idle.map(exception => idle_warning(2, exception))
 }
 
-fn excepting(more: Str, exceptions: Str) -> List<Source> {
-  samples.sources("year 2027\nhome New_York\nlimit 1\nserver cloud\n zone UTC")
-    + [Source { name: "more", text: more.replace("EXCEPT", exceptions) }]
+fn excepting(more: Str, exceptions: Str) -> Plan {
+  settings = samples.sources("year 2027\nhome New_York\nlimit 1\nserver cloud\n zone UTC")
+  plan.read(settings + [Source { name: "more", text: more.replace("EXCEPT", exceptions) }])
 }
 
-fn run_count(sources: [Source]) -> Size { plan.read(sources).jobs[0].runs.count() }
+fn run_count(found: Plan) -> Size { found.jobs[0].runs.count() }
 
 test "a command with two backslashes in a row is refused" with scenarios {
   with_tool(() => {
