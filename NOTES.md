@@ -1,8 +1,11 @@
 # Notes
 
 ## Open questions
-1. Is "except Fridays in July and August" one exception or two? It's taken for two, so you get a warning if
-   either month's Fridays leave out nothing. As one, "the 4th of July and August" would hide a useless date.
+1. May a move come after "except", or before its days' months or "starting"? Both are refused. "Daily except
+   holidays or the working day before" may leave out both days, and in "the 1st or the working day before in
+   March", March may pick the due date or the day that it lands on.
+2. Does an exception leave out nothing if it only drops a due date that has no working day within 31 days?
+   It takes no run, but the job would be refused without it, so it gets no warning.
 
 ## Rules that must always hold
 1. Over my year, a server starts a job at every minute that I meant, once, and at no other minute.
@@ -15,6 +18,9 @@
 5. A sentence that the program doesn't fully understand is refused, and then no file is written.
 6. The calendar shows the same runs that the tables start.
 7. Every exception that leaves out nothing gets a warning, and no other does.
+8. A due date that isn't excepted gets its runs on exactly one working day, the nearest that's allowed in my
+   direction. Two years' tables from the same sentences neither lose it nor run it twice.
+9. A plan with no holidays, working days or moves gets the same files and warnings as before they were added.
 
 ## Other rules
 - The year is mine: from New Year to New Year on the home clock, wherever the server is.
@@ -30,14 +36,26 @@
 - Any other interval starts again each time that its hours begin, or at midnight. It has to be short
   enough to come round twice in them.
 - "From 9am to 5pm" includes 5pm. Office hours leave out the closing minute.
-- "During office hours" also keeps a job to the office's days.
+- Working days are the office's days, less its exceptions and the holidays. "During office hours" keeps a job to
+  them, and other sentences ignore holidays unless they name holidays, working days or a move.
+- "Observed on the nearest weekday" covers all the days of its line, and adds to them, even across New Year.
+  The added day may be a holiday already. A holiday with no date in my year, observed or not, gets a warning.
+- The office hours and holidays' own lines can't use working days, "holidays" or moves.
+- A move covers all the days before it, which are the due dates. Times may stand between them and the move,
+  and only times and exceptions may follow it. "Starting" alone, or "during office hours", gives it no days.
+- An excepted due date is dropped, and a move passes over its own sentence's excepted dates.
+- A run belongs to the year that it lands in. A due date that moves out of my year gets a warning, even if
+  its hours run past midnight and back into the year.
+- No move is over 31 days. If one from a date in my year would be, the job is refused, with the first such date
+  in any of its sentences. One from another year gives no run here, and is refused in that year.
+- If two sentences of a job move the same due date to the same day, it gets one note or warning.
 - Hours that run past midnight belong to the day on which they begin. "Friday at midnight" is when
   Friday begins.
 - A time needs a colon, "am" or "pm". With only a colon, it's on the 24-hour clock, unless it's refused as
   README.md says. "Noon" and "midnight" don't count as having am or pm, so "at 9:00 and noon" is accepted.
 - Runs of one job that fall in the same minute are one run, as with 2:15 and 2:45 when both are skipped.
   Hours that are skipped altogether get one run, at the jump, so an exception for that day does leave out something.
-- A month that has no 31st, or no fifth Friday, is passed over.
+- A month that has no 31st, no fifth Friday or no 22nd working day is passed over.
 - Months, "from … to" and "starting" narrow the days just before them. "And" adds more days.
   They cover a whole list of like things, as in "Mondays and Fridays in March". "Sundays and the last Friday
   in March" could be read either way, and is refused, so days that aren't narrowed have to come last.
@@ -45,13 +63,17 @@
 - Days after "and" have to follow other days, so "during office hours and on Saturdays" is refused.
 - "In" and "of" take whole months. More months or stretches narrow the same days if they're worded alike, as
   in "Fridays in July and in August". "The 4th of July and in August" is refused.
-- A comma joins like things ("Mondays, Fridays") or lists holidays ("Sundays, July 5, the last Monday of
+- A comma joins like things ("Mondays, Fridays") or lists dates ("Sundays, July 5, the last Monday of
   May"). One that may say which days are meant ("Friday, December 24", "daily, on weekdays") is refused.
 - "Except" leaves out whole days only, and all the days after it are exceptions.
 - Each item of a list after "except" is judged by itself. "Saturdays and Sundays" is two exceptions, and so are
-  "the 24th and 25th of December" and "Fridays in July and August". "Weekends" and "July to August" are one each.
-- The office's holidays still count when a sentence's exception is judged, so repeating one after "during office
-  hours" gets the warning. The job's other sentences don't count.
+  "the 24th and 25th of December" and "Fridays in July and August". "Weekends", "holidays" and "July to August"
+  are one each.
+- The office's exceptions and the holidays still count when a sentence's exception is judged, so repeating one after
+  "during office hours" gets the warning. So does repeating a holiday in the office hours. The job's other
+  sentences don't count.
+- An exception that makes a run move further does leave out something, if the day that it passes over had a run
+  in my year.
 - Even an exception that leaves out nothing makes an interval start again each midnight. So when you take the
   last one from "every 50 minutes except …", add "daily" to keep the same runs.
 - A job that never runs in the year gets a warning and no lines.
@@ -64,6 +86,6 @@
 - A command is written as for the shell. The table escapes `%`, so `\%` in a command is refused. One of
   over 999 bytes, with its guard, gets a warning.
 - A line with a control character other than a tab is refused, even in a comment.
-- Names of servers, jobs and zones may not differ only in case.
+- Names of servers, jobs, holidays and zones may not differ only in case.
 - Each file is replaced whole. Other files in the folder are left, even a removed server's table.
   If one can't be saved, the exit code is 2 and those before it are already new, so install none until a run succeeds.
