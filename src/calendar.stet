@@ -46,6 +46,12 @@ fn lines_by_date(plan: Plan) -> Map<Date, List<Text>> {
     }
   }
 
+  for holiday in plan.holidays {
+    for date in holiday.dates_in(plan.year.number) {
+      lines.get_or_insert(date, []).push("* Holiday: {holiday.name}.")
+    }
+  }
+
   name_width = plan.jobs.map(job => unicode.display_width(job.name)).max() else 0
   for job in plan.jobs {
     name = job.name + " ".repeat(name_width - unicode.display_width(job.name))

@@ -124,3 +124,18 @@ test "the calendar's text reads back as just each job's runs" (home: Place, seed
     expect read_runs(written, job.name, year) == job.runs.list().map(run => Int(run))
   }
 }
+
+test "each holiday is noted on its dates, before the day's runs" {
+  more = "\n{samples.five_holidays}\nholiday Year's End\n when December 31"
+  written = text(plan.read(sources(small_plan + more)))
+  expect written.count("* Holiday") == 9
+  expect written.ends_with("""
+    December 2027
+      Fri 24  * Holiday: Christmas.
+      Sat 25  * Holiday: Christmas.
+      Fri 31  * Holiday: New Year's Day.
+              * Holiday: Year's End.
+              report  17:00
+
+    """)
+}

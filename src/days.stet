@@ -12,6 +12,12 @@ pub fn weekday_of(date: Date) -> Weekday {
   Weekday.all[date.weekday() % 7]
 }
 
+pub fn of_years(first: time.Year, last: time.Year) -> List<Date> {
+  claim every date: Date { result.has(date) == (first <= date.year <= last) }
+
+  Date { year: first, month: 1, day: 1 }.through(Date { year: last, month: 12, day: 31 })
+}
+
 pub type Position = nth(time.Day) | last
 
 // Picks out days that come round again.
@@ -197,7 +203,9 @@ spec fn days_on(weekdays: [Weekday], first: Int, end: Int) -> Int {
 }
 
 // Day 0, which is January 1, 1970, was a Thursday.
-spec fn weekday_on(day: Int) -> Weekday { Weekday.all[(day + Int(Weekday.thursday)).floor_mod(7)] }
+pub spec fn weekday_on(day: Int) -> Weekday {
+  Weekday.all[(day + Int(Weekday.thursday)).floor_mod(7)]
+}
 
 // The usual positions, as a person would find them on a wall calendar.
 pub proof fn positions_are_as_on_a_calendar(date: Date, weekday: Weekday, number: time.Day) {

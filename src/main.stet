@@ -46,6 +46,12 @@ fn compile(sources: [Source], edit warnings: List<Text>) -> List<Output> {
 
   found = plan.read(sources)
   warnings.extend(found.office_warnings)
+  for holiday in found.holidays {
+    if holiday.dates_in(found.year.number).is_empty() {
+      warnings.push("{holiday.place}: holiday {holiday.name} has no date in {found.year.number}")
+    }
+  }
+
   for job in found.jobs {
     warnings.extend(job.warnings)
     if job.runs.is_empty() {

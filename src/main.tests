@@ -293,3 +293,13 @@ test "a command with two backslashes in a row is refused" with scenarios {
     expect read_file("tables/cloud.cron") is none and read_file("tables/calendar.txt") is none
   })
 }
+
+test "a holiday with no date in the year gets a warning" with scenarios {
+  with_tool(() => {
+    more = "holiday Retreat\n when 2026-04-03\n"
+      + "holiday Next Year\n when 2028-01-01 observed on the nearest weekday"
+    expect run_with(more) == CommandResult {
+      stderr: "timetables: warning: more:1: holiday Retreat has no date in 2027\n",
+    }
+  })
+}

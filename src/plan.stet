@@ -1,5 +1,6 @@
-// All that the author has asked for: the year, her servers and their jobs.
+// All that the author has asked for: the year, her holidays, her servers and their jobs.
 import ./clock { Year, YearNumber, Zone }
+import ./holidays { Holiday }
 import ./outline { Entry, Source }
 import ./schedule { Runs, Schedule }
 import ./sentence { OfficeHours }
@@ -28,16 +29,22 @@ pub data Plan {
   home_name: Text,
   servers: List<Server>,
   jobs: List<Job>,
+  holidays: List<Holiday> = [],
   office_warnings: List<Text> = [],
 }
 
 pub fn read(sources: [Source]) -> Plan {
   // One sentence that isn't understood is enough to refuse the plan.
-  claim if succeeds { sentence.parse never failed }
+  claim if succeeds {
+    sentence.parse never failed and sentence.parse_holiday never failed
+  }
+
   claim if succeeds { result.year.is_whole() }
 
   entries = outline.read(sources)
-  outline.allow_only(entries, ["year", "home", "limit", "office", "zone", "server", "job"])
+  outline.allow_only(entries, [
+    "year", "home", "limit", "office", "holiday", "zone", "server", "job",
+  ])
   zones = read_zones(entries)
 
   year_entry = required(entries, "year", "2027")
@@ -47,10 +54,11 @@ pub fn read(sources: [Source]) -> Plan {
   limit = read_limit(required(entries, "limit", "6"))
   home = required(entries, "home", "New_York")
   year = Year(number, find_zone(zones, home, number))
+  all_holidays = named(entries, "holiday").map(entry => read_holiday(entry))
   (office, office_warnings) = read_office_hours(entries, year)
   servers = named(entries, "server").map(entry => read_server(entry, zones, year))
   jobs = named(entries, "job").map(entry => read_job(entry, year, office, servers, limit))
-  Plan { year, home_name: home.value, servers, jobs, office_warnings }
+  Plan { year, home_name: home.value, servers, jobs, holidays: all_holidays, office_warnings }
 }
 
 fn required(entries: [Entry], key: Str, example: Str) -> Entry {
@@ -97,6 +105,24 @@ fn find_zone(zones: Map<Text, Zone>, entry: Entry, year: YearNumber) -> Zone {
   }
 
   zone
+}
+
+fn read_holiday(entry: Entry) -> Holiday {
+  outline.allow_only(entry.details, ["when"])
+  observances = when_lines(entry).map(when => {
+    sentence.parse_holiday(when.value) catch Mistake(mistake) { fail when.mistake(mistake.message) }
+  })
+
+  Holiday { name: entry.value, place: entry.place, observances }
+}
+
+fn when_lines(entry: Entry) -> List<Entry> {
+  whens = outline.all(entry.details, "when")
+  if whens.is_empty() {
+    fail entry.mistake("{entry.key} {entry.value} needs an indented \"when\" line")
+  }
+
+  whens
 }
 
 // Returns the hours, and the warnings about them.
@@ -168,11 +194,7 @@ fn read_job(
   }
 
   outline.allow_only(entry.details, ["when", "on", "run", "limit"])
-  whens = outline.all(entry.details, "when")
-  if whens.is_empty() {
-    fail entry.mistake("job {entry.value} needs an indented \"when\" line")
-  }
-
+  whens = when_lines(entry)
   schedules = whens.map(when => {
     sentence.parse(when.value, office) catch Mistake(mistake) { fail when.mistake(mistake.message) }
   })

@@ -85,3 +85,17 @@ pub fn sources(plan: Str) -> List<outline.Source> {
 pub fn runs_of(when: Str, home: Place) -> schedule.Runs {
   schedule.expand(when.split(';').map(part => sentence.parse(part)), home.year())
 }
+
+// In 2027 these fall on January 1, May 31, July 4 and 5, November 25, and December 24, 25 and 31.
+pub const five_holidays = """
+  holiday New Year's Day
+    when January 1 observed on the nearest weekday
+  holiday Memorial Day
+    when the last Monday of May
+  holiday Independence Day
+    when July 4 observed on the nearest weekday
+  holiday Thanksgiving
+    when the fourth Thursday of November
+  holiday Christmas
+    when December 25 observed on the nearest weekday
+  """

@@ -4,6 +4,7 @@ import ./clock { TimeOfDay }
 import ./day_lists { Link, Wording, WrittenGroup }
 import ./day_phrases
 import ./days { Days, Group }
+import ./holidays { Observance }
 import ./schedule { Interval, Schedule, Times, Window, whole_day }
 import ./words { Mistake, Time, Words, set_once }
 
@@ -31,13 +32,13 @@ data Clauses {
 const a_time = "a time such as 17:30 or 5:30pm"
 
 pub fn parse(sentence: Str, office: OfficeHours = OfficeHours {}) -> Schedule {
-  clauses = read_clauses(sentence, office)
+  clauses = read_clauses(Words(sentence), office)
   Schedule { times: clauses.times(), days: clauses.days(), office_days: clauses.office_days }
 }
 
 // Reads "9:00 to 17:00 on weekdays". The office is shut in its closing minute.
 pub fn parse_office_hours(text: Str) -> OfficeHours {
-  clauses = read_clauses("from {text.trim_prefix("from ")}", none)
+  clauses = read_clauses(Words("from {text.trim_prefix("from ")}"), none)
   if clauses.window is not some(window) or clauses.at is not none or clauses.interval is not none {
     fail Mistake { message: "office hours look like \"9:00 to 17:00 on weekdays\"" }
   }
@@ -50,9 +51,23 @@ pub fn parse_office_hours(text: Str) -> OfficeHours {
   office
 }
 
-// `office` is none for the sentence that gives the office hours themselves.
-fn read_clauses(sentence: Str, office: OfficeHours?) -> Clauses {
-  var words = Words(sentence), clauses = Clauses {}, link = Link.nothing
+// Reads "July 4 observed on the nearest weekday".
+pub fn parse_holiday(text: Str) -> Observance {
+  var words = Words(text)
+  is_observed = words.take_ending("observed on the nearest weekday")
+  clauses = read_clauses(words, none)
+  if clauses.at is not none or clauses.interval is not none or clauses.window is not none {
+    fail Mistake { message: "a holiday is whole days, so leave out the times" }
+  }
+
+  if not clauses.excluded.is_empty() { fail Mistake { message: "a holiday can't have \"except\"" } }
+
+  Observance { days: clauses.days(), is_observed }
+}
+
+// `office` is none for the lines that say when the office is open: its hours, and the holidays.
+fn read_clauses(take words: Words, office: OfficeHours?) -> Clauses {
+  var clauses = Clauses {}, link = Link.nothing
   check_one_clock(words.times())
   loop {
     clauses.take_clause(edit words, link, office)

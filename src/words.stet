@@ -55,6 +55,18 @@ pub fn Words.take_phrase(edit self, choices: Str) -> ignorable Bool {
   false
 }
 
+// Takes several words from the end of the sentence, along with any comma before them.
+pub fn Words.take_ending(edit self, ending: Str) -> Bool {
+  start = Size.of(@words.size - ending.words().count()) else return false
+  var rest = Words { ..self, at: start }
+  if not rest.take_phrase(ending) { return false }
+
+  @words.truncate(start)
+  if @words.last() == "," { _ = @words.pop() }
+
+  true
+}
+
 pub fn Words.read_since(self, earlier: Words) -> List<Text> {
   @words[earlier.at..@at].map(word => word.lower_ascii())
 }

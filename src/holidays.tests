@@ -1,0 +1,64 @@
+import ./plan
+import ./samples { small_plan, sources }
+import ./sentence
+import ./words { Mistake }
+
+// Lists the dates in 2027 of a holiday with these "when" lines, as "07-04 07-05".
+fn dates(whens: Str) -> Text {
+  [holiday] = plan.read(sources("holiday Off\n when {whens}\n{small_plan}")).holidays
+    else panic("there's one")
+  holiday.dates_in(2027).map(date => "{date}".replace("2027-", "")).join(" ")
+}
+
+fn refusal(lines: Str) -> Text {
+  _ = plan.read(sources("{lines}\n{small_plan}")) catch Mistake(mistake) { return mistake.message }
+  "accepted"
+}
+
+test "a holiday has the days of all its lines, each once" {
+  expect dates("July 4") == "07-04"
+  expect dates("the last Monday of May\n when from May 30 to June 1") == "05-30 05-31 06-01"
+}
+
+test "an observed holiday adds the Friday before a Saturday and the Monday after a Sunday" {
+  ending = each(" observed on the nearest weekday", ", Observed on the nearest weekday.")
+  expect dates("July 4 and December 25{ending}") == "07-04 07-05 12-24 12-25"
+  expect dates("July 2, July 5 and July 7{ending}") == "07-02 07-05 07-07"
+  expect dates("July 4{ending}\n when December 25") == "07-04 07-05 12-25"
+}
+
+test "a holiday is observed across New Year" {
+  expect dates("2028-01-01 observed on the nearest weekday") == "12-31"
+
+  eve = Observance { ..sentence.parse_holiday("2028-12-31"), is_observed: true }
+  expect Holiday { name: "Eve", place: "plan:1", observances: [eve] }.dates_in(2029)
+    == [Date { year: 2029, month: 1, day: 1 }]
+}
+
+test "a holiday's line has just days" {
+  times = each("December 24 at noon", "at midnight", "hourly on July 4", "July 4 from 9am to 1pm")
+  expect refusal("holiday Off\n when {times}")
+    == "plan:2: a holiday is whole days, so leave out the times"
+  expect refusal("holiday Off\n when in July except July 4")
+    == "plan:2: a holiday can't have \"except\""
+}
+
+test "a holiday's line that isn't understood is refused" {
+  when = each(
+    "observed on the nearest weekday",
+    "July 4 observed",
+    "July 4 and observed on the nearest weekday",
+    "July 4 observed on the nearest weekday and December 25",
+    "July 4 during office hours",
+  )
+  expect refusal("holiday Off\n when May 1\n when {when}").starts_with("plan:3: expected days")
+}
+
+test "holidays are named as jobs are, and need a \"when\" line and no other" {
+  expect refusal("holiday May Day\n when May 1\nholiday MAY DAY\n when May 2")
+    == "plan:3: holiday MAY DAY is already given at plan:1"
+  expect refusal("holiday\n when May 1") == "plan:1: expected something after \"holiday\""
+  expect refusal("holiday Off") == "plan:1: holiday Off needs an indented \"when\" line"
+  expect refusal("holiday Off\n when May 1\n on cloud").starts_with("plan:3: expected when here")
+  expect refusal("holiday report\n when May 1") == "accepted"
+}
