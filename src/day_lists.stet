@@ -163,6 +163,7 @@ fn is_next_in_list(before: Group, word_before: Str, phrase: Phrase, word_after: 
     :dates(periods) if before.is_monthly() => {
       not before.rules.any(rule => could_be_on(rule, periods[0].value.first_day()))
     }
+    :dates(_) if word_before == "days" and before.rules.has(:working_days) => true
     :dates(_) => not before.periods.is_empty() or day_phrases.is_plural(word_before)
   }
 }

@@ -179,3 +179,39 @@ test "a day that follows a date is in that date's month, unless it has its own" 
     expect read("{spelled} and the {later.day}th of {month}") == meant
   }
 }
+
+// Returns what a sentence's days mean, without their words.
+fn groups(text: Str) -> (List<Group>, List<Group>)? {
+  found = sentence.parse(text) catch Mistake(_) { return none }
+  (found.days.included, found.days.excluded.map(exception => exception.value))
+}
+
+fn replaced(found: [Group], before: Rule, after: Rule) -> List<Group> {
+  found.map(group => {
+    Group { ..group, rules: group.rules.map(rule => if rule == before { after } else { rule }) }
+  })
+}
+
+const new_words: List<(Text, Text)> = [
+  ("weekdays", "holidays"),
+  ("weekdays", "working days"),
+  ("every weekday", "every business day"),
+]
+
+fn rule_of(text: Str) -> Rule { sentence.parse(text).days.included[0].rules[0] }
+
+test "holidays and working days go just where weekdays can" {
+  (usual, new) = new_words[each(0..new_words.size)]
+  (before, after) = (rule_of(usual), rule_of(new))
+  for other in items + ["starting 2027-03-01", "of March", "the 15th", "at 9am", "every month"] {
+    if other.contains("weekday") { continue }
+
+    for link in [" and ", ", ", " ", " except "] {
+      for text in ["DAYS{link}{other}", "{other}{link}DAYS", "daily except DAYS{link}{other}"] {
+        meant = groups(text.replace("DAYS", usual))
+          .map(found => (replaced(found.0, before, after), replaced(found.1, before, after)))
+        expect (text, groups(text.replace("DAYS", new))) == (text, meant)
+      }
+    }
+  }
+}

@@ -27,9 +27,9 @@ pub fn take_phrase(edit words: Words) -> Phrase? {
   rest.take_phrase("on|every|each|in|of|during|from")
   prefix = rest.text_since(beginning)
   is_every = opening is "every" | "each"
-  weekdays = rest.take_list((edit item) => take_weekdays(edit item))
-  phrase: Phrase = if not weekdays.is_empty() {
-    :rules(weekdays.map(kind => written(Rule.weekly(kind.value), [prefix, kind.text])))
+  kinds = rest.take_list((edit item) => take_kind(edit item))
+  phrase: Phrase = if not kinds.is_empty() {
+    :rules(kinds.map(kind => written(kind.value, [prefix, kind.text])))
   } else if take_monthly(edit rest, is_every) is some(rules) {
     :rules(rules.map(rule => written(rule.value, [prefix, rule.text])))
   } else {
@@ -105,13 +105,23 @@ fn weekday_named(word: Str) -> Weekday? {
 
 pub fn is_plural(word: Str) -> Bool {
   one = word.strip_suffix("s") else return false
-  one is "weekday" | "weekend" or Weekday.all.any(day => one == day.name)
+  one is "weekday" | "weekend" | "holiday" or Weekday.all.any(day => one == day.name)
 }
 
 fn take_weekday(edit words: Words) -> Weekday? {
   weekday = try weekday_named(words.peek())
   words.skip()
   weekday
+}
+
+const working_day = "working day|business day"
+
+// Takes "holidays", "working days" or some days of the week.
+fn take_kind(edit words: Words) -> Rule? {
+  if words.take_phrase("holidays|holiday") { return :holidays }
+  if words.take_phrase("working days|business days|{working_day}") { return :working_days }
+
+  :weekly(try take_weekdays(edit words))
 }
 
 // Takes "Monday", "Mondays", "Friday to Monday", "weekdays" or "weekends".

@@ -18,6 +18,10 @@ pub fn of_years(first: time.Year, last: time.Year) -> List<Date> {
   Date { year: first, month: 1, day: 1 }.through(Date { year: last, month: 12, day: 31 })
 }
 
+// Which dates are holidays and which are working days, in and around the plan's year. Days that
+// name neither have no need of them.
+pub data Workdays { holidays: Set<Date> = Set(), working: Set<Date> = Set() }
+
 pub type Position = nth(time.Day) | last
 
 // Picks out days that come round again.
@@ -27,6 +31,8 @@ pub type Rule =
   | monthly(Position, List<Weekday>)
   // Counts from the group's start, or from the first such weekday on or after it.
   | every_nth_day(Stride, Weekday?)
+  | holidays
+  | working_days
 
 pub type Stride = Int where it >= 1
 
@@ -44,25 +50,25 @@ pub type Exception = Written<Group>
 // With nothing included, every date is.
 pub data Days { included: List<Group> = [], excluded: List<Exception> = [] }
 
-pub fn Days.has(self, date: Date) -> Bool {
-  claim result == @names(date)
+pub fn Days.has(self, date: Date, workdays: Workdays = Workdays {}) -> Bool {
+  claim result == @names(date, workdays)
 
   // An exception always wins.
-  claim if @excluded.any(exception => exception.value.has(date)) { not result }
+  claim if @excluded.any(exception => exception.value.has(date, workdays)) { not result }
 
-  is_included = @included.is_empty() or @included.any(group => group.has(date))
-  is_included and not @excluded.any(exception => exception.value.has(date))
+  is_included = @included.is_empty() or @included.any(group => group.has(date, workdays))
+  is_included and not @excluded.any(exception => exception.value.has(date, workdays))
 }
 
 pub fn Days.is_unrestricted(self) -> Bool { @included.is_empty() and @excluded.is_empty() }
 
-fn Group.has(self, date: Date) -> Bool {
-  claim result == @names(date)
+fn Group.has(self, date: Date, workdays: Workdays) -> Bool {
+  claim result == @names(date, workdays)
 
   if @start is some(start) and date.is_before(start) { return false }
 
   is_in_period = @periods.is_empty() or @periods.any(period => period.has(date))
-  is_in_period and (@rules.is_empty() or @rules.any(rule => rule.has(date, @start)))
+  is_in_period and (@rules.is_empty() or @rules.any(rule => rule.has(date, @start, workdays)))
 }
 
 pub fn Group.is_narrowed(self) -> Bool { not @periods.is_empty() or @start is not none }
@@ -97,8 +103,15 @@ fn Period.has(self, date: Date) -> Bool {
   }
 }
 
-fn Rule.has(self, date: Date, start: Date?) -> Bool {
-  claim result == @names(date, start)
+pub fn Rule.needs_workdays(self) -> Bool {
+  match self {
+    :weekly(_) | :monthly(_, _) | :every_nth_day(_, _) => false
+    :holidays | :working_days => true
+  }
+}
+
+fn Rule.has(self, date: Date, start: Date?, workdays: Workdays) -> Bool {
+  claim result == @names(date, start, workdays)
 
   match self {
     :weekly(weekdays) => weekdays.has(weekday_of(date))
@@ -115,6 +128,8 @@ fn Rule.has(self, date: Date, start: Date?) -> Bool {
       passed = time.days_between(from, date) - wait
       passed >= 0 and passed % stride == 0
     }
+    :holidays => workdays.holidays.has(date)
+    :working_days => workdays.working.has(date)
   }
 }
 
@@ -140,15 +155,15 @@ fn count_on(weekdays: [Weekday], first: Date, last: Date) -> Size {
 
 // The rest says what the words mean, for the claims above. It shares no code with them.
 
-pub spec fn Days.names(self, date: Date) -> Bool {
-  (@included.size == 0 or any group in @included { group.names(date) })
-    and every exception in @excluded { not exception.value.names(date) }
+pub spec fn Days.names(self, date: Date, workdays: Workdays) -> Bool {
+  (@included.size == 0 or any group in @included { group.names(date, workdays) })
+    and every exception in @excluded { not exception.value.names(date, workdays) }
 }
 
-spec fn Group.names(self, date: Date) -> Bool {
+spec fn Group.names(self, date: Date, workdays: Workdays) -> Bool {
   (if @start is some(start) { start.day_number() <= date.day_number() })
     and (@periods.size == 0 or any period in @periods { period.names(date) })
-    and (@rules.size == 0 or any rule in @rules { rule.names(date, @start) })
+    and (@rules.size == 0 or any rule in @rules { rule.names(date, @start, workdays) })
 }
 
 spec fn Period.names(self, date: Date) -> Bool {
@@ -165,7 +180,7 @@ spec fn steps_between(from: MonthAndDay, to: MonthAndDay) -> Int {
   ((to.0 - from.0) * 31 + to.1 - from.1).floor_mod(12 * 31)
 }
 
-spec fn Rule.names(self, date: Date, start: Date?) -> Bool {
+spec fn Rule.names(self, date: Date, start: Date?, workdays: Workdays) -> Bool {
   day = date.day_number()
   match self {
     :weekly(weekdays) => weekdays.has(weekday_on(day))
@@ -178,6 +193,8 @@ spec fn Rule.names(self, date: Date, start: Date?) -> Bool {
           and (day - first) % stride == 0
       }
     }
+    :holidays => workdays.holidays.has(date)
+    :working_days => workdays.working.has(date)
   }
 }
 

@@ -1,4 +1,4 @@
-import ./plan
+import ./plan { Plan }
 import ./samples { small_plan, sources }
 import ./sentence
 import ./words { Mistake }
@@ -61,4 +61,48 @@ test "holidays are named as jobs are, and need a \"when\" line and no other" {
   expect refusal("holiday Off") == "plan:1: holiday Off needs an indented \"when\" line"
   expect refusal("holiday Off\n when May 1\n on cloud").starts_with("plan:3: expected when here")
   expect refusal("holiday report\n when May 1") == "accepted"
+}
+
+// Reads a plan that has the five holidays, whose job has its sentence on line 2.
+fn with_holidays(when: Str, office: Str = "9:00 to 17:00") -> Plan {
+  job = "job sync\n when {when}\n on cloud\n run sync\noffice hours {office}"
+  plan.read(sources("{job}\n{samples.five_holidays}\n{small_plan}"))
+}
+
+// Lists the dates on which it runs that begin with `prefix`, and leaves that out.
+fn run_dates(when: Str, prefix: Str, office: Str = "9:00 to 17:00") -> Text {
+  samples.run_dates(with_holidays(when, office))
+    .filter_map(date => date.strip_prefix(prefix))
+    .join(" ")
+}
+
+test "a job may run on holidays, or leave them out" {
+  expect run_dates(each("on holidays", "every holiday"), "2027-")
+    == "01-01 05-31 07-04 07-05 11-25 12-24 12-25 12-31"
+  expect run_dates("daily except holidays", "2027-07-0") == "1 2 3 6 7 8 9"
+  expect run_dates("daily except holidays in December", "2027-07-0") == "1 2 3 4 5 6 7 8 9"
+}
+
+test "working days are the office's days, less its exceptions and the holidays" {
+  when = each("on working days", "every working day", "on Business Days", "each business day")
+  expect run_dates(when, "2027-07-0") == "1 2 6 7 8 9"
+  expect run_dates(when, "2027-07-0", "9:00 to 17:00 Saturday to Tuesday except July 6") == "3"
+  expect run_dates("daily except {when}", "2027-07-0") == "3 4 5"
+}
+
+test "other sentences ignore holidays" {
+  expect run_dates("on weekdays", "2027-07-0") == "1 2 5 6 7 8 9"
+}
+
+test "\"holidays\" is one exception" {
+  expect with_holidays("on Thursdays except holidays").jobs[0].warnings.is_empty()
+  expect with_holidays("on {each("Tuesdays", "working days")} except holidays").jobs[0].warnings
+    == ["plan:2: the exception \"holidays\" leaves out nothing in 2027"]
+}
+
+test "the office hours and holidays can't be given by working days or holidays" {
+  line =
+    each("office hours 9:00 to 17:00", "office hours 9:00 to 17:00 except", "holiday Off\n when")
+  found = refusal("{line} {each("on working days", "holidays", "Sundays and business days")}")
+  expect found.starts_with("plan:{line.lines().size}: this line helps to say which days")
 }

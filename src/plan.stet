@@ -1,5 +1,6 @@
 // All that the author has asked for: the year, her holidays, her servers and their jobs.
 import ./clock { Year, YearNumber, Zone }
+import ./days { Workdays }
 import ./holidays { Holiday }
 import ./outline { Entry, Source }
 import ./schedule { Runs, Schedule }
@@ -55,9 +56,17 @@ pub fn read(sources: [Source]) -> Plan {
   home = required(entries, "home", "New_York")
   year = Year(number, find_zone(zones, home, number))
   all_holidays = named(entries, "holiday").map(entry => read_holiday(entry))
-  (office, office_warnings) = read_office_hours(entries, year)
+  office_entry = outline.setting(entries, "office")
+  office = read_office_hours(office_entry)
+  workdays = holidays.workdays(office.days, all_holidays, number)
+  office_warnings = if office_entry is some(entry) {
+    idle_warnings(entry, office.every_minute(), year, workdays)
+  } else {
+    []
+  }
+
   servers = named(entries, "server").map(entry => read_server(entry, zones, year))
-  jobs = named(entries, "job").map(entry => read_job(entry, year, office, servers, limit))
+  jobs = named(entries, "job").map(entry => read_job(entry, year, office, workdays, servers, limit))
   Plan { year, home_name: home.value, servers, jobs, holidays: all_holidays, office_warnings }
 }
 
@@ -125,19 +134,16 @@ fn when_lines(entry: Entry) -> List<Entry> {
   whens
 }
 
-// Returns the hours, and the warnings about them.
-fn read_office_hours(entries: [Entry], year: Year) -> (OfficeHours, List<Text>) {
-  entry = outline.setting(entries, "office") else return (OfficeHours {}, [])
+fn read_office_hours(line: Entry?) -> OfficeHours {
+  entry = line else return OfficeHours {}
   hours = entry.value.strip_prefix("hours") else fail entry.mistake("expected \"office hours\"")
-  office = sentence.parse_office_hours(hours.trim()) catch Mistake(mistake) {
+  sentence.parse_office_hours(hours.trim()) catch Mistake(mistake) {
     fail entry.mistake(mistake.message)
   }
-
-  (office, idle_warnings(entry, office.every_minute(), year))
 }
 
-fn idle_warnings(line: Entry, meaning: Schedule, year: Year) -> List<Text> {
-  meaning.idle_exceptions(year).map(exception => {
+fn idle_warnings(line: Entry, meaning: Schedule, year: Year, workdays: Workdays) -> List<Text> {
+  meaning.idle_exceptions(year, workdays).map(exception => {
     "{line.place}: the exception \"{exception.text}\" leaves out nothing in {year.number}"
   })
 }
@@ -180,6 +186,7 @@ fn read_job(
   entry: Entry,
   year: Year,
   office: OfficeHours,
+  workdays: Workdays,
   servers: [Server],
   usual_limit: Limit,
 ) -> Job {
@@ -190,6 +197,7 @@ fn read_job(
         result.runs,
         result.sentences.map(when => sentence.parse(when, office)),
         year,
+        workdays,
       )
   }
 
@@ -200,13 +208,15 @@ fn read_job(
   })
 
   var warnings = List<Text>()
-  for at, when in whens { warnings.extend(idle_warnings(when, schedules[at], year)) }
+  for at, when in whens {
+    warnings.extend(idle_warnings(when, schedules[at], year, workdays))
+  }
 
   Job {
     name: entry.value,
     place: entry.place,
     sentences: whens.map(when => when.value),
-    runs: schedule.expand(schedules, year),
+    runs: schedule.expand(schedules, year, workdays),
     servers: read_server_names(entry.detail("on"), servers),
     command: read_command(entry.detail("run")),
     limit: if outline.setting(entry.details, "limit") is some(own) {

@@ -1,7 +1,9 @@
 // Zones and helpers that several modules' tests share. The zones are as they are in 2027.
 import time { Date, TimeOfDay }
 import ./clock { Change, Zone }
+import ./listing
 import ./outline
+import ./plan { Plan }
 import ./schedule
 import ./sentence
 
@@ -99,3 +101,8 @@ pub const five_holidays = """
   holiday Christmas
     when December 25 observed on the nearest weekday
   """
+
+// Lists the home dates on which a plan's first job runs.
+pub fn run_dates(found: Plan) -> List<Text> {
+  listing.of(found.jobs[0].runs, found.year).map(day => "{day.date}")
+}

@@ -2,7 +2,7 @@
 import bitset { BitSet }
 import time { Date }
 import ./clock { TimeOfDay, Year, Zone, midnight, minutes_per_day }
-import ./days { Days, Exception }
+import ./days { Days, Exception, Workdays }
 
 pub type Interval = Int where it >= 1
 
@@ -23,8 +23,8 @@ pub data Schedule { times: Times, days: Days = Days {}, office_days: Days = Days
 // The minutes of a year at which a job runs, counted from the start of that year.
 pub type Runs = BitSet
 
-pub fn expand(schedules: [Schedule], year: Year) -> Runs {
-  claim are_meant(result, schedules, year)
+pub fn expand(schedules: [Schedule], year: Year, workdays: Workdays = Workdays {}) -> Runs {
+  claim are_meant(result, schedules, year, workdays)
 
   var runs = BitSet()
 
@@ -35,11 +35,11 @@ pub fn expand(schedules: [Schedule], year: Year) -> Runs {
     invariant every minute: Int {
       runs.has(minute)
         == (0 <= minute < year.size and any earlier in dates[..done] {
-          any schedule in schedules { schedule.means(year.start + minute, earlier, year) }
+          any schedule in schedules { schedule.means(year.start + minute, earlier, year, workdays) }
         })
     }
 
-    add_runs(edit runs, schedules, date, year)
+    add_runs(edit runs, schedules, date, year, workdays)
   }
 
   runs
@@ -47,29 +47,38 @@ pub fn expand(schedules: [Schedule], year: Year) -> Runs {
 
 // Returns the exceptions that leave out nothing. Each is judged as if it were the only one in
 // `days`, so two that overlap are fine. Those in `office_days` are another line's, and stay.
-pub fn Schedule.idle_exceptions(self, year: Year) -> List<Exception> {
-  claim result == @days.excluded.filter(exception => not @loses_a_run_to(exception, year))
+pub fn Schedule.idle_exceptions(
+  self,
+  year: Year,
+  workdays: Workdays = Workdays {},
+) -> List<Exception> {
+  claim result == @days.excluded.filter(exception => not @loses_a_run_to(exception, year, workdays))
 
   if @days.excluded.is_empty() { return [] }
 
-  all_runs = expand([@excepting([])], year)
-  @days.excluded.filter(exception => expand([@excepting([exception])], year).has_all(all_runs))
+  all_runs = expand([@excepting([])], year, workdays)
+  @days.excluded.filter(
+    exception => expand([@excepting([exception])], year, workdays).has_all(all_runs)
+  )
 }
 
 fn Schedule.excepting(self, take excluded: List<Exception>) -> Schedule {
   Schedule { ..self, days: Days { included: @days.included, excluded } }
 }
 
-fn add_runs(edit runs: Runs, schedules: [Schedule], date: Date, year: Year) {
+fn add_runs(edit runs: Runs, schedules: [Schedule], date: Date, year: Year, workdays: Workdays) {
   claim every minute: Int {
     runs.has(minute)
       == ((old runs).has(minute)
-        or 0 <= minute < year.size
-          and any schedule in schedules { schedule.means(year.start + minute, date, year) })
+        or 0 <= minute < year.size and any schedule in schedules {
+          schedule.means(year.start + minute, date, year, workdays)
+        })
   }
 
   for schedule in schedules {
-    if not schedule.days.has(date) or not schedule.office_days.has(date) { continue }
+    if not schedule.days.has(date, workdays) or not schedule.office_days.has(date, workdays) {
+      continue
+    }
 
     add_instants(edit runs, schedule.times.instants_on(date, year), year)
   }
@@ -152,9 +161,12 @@ pub proof fn a_daily_job_runs_once(
   time_of_day: TimeOfDay,
   date: Date,
   year: Year,
+  workdays: Workdays,
 ) {
-  require daily.times == :at([time_of_day]), daily.days.names(date), daily.office_days.names(date)
-  require are_meant(runs, [daily], year), year.is_whole(), date.year == year.number
+  require daily.times == :at([time_of_day]),
+    daily.days.names(date, workdays),
+    daily.office_days.names(date, workdays)
+  require are_meant(runs, [daily], year, workdays), year.is_whole(), date.year == year.number
 
   spec due = date.day_number() * minutes_per_day + time_of_day
   spec reached = year.home.reaches(due)
@@ -177,7 +189,7 @@ pub proof fn a_daily_job_runs_once(
 
   // Each run is when the clocks reach some date's time, and no later date's is reached so soon.
   prove every instant: Int {
-    if is_meant(instant, [daily], year) {
+    if is_meant(instant, [daily], year, workdays) {
       any other: Date {
         instant == year.home.reaches(other.day_number() * minutes_per_day + time_of_day)
       }
@@ -188,31 +200,39 @@ pub proof fn a_daily_job_runs_once(
 // The rest says what a schedule means, for the claims above. It shares no code with them.
 
 // The runs are all the minutes of the year that a schedule means, and no others.
-pub spec fn are_meant(runs: Runs, schedules: [Schedule], year: Year) -> Bool {
+pub spec fn are_meant(runs: Runs, schedules: [Schedule], year: Year, workdays: Workdays) -> Bool {
   every minute: Int {
-    runs.has(minute) == (0 <= minute < year.size and is_meant(year.start + minute, schedules, year))
+    runs.has(minute)
+      == (0 <= minute < year.size and is_meant(year.start + minute, schedules, year, workdays))
   }
 }
 
 // Some minute of the year is meant with no exceptions, but not with just this one.
-pub spec fn Schedule.loses_a_run_to(self, exception: Exception, year: Year) -> Bool {
+pub spec fn Schedule.loses_a_run_to(
+  self,
+  exception: Exception,
+  year: Year,
+  workdays: Workdays,
+) -> Bool {
   with_none = Schedule { ..self, days: Days { ..@days, excluded: [] } }
   with_one = Schedule { ..self, days: Days { ..@days, excluded: [exception] } }
   any minute in 0..year.size {
-    is_meant(year.start + minute, [with_none], year)
-      and not is_meant(year.start + minute, [with_one], year)
+    is_meant(year.start + minute, [with_none], year, workdays)
+      and not is_meant(year.start + minute, [with_one], year, workdays)
   }
 }
 
-spec fn is_meant(instant: Int, schedules: [Schedule], year: Year) -> Bool {
+spec fn is_meant(instant: Int, schedules: [Schedule], year: Year, workdays: Workdays) -> Bool {
   any date: Date {
     (date.year == year.number or date == Date { year: year.number - 1, month: 12, day: 31 })
-      and any schedule in schedules { schedule.means(instant, date, year) }
+      and any schedule in schedules { schedule.means(instant, date, year, workdays) }
   }
 }
 
-spec fn Schedule.means(self, instant: Int, date: Date, year: Year) -> Bool {
-  @days.names(date) and @office_days.names(date) and @times.means(instant, date, year)
+spec fn Schedule.means(self, instant: Int, date: Date, year: Year, workdays: Workdays) -> Bool {
+  @days.names(date, workdays)
+    and @office_days.names(date, workdays)
+    and @times.means(instant, date, year)
 }
 
 spec fn Times.means(self, instant: Int, date: Date, year: Year) -> Bool {

@@ -83,6 +83,13 @@ fn read_clauses(take words: Words, office: OfficeHours?) -> Clauses {
     }
   }
 
+  if office is none and clauses.needs_workdays() {
+    fail Mistake {
+      message: "this line helps to say which days are working days, so it can't use working days "
+        + "or \"holidays\"",
+    }
+  }
+
   clauses.check_days()
   clauses
 }
@@ -143,6 +150,10 @@ fn Clauses.take_clause(edit self, edit words: Words, link: Link, office: OfficeH
 
   day_lists.add(edit groups, phrase, wording)
   @last_opening = opening
+}
+
+fn Clauses.needs_workdays(self) -> Bool {
+  (@included + @excluded).any(group => group.rules.any(rule => rule.value.needs_workdays()))
 }
 
 fn Clauses.check_days(self) {
