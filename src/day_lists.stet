@@ -172,7 +172,7 @@ fn is_next_in_list(before: Group, word_before: Str, phrase: Phrase, word_after: 
 fn could_be_on(rule: Rule, day: time.Day) -> Bool {
   match rule {
     :monthly(:nth(number), [_]) => day.ceil_div(7) == number
-    :monthly(:last, _) => day > 21
+    :monthly(:last, _) | :monthly_working(:last) => day > 21
     else => false
   }
 }

@@ -196,6 +196,8 @@ const new_words: List<(Text, Text)> = [
   ("weekdays", "holidays"),
   ("weekdays", "working days"),
   ("every weekday", "every business day"),
+  ("the last weekday", "the last working day"),
+  ("on the 3rd weekday of the month", "on the 3rd business day of the month"),
 ]
 
 fn rule_of(text: Str) -> Rule { sentence.parse(text).days.included[0].rules[0] }
@@ -203,7 +205,8 @@ fn rule_of(text: Str) -> Rule { sentence.parse(text).days.included[0].rules[0] }
 test "holidays and working days go just where weekdays can" {
   (usual, new) = new_words[each(0..new_words.size)]
   (before, after) = (rule_of(usual), rule_of(new))
-  for other in items + ["starting 2027-03-01", "of March", "the 15th", "at 9am", "every month"] {
+  for other in items
+      + ["starting 2027-03-01", "of March", "the 15th", "May 28", "at 9am", "monthly"] {
     if other.contains("weekday") { continue }
 
     for link in [" and ", ", ", " ", " except "] {

@@ -162,7 +162,19 @@ fn take_ordinal(edit words: Words) -> Ordinal? {
   Ordinal { position, is_numeral: numeral(word) is not none }
 }
 
-// Takes "the 1st and 15th", "the last weekday" or "the first and third Tuesday of the month".
+// The days of a month that an ordinal counts.
+type Counted = weekdays(List<Weekday>) | working_days
+
+fn Counted.rule(self, position: Position) -> Rule {
+  :weekdays(weekdays) = self else return :monthly_working(position)
+  if position is :nth(number) and number > 28 / 7 * weekdays.size + min(weekdays.size, 3) {
+    fail Mistake { message: "no month has {number} such days" }
+  }
+
+  :monthly(position, weekdays)
+}
+
+// Takes "the 1st and 15th", "the last working day" or "the first and third Tuesday of the month".
 fn take_monthly(edit words: Words, is_every: Bool) -> List<Written<Rule>>? {
   ordinals = words.take_list((edit item) => take_ordinal(edit item))
   if ordinals.is_empty() { return none }
@@ -170,13 +182,19 @@ fn take_monthly(edit words: Words, is_every: Bool) -> List<Written<Rule>>? {
   // Each of these is counted by itself.
   var kinds = words
     .take_list((edit item) => take_weekday(edit item))
-    .map(day => written(List.filled(1, day.value), [day.text]))
+    .map(day => written(Counted.weekdays([day.value]), [day.text]))
   after_lists = words
-  if kinds.is_empty() and words.take_phrase("weekday") { kinds = [written(days.working_week, [])] }
+  if kinds.is_empty() and words.take_phrase("weekday") {
+    kinds = [written(Counted.weekdays(days.working_week), [])]
+  }
+
+  if kinds.is_empty() and words.take_phrase(working_day) {
+    kinds = [written(Counted.working_days, [])]
+  }
 
   if kinds.is_empty() {
     words.take_phrase("days|day")
-    kinds = [written(copy Weekday.all, [])]
+    kinds = [written(Counted.weekdays(copy Weekday.all), [])]
   } else if ordinals.any(ordinal => ordinal.value.is_numeral != ordinals[0].value.is_numeral) {
     fail Mistake {
       message: "say \"the 1st day and the last Friday\", or \"the first and last Friday\"",
@@ -191,12 +209,11 @@ fn take_monthly(edit words: Words, is_every: Bool) -> List<Written<Rule>>? {
   var rules = List<Written<Rule>>()
   for kind in kinds {
     for ordinal in ordinals {
-      (position, weekdays) = (ordinal.value.position, kind.value)
-      if position is :nth(number) and number > 28 / 7 * weekdays.size + min(weekdays.size, 3) {
-        fail Mistake { message: "no month has {number} such days" }
-      }
-
-      rules.push(written(Rule.monthly(position, weekdays), [ordinal.text, kind.text, suffix]))
+      rules.push(written(kind.value.rule(ordinal.value.position), [
+        ordinal.text,
+        kind.text,
+        suffix,
+      ]))
     }
   }
 

@@ -33,6 +33,8 @@ pub type Rule =
   | every_nth_day(Stride, Weekday?)
   | holidays
   | working_days
+  // Counts only the month's working days, as in "the last working day".
+  | monthly_working(Position)
 
 pub type Stride = Int where it >= 1
 
@@ -74,7 +76,7 @@ fn Group.has(self, date: Date, workdays: Workdays) -> Bool {
 pub fn Group.is_narrowed(self) -> Bool { not @periods.is_empty() or @start is not none }
 
 pub fn Group.is_monthly(self) -> Bool {
-  not @rules.is_empty() and @rules.all(rule => rule is :monthly(_, _))
+  not @rules.is_empty() and @rules.all(rule => rule is :monthly(_, _) | :monthly_working(_))
 }
 
 // Returns the day of the month on which it begins.
@@ -106,7 +108,7 @@ fn Period.has(self, date: Date) -> Bool {
 pub fn Rule.needs_workdays(self) -> Bool {
   match self {
     :weekly(_) | :monthly(_, _) | :every_nth_day(_, _) => false
-    :holidays | :working_days => true
+    :holidays | :working_days | :monthly_working(_) => true
   }
 }
 
@@ -130,6 +132,7 @@ fn Rule.has(self, date: Date, start: Date?, workdays: Workdays) -> Bool {
     }
     :holidays => workdays.holidays.has(date)
     :working_days => workdays.working.has(date)
+    :monthly_working(position) => workdays.is_at(date, position)
   }
 }
 
@@ -151,6 +154,24 @@ fn count_on(weekdays: [Weekday], first: Date, last: Date) -> Size {
   claim result == days_on(weekdays, first.day_number(), last.day_number() + 1)
 
   first.through(last).count(date => weekdays.has(weekday_of(date)))
+}
+
+fn Workdays.is_at(self, date: Date, position: Position) -> Bool {
+  claim result == @is_placed(date, position)
+
+  if not @working.has(date) { return false }
+
+  month = date.year_month()
+  match position {
+    :nth(number) => @count_working(month.first_day(), date) == number
+    :last => @count_working(date, month.last_day()) == 1
+  }
+}
+
+fn Workdays.count_working(self, first: Date, last: Date) -> Size {
+  claim result == @working_in(first.day_number(), last.day_number() + 1)
+
+  first.through(last).count(date => @working.has(date))
 }
 
 // The rest says what the words mean, for the claims above. It shares no code with them.
@@ -195,6 +216,7 @@ spec fn Rule.names(self, date: Date, start: Date?, workdays: Workdays) -> Bool {
     }
     :holidays => workdays.holidays.has(date)
     :working_days => workdays.working.has(date)
+    :monthly_working(position) => workdays.is_placed(date, position)
   }
 }
 
@@ -217,6 +239,28 @@ spec fn days_on(weekdays: [Weekday], first: Int, end: Int) -> Int {
   if end <= first { return 0 }
 
   days_on(weekdays, first, end - 1) + Int(weekdays.has(weekday_on(end - 1)))
+}
+
+// It's a working day, and its month has the right number of them before or after it.
+spec fn Workdays.is_placed(self, date: Date, position: Position) -> Bool {
+  day = date.day_number()
+  first = day - date.day + 1
+  end = first + time.days_in_month(date.year, date.month)
+  @working.has(date) and match position {
+    :nth(number) => @working_in(first, day) == number - 1
+    :last => @working_in(day + 1, end) == 0
+  }
+}
+
+// Counts the working days from `first` up to `end`.
+spec fn Workdays.working_in(self, first: Int, end: Int) -> Int {
+  claim result >= 0
+  decreases end - first
+
+  if end <= first { return 0 }
+
+  @working_in(first, end - 1)
+    + Int(time.DayNumber.of(end - 1) is some(day) and @working.has(Date.from_day_number(day)))
 }
 
 // Day 0, which is January 1, 1970, was a Thursday.

@@ -90,8 +90,22 @@ test "working days are the office's days, less its exceptions and the holidays" 
   expect run_dates("daily except {when}", "2027-07-0") == "3 4 5"
 }
 
+test "a position counts the month's working days" {
+  expect run_dates("the first and last working day of January, May and December", "2027-")
+    == "01-04 01-29 05-03 05-28 12-01 12-30"
+  expect run_dates("the 3rd business day", "2027-07-") == "06"
+  expect run_dates("the 22nd working day", "2027-") == "03-30 04-30 06-30 08-31 09-30"
+  expect run_dates("the 31st working day", "2027-", "9:00 to 17:00 daily") == "03-31 08-31 10-31"
+}
+
+test "a sentence's own exception drops a working day, and doesn't change the count" {
+  expect run_dates("the last working day except May 28", "2027-05-") == ""
+  expect run_dates("the last working day", "2027-05-", "9:00 to 17:00 except May 28") == "27"
+}
+
 test "other sentences ignore holidays" {
   expect run_dates("on weekdays", "2027-07-0") == "1 2 5 6 7 8 9"
+  expect run_dates("the last weekday", "2027-05-") == "31"
 }
 
 test "\"holidays\" is one exception" {
@@ -103,6 +117,8 @@ test "\"holidays\" is one exception" {
 test "the office hours and holidays can't be given by working days or holidays" {
   line =
     each("office hours 9:00 to 17:00", "office hours 9:00 to 17:00 except", "holiday Off\n when")
-  found = refusal("{line} {each("on working days", "holidays", "Sundays and business days")}")
+  found = refusal(
+    "{line} {each("on working days", "holidays", "Sundays and business days", "the last working day")}"
+  )
   expect found.starts_with("plan:{line.lines().size}: this line helps to say which days")
 }
