@@ -62,6 +62,17 @@ pub fn Days.has(self, date: Date, workdays: Workdays = Workdays {}) -> Bool {
   is_included and not @excluded.any(exception => exception.value.has(date, workdays))
 }
 
+pub fn Days.less_holidays(self) -> Days {
+  claim every date: Date {
+    every workdays: Workdays {
+      result.names(date, workdays) == (@names(date, workdays) and not workdays.holidays.has(date))
+    }
+  }
+
+  holidays = Exception { value: Group { rules: [:holidays] }, text: "holidays" }
+  Days { ..self, excluded: @excluded + [holidays] }
+}
+
 pub fn Days.is_unrestricted(self) -> Bool { @included.is_empty() and @excluded.is_empty() }
 
 fn Group.has(self, date: Date, workdays: Workdays) -> Bool {

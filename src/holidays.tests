@@ -103,6 +103,22 @@ test "a sentence's own exception drops a working day, and doesn't change the cou
   expect run_dates("the last working day", "2027-05-", "9:00 to 17:00 except May 28") == "27"
 }
 
+test "\"during office hours\" keeps to working days" {
+  office = each("9:00 to 17:00", "9:00 to 17:00 Saturday to Tuesday except July 6")
+  expect run_dates("hourly during office hours", "", office)
+    == run_dates("on working days", "", office)
+  expect run_dates("hourly during office hours on holidays", "", office) == ""
+}
+
+test "the office is still shut on holidays when an exception is judged" {
+  found = with_holidays(
+    "hourly during office hours except May 31 and June 1",
+    "9:00 to 17:00 except July 5 and July 6",
+  )
+  expect found.jobs[0].warnings == ["plan:2: the exception \"May 31\" leaves out nothing in 2027"]
+  expect found.office_warnings == ["plan:5: the exception \"July 5\" leaves out nothing in 2027"]
+}
+
 test "other sentences ignore holidays" {
   expect run_dates("on weekdays", "2027-07-0") == "1 2 5 6 7 8 9"
   expect run_dates("the last weekday", "2027-05-") == "31"

@@ -13,8 +13,9 @@ pub data OfficeHours {
   days: Days = Days { included: [Group { rules: [:weekly(days.working_week)] }] },
 }
 
+// The holidays aren't among the office's own exceptions, so they stay while one of those is judged.
 pub fn OfficeHours.every_minute(self) -> Schedule {
-  Schedule { times: :repeating(1, @window), days: @days }
+  Schedule { times: :repeating(1, @window), days: @days, office_days: Days {}.less_holidays() }
 }
 
 // What a sentence has said so far.
@@ -189,7 +190,7 @@ fn Clauses.take_time_clause(edit self, edit words: Words, office: OfficeHours?) 
     @set_window(window)
   } else if office is some(hours) and words.take_phrase("during office hours|in office hours") {
     @set_window(hours.window)
-    @office_days = hours.days
+    @office_days = hours.days.less_holidays()
   } else {
     return false
   }
