@@ -114,7 +114,7 @@ fn take_weekday(edit words: Words) -> Weekday? {
   weekday
 }
 
-const working_day = "working day|business day"
+pub const working_day = "working day|business day"
 
 // Takes "holidays", "working days" or some days of the week.
 fn take_kind(edit words: Words) -> Rule? {

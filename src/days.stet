@@ -59,7 +59,13 @@ pub fn Days.has(self, date: Date, workdays: Workdays = Workdays {}) -> Bool {
   claim if @excluded.any(exception => exception.value.has(date, workdays)) { not result }
 
   is_included = @included.is_empty() or @included.any(group => group.has(date, workdays))
-  is_included and not @excluded.any(exception => exception.value.has(date, workdays))
+  is_included and not @leaves_out(date, workdays)
+}
+
+pub fn Days.leaves_out(self, date: Date, workdays: Workdays) -> Bool {
+  claim result == @excepts(date, workdays)
+
+  @excluded.any(exception => exception.value.has(date, workdays))
 }
 
 pub fn Days.less_holidays(self) -> Days {
@@ -189,7 +195,11 @@ fn Workdays.count_working(self, first: Date, last: Date) -> Size {
 
 pub spec fn Days.names(self, date: Date, workdays: Workdays) -> Bool {
   (@included.size == 0 or any group in @included { group.names(date, workdays) })
-    and every exception in @excluded { not exception.value.names(date, workdays) }
+    and not @excepts(date, workdays)
+}
+
+pub spec fn Days.excepts(self, date: Date, workdays: Workdays) -> Bool {
+  any exception in @excluded { exception.value.names(date, workdays) }
 }
 
 spec fn Group.names(self, date: Date, workdays: Workdays) -> Bool {

@@ -1,5 +1,5 @@
-import ./plan { Plan }
-import ./samples { small_plan, sources }
+import ./plan
+import ./samples { run_dates, small_plan, sources, with_holidays }
 import ./sentence
 import ./words { Mistake }
 
@@ -63,19 +63,6 @@ test "holidays are named as jobs are, and need a \"when\" line and no other" {
   expect refusal("holiday report\n when May 1") == "accepted"
 }
 
-// Reads a plan that has the five holidays, whose job has its sentence on line 2.
-fn with_holidays(when: Str, office: Str = "9:00 to 17:00") -> Plan {
-  job = "job sync\n when {when}\n on cloud\n run sync\noffice hours {office}"
-  plan.read(sources("{job}\n{samples.five_holidays}\n{small_plan}"))
-}
-
-// Lists the dates on which it runs that begin with `prefix`, and leaves that out.
-fn run_dates(when: Str, prefix: Str, office: Str = "9:00 to 17:00") -> Text {
-  samples.run_dates(with_holidays(when, office))
-    .filter_map(date => date.strip_prefix(prefix))
-    .join(" ")
-}
-
 test "a job may run on holidays, or leave them out" {
   expect run_dates(each("on holidays", "every holiday"), "2027-")
     == "01-01 05-31 07-04 07-05 11-25 12-24 12-25 12-31"
@@ -134,7 +121,7 @@ test "the office hours and holidays can't be given by working days or holidays" 
   line =
     each("office hours 9:00 to 17:00", "office hours 9:00 to 17:00 except", "holiday Off\n when")
   found = refusal(
-    "{line} {each("on working days", "holidays", "Sundays and business days", "the last working day")}"
+    "{line} {each("on working days", "holidays", "Sundays and business days", "the last working day", "July 4 or the working day after")}"
   )
   expect found.starts_with("plan:{line.lines().size}: this line helps to say which days")
 }

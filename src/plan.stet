@@ -1,7 +1,9 @@
 // All that the author has asked for: the year, her holidays, her servers and their jobs.
+import time { Date }
 import ./clock { Year, YearNumber, Zone }
 import ./days { Workdays }
 import ./holidays { Holiday }
+import ./moves { longest_move }
 import ./outline { Entry, Source }
 import ./schedule { Runs, Schedule }
 import ./sentence { OfficeHours }
@@ -201,12 +203,22 @@ fn read_job(
       )
   }
 
+  // None of the year's due dates is lost for want of a working day.
+  claim if succeeds {
+    every when in result.sentences {
+      every due: Date {
+        if due.year == year.number { not sentence.parse(when, office).strands(due, workdays) }
+      }
+    }
+  }
+
   outline.allow_only(entry.details, ["when", "on", "run", "limit"])
   whens = when_lines(entry)
   schedules = whens.map(when => {
     sentence.parse(when.value, office) catch Mistake(mistake) { fail when.mistake(mistake.message) }
   })
 
+  check_moves(entry, whens, schedules, year, workdays)
   var warnings = List<Text>()
   for at, when in whens {
     warnings.extend(idle_warnings(when, schedules[at], year, workdays))
@@ -226,6 +238,25 @@ fn read_job(
     },
     warnings,
   }
+}
+
+// Refuses a job for the earliest date that any of its sentences can't move.
+fn check_moves(job: Entry, whens: [Entry], schedules: [Schedule], year: Year, workdays: Workdays) {
+  claim succeeds == every meaning in schedules {
+    every due: Date {
+      if due.year == year.number { not meaning.strands(due, workdays) }
+    }
+  }
+
+  var stranded = List<(Date, Size)>()
+  for at, meaning in schedules {
+    stranded.extend(meaning.stranded_dates(year, workdays).map(due => (due, at)))
+  }
+
+  (due, at) = stranded.min() else return
+  fail whens[at].mistake(
+    "job {job.value} is due on {due}, and would have to move over {longest_move} days to a working day"
+  )
 }
 
 fn read_server_names(entry: Entry, servers: [Server]) -> List<Text> {

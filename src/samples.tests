@@ -102,7 +102,15 @@ pub const five_holidays = """
     when December 25 observed on the nearest weekday
   """
 
-// Lists the home dates on which a plan's first job runs.
-pub fn run_dates(found: Plan) -> List<Text> {
-  listing.of(found.jobs[0].runs, found.year).map(day => "{day.date}")
+// Reads a plan that has those holidays. Its first job's sentences begin on line 2.
+pub fn with_holidays(when: Str, office: Str = "9:00 to 17:00") -> Plan {
+  job = "job sync\n when {when}\n on cloud\n run sync\noffice hours {office}"
+  plan.read(sources("{job}\n{five_holidays}\n{small_plan}"))
+}
+
+// Lists the dates on which that job runs that begin with `prefix`, and leaves that out.
+pub fn run_dates(when: Str, prefix: Str, office: Str = "9:00 to 17:00") -> Text {
+  found = with_holidays(when, office)
+  dates = listing.of(found.jobs[0].runs, found.year).map(day => "{day.date}")
+  dates.filter_map(date => date.strip_prefix(prefix)).join(" ")
 }

@@ -3,6 +3,7 @@ import bitset { BitSet }
 import time { Date }
 import ./clock { TimeOfDay, Year, Zone, midnight, minutes_per_day }
 import ./days { Days, Exception, Workdays }
+import ./moves { Direction }
 
 pub type Interval = Int where it >= 1
 
@@ -17,8 +18,14 @@ pub type Times =
   | repeating(Interval, Window)  // The count starts again each time that the window opens.
   | nonstop(Interval)            // The count runs on from the start of the year.
 
-// A date has to be in both `days` and `office_days`.
-pub data Schedule { times: Times, days: Days = Days {}, office_days: Days = Days {} }
+// A date has to be in both `days` and `office_days`. With a move, `days` picks the due dates, and
+// it's the dates that they land on that have to be in `office_days`.
+pub data Schedule {
+  times: Times,
+  days: Days = Days {},
+  office_days: Days = Days {},
+  move: Direction? = none,
+}
 
 // The minutes of a year at which a job runs, counted from the start of that year.
 pub type Runs = BitSet
@@ -62,6 +69,18 @@ pub fn Schedule.idle_exceptions(
   )
 }
 
+// Lists the year's due dates that have no working day near enough to move to.
+pub fn Schedule.stranded_dates(self, year: Year, workdays: Workdays) -> List<Date> {
+  claim every due: Date {
+    result.has(due) == (due.year == year.number and @strands(due, workdays))
+  }
+
+  direction = @move else return []
+  days.of_years(year.number, year.number).filter(due => {
+    @days.has(due, workdays) and moves.landing(due, direction, @days, workdays) is none
+  })
+}
+
 fn Schedule.excepting(self, take excluded: List<Exception>) -> Schedule {
   Schedule { ..self, days: Days { included: @days.included, excluded } }
 }
@@ -76,12 +95,21 @@ fn add_runs(edit runs: Runs, schedules: [Schedule], date: Date, year: Year, work
   }
 
   for schedule in schedules {
-    if not schedule.days.has(date, workdays) or not schedule.office_days.has(date, workdays) {
-      continue
-    }
+    if not schedule.runs_on(date, workdays) { continue }
 
     add_instants(edit runs, schedule.times.instants_on(date, year), year)
   }
+}
+
+fn Schedule.runs_on(self, date: Date, workdays: Workdays) -> Bool {
+  claim result == @falls_on(date, workdays)
+
+  is_chosen = match @move {
+    none => @days.has(date, workdays)
+    some(direction) => moves.any_lands_on(date, direction, @days, workdays)
+  }
+
+  is_chosen and @office_days.has(date, workdays)
 }
 
 fn add_instants(edit runs: Runs, instants: [Int], year: Year) {
@@ -163,9 +191,7 @@ pub proof fn a_daily_job_runs_once(
   year: Year,
   workdays: Workdays,
 ) {
-  require daily.times == :at([time_of_day]),
-    daily.days.names(date, workdays),
-    daily.office_days.names(date, workdays)
+  require daily.times == :at([time_of_day]), daily.falls_on(date, workdays)
   require are_meant(runs, [daily], year, workdays), year.is_whole(), date.year == year.number
 
   spec due = date.day_number() * minutes_per_day + time_of_day
@@ -230,9 +256,20 @@ spec fn is_meant(instant: Int, schedules: [Schedule], year: Year, workdays: Work
 }
 
 spec fn Schedule.means(self, instant: Int, date: Date, year: Year, workdays: Workdays) -> Bool {
-  @days.names(date, workdays)
-    and @office_days.names(date, workdays)
-    and @times.means(instant, date, year)
+  @falls_on(date, workdays) and @times.means(instant, date, year)
+}
+
+spec fn Schedule.falls_on(self, date: Date, workdays: Workdays) -> Bool {
+  @office_days.names(date, workdays) and match @move {
+    none => @days.names(date, workdays)
+    some(direction) => moves.gets_a_run(date, direction, @days, workdays)
+  }
+}
+
+pub spec fn Schedule.strands(self, due: Date, workdays: Workdays) -> Bool {
+  @move is some(direction)
+    and @days.names(due, workdays)
+    and every date: Date { not moves.lands_on(due, date, direction, @days, workdays) }
 }
 
 spec fn Times.means(self, instant: Int, date: Date, year: Year) -> Bool {

@@ -5,6 +5,7 @@ import ./day_lists { Link, Wording, WrittenGroup }
 import ./day_phrases
 import ./days { Days, Group }
 import ./holidays { Observance }
+import ./moves { Direction }
 import ./schedule { Interval, Schedule, Times, Window, whole_day }
 import ./words { Mistake, Time, Words, set_once }
 
@@ -26,6 +27,7 @@ data Clauses {
   included: List<WrittenGroup> = [],
   excluded: List<WrittenGroup> = [],
   office_days: Days = Days {},
+  move: Direction? = none,
   says_monthly: Bool = false,
   last_opening: Text? = none,  // the first word of the latest clause, if that was for days
 }
@@ -34,7 +36,12 @@ const a_time = "a time such as 17:30 or 5:30pm"
 
 pub fn parse(sentence: Str, office: OfficeHours = OfficeHours {}) -> Schedule {
   clauses = read_clauses(Words(sentence), office)
-  Schedule { times: clauses.times(), days: clauses.days(), office_days: clauses.office_days }
+  Schedule {
+    times: clauses.times(),
+    days: clauses.days(),
+    office_days: clauses.office_days,
+    move: clauses.move,
+  }
 }
 
 // Reads "9:00 to 17:00 on weekdays". The office is shut in its closing minute.
@@ -84,15 +91,17 @@ fn read_clauses(take words: Words, office: OfficeHours?) -> Clauses {
     }
   }
 
-  if office is none and clauses.needs_workdays() {
-    fail Mistake {
-      message: "this line helps to say which days are working days, so it can't use working days "
-        + "or \"holidays\"",
-    }
-  }
+  if office is none and clauses.needs_workdays() { fail circular() }
 
   clauses.check_days()
   clauses
+}
+
+fn circular() -> Mistake {
+  Mistake {
+    message: "this line helps to say which days are working days, so it can't use working days, "
+      + "\"holidays\" or a move",
+  }
 }
 
 // In "from 1:00 to 3:00pm", the "pm" may be meant for both.
@@ -112,6 +121,13 @@ fn Clauses.take_clause(edit self, edit words: Words, link: Link, office: OfficeH
   opening_before = @last_opening.take()
   if link is not :conjunction and @take_time_clause(edit words, office) { return }
 
+  if link is not :conjunction and take_move(edit words) is some(direction) {
+    if office is none { fail circular() }
+
+    @set_move(direction)
+    return
+  }
+
   if words.take_phrase("every month|each month|monthly") {
     @says_monthly = true
     return
@@ -126,6 +142,12 @@ fn Clauses.take_clause(edit self, edit words: Words, link: Link, office: OfficeH
   phrase = day_phrases.take_phrase(edit words) else fail words.expected(
     if is_first_exception or link is :conjunction { "days" } else { "days or times" }
   )
+
+  if @move is not none and not is_first_exception and @excluded.is_empty() {
+    fail Mistake {
+      message: "a move covers all the days, so put them before it, with their months and \"starting\"",
+    }
+  }
 
   // In "during office hours and on Saturdays", the Saturdays would become the only days.
   if link is :conjunction and opening_before is none and not is_first_exception {
@@ -151,6 +173,32 @@ fn Clauses.take_clause(edit self, edit words: Words, link: Link, office: OfficeH
 
   day_lists.add(edit groups, phrase, wording)
   @last_opening = opening
+}
+
+fn take_move(edit words: Words) -> Direction? {
+  var rest = words
+  if not rest.take_phrase("or the") or not rest.take_phrase(day_phrases.working_day) { return none }
+
+  direction = Direction.from_name(rest.peek()) else fail rest.expected("\"before\" or \"after\"")
+  rest.skip()
+  words = rest
+  direction
+}
+
+fn Clauses.set_move(edit self, direction: Direction) {
+  // In "daily except holidays or the working day before", both days may be left out.
+  if not @excluded.is_empty() {
+    fail Mistake { message: "put the move after its days, and before \"except\"" }
+  }
+
+  // "Starting 2027-03-01" alone names no days, and the move would seem to be the start's.
+  if @included.all(group => group.rules.is_empty() and group.periods.is_empty()) {
+    fail Mistake {
+      message: "a move needs days before it, as in \"on the 15th or the working day before\"",
+    }
+  }
+
+  set_once(edit @move, direction, "move")
 }
 
 fn Clauses.needs_workdays(self) -> Bool {

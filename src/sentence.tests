@@ -185,6 +185,8 @@ const understood: List<Text> = [
   "every other Friday starting 2027-01-08 and on 2027-11-25 except for the last weekday",
   "every month on the 1st and 15th day in March and June",
   "every 10 days starting 2027-01-01 at midnight except 2027-06-01 to 2027-06-30",
+  "on the first and last business day of the month and holidays except working days in August",
+  "on the 15th or the working day before at 9am except July 14",
 ]
 
 test "no word is passed over, wherever it stands" {
@@ -197,6 +199,8 @@ test "no word is passed over, wherever it stands" {
     for at in 0..all.size {
       for rest in [all[at..], all[at + 1..]] {
         changed = (all[..at] + [stray] + rest).join(" ")
+        if changed == sentence { continue }  // An "or" was put in place of itself.
+
         expect "{refusal(changed)}: {changed}" != "accepted: {changed}"
       }
     }
@@ -232,6 +236,9 @@ const vocabulary: List<Text> = [
   "except",
   "on",
   "daily",
+  "holidays",
+  "working day",
+  "or the working day before",
   "during office hours",
   "every 9223372036854775807 minutes",
   "every 9223372036854775807 days",

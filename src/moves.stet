@@ -1,0 +1,71 @@
+// Moves a run from the date on which it's due to a working day. Throughout, `days` picks the due
+// dates, and a move passes over its exceptions.
+import time { Date }
+import ./days { Days, Workdays }
+
+pub const longest_move = 31
+
+pub table Direction | step: Int {
+  before            | -1
+  after             | 1
+}
+
+// Returns none if the move would be too long.
+pub fn landing(due: Date, direction: Direction, days: Days, workdays: Workdays) -> Date? {
+  claim every date: Date {
+    (result == date) == lands_on(due, date, direction, days, workdays)
+  }
+
+  for distance in 0..=longest_move {
+    date = try due.plus_days(direction.step * distance)
+    if workdays.working.has(date) and not days.leaves_out(date, workdays) { return date }
+  }
+
+  none
+}
+
+pub fn any_lands_on(date: Date, direction: Direction, days: Days, workdays: Workdays) -> Bool {
+  claim result == gets_a_run(date, direction, days, workdays)
+
+  any distance in 0..=longest_move {
+    date.plus_days(-direction.step * distance) is some(due)
+      and landing(due, direction, days, workdays) == date
+      and days.has(due, workdays)
+  }
+}
+
+// The rest says what a move means, for the claims above. It shares no code with them.
+
+pub spec fn gets_a_run(date: Date, direction: Direction, days: Days, workdays: Workdays) -> Bool {
+  any due: Date {
+    days.names(due, workdays) and lands_on(due, date, direction, days, workdays)
+  }
+}
+
+// The date is the nearest that's allowed in that direction, and it's no more than 31 days away.
+pub spec fn lands_on(
+  due: Date,
+  date: Date,
+  direction: Direction,
+  days: Days,
+  workdays: Workdays,
+) -> Bool {
+  0 <= distance_to(due, date, direction) <= 31
+    and is_allowed(date, days, workdays)
+    and every other: Date {
+      if 0 <= distance_to(due, other, direction) < distance_to(due, date, direction) {
+        not is_allowed(other, days, workdays)
+      }
+    }
+}
+
+spec fn distance_to(from: Date, to: Date, direction: Direction) -> Int {
+  match direction {
+    :before => from.day_number() - to.day_number()
+    :after => to.day_number() - from.day_number()
+  }
+}
+
+spec fn is_allowed(date: Date, days: Days, workdays: Workdays) -> Bool {
+  workdays.working.has(date) and not days.excepts(date, workdays)
+}
