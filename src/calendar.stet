@@ -52,6 +52,12 @@ fn lines_by_date(plan: Plan) -> Map<Date, List<Text>> {
     }
   }
 
+  for job in plan.jobs {
+    for move in job.moves.filter(move => move.lands.year == plan.year.number) {
+      lines.get_or_insert(move.lands, []).push("* {job.name} is moved here from {move.due}.")
+    }
+  }
+
   name_width = plan.jobs.map(job => unicode.display_width(job.name)).max() else 0
   for job in plan.jobs {
     name = job.name + " ".repeat(name_width - unicode.display_width(job.name))

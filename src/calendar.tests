@@ -139,3 +139,19 @@ test "each holiday is noted on its dates, before the day's runs" {
 
     """)
 }
+
+test "each due date that's moved into the year is noted once, where it lands" {
+  written = text(
+    samples.with_holidays(
+      "on January 1 and May 14 to May 16 or the working day before\n"
+        + " when at noon on May 15 or the working day before"
+    )
+  )
+  expect written.contains("""
+      Fri 14  * sync is moved here from 2027-05-15.
+              * sync is moved here from 2027-05-16.
+              sync    00:00, 12:00
+    """)
+  expect written.contains("  Thu 30  * sync is moved here from 2028-01-01.\n")
+  expect written.count("moved here") == 3 and not written.contains("2026")
+}

@@ -54,6 +54,12 @@ fn compile(sources: [Source], edit warnings: List<Text>) -> List<Output> {
 
   for job in found.jobs {
     warnings.extend(job.warnings)
+    for move in job.moves.filter(move => move.lands.year != found.year.number) {
+      warnings.push(
+        "{job.place}: job {job.name} is due on {move.due}, but moves out of {found.year.number}, to {move.lands}"
+      )
+    }
+
     if job.runs.is_empty() {
       warnings.push("{job.place}: job {job.name} never runs in {found.year.number}")
     }

@@ -303,3 +303,16 @@ test "a holiday with no date in the year gets a warning" with scenarios {
     }
   })
 }
+
+test "each due date that moves out of the year gets one warning" with scenarios {
+  with_tool(() => {
+    when = "on January 1 to January 2 and December 31 or the working day"
+    more = sync_job("{when} before\n when at noon {when} before\n when {when} after")
+    warning = "timetables: warning: more:1: job sync is due on"
+    expect run_with(more + samples.five_holidays) == CommandResult {
+      stderr: "{warning} 2027-01-01, but moves out of 2027, to 2026-12-31\n"
+        + "{warning} 2027-01-02, but moves out of 2027, to 2026-12-31\n"
+        + "{warning} 2027-12-31, but moves out of 2027, to 2028-01-03\n",
+    }
+  })
+}

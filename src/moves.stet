@@ -10,6 +10,8 @@ pub table Direction | step: Int {
   after             | 1
 }
 
+pub data Move { due: Date, lands: Date }
+
 // Returns none if the move would be too long.
 pub fn landing(due: Date, direction: Direction, days: Days, workdays: Workdays) -> Date? {
   claim every date: Date {

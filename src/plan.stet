@@ -3,7 +3,7 @@ import time { Date }
 import ./clock { Year, YearNumber, Zone }
 import ./days { Workdays }
 import ./holidays { Holiday }
-import ./moves { longest_move }
+import ./moves { Move, longest_move }
 import ./outline { Entry, Source }
 import ./schedule { Runs, Schedule }
 import ./sentence { OfficeHours }
@@ -24,6 +24,7 @@ pub data Job {
   servers: List<Text>,
   command: Text,
   limit: Limit,
+  moves: List<Move> = [],     // from or to a date in the year
   warnings: List<Text> = [],  // about its sentences
 }
 
@@ -203,6 +204,15 @@ fn read_job(
       )
   }
 
+  claim if succeeds {
+    schedule.are_moves(
+      result.moves,
+      result.sentences.map(when => sentence.parse(when, office)),
+      year,
+      workdays,
+    )
+  }
+
   // None of the year's due dates is lost for want of a working day.
   claim if succeeds {
     every when in result.sentences {
@@ -236,6 +246,7 @@ fn read_job(
     } else {
       usual_limit
     },
+    moves: schedule.moves_in(schedules, year, workdays),
     warnings,
   }
 }

@@ -3,7 +3,7 @@ import bitset { BitSet }
 import time { Date }
 import ./clock { TimeOfDay, Year, Zone, midnight, minutes_per_day }
 import ./days { Days, Exception, Workdays }
-import ./moves { Direction }
+import ./moves { Direction, Move }
 
 pub type Interval = Int where it >= 1
 
@@ -67,6 +67,34 @@ pub fn Schedule.idle_exceptions(
   @days.excluded.filter(
     exception => expand([@excepting([exception])], year, workdays).has_all(all_runs)
   )
+}
+
+// Lists the moves from or to a date in the year, each once.
+pub fn moves_in(schedules: [Schedule], year: Year, workdays: Workdays) -> List<Move> {
+  claim are_moves(result, schedules, year, workdays)
+
+  var found = List<Move>()
+  for due in days.of_years(year.number - 1, year.number + 1) {
+    for schedule in schedules {
+      lands = schedule.moved_from(due, workdays) else continue
+      if due.year == year.number or lands.year == year.number {
+        found.push_unique(Move { due, lands })
+      }
+    }
+  }
+
+  found
+}
+
+// Returns none if nothing is due then, or it stays where it is.
+fn Schedule.moved_from(self, due: Date, workdays: Workdays) -> Date? {
+  claim every lands: Date { (result == lands) == @makes(Move { due, lands }, workdays) }
+
+  direction = try @move
+  if not @days.has(due, workdays) { return none }
+
+  lands = try moves.landing(due, direction, @days, workdays)
+  if lands == due { none } else { lands }
 }
 
 // Lists the year's due dates that have no working day near enough to move to.
@@ -264,6 +292,26 @@ spec fn Schedule.falls_on(self, date: Date, workdays: Workdays) -> Bool {
     none => @days.names(date, workdays)
     some(direction) => moves.gets_a_run(date, direction, @days, workdays)
   }
+}
+
+pub spec fn are_moves(
+  found: [Move],
+  schedules: [Schedule],
+  year: Year,
+  workdays: Workdays,
+) -> Bool {
+  found.all_distinct(move => move) and every move: Move {
+    found.has(move)
+      == ((move.due.year == year.number or move.lands.year == year.number)
+        and any schedule in schedules { schedule.makes(move, workdays) })
+  }
+}
+
+spec fn Schedule.makes(self, move: Move, workdays: Workdays) -> Bool {
+  @move is some(direction)
+    and @days.names(move.due, workdays)
+    and move.lands != move.due
+    and moves.lands_on(move.due, move.lands, direction, @days, workdays)
 }
 
 pub spec fn Schedule.strands(self, due: Date, workdays: Workdays) -> Bool {
