@@ -82,3 +82,21 @@ test "a move has days before it, and only exceptions and times after it" {
   expect refusal("on the 15th {each("and {move}", "or the working day", "{move} or after")}")
     .starts_with("plan:2: expected")
 }
+
+// Returns the exceptions that get a warning.
+fn idle(when: Str, office: Str = "9:00 to 17:00") -> List<Text> {
+  with_holidays(when, office).jobs[0].warnings.map(warning => copy warning.split('"').list()[1])
+}
+
+test "an exception leaves out something if it drops a due date's run, or makes it move further" {
+  expect idle("on the 15th or the working day before except May 13, May 14 and August 15")
+    == ["May 13"]
+  expect idle("on the 14th and 15th or the working day before except May 15") == ["May 15"]
+  expect idle("on the 1st or the working day before except 2027-01-01 and 2028-01-01")
+    == ["2027-01-01"]
+}
+
+test "an exception that the job would be refused without gets no warning" {
+  when = "on the 15th or the working day after except July 15 and July 16"
+  expect idle(when, "9:00 to 17:00 except in July and August") == ["July 16"]
+}

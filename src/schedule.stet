@@ -59,14 +59,20 @@ pub fn Schedule.idle_exceptions(
   year: Year,
   workdays: Workdays = Workdays {},
 ) -> List<Exception> {
-  claim result == @days.excluded.filter(exception => not @loses_a_run_to(exception, year, workdays))
+  claim result == @days.excluded.filter(
+    exception => not @loses_a_run_to(exception, year, workdays)
+      and not @is_rescued_by(exception, year, workdays)
+  )
 
   if @days.excluded.is_empty() { return [] }
 
   all_runs = expand([@excepting([])], year, workdays)
-  @days.excluded.filter(
-    exception => expand([@excepting([exception])], year, workdays).has_all(all_runs)
-  )
+  stranded = @excepting([]).stranded_dates(year, workdays)
+  @days.excluded.filter(exception => {
+    alone = @excepting([exception])
+    expand([alone], year, workdays).has_all(all_runs)
+      and not stranded.any(due => alone.days.leaves_out(due, workdays))
+  })
 }
 
 // Lists the moves from or to a date in the year, each once.
@@ -273,6 +279,22 @@ pub spec fn Schedule.loses_a_run_to(
   any minute in 0..year.size {
     is_meant(year.start + minute, [with_none], year, workdays)
       and not is_meant(year.start + minute, [with_one], year, workdays)
+  }
+}
+
+// The exception drops a due date that has nowhere to move to. That takes no run, but the job would
+// be refused without it.
+pub spec fn Schedule.is_rescued_by(
+  self,
+  exception: Exception,
+  year: Year,
+  workdays: Workdays,
+) -> Bool {
+  with_none = Schedule { ..self, days: Days { ..@days, excluded: [] } }
+  any due: Date {
+    due.year == year.number
+      and with_none.strands(due, workdays)
+      and Days { excluded: [exception] }.excepts(due, workdays)
   }
 }
 
