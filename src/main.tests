@@ -1,4 +1,5 @@
 // These tests run the real main on a simulated machine.
+import time
 import server/scenarios { CommandResult, read_file, run_command, write_file }
 import ./samples { small_plan, zone_tables }
 
@@ -314,5 +315,110 @@ test "each due date that moves out of the year gets one warning" with scenarios 
         + "{warning} 2027-01-02, but moves out of 2027, to 2026-12-31\n"
         + "{warning} 2027-12-31, but moves out of 2027, to 2028-01-03\n",
     }
+  })
+}
+
+fn payroll_job(when: Str) -> Text {
+  "job payroll\n when {when}\n on cloud\n run run-payroll\n limit 20\n{samples.five_holidays}\n"
+}
+
+fn written_calendar() -> Text {
+  read_file("tables/calendar.txt") else panic("it was written")
+}
+
+// Lists the dates whose lines in the calendar begin with `beginning`, as "Jan 29, Feb 26".
+fn dates_with(beginning: Str) -> Text {
+  var dates = List<Text>(), month = "", day = ""
+  for line in written_calendar().lines() {
+    if time.month_names.any(name => line == "{name} 2027") { month = line[..3] }
+    if month.is_empty() or not line.starts_with("  ") { continue }
+
+    if not line[..8].is_blank() { day = line[6..8].trim() }
+    if line[10..].starts_with(beginning) { dates.push("{month} {day}") }
+  }
+
+  dates.join(", ")
+}
+
+test "payroll on the 15th and the last day moves eight times" with scenarios {
+  with_tool(() => {
+    when = "at 9am on the 15th and the last day or the working day before"
+    expect run_with(payroll_job(when)) == CommandResult {}
+    expect written_calendar().contains("payroll: 24 runs")
+    expect dates_with("* payroll is moved here")
+      == "Jan 29, Feb 26, May 14, May 28, Jul 30, Aug 13, Oct 29, Dec 30"
+    expect dates_with("* Holiday") == "Jan 1, May 31, Jul 4, Jul 5, Nov 25, Dec 24, Dec 25, Dec 31"
+  })
+}
+
+test "a job on the 1st loses one run to last year, and gains one from the next" with scenarios {
+  with_tool(() => {
+    expect run_with(payroll_job("on the 1st or the business day before at 9am")) == CommandResult {
+      stderr: "timetables: warning: more:1: job payroll is due on 2027-01-01, but moves out of 2027, "
+        + "to 2026-12-31\n",
+    }
+
+    expect dates_with("payroll")
+      == "Feb 1, Mar 1, Apr 1, Apr 30, Jun 1, Jul 1, Jul 30, Sep 1, Oct 1, Nov 1, Dec 1, Dec 30"
+    expect dates_with("* payroll is moved here") == "Apr 30, Jul 30, Dec 30"
+    expect dates_with("* payroll is moved here from 2028-01-01.") == "Dec 30"
+  })
+}
+
+test "the first and last working day need no exception for a holiday" with scenarios {
+  with_tool(() => {
+    expect run_with(payroll_job("the first and last working day at 5pm except 2027-05-31"))
+      == CommandResult { stderr: "timetables: warning: {idle_warning(2, "2027-05-31")}\n" }
+    dates = dates_with("payroll")
+    expect written_calendar().contains("payroll: 24 runs")
+    expect dates.starts_with("Jan 4,")
+      and dates.contains("May 28, Jun")
+      and dates.ends_with("Dec 30")
+  })
+}
+
+test "exceptions drop August's payroll, and move May's a day further" with scenarios {
+  with_tool(() => {
+    when = "at 9am on the 15th or the working day before except 2027-05-14 and in August"
+    expect run_with(payroll_job(when)) == CommandResult {}
+    expect dates_with("payroll")
+      == "Jan 15, Feb 15, Mar 15, Apr 15, May 13, Jun 15, Jul 15, Sep 15, Oct 15, Nov 15, Dec 15"
+  })
+}
+
+test "office hours and \"except holidays\" both leave out the holidays" with scenarios {
+  with_tool(() => {
+    more = "holiday Retreat\n when 2026-04-03\n"
+      + sync_job("hourly during office hours")
+      + payroll_job("every day at 2:30am except holidays")
+    expect run_with(more) == CommandResult {
+      stderr: "timetables: warning: more:1: holiday Retreat has no date in 2027\n",
+    }
+
+    expect written_calendar().contains("sync: 2,040 runs")
+    expect written_calendar().contains("payroll: 357 runs")
+  })
+}
+
+test "a mistake in a holiday or a move exits with 1, and writes nothing" with scenarios {
+  (more, beginning) = each(
+    (
+      payroll_job("at 9am on the 15th or the working day after")
+        + "office hours 9:00 to 17:00 on weekdays except in July and August",
+      "more:2: job payroll is due on 2027-07-15,",
+    ),
+    (
+      "holiday Christmas Eve\n when December 24 at noon\n" + payroll_job("on working days at 9am"),
+      "more:2: a holiday is whole days",
+    ),
+    (
+      payroll_job("at 9am on the 15th or the working day before and the last day"),
+      "more:2: a move covers all the days",
+    ),
+  )
+  with_tool(() => {
+    refusal = run_with(more)
+    expect refusal.exit_code == 1 and refusal.stderr.starts_with("timetables: {beginning}")
+    expect read_file("tables/cloud.cron") is none and read_file("tables/calendar.txt") is none
   })
 }
