@@ -22,3 +22,19 @@ grep -qxF '* * * * * dense' tables/london.cron
 test "$(grep -c ' ragged$' tables/cloud.cron)" = 1440
 test "$(grep -c '^# job' tables/london.cron)" = 100
 test "$(grep -c ' dense  *00:00 to' tables/calendar.txt)" = 365
+
+# A thousand holidays shut the office from the 1st to the 20th, so a hundred jobs have long moves.
+{
+  printf 'year 2027\nhome UTC\nlimit 20\nserver cloud\n zone UTC\noffice hours 9:00 to 17:00 daily\n'
+  number=0
+  while [ $number -lt 1000 ]; do
+    printf 'holiday off%s\n when the %sth\n' $number $((number % 20 + 1))
+    test $number -ge 100 || job "job$number" 'daily or the working day after except the 21st' cloud
+    number=$((number + 1))
+  done
+} > plan
+
+"$PROGRAM" plan --out tables
+test "$(grep -c '\* Holiday' tables/calendar.txt)" = 12000
+test "$(grep -c 'is moved here' tables/calendar.txt)" = $((100 * 12 * 20))
+test "$(grep -c '^job.*: 113 runs' tables/calendar.txt)" = 100

@@ -99,8 +99,8 @@ class Year:
             self.home.reaches(midnight(date) + hour * 60 + minute) for date in self.dates if on(date)
         )
 
-    def compile(self, sentences, servers, limit):
-        lines = [f"year {self.number}", f"home {self.home.zone}", f"limit {limit}"]
+    def compile(self, sentences, servers, limit, more=()):
+        lines = [*more, f"year {self.number}", f"home {self.home.zone}", f"limit {limit}"]
         for zone in sorted({self.home.zone} | {zone for zone, _ in servers}):
             lines += self.clock(zone).table()
         for zone, timer in servers:
