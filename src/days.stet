@@ -81,7 +81,7 @@ pub fn Days.less_holidays(self) -> Days {
 
 pub fn Days.is_unrestricted(self) -> Bool { @included.is_empty() and @excluded.is_empty() }
 
-fn Group.has(self, date: Date, workdays: Workdays) -> Bool {
+pub fn Group.has(self, date: Date, workdays: Workdays) -> Bool {
   claim result == @names(date, workdays)
 
   if @start is some(start) and date.is_before(start) { return false }
@@ -145,6 +145,10 @@ fn Rule.has(self, date: Date, start: Date?, workdays: Workdays) -> Bool {
       }
 
       passed = time.days_between(from, date) - wait
+      spec first_day = from.day_number() + wait
+      prove from.day_number() <= first_day < from.day_number() + 7
+        and passed == date.day_number() - first_day
+      prove if weekday is some(wanted) { weekday_on(first_day) == wanted }
       passed >= 0 and passed % stride == 0
     }
     :holidays => workdays.holidays.has(date)
@@ -179,6 +183,9 @@ fn Workdays.is_at(self, date: Date, position: Position) -> Bool {
   if not @working.has(date) { return false }
 
   month = date.year_month()
+  proof first_working_day_apart(self, date.day_number(), month.last_day().day_number() + 1)
+  proof time.epoch_day_round_trip(date)
+  prove @working_in(date.day_number(), date.day_number() + 1) == 1
   match position {
     :nth(number) => @count_working(month.first_day(), date) == number
     :last => @count_working(date, month.last_day()) == 1
@@ -202,7 +209,7 @@ pub spec fn Days.excepts(self, date: Date, workdays: Workdays) -> Bool {
   any exception in @excluded { exception.value.names(date, workdays) }
 }
 
-spec fn Group.names(self, date: Date, workdays: Workdays) -> Bool {
+pub spec fn Group.names(self, date: Date, workdays: Workdays) -> Bool {
   (if @start is some(start) { start.day_number() <= date.day_number() })
     and (@periods.size == 0 or any period in @periods { period.names(date) })
     and (@rules.size == 0 or any rule in @rules { rule.names(date, @start, workdays) })
@@ -309,6 +316,12 @@ proof fn first_day_apart(weekdays: [Weekday], first: Int, end: Int) {
   require first < end
   claim days_on(weekdays, first, end)
     == Int(weekdays.has(weekday_on(first))) + days_on(weekdays, first + 1, end)
+}
+
+proof fn first_working_day_apart(workdays: Workdays, first: Int, end: Int) {
+  require first < end
+  claim workdays.working_in(first, end)
+    == workdays.working_in(first, first + 1) + workdays.working_in(first + 1, end)
 }
 
 proof fn one_in_seven(weekday: Weekday, first: Int, end: Int) {

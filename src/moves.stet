@@ -18,7 +18,14 @@ pub fn landing(due: Date, direction: Direction, days: Days, workdays: Workdays) 
     (result == date) == lands_on(due, date, direction, days, workdays)
   }
 
-  for distance in 0..=longest_move {
+  proof days_are_numbered_once()
+  for distance in 0..longest_move + 1 {
+    invariant every other: Date {
+      if 0 <= distance_to(due, other, direction) < distance {
+        not is_allowed(other, days, workdays)
+      }
+    }
+
     date = try due.plus_days(direction.step * distance)
     if workdays.working.has(date) and not days.leaves_out(date, workdays) { return date }
   }
@@ -29,11 +36,25 @@ pub fn landing(due: Date, direction: Direction, days: Days, workdays: Workdays) 
 pub fn any_lands_on(date: Date, direction: Direction, days: Days, workdays: Workdays) -> Bool {
   claim result == gets_a_run(date, direction, days, workdays)
 
-  any distance in 0..=longest_move {
-    date.plus_days(-direction.step * distance) is some(due)
-      and landing(due, direction, days, workdays) == date
-      and days.has(due, workdays)
+  proof days_are_numbered_once()
+  prove every due: Date {
+    if lands_on(due, date, direction, days, workdays) {
+      date.plus_days(-direction.step * distance_to(due, date, direction)) == due
+    }
   }
+
+  for distance in 0..longest_move + 1 {
+    invariant every other: Date {
+      if distance_to(other, date, direction) < distance and days.names(other, workdays) {
+        not lands_on(other, date, direction, days, workdays)
+      }
+    }
+
+    due = date.plus_days(-direction.step * distance) else continue
+    if landing(due, direction, days, workdays) == date and days.has(due, workdays) { return true }
+  }
+
+  false
 }
 
 // The rest says what a move means, for the claims above. It shares no code with them.
@@ -70,4 +91,16 @@ spec fn distance_to(from: Date, to: Date, direction: Direction) -> Int {
 
 spec fn is_allowed(date: Date, days: Days, workdays: Workdays) -> Bool {
   workdays.working.has(date) and not days.excepts(date, workdays)
+}
+
+proof fn days_are_numbered_once() {
+  claim every a: Date {
+    every b: Date {
+      if a.day_number() == b.day_number() { a == b }
+    }
+  }
+
+  prove every date: Date { Date.from_day_number(date.day_number()) == date } by {
+    time.epoch_day_round_trip(date)
+  }
 }

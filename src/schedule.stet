@@ -69,27 +69,68 @@ pub fn Schedule.idle_exceptions(
   all_runs = expand([@excepting([])], year, workdays)
   stranded = @excepting([]).stranded_dates(year, workdays)
   @days.excluded.filter(exception => {
-    alone = @excepting([exception])
-    expand([alone], year, workdays).has_all(all_runs)
-      and not stranded.any(due => alone.days.leaves_out(due, workdays))
+    not @loses_any(all_runs, exception, year, workdays)
+      and not @drops_any(stranded, exception, year, workdays)
   })
+}
+
+fn Schedule.loses_any(
+  self,
+  all_runs: Runs,
+  exception: Exception,
+  year: Year,
+  workdays: Workdays,
+) -> Bool {
+  proved require are_meant(all_runs, [@excepting([])], year, workdays)
+  claim result == @loses_a_run_to(exception, year, workdays)
+
+  not expand([@excepting([exception])], year, workdays).has_all(all_runs)
+}
+
+fn Schedule.drops_any(
+  self,
+  stranded: [Date],
+  exception: Exception,
+  year: Year,
+  workdays: Workdays,
+) -> Bool {
+  proved require every due: Date {
+    stranded.has(due) == (due.year == year.number and @excepting([]).strands(due, workdays))
+  }
+
+  claim result == @is_rescued_by(exception, year, workdays)
+
+  stranded.any(date => exception.value.has(date, workdays))
 }
 
 // Lists the moves from or to a date in the year, each once.
 pub fn moves_in(schedules: [Schedule], year: Year, workdays: Workdays) -> List<Move> {
   claim are_moves(result, schedules, year, workdays)
 
-  var found = List<Move>()
-  for due in days.of_years(year.number - 1, year.number + 1) {
-    for schedule in schedules {
-      lands = schedule.moved_from(due, workdays) else continue
-      if due.year == year.number or lands.year == year.number {
-        found.push_unique(Move { due, lands })
-      }
+  var found = Set<Move>()
+  for done, schedule in schedules {
+    invariant every move: Move {
+      found.has(move)
+        == ((move.due.year == year.number or move.lands.year == year.number)
+          and any earlier in schedules[..done] { earlier.makes(move, workdays) })
     }
+
+    found.extend(schedule.moves_in(year, workdays))
   }
 
-  found
+  found.keys().sorted_by(move => move.due)
+}
+
+fn Schedule.moves_in(self, year: Year, workdays: Workdays) -> List<Move> {
+  claim every move: Move {
+    result.has(move)
+      == ((move.due.year == year.number or move.lands.year == year.number)
+        and @makes(move, workdays))
+  }
+
+  days.of_years(year.number - 1, year.number + 1)
+    .filter_map(due => @moved_from(due, workdays).map(lands => Move { due, lands }))
+    .filter(move => move.due.year == year.number or move.lands.year == year.number)
 }
 
 // Returns none if nothing is due then, or it stays where it is.
@@ -294,7 +335,7 @@ pub spec fn Schedule.is_rescued_by(
   any due: Date {
     due.year == year.number
       and with_none.strands(due, workdays)
-      and Days { excluded: [exception] }.excepts(due, workdays)
+      and exception.value.names(due, workdays)
   }
 }
 
