@@ -312,6 +312,48 @@ pub proof fn positions_are_as_on_a_calendar(date: Date, weekday: Weekday, number
   all_are_counted(day - date.day + 1, day)
 }
 
+pub spec fn Workdays.agree(self, other: Workdays, first_year: Int, last_year: Int) -> Bool {
+  every date: Date {
+    if first_year <= date.year <= last_year {
+      @holidays.has(date) == other.holidays.has(date)
+        and @working.has(date) == other.working.has(date)
+    }
+  }
+}
+
+// Whether a date is named doesn't depend on another year's holidays or working days.
+pub proof fn only_its_own_year_counts(days: Days, date: Date, one: Workdays, other: Workdays) {
+  require one.agree(other, date.year, date.year)
+  claim days.names(date, one) == days.names(date, other)
+  claim days.excepts(date, one) == days.excepts(date, other)
+
+  day = date.day_number()
+  first = day - date.day + 1
+  end = first + time.days_in_month(date.year, date.month)
+  counts_agree(one, other, date.year, first, day)
+  counts_agree(one, other, date.year, day + 1, end)
+  prove every position: Position {
+    one.is_placed(date, position) == other.is_placed(date, position)
+  }
+
+  prove every group: Group { group.names(date, one) == group.names(date, other) }
+}
+
+proof fn counts_agree(one: Workdays, other: Workdays, year: time.Year, first: Int, end: Int) {
+  require one.agree(other, year, year)
+  require Date { year, month: 1, day: 1 }.day_number() <= first
+  require end <= Date { year, month: 12, day: 31 }.day_number() + 1
+  claim one.working_in(first, end) == other.working_in(first, end)
+  decreases end - first
+
+  if first < end {
+    last = Date.from_day_number(end - 1)
+    time.epoch_day_is_monotonic(last, Date { year, month: 1, day: 1 })
+    time.epoch_day_is_monotonic(Date { year, month: 12, day: 31 }, last)
+    counts_agree(one, other, year, first, end - 1)
+  }
+}
+
 proof fn first_day_apart(weekdays: [Weekday], first: Int, end: Int) {
   require first < end
   claim days_on(weekdays, first, end)

@@ -2,6 +2,7 @@
 // dates, and a move passes over its exceptions.
 import time { Date }
 import ./days { Days, Workdays }
+import ./holidays { Holiday }
 
 pub const longest_move = 31
 
@@ -17,6 +18,10 @@ pub fn landing(due: Date, direction: Direction, days: Days, workdays: Workdays) 
   claim every date: Date {
     (result == date) == lands_on(due, date, direction, days, workdays)
   }
+
+  // Nothing lands where the office is shut, or leaves a day on which it could have run.
+  claim if result is some(date) { workdays.working.has(date) }
+  claim if workdays.working.has(due) and days.names(due, workdays) { result == due }
 
   proof days_are_numbered_once()
   for distance in 0..longest_move + 1 {
@@ -55,6 +60,52 @@ pub fn any_lands_on(date: Date, direction: Direction, days: Days, workdays: Work
   }
 
   false
+}
+
+// Whichever of two years in a row a date is due in or lands in, both years' plans take it to the
+// same one day. Each plan runs just the days of its own year, so it's neither lost nor run twice.
+pub proof fn two_years_agree(
+  due: Date,
+  date: Date,
+  direction: Direction,
+  chosen: Days,
+  office: Days,
+  all_holidays: [Holiday],
+  year: Int,
+  this_year: Workdays,
+  next_year: Workdays,
+) {
+  require holidays.are_known(this_year, office, all_holidays, year)
+  require holidays.are_known(next_year, office, all_holidays, year + 1)
+  require year <= due.year <= year + 1, year <= date.year <= year + 1
+
+  claim chosen.names(due, this_year) == chosen.names(due, next_year)
+  claim lands_on(due, date, direction, chosen, this_year)
+    == lands_on(due, date, direction, chosen, next_year)
+
+  prove this_year.agree(next_year, year, year + 1)
+
+  days.only_its_own_year_counts(chosen, due, this_year, next_year)
+  prove every other: Date {
+    if 0 <= distance_to(due, other, direction) <= distance_to(due, date, direction) {
+      year <= other.year <= year + 1
+    }
+  } by {
+    time.epoch_day_is_monotonic(other, due)
+    time.epoch_day_is_monotonic(due, other)
+    time.epoch_day_is_monotonic(other, date)
+    time.epoch_day_is_monotonic(date, other)
+  }
+
+  prove every other: Date {
+    if year <= other.year <= year + 1 {
+      is_allowed(other, chosen, this_year) == is_allowed(other, chosen, next_year)
+    }
+  } by {
+    if year <= other.year <= year + 1 {
+      days.only_its_own_year_counts(chosen, other, this_year, next_year)
+    }
+  }
 }
 
 // The rest says what a move means, for the claims above. It shares no code with them.
