@@ -146,8 +146,6 @@ fn Rule.has(self, date: Date, start: Date?, workdays: Workdays) -> Bool {
 
       passed = time.days_between(from, date) - wait
       spec first_day = from.day_number() + wait
-      prove from.day_number() <= first_day < from.day_number() + 7
-        and passed == date.day_number() - first_day
       prove if weekday is some(wanted) { weekday_on(first_day) == wanted }
       passed >= 0 and passed % stride == 0
     }
@@ -184,8 +182,6 @@ fn Workdays.is_at(self, date: Date, position: Position) -> Bool {
 
   month = date.year_month()
   proof first_working_day_apart(self, date.day_number(), month.last_day().day_number() + 1)
-  proof time.epoch_day_round_trip(date)
-  prove @working_in(date.day_number(), date.day_number() + 1) == 1
   match position {
     :nth(number) => @count_working(month.first_day(), date) == number
     :last => @count_working(date, month.last_day()) == 1
@@ -332,11 +328,6 @@ pub proof fn only_its_own_year_counts(days: Days, date: Date, one: Workdays, oth
   end = first + time.days_in_month(date.year, date.month)
   counts_agree(one, other, date.year, first, day)
   counts_agree(one, other, date.year, day + 1, end)
-  prove every position: Position {
-    one.is_placed(date, position) == other.is_placed(date, position)
-  }
-
-  prove every group: Group { group.names(date, one) == group.names(date, other) }
 }
 
 proof fn counts_agree(one: Workdays, other: Workdays, year: time.Year, first: Int, end: Int) {
@@ -346,12 +337,7 @@ proof fn counts_agree(one: Workdays, other: Workdays, year: time.Year, first: In
   claim one.working_in(first, end) == other.working_in(first, end)
   decreases end - first
 
-  if first < end {
-    last = Date.from_day_number(end - 1)
-    time.epoch_day_is_monotonic(last, Date { year, month: 1, day: 1 })
-    time.epoch_day_is_monotonic(Date { year, month: 12, day: 31 }, last)
-    counts_agree(one, other, year, first, end - 1)
-  }
+  if first < end { counts_agree(one, other, year, first, end - 1) }
 }
 
 proof fn first_day_apart(weekdays: [Weekday], first: Int, end: Int) {

@@ -23,7 +23,6 @@ pub fn landing(due: Date, direction: Direction, days: Days, workdays: Workdays) 
   claim if result is some(date) { workdays.working.has(date) }
   claim if workdays.working.has(due) and days.names(due, workdays) { result == due }
 
-  proof days_are_numbered_once()
   for distance in 0..longest_move + 1 {
     invariant every other: Date {
       if 0 <= distance_to(due, other, direction) < distance {
@@ -40,13 +39,6 @@ pub fn landing(due: Date, direction: Direction, days: Days, workdays: Workdays) 
 
 pub fn any_lands_on(date: Date, direction: Direction, days: Days, workdays: Workdays) -> Bool {
   claim result == gets_a_run(date, direction, days, workdays)
-
-  proof days_are_numbered_once()
-  prove every due: Date {
-    if lands_on(due, date, direction, days, workdays) {
-      date.plus_days(-direction.step * distance_to(due, date, direction)) == due
-    }
-  }
 
   for distance in 0..longest_move + 1 {
     invariant every other: Date {
@@ -83,19 +75,7 @@ pub proof fn two_years_agree(
   claim lands_on(due, date, direction, chosen, this_year)
     == lands_on(due, date, direction, chosen, next_year)
 
-  prove this_year.agree(next_year, year, year + 1)
-
   days.only_its_own_year_counts(chosen, due, this_year, next_year)
-  prove every other: Date {
-    if 0 <= distance_to(due, other, direction) <= distance_to(due, date, direction) {
-      year <= other.year <= year + 1
-    }
-  } by {
-    time.epoch_day_is_monotonic(other, due)
-    time.epoch_day_is_monotonic(due, other)
-    time.epoch_day_is_monotonic(other, date)
-    time.epoch_day_is_monotonic(date, other)
-  }
 
   prove every other: Date {
     if year <= other.year <= year + 1 {
@@ -142,16 +122,4 @@ spec fn distance_to(from: Date, to: Date, direction: Direction) -> Int {
 
 spec fn is_allowed(date: Date, days: Days, workdays: Workdays) -> Bool {
   workdays.working.has(date) and not days.excepts(date, workdays)
-}
-
-proof fn days_are_numbered_once() {
-  claim every a: Date {
-    every b: Date {
-      if a.day_number() == b.day_number() { a == b }
-    }
-  }
-
-  prove every date: Date { Date.from_day_number(date.day_number()) == date } by {
-    time.epoch_day_round_trip(date)
-  }
 }
