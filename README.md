@@ -18,6 +18,9 @@ It may be in one file or several. A line that begins with `#` is a comment.
     limit 8
     office hours 9:00 to 17:00 on weekdays
 
+    holiday Independence Day
+      when July 4 observed on the nearest weekday
+
     zone New_York
       offset -05:00
       change 2027-03-14 02:00 to -04:00
@@ -33,7 +36,10 @@ It may be in one file or several. A line that begins with `#` is a comment.
 
 - `home` is the zone that your sentences, the year and the calendar are in.
 - `limit` is the most lines that one job may take on one server. A job may have its own.
-- `office hours` is optional, and these are the usual ones. It may end with `except` and holidays.
+- `office hours` is optional, and these are the usual ones. It may end with `except` and days.
+- A `holiday` has one or more `when` lines of days, with no times or `except`. The optional ending
+  `observed on the nearest weekday` adds the Friday before a Saturday and the Monday after a Sunday. The
+  calendar notes each holiday, and one with no date in your year gets a warning.
 - A zone has its first offset from UTC, and then each change: the time that the clocks were about to
   show, and the new offset. UTC needs no table.
 - A job may have several `when` lines, and several servers with commas between them.
@@ -55,6 +61,8 @@ A sentence has times, days or both. With no time it means midnight, and with no 
 | Every so often | `every other Friday starting 2027-01-08`, `every 10 days starting 2027-01-01` |
 | Dates | `on December 24`, `on 2027-11-25` |
 | Part of the year | `on Mondays in March and June`, `on weekdays from May 15 to September 10` |
+| Holidays and working days | `on holidays`, `except holidays`, `on working days`, `the first and last working day` |
+| Moves | `on the 15th and the last day or the working day before`, `on July 4 or the working day after` |
 | Exceptions | `on weekdays at 9am except July 5, December 24 and in August` |
 
 Join days with "and", and give a date without its weekday. Wording that could mean two things, such as
@@ -65,7 +73,8 @@ Each date, stretch, month or kind of day after `except` is judged as if it were 
 If it takes no run of the year from its sentence, you get one warning that it "leaves out nothing", and
 the files are written all the same. That catches last year's dates, and `on weekdays except July 5, and on
 Saturdays`, where the Saturdays are an exception too. On the `office hours` line, it has to take away some
-of the year's office hours.
+of the year's office hours. The office is still shut on holidays while an exception is judged. One that
+drops a due date that has nowhere to move to gets no warning.
 
 A time is *unmarked* if its hour is from 1 to 12, with no leading zero and no am or pm. In any one `when`
 or `office hours` line, these are refused:
@@ -77,6 +86,24 @@ Any other time without am or pm is on the 24-hour clock, as in `9:00 to 17:00`, 
 
 A time that your clocks skip runs as they jump, and one that they repeat runs the first time. An
 interval counts real minutes. NOTES.md has the finer rules.
+
+## Working days and moves
+*Working days* are the office's days, less its exceptions and the holidays. You may say "business" for
+"working". `During office hours` keeps to them. Other sentences ignore holidays, unless they name holidays,
+working days or a move. The `office hours` line and the holidays' own lines can't name any of those.
+
+A move comes after all of a sentence's days, with their months, stretches and `starting`, and before any
+`except`. Those days are the *due* dates.
+
+    when at 9am on the 15th or the working day before except 2027-05-14 and in August
+
+- A due date that's a working day stays. Any other moves, with all its times, to the nearest working day in
+  that direction, and the calendar notes where it came from. Runs that land in the same minute are one run.
+- An excepted due date is dropped, and a move passes over excepted dates. Above, Saturday, May 15 moves to
+  the 13th.
+- A run belongs to the year that it lands in. You get a warning for each due date that moves out of your year,
+  since the other year's tables have to run it. So **give both years' plans the same holidays around New Year**.
+- No move is over 31 days. If one from a date in your year would be, the job is refused.
 
 ## Guards
 The fields hold only `*` and lists of numbers. A job's runs are first *folded* into such plain lines,
@@ -114,8 +141,17 @@ and write nothing. The reader is only tested. So is the rule for when five field
 **Proved.**
 - *Runs.* A job's runs are just the minutes of your year that its sentences mean, once they've been read.
   That covers choosing the dates, the exceptions, times of day and intervals, for any clock changes.
+- *Working days.* In your year and those on both sides, the holidays are just the dates that their lines name or
+  observe, and the working days are the office's other days. Positions count just those. Handing them to each
+  job is only tested, and so is keeping `during office hours` to them.
+- *Moves.* A due date that isn't excepted goes to just one day, the nearest that's allowed in its direction, and
+  a job is refused if one in your year has none within 31 days. If it's due and lands within two years in a row,
+  both years' plans take it to the same day, given the same sentence, office days and holidays. The moves that
+  are found for notes and warnings are just those from or to your year, each once. Printing those, and which
+  date a refusal names, are only tested.
 - *Exceptions.* Those found to leave out nothing are just the ones that, alone, take no minute of the year
-  from their line. Splitting a line into its exceptions, and warning once of each that's found, are only tested.
+  from their line, and drop no due date of the year that has nowhere to move to. Splitting a line into its
+  exceptions, and warning once of each that's found, are only tested.
 - *Daily jobs.* On each of its dates, a job with one time of day runs as the home clock reaches that
   time, and not again before that time on the next day. If clocks jump from there past New Year, that
   run falls outside the year.
@@ -144,8 +180,8 @@ The proofs are about runs of the program that finish. They don't rule out a cras
   start from what was read, so they can't see a sentence that's misread. **Look over the calendar.**
 - The solver. It's given jobs made from known plain lines, on every kind of clock, and has to find as few.
 - That folded lines are few, and that a job either folds or is seen at once to be beyond any plain lines.
-- The calendar's words, and the comments in the tables.
+- The calendar's words and notes, and the comments in the tables.
 - That timers, the shell and `date` act as the program expects. test/replay.py replays a year of chosen
-  sentences on ten servers against a separate model, with the real shell and `date`, and reads the
-  calendar back. test/replay_drawn.py does so for drawn sentences, in twelve home zones and various
-  years. No real cron daemon was run.
+  sentences on ten servers against a separate model, with the real shell and `date`, and reads the calendar
+  back. test/replay_drawn.py does so for drawn sentences, in twelve home zones and various years, and
+  test/replay_moves.py for drawn holidays and moves, over two years in a row. No real cron daemon was run.
