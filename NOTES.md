@@ -1,11 +1,10 @@
 # Notes
 
 ## Open questions
-1. May a move come after "except", or before its days' months or "starting"? Both are refused. "Daily except
-   holidays or the working day before" may leave out both days, and in "the 1st or the working day before in
-   March", March may pick the due date or the day that it lands on.
-2. Does an exception leave out nothing if it only drops a due date that has no working day within 31 days?
-   It takes no run, but the job would be refused without it, so it gets no warning.
+1. What becomes of a wait that crosses New Year? The run belongs to the year that it lands in, as a moved one does.
+   So a server that waits 20 minutes after 23:50 on December 31 has that run in the next year's table, and this
+   year's begins with the one left from last year. I give no warning, as for hours that run past midnight. But
+   the run is lost if the job is dropped from the next year's plan, and repeated if last year's had no `stagger`.
 
 ## Rules that must always hold
 1. Over my year, a server starts a job at every minute that I meant, once, and at no other minute.
@@ -21,6 +20,8 @@
 8. A due date that isn't excepted gets its runs on exactly one working day, the nearest that's allowed in my
    direction. Two years' tables from the same sentences neither lose it nor run it twice.
 9. A plan with no holidays, working days or moves gets the same files and warnings as before they were added.
+10. A waiting server starts the job exactly its wait after the first server does, whatever their zones.
+11. A plan with no `stagger` line gets the same files and warnings as before it was added.
 
 ## Other rules
 - The year is mine: from New Year to New Year on the home clock, wherever the server is.
@@ -43,6 +44,7 @@
 - The office hours and holidays' own lines can't use working days, "holidays" or moves.
 - A move covers all the days before it, which are the due dates. Times may stand between them and the move,
   and only times and exceptions may follow it. "Starting" alone, or "during office hours", gives it no days.
+- A move after "except", or before its days' months or "starting", is refused, since it could be read two ways.
 - An excepted due date is dropped, and a move passes over its own sentence's excepted dates.
 - A run belongs to the year that it lands in. A due date that moves out of my year gets a warning, even if
   its hours run past midnight and back into the year.
@@ -74,9 +76,19 @@
   sentences don't count.
 - An exception that makes a run move further does leave out something, if the day that it passes over had a run
   in my year.
+- An exception that only drops a due date with no working day within 31 days gets no warning, since the job would
+  be refused without it.
+- A sentence's exception also leaves out something if it only takes a run that a waiting server has left from
+  last year. The office's exceptions are judged by its own hours, with no waits.
 - Even an exception that leaves out nothing makes an interval start again each midnight. So when you take the
   last one from "every 50 minutes except …", add "daily" to keep the same runs.
-- A job that never runs in the year gets a warning and no lines.
+- A job that never runs in the year, on any of its servers, gets a warning and no lines.
+- A run that waits belongs to the day on which the first server starts it. So it may itself start after office
+  hours, on a holiday or on an excepted date.
+- The runs left from last year are those that this plan would give with last year's number. So an interval with no
+  hours and no days counts them from the start of last year, by this plan's zone table. 1970 has none.
+- The number in a `stagger` line has to be from 1 to 180 even with one server. "Minute" and "minutes" both go with
+  any number, in lower case only.
 - A job gets its folded lines whenever they fit. Otherwise it gets the fewest that the search finds,
   however many more the limit allows.
 - A refusal is about one job on one server. The job's next server may need a higher limit still.
