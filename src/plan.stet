@@ -14,6 +14,9 @@ import ./zone_table
 // The most lines that one job may have in a server's table.
 pub type Limit = Int where it >= 1
 
+// No server waits more minutes than this after a job's first.
+const longest_wait = 180
+
 pub data Server { name: Text, zone_name: Text, zone: Zone, timer: Timer }
 
 pub data Job {
@@ -24,6 +27,7 @@ pub data Job {
   servers: List<Text>,
   command: Text,
   limit: Limit,
+  stagger: Size = 0,          // how many minutes each server waits after the one before
   moves: List<Move> = [],     // from or to a date in the year
   warnings: List<Text> = [],  // about its sentences
 }
@@ -222,13 +226,15 @@ fn read_job(
     }
   }
 
-  outline.allow_only(entry.details, ["when", "on", "run", "limit"])
+  outline.allow_only(entry.details, ["when", "on", "run", "limit", "stagger"])
   whens = when_lines(entry)
   schedules = whens.map(when => {
     sentence.parse(when.value, office) catch Mistake(mistake) { fail when.mistake(mistake.message) }
   })
 
   check_moves(entry, whens, schedules, year, workdays)
+  names = read_server_names(entry.detail("on"), servers)
+  stagger = read_stagger(outline.setting(entry.details, "stagger"), names)
   var warnings = List<Text>()
   for at, when in whens {
     warnings.extend(idle_warnings(when, schedules[at], year, workdays))
@@ -239,13 +245,14 @@ fn read_job(
     place: entry.place,
     sentences: whens.map(when => when.value),
     runs: schedule.expand(schedules, year, workdays),
-    servers: read_server_names(entry.detail("on"), servers),
+    servers: names,
     command: read_command(entry.detail("run")),
     limit: if outline.setting(entry.details, "limit") is some(own) {
       read_limit(own)
     } else {
       usual_limit
     },
+    stagger,
     moves: schedule.moves_in(schedules, year, workdays),
     warnings,
   }
@@ -282,6 +289,28 @@ fn read_server_names(entry: Entry, servers: [Server]) -> List<Text> {
   }
 
   names
+}
+
+// Returns 0 if nobody waits.
+fn read_stagger(line: Entry?, servers: [Text]) -> Size {
+  entry = line else return 0
+  number = match entry.value.words().list() {
+    [digits, "minute" | "minutes"] => digits.parse_digits(10)
+    else => none
+  }
+
+  if number is not some(minutes) or minutes < 1 or minutes > longest_wait {
+    fail entry.mistake("expected a whole number from 1 to {longest_wait}, and then \"minutes\"")
+  }
+
+  last = servers.size - 1
+  if last * minutes > longest_wait {
+    fail entry.mistake(
+      "{servers[last]} would wait {last * minutes} minutes, and the most is {longest_wait}"
+    )
+  }
+
+  if last == 0 { 0 } else { minutes }
 }
 
 fn read_command(entry: Entry) -> Text {

@@ -127,3 +127,54 @@ test "a Vixie server's clocks may go either way by 5 to 179 minutes" {
       "plan:6: a Vixie timer can be predicted only for changes of 5 to 179 minutes"
     }
 }
+
+// Puts the small plan's job on some of three servers. Its "stagger" line is line 9.
+fn staggered(on: Str, stagger: Str) -> Text {
+  small_plan.replace("on cloud", "on {on}\n stagger {stagger}")
+    + "\nserver attic\n zone UTC\nserver shed\n zone UTC"
+}
+
+test "the last server may wait up to 180 minutes, and one that's named twice counts once" {
+  (on, stagger, minutes) = each(
+    ("cloud, attic", "1 minute", 1),
+    ("cloud, attic", "1 minutes", 1),
+    ("cloud, attic", "20 \t minute", 20),
+    ("cloud, attic, cloud, attic", "180 minutes", 180),
+    ("cloud, attic, shed", "90 minutes", 90),
+    ("cloud, cloud", "180 minutes", 0),
+  )
+  expect read(sources(staggered(on, stagger))).jobs[0].stagger == minutes
+  expect read(sources(staggered("shed, cloud, attic", "91 minutes"))) fails Mistake {
+    message: "plan:9: attic would wait 182 minutes, and the most is 180",
+  }
+}
+
+test "a stagger is 1 to 180 whole minutes, even with one server" {
+  stagger = each(
+    "0 minutes",
+    "181 minutes",
+    "99999999999999999999 minutes",
+    "-5 minutes",
+    "+5 minutes",
+    "1.5 minutes",
+    "ten minutes",
+    "20",
+    "minutes",
+    "20minutes",
+    "20 mins",
+    "20 Minutes",
+    "1 hour",
+    "20 minutes each",
+  )
+  expect read(sources(staggered(each("cloud", "cloud, attic"), stagger))) fails Mistake {
+    message: "plan:9: expected a whole number from 1 to 180, and then \"minutes\"",
+  }
+}
+
+test "a stagger line can't be empty, or given twice" {
+  (stagger, message) = each(
+    ("", "plan:9: expected something after \"stagger\""),
+    ("5 minutes\n stagger 5 minutes", "plan:10: \"stagger\" is already given at plan:9"),
+  )
+  expect read(sources(staggered("cloud, attic", stagger))) fails Mistake { message }
+}
