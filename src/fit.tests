@@ -1,7 +1,6 @@
 import ./bound
 import ./clock
-import ./plan { Job }
-import ./printed
+import ./printed { Duty }
 import ./samples { Place, runs_of }
 import ./timeline { Timer }
 
@@ -88,8 +87,7 @@ type Pace = Int where 0 <= it <= 200
 
 fn are_printed_rightly(lines: [Line], ticks: [Tick], runs: Runs) -> Bool {
   command = "date +%F"
-  limit = max(lines.size, 1)
-  job = Job { name: "job", place: "plan:1", sentences: [], runs, servers: [], command, limit }
+  job = Duty { command, runs, limit: max(lines.size, 1) }
   text = lines.map(line => "{line.text(command)}\n").join("")
   printed.keeps_to("# Heading\n\n# job\n{text}", [job], ticks)
 }

@@ -23,13 +23,29 @@ pub data Job {
   name: Text,
   place: Text,
   sentences: List<Text>,
-  runs: Runs,
+  runs: Runs,  // on its first server
   servers: List<Text>,
   command: Text,
   limit: Limit,
   stagger: Size = 0,          // how many minutes each server waits after the one before
   moves: List<Move> = [],     // from or to a date in the year
   warnings: List<Text> = [],  // about its sentences
+}
+
+pub fn Job.wait_on(self, server: Str) -> Size {
+  @stagger * (@servers.find_where(name => name == server) else panic("it's one of the job's"))
+}
+
+pub fn Job.runs_on(self, server: Str, year: Year) -> Runs {
+  wait = @wait_on(server)
+  if wait == 0 { return @runs }
+
+  var waited = Runs()
+  for run in @runs.list() {
+    if run + wait < year.size { waited.add(run + wait) }
+  }
+
+  waited
 }
 
 pub data Plan {

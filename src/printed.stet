@@ -3,9 +3,12 @@
 import glob
 import ./cron { DateFields, Field, Fields }
 import ./mask { Mask, Member }
-import ./plan { Job }
+import ./plan { Limit }
 import ./schedule { Runs }
 import ./timeline { Tick }
+
+// What one server has to do for a job.
+pub data Duty { command: Text, runs: Runs, limit: Limit }
 
 // One line of a table. Its job starts if the fields fire and none of the cases exits.
 data Entry { fields: Fields, cases: List<Case> }
@@ -21,7 +24,7 @@ table Format      | argument: Str {
 
 // After a heading that's all comments, the table has a paragraph for each job and nothing else.
 // Each is within the job's limit, and starts its command once at each run and at no other minute.
-pub fn keeps_to(text: Str, jobs: [Job], ticks: [Tick]) -> Bool {
+pub fn keeps_to(text: Str, jobs: [Duty], ticks: [Tick]) -> Bool {
   // A timer may ignore a last line that has no line break.
   paragraphs = (text.strip_suffix("\n") else return false).split_text("\n\n").list()
   if paragraphs.size != jobs.size + 1 or not timer_lines(paragraphs[0]).is_empty() { return false }

@@ -1,12 +1,11 @@
 import ./samples { Place, runs_of }
 import ./timeline { Timer }
 
-fn job(when: Str, command: Str = "go") -> Job {
-  runs = runs_of(when, :new_york)
-  Job { name: "job", place: "plan:1", sentences: [when], runs, servers: [], command, limit: 2 }
+fn job(when: Str, command: Str = "go") -> Duty {
+  Duty { command, runs: runs_of(when, :new_york), limit: 2 }
 }
 
-fn is_kept(text: Str, jobs: [Job], timer: Timer = :literal) -> Bool {
+fn is_kept(text: Str, jobs: [Duty], timer: Timer = :literal) -> Bool {
   keeps_to(text, jobs, timeline.ticks(Place.new_york.year(), Place.new_york.zone(), timer))
 }
 

@@ -1,9 +1,9 @@
 // Writes a server's timer table.
-import ./clock { wall_text }
+import ./clock { Year, wall_text }
 import ./cron { Line }
 import ./fit
 import ./plan { Job, Plan, Server }
-import ./printed
+import ./printed { Duty }
 import ./timeline { Tick }
 import ./words { Mistake }
 
@@ -27,10 +27,13 @@ pub fn text(plan: Plan, server: Server, edit warnings: List<Text>) -> Text {
   }
 
   ticks = timeline.ticks(plan.year, server.zone, server.timer)
-  jobs = plan.jobs.filter(job => job.servers.has(server.name))
-  for job in jobs { out.add(job_text(job, server, ticks, edit warnings)) }
+  for job in plan.jobs {
+    if job.servers.has(server.name) {
+      out.add(job_text(job, server, plan.year, ticks, edit warnings))
+    }
+  }
 
-  if not printed.keeps_to(out, jobs, ticks) {
+  if not printed.keeps_to(out, duties(plan, server), ticks) {
     panic("the table's text doesn't start its jobs at their runs")
   }
 
@@ -39,29 +42,42 @@ pub fn text(plan: Plan, server: Server, edit warnings: List<Text>) -> Text {
 
 // As it's printed, the table starts the server's jobs at their runs, and starts nothing else.
 pub spec fn is_right(text: Str, plan: Plan, server: Server) -> Bool {
-  printed.keeps_to(
-    text,
-    plan.jobs.filter(job => job.servers.has(server.name)),
-    timeline.ticks(plan.year, server.zone, server.timer),
-  )
+  printed.keeps_to(text, duties(plan, server), timeline.ticks(plan.year, server.zone, server.timer))
 }
 
-fn job_text(job: Job, server: Server, ticks: [Tick], edit warnings: List<Text>) -> Text {
+fn duties(plan: Plan, server: Server) -> List<Duty> {
+  plan.jobs.filter(job => job.servers.has(server.name)).map(job => {
+    Duty { command: job.command, runs: job.runs_on(server.name, plan.year), limit: job.limit }
+  })
+}
+
+fn job_text(
+  job: Job,
+  server: Server,
+  year: Year,
+  ticks: [Tick],
+  edit warnings: List<Text>,
+) -> Text {
   // The lines are those chosen for the job's own limit.
-  claim if fit.lines_for(job.runs, ticks, job.limit) returns chosen {
+  claim if fit.lines_for(job.runs_on(server.name, year), ticks, job.limit) returns chosen {
     succeeds and result.ends_with(lines_text(chosen, job.command))
   }
 
   // A job that's refused gets no lines at all.
-  claim if fit.lines_for(job.runs, ticks, job.limit) fails _ { fails }
+  claim if fit.lines_for(job.runs_on(server.name, year), ticks, job.limit) fails _ { fails }
 
   limit = job.limit
   subject = "{job.place}: job {job.name} on {server.name}"
-  lines = fit.lines_for(job.runs, ticks, limit) catch fit.Refusal(refusal) {
+  lines = fit.lines_for(job.runs_on(server.name, year), ticks, limit) catch fit.Refusal(refusal) {
     fail Mistake { message: "{subject} {refusal_text(refusal, limit)}" }
   }
 
   var out = "\n# {job.name}: {job.sentences.join("; ")}\n"
+  wait = job.wait_on(server.name)
+  if wait > 0 {
+    out.add("# Starts {wait.with_noun("minute")} after {job.servers[0]}.\n")
+  }
+
   if lines.any(line => line.guard is not none) {
     out.add("# Guarded, since plain lines can't say this within the limit of {limit}.\n")
   }
