@@ -1,22 +1,27 @@
 // Writes the year's runs for a person to read, a day at a time, on the home clock.
 import time { Date }
 import unicode
-import ./clock { Change, Zone, time_text }
+import ./clock { Change, Year, Zone, time_text }
 import ./days
 import ./listing { Stretch }
-import ./plan { Plan }
+import ./plan { Job, Plan }
+import ./schedule { Runs }
+
+// A job as the calendar lists it. A staggered job has one of these for each server.
+data Item { name: Text, sentences: List<Text>, servers: List<Text>, runs: Runs }
 
 pub fn text(plan: Plan) -> Text {
   var out = "Calendar for {plan.year.number}. Times are in {plan.home_name}.\n"
-  for job in plan.jobs {
+  items = plan.jobs.flat_map(job => items_of(job, plan.year))
+  for item in items {
     out.add(
-      "\n{job.name}: {job.runs.count().with_noun("run", "runs")} on {job.servers.join(", ")}\n"
+      "\n{item.name}: {item.runs.count().with_noun("run", "runs")} on {item.servers.join(", ")}\n"
     )
-    for sentence in job.sentences { out.add("  {sentence}\n") }
+    for sentence in item.sentences { out.add("  {sentence}\n") }
   }
 
   var month: time.YearMonth? = none
-  for entry in lines_by_date(plan).entry_list().sorted_by(entry => entry.key.day_number()) {
+  for entry in lines_by_date(plan, items).entry_list().sorted_by(entry => entry.key.day_number()) {
     date = entry.key
     if month != date.year_month() {
       out.add("\n{time.month_names[date.month - 1]} {date.year}\n")
@@ -33,7 +38,20 @@ pub fn text(plan: Plan) -> Text {
   out
 }
 
-fn lines_by_date(plan: Plan) -> Map<Date, List<Text>> {
+fn items_of(job: Job, year: Year) -> List<Item> {
+  if job.stagger == 0 {
+    return [Item { name: job.name, sentences: job.sentences, servers: job.servers, runs: job.runs }]
+  }
+
+  job.servers.map(server => Item {
+    name: "{job.name} ({server})",
+    sentences: job.sentences,
+    servers: [server],
+    runs: job.runs_on(server, year),
+  })
+}
+
+fn lines_by_date(plan: Plan, items: [Item]) -> Map<Date, List<Text>> {
   var lines = Map<Date, List<Text>>(), zones = Map.of_pairs([(plan.home_name, plan.year.home)])
   for server in plan.servers { zones[server.zone_name] = server.zone }
 
@@ -58,10 +76,10 @@ fn lines_by_date(plan: Plan) -> Map<Date, List<Text>> {
     }
   }
 
-  name_width = plan.jobs.map(job => unicode.display_width(job.name)).max() else 0
-  for job in plan.jobs {
-    name = job.name + " ".repeat(name_width - unicode.display_width(job.name))
-    for day in listing.of(job.runs, plan.year) {
+  name_width = items.map(item => unicode.display_width(item.name)).max() else 0
+  for item in items {
+    name = item.name + " ".repeat(name_width - unicode.display_width(item.name))
+    for day in listing.of(item.runs, plan.year) {
       times = day.stretches.map(stretch => stretch_text(stretch, plan.year.home)).join(", ")
       lines.get_or_insert(day.date, []).push("{name}  {times}")
     }

@@ -1,8 +1,5 @@
 import random
-import ./clock { Year }
-import ./plan { Job }
 import ./samples { Place, small_plan, sources }
-import ./schedule { Runs }
 
 fn calendar(sentence: Str) -> Text {
   text(plan.read(sources(small_plan.replace("the last Friday of the month at 5pm", sentence))))
@@ -154,4 +151,45 @@ test "each due date that's moved into the year is noted once, where it lands" {
     """)
   expect written.contains("  Thu 30  * sync is moved here from 2028-01-01.\n")
   expect written.count("moved here") == 3 and not written.contains("2026")
+}
+
+test "a staggered job is listed for each server, and its move is noted once" {
+  more = """
+    server attic
+      zone Kolkata
+    job pay
+      when at 11:45pm on May 15 or the working day before
+      on attic, cloud, attic
+      stagger 20 minutes
+      run pay
+    """
+  written = text(plan.read(sources("{more}\n{small_plan.replace("the month", "May")}")))
+  expect written.starts_with("""
+    Calendar for 2027. Times are in New_York.
+
+    pay (attic): 1 run on attic
+      at 11:45pm on May 15 or the working day before
+
+    pay (cloud): 1 run on cloud
+      at 11:45pm on May 15 or the working day before
+
+    report: 1 run on cloud
+    """)
+  expect written.contains("""
+    May 2027
+      Fri 14  * pay is moved here from 2027-05-15.
+              pay (attic)  23:45
+      Sat 15  pay (cloud)  00:05
+      Fri 28  report       17:00
+    """)
+}
+
+test "a wait is in real minutes, on the nights when clocks change too" {
+  more = "on cloud, attic\n stagger 60 minutes"
+  daily = small_plan.replace("the last Friday of the month at 5pm", "at 1:30am")
+  written = text(plan.read(sources("server attic\n zone UTC\n{daily.replace("on cloud", more)}")))
+  expect written.count("report (cloud)  01:30\n") == 365
+  expect written.count("report (attic)  02:30\n") == 363
+  expect written.contains("report (attic)  03:30\n  Mon 15")
+  expect written.contains("report (attic)  01:30 (second pass)\n  Mon  8")
 }
