@@ -62,6 +62,9 @@ pub fn Year.new(number: YearNumber, home: Zone) -> Year {
   Year { number, home, start, size: end - start }
 }
 
+// Returns none for 1970, since there can be no tables for the year before it.
+pub fn Year.previous(self) -> Year? { Year(try YearNumber.of(@number - 1), @home) }
+
 pub fn Year.has(self, instant: Int) -> Bool { @start <= instant < @start + @size }
 
 pub fn Year.changes_in(self, zone: Zone) -> List<Change> {

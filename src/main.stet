@@ -60,7 +60,7 @@ fn compile(sources: [Source], edit warnings: List<Text>) -> List<Output> {
       )
     }
 
-    if job.runs.is_empty() {
+    if job.runs.is_empty() and job.late_runs.is_empty() {
       warnings.push("{job.place}: job {job.name} never runs in {found.year.number}")
     }
   }

@@ -422,3 +422,15 @@ test "a mistake in a holiday or a move exits with 1, and writes nothing" with sc
     expect read_file("tables/cloud.cron") is none and read_file("tables/calendar.txt") is none
   })
 }
+
+test "a job that only a waiting server runs in the year gets no warning" with scenarios {
+  (minutes, stderr) =
+    each((9, "timetables: warning: more:1: job sync never runs in 2027\n"), (10, ""))
+  with_tool(() => {
+    job = sync_job("on 2026-12-31 at 23:50").replace("on cloud", "on attic, cloud")
+    expect run_with("{job} stagger {minutes} minutes\nserver attic\n zone UTC")
+      == CommandResult { stderr }
+    expect read_file("tables/cloud.cron") is some(table)
+      and table.ends_with(" sync-donors\n") == stderr.is_empty()
+  })
+}

@@ -28,6 +28,7 @@ pub data Job {
   command: Text,
   limit: Limit,
   stagger: Size = 0,          // how many minutes each server waits after the one before
+  late_runs: List<Int> = [],  // last year's, for which a server is still waiting at New Year
   moves: List<Move> = [],     // from or to a date in the year
   warnings: List<Text> = [],  // about its sentences
 }
@@ -36,11 +37,16 @@ pub fn Job.wait_on(self, server: Str) -> Size {
   @stagger * (@servers.find_where(name => name == server) else panic("it's one of the job's"))
 }
 
+// A run belongs to the year in which its wait ends.
 pub fn Job.runs_on(self, server: Str, year: Year) -> Runs {
   wait = @wait_on(server)
   if wait == 0 { return @runs }
 
   var waited = Runs()
+  for run in @late_runs {
+    if run + wait >= 0 { waited.add(run + wait) }
+  }
+
   for run in @runs.list() {
     if run + wait < year.size { waited.add(run + wait) }
   }
@@ -251,6 +257,7 @@ fn read_job(
   check_moves(entry, whens, schedules, year, workdays)
   names = read_server_names(entry.detail("on"), servers)
   stagger = read_stagger(outline.setting(entry.details, "stagger"), names)
+  last_wait = stagger * (names.size - 1)
   var warnings = List<Text>()
   for at, when in whens {
     warnings.extend(idle_warnings(when, schedules[at], year, workdays))
@@ -269,6 +276,7 @@ fn read_job(
       usual_limit
     },
     stagger,
+    late_runs: schedule.late_runs(schedules, year, workdays, last_wait),
     moves: schedule.moves_in(schedules, year, workdays),
     warnings,
   }

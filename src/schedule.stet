@@ -52,6 +52,19 @@ pub fn expand(schedules: [Schedule], year: Year, workdays: Workdays = Workdays {
   runs
 }
 
+// Lists the runs in last year's final `wait` minutes, which a server that waits so long starts in
+// this one. They're counted from the start of this year, so they're negative.
+pub fn late_runs(schedules: [Schedule], year: Year, workdays: Workdays, wait: Size) -> List<Int> {
+  if wait == 0 { return [] }
+
+  // The whole year is expanded, since a nonstop interval is counted from its start.
+  last_year = year.previous() else return []
+  expand(schedules, last_year, workdays)
+    .list()
+    .map(run => last_year.start + run - year.start)
+    .filter(run => run >= -wait)
+}
+
 // Returns the exceptions that leave out nothing. Each is judged as if it were the only one in
 // `days`, so two that overlap are fine. Those in `office_days` are another line's, and stay.
 pub fn Schedule.idle_exceptions(
