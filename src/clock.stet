@@ -132,3 +132,7 @@ pub spec fn Year.is_whole(self) -> Bool {
   @start == @home.reaches(new_year(@number).day_number() * minutes_per_day)
     and @start + @size == @home.reaches(new_year(@number + 1).day_number() * minutes_per_day)
 }
+
+pub spec fn Year.precedes(self, next: Year) -> Bool {
+  @number + 1 == next.number and @home == next.home and @is_whole()
+}

@@ -171,8 +171,14 @@ fn read_office_hours(line: Entry?) -> OfficeHours {
   }
 }
 
-fn idle_warnings(line: Entry, meaning: Schedule, year: Year, workdays: Workdays) -> List<Text> {
-  meaning.idle_exceptions(year, workdays).map(exception => {
+fn idle_warnings(
+  line: Entry,
+  meaning: Schedule,
+  year: Year,
+  workdays: Workdays,
+  wait: Size = 0,
+) -> List<Text> {
+  meaning.idle_exceptions(year, workdays, wait).map(exception => {
     "{line.place}: the exception \"{exception.text}\" leaves out nothing in {year.number}"
   })
 }
@@ -260,7 +266,7 @@ fn read_job(
   last_wait = stagger * (names.size - 1)
   var warnings = List<Text>()
   for at, when in whens {
-    warnings.extend(idle_warnings(when, schedules[at], year, workdays))
+    warnings.extend(idle_warnings(when, schedules[at], year, workdays, last_wait))
   }
 
   Job {

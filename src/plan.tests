@@ -207,3 +207,16 @@ test "a wait crosses New Year from the day that a run moved to" {
 test "a nonstop interval's late runs are counted from the start of last year" {
   expect first_runs("every 61 minutes") == [[0, 61, 122], [20, 81, 142], [16, 40, 101, 162]]
 }
+
+test "an exception that only takes a run from a waiting server does leave out something" {
+  (when, is_idle) = each(
+    ("at 23:20 except 2026-12-31", false),
+    ("at 23:19 except 2026-12-31", true),
+    ("at 23:59 except 2026-12-30", true),
+    ("at 23:59 except 2027-12-31", false),
+    ("at 23:59 on Fridays except 2026-12-31", true),
+  )
+  text = staggered("cloud, attic, shed", "20 minutes")
+    .replace("the last Friday of the month at 5pm", when)
+  expect read(sources(text)).jobs[0].warnings.size == Int(is_idle)
+}

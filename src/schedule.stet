@@ -55,6 +55,8 @@ pub fn expand(schedules: [Schedule], year: Year, workdays: Workdays = Workdays {
 // Lists the runs in last year's final `wait` minutes, which a server that waits so long starts in
 // this one. They're counted from the start of this year, so they're negative.
 pub fn late_runs(schedules: [Schedule], year: Year, workdays: Workdays, wait: Size) -> List<Int> {
+  claim are_late(result, schedules, year, workdays, wait)
+
   if wait == 0 { return [] }
 
   // The whole year is expanded, since a nonstop interval is counted from its start.
@@ -67,23 +69,28 @@ pub fn late_runs(schedules: [Schedule], year: Year, workdays: Workdays, wait: Si
 
 // Returns the exceptions that leave out nothing. Each is judged as if it were the only one in
 // `days`, so two that overlap are fine. Those in `office_days` are another line's, and stay.
+// `wait` is the longest that any of the job's servers waits.
 pub fn Schedule.idle_exceptions(
   self,
   year: Year,
   workdays: Workdays = Workdays {},
+  wait: Size = 0,
 ) -> List<Exception> {
   claim result == @days.excluded.filter(
     exception => not @loses_a_run_to(exception, year, workdays)
       and not @is_rescued_by(exception, year, workdays)
+      and not @loses_a_late_run_to(exception, year, workdays, wait)
   )
 
   if @days.excluded.is_empty() { return [] }
 
   all_runs = expand([@excepting([])], year, workdays)
   stranded = @excepting([]).stranded_dates(year, workdays)
+  all_late = late_runs([@excepting([])], year, workdays, wait)
   @days.excluded.filter(exception => {
     not @loses_any(all_runs, exception, year, workdays)
       and not @drops_any(stranded, exception, year, workdays)
+      and not @loses_any_late(all_late, exception, year, workdays, wait)
   })
 }
 
@@ -98,6 +105,23 @@ fn Schedule.loses_any(
   claim result == @loses_a_run_to(exception, year, workdays)
 
   not expand([@excepting([exception])], year, workdays).has_all(all_runs)
+}
+
+fn Schedule.loses_any_late(
+  self,
+  all_late: [Int],
+  exception: Exception,
+  year: Year,
+  workdays: Workdays,
+  wait: Size,
+) -> Bool {
+  proved require are_late(all_late, [@excepting([])], year, workdays, wait)
+  claim result == @loses_a_late_run_to(exception, year, workdays, wait)
+
+  if all_late.is_empty() { return false }
+
+  kept = late_runs([@excepting([exception])], year, workdays, wait)
+  all_late.any(run => not kept.has(run))
 }
 
 fn Schedule.drops_any(
@@ -321,6 +345,28 @@ pub spec fn are_meant(runs: Runs, schedules: [Schedule], year: Year, workdays: W
   }
 }
 
+// The runs are all the minutes that a schedule meant last year, within `wait` of its end.
+pub spec fn are_late(
+  runs: [Int],
+  schedules: [Schedule],
+  year: Year,
+  workdays: Workdays,
+  wait: Int,
+) -> Bool {
+  every minute: Int {
+    runs.has(minute)
+      == (-wait <= minute < 0 and was_meant(year.start + minute, schedules, year, workdays))
+  }
+}
+
+spec fn was_meant(instant: Int, schedules: [Schedule], year: Year, workdays: Workdays) -> Bool {
+  any last_year: Year {
+    last_year.precedes(year)
+      and last_year.start <= instant < last_year.start + last_year.size
+      and is_meant(instant, schedules, last_year, workdays)
+  }
+}
+
 // Some minute of the year is meant with no exceptions, but not with just this one.
 pub spec fn Schedule.loses_a_run_to(
   self,
@@ -333,6 +379,22 @@ pub spec fn Schedule.loses_a_run_to(
   any minute in 0..year.size {
     is_meant(year.start + minute, [with_none], year, workdays)
       and not is_meant(year.start + minute, [with_one], year, workdays)
+  }
+}
+
+// The same, for a minute that a server is still waiting for when the year begins.
+pub spec fn Schedule.loses_a_late_run_to(
+  self,
+  exception: Exception,
+  year: Year,
+  workdays: Workdays,
+  wait: Int,
+) -> Bool {
+  with_none = Schedule { ..self, days: Days { ..@days, excluded: [] } }
+  with_one = Schedule { ..self, days: Days { ..@days, excluded: [exception] } }
+  any minute in -wait..0 {
+    was_meant(year.start + minute, [with_none], year, workdays)
+      and not was_meant(year.start + minute, [with_one], year, workdays)
   }
 }
 
