@@ -434,3 +434,109 @@ test "a job that only a waiting server runs in the year gets no warning" with sc
       and table.ends_with(" sync-donors\n") == stderr.is_empty()
   })
 }
+
+const three_servers = """
+  year 2027
+  home New_York
+  limit 20
+  server cloud
+    zone UTC
+  server pune
+    zone Kolkata
+  server london
+    zone London
+    timer vixie
+  """
+
+// The job's "stagger" line is line 4.
+fn run_staggered(when: Str, on: Str, stagger: Str) -> CommandResult {
+  write_file("plan", three_servers)
+  run_with("job sync\n when {when}\n on {on}\n {stagger}\n run sync")
+}
+
+fn written_table(server: Str) -> Text {
+  read_file("tables/{server}.cron") else panic("it was written")
+}
+
+test "a backup at 4am starts 20 minutes later on each server" with scenarios {
+  with_tool(() => {
+    expect run_staggered("every day at 4am", "cloud, pune, london", "stagger 20 minutes")
+      == CommandResult {}
+    for line in ["(cloud)   04:00", "(pune)    04:20", "(london)  04:40"] {
+      expect written_calendar().count("sync {line}\n") == 365
+    }
+
+    expect not written_table("cloud").contains("# Starts")
+    expect written_table("pune").contains("at 4am\n# Starts 20 minutes after cloud.\n50 14 ")
+    expect written_table("london").contains("at 4am\n# Starts 40 minutes after cloud.\n40 ")
+  })
+}
+
+test "a wait may take a job past the office's hours" with scenarios {
+  with_tool(() => {
+    when = "every 90 minutes during office hours"
+    expect run_staggered(when, "cloud, pune, london", "stagger 90 minutes") == CommandResult {}
+    written = written_calendar()
+    expect written.count(": 1,566 runs on ") == 3
+    expect written.count("(pune)    10:30, 12:00, 13:30, 15:00, 16:30, 18:00\n") == 261
+    expect written.count("(london)  12:00, 13:30, 15:00, 16:30, 18:00, 19:30\n") == 261
+  })
+}
+
+test "a server that's named twice keeps its first place, and a move gets one note" with scenarios {
+  with_tool(() => {
+    when = "at 9am on the 15th or the working day before"
+    expect run_staggered(when, "pune, cloud, pune", "stagger 1 minute") == CommandResult {}
+    expect written_calendar().count("sync (pune)   09:00\n") == 12
+    expect written_calendar().count("sync (cloud)  09:01\n") == 12
+    expect dates_with("* sync is moved here") == "May 14, Aug 13"
+    expect written_table("cloud").contains("\n# Starts 1 minute after pune.\n")
+  })
+}
+
+test "with one server, a stagger changes nothing" with scenarios {
+  with_tool(() => {
+    on = each("cloud", "cloud, cloud")
+    expect run_staggered("every day at 4am", on, "") == CommandResult {}
+    before = (written_table("cloud"), written_calendar())
+    expect run_staggered("every day at 4am", on, "stagger 180 minutes") == CommandResult {}
+    expect (written_table("cloud"), written_calendar()) == before
+  })
+}
+
+test "a mistake in a stagger exits with 1, and writes nothing" with scenarios {
+  (stagger, line) = each(
+    ("stagger 0 minutes", 4),
+    ("stagger 91 minutes", 4),
+    ("stagger 20 minutes\n stagger 30 minutes", 5),
+  )
+  with_tool(() => {
+    refusal = run_staggered("every day at 4am", "cloud, pune, london", stagger)
+    expect refusal.exit_code == 1 and refusal.stderr.starts_with("timetables: more:{line}: ")
+    expect read_file("tables/cloud.cron") is none and read_file("tables/calendar.txt") is none
+  })
+}
+
+test "a wait can take a job over its limit" with scenarios {
+  with_tool(() => {
+    write_file(
+      "plan",
+      "year 2027\nhome UTC\nlimit 1\nserver first\n zone UTC\nserver second\n zone UTC",
+    )
+    more = "job check\n when every day at 9am and 9:30am\n on first, second\n stagger 40 minutes\n run go"
+    refusal = run_with(more)
+    expect refusal.exit_code == 1 and refusal.stderr.contains("on second takes 2 lines")
+    expect read_file("tables/first.cron") is none and read_file("tables/calendar.txt") is none
+  })
+}
+
+test "a staggered job's sentences get their warnings once" with scenarios {
+  with_tool(() => {
+    when = "on December 25 or the working day after except July 5 and December 27 to December 31"
+    expect run_staggered(when, "cloud, pune, london", "stagger 5 minutes") == CommandResult {
+      stderr: "timetables: warning: {idle_warning(2, "July 5")}\n"
+        + "timetables: warning: more:1: job sync is due on 2027-12-25, but moves out of 2027, to 2028-01-03\n"
+        + "timetables: warning: more:1: job sync never runs in 2027\n",
+    }
+  })
+}
