@@ -38,3 +38,16 @@ test "$(grep -c ' dense  *00:00 to' tables/calendar.txt)" = 365
 test "$(grep -c '\* Holiday' tables/calendar.txt)" = 12000
 test "$(grep -c 'is moved here' tables/calendar.txt)" = $((100 * 12 * 20))
 test "$(grep -c '^job.*: 113 runs' tables/calendar.txt)" = 100
+
+# The longest stagger has 181 servers. Each but the first begins the year with runs left from the last.
+{
+  printf 'year 2027\nhome New_York\nlimit 8\n'
+  for number in $(seq 0 180); do printf 'server s%s\n zone UTC\n' "$number"; done
+  job often 'every 30 minutes' "$(seq -s, -f 's%g' 0 180)"
+  echo ' stagger 1 minute'
+} > plan
+
+"$PROGRAM" plan "$(dirname "$0")/../example/zones.txt" --out tables
+grep -qxF '# Starts 180 minutes after s0.' tables/s180.cron
+grep -qxF '29,59 * * * * often' tables/s179.cron
+test "$(grep -c '^often (s[0-9]*): 17,520 runs' tables/calendar.txt)" = 181

@@ -99,7 +99,7 @@ class Year:
             self.home.reaches(midnight(date) + hour * 60 + minute) for date in self.dates if on(date)
         )
 
-    def compile(self, sentences, servers, limit, more=()):
+    def compile(self, sentences, servers, limit, more=(), details=()):
         lines = [*more, f"year {self.number}", f"home {self.home.zone}", f"limit {limit}"]
         for zone in sorted({self.home.zone} | {zone for zone, _ in servers}):
             lines += self.clock(zone).table()
@@ -107,7 +107,7 @@ class Year:
             lines += [f"server {zone}-{timer}", f" zone {zone}", f" timer {timer}"]
         names = ", ".join(f"{zone}-{timer}" for zone, timer in servers)
         for number, sentence in enumerate(sentences):
-            lines += [f"job job{number}", f" when {sentence}", f" on {names}", f" run {COMMAND}"]
+            lines += [f"job job{number}", f" when {sentence}", f" on {names}", f" run {COMMAND}", *details]
         with open("plan", "w") as plan:
             plan.write("\n".join(lines))
         return subprocess.run([os.environ["PROGRAM"], "plan", "--out", "out"], text=True, capture_output=True)
@@ -158,7 +158,8 @@ class Year:
                 plain_sizes[zone, timer, sentence] = None if "case " in section else len(lines)
         return plain_sizes
 
-    def check_calendar(self, jobs):
+    def check_calendar(self, jobs, suffix=""):
+        """`suffix` follows each job's name."""
         with open("out/calendar.txt") as calendar:
             lines = calendar.read().splitlines()
         shown = collections.defaultdict(list)
@@ -170,11 +171,11 @@ class Year:
                 date = datetime.date(self.number, month, int(line[6:8]))
                 assert line[2:5] == date.strftime("%a"), line
             if month and line[10:].startswith("job"):
-                name, pieces = line[10:].split(None, 1)
+                name, pieces = re.split("  +", line[10:])
                 shown[name] += [at for piece in pieces.split(", ") for at in self.read_runs(piece, date)]
         for number, (sentence, meant) in enumerate(jobs.items()):
             by_date = sorted(meant, key=lambda at: (self.home.wall(at) // 1440, at))
-            assert shown[f"job{number}"] == by_date, (self, sentence)
+            assert shown[f"job{number}{suffix}"] == by_date, (self, sentence)
 
     def read_runs(self, piece, date):
         """Reads a time or a range of them, as someone who watched the home clock would."""
