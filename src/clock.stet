@@ -63,7 +63,11 @@ pub fn Year.new(number: YearNumber, home: Zone) -> Year {
 }
 
 // Returns none for 1970, since there can be no tables for the year before it.
-pub fn Year.previous(self) -> Year? { Year(try YearNumber.of(@number - 1), @home) }
+pub fn Year.previous(self) -> Year? {
+  claim every other: Year { (result == other) == other.precedes(self) }
+
+  Year(try YearNumber.of(@number - 1), @home)
+}
 
 pub fn Year.has(self, instant: Int) -> Bool { @start <= instant < @start + @size }
 

@@ -37,21 +37,9 @@ pub fn Job.wait_on(self, server: Str) -> Size {
   @stagger * (@servers.find_where(name => name == server) else panic("it's one of the job's"))
 }
 
-// A run belongs to the year in which its wait ends.
 pub fn Job.runs_on(self, server: Str, year: Year) -> Runs {
   wait = @wait_on(server)
-  if wait == 0 { return @runs }
-
-  var waited = Runs()
-  for run in @late_runs {
-    if run + wait >= 0 { waited.add(run + wait) }
-  }
-
-  for run in @runs.list() {
-    if run + wait < year.size { waited.add(run + wait) }
-  }
-
-  waited
+  if wait == 0 { @runs } else { schedule.delayed(@runs, @late_runs, wait, year) }
 }
 
 pub data Plan {
@@ -245,6 +233,19 @@ fn read_job(
     )
   }
 
+  // It has all that `each_server_waits_its_turn` needs.
+  claim if succeeds {
+    result.servers.all_distinct(name => name)
+      and result.last_wait() <= 180
+      and schedule.are_late(
+        result.late_runs,
+        result.sentences.map(when => sentence.parse(when, office)),
+        year,
+        workdays,
+        result.last_wait(),
+      )
+  }
+
   // None of the year's due dates is lost for want of a working day.
   claim if succeeds {
     every when in result.sentences {
@@ -308,6 +309,8 @@ fn check_moves(job: Entry, whens: [Entry], schedules: [Schedule], year: Year, wo
 }
 
 fn read_server_names(entry: Entry, servers: [Server]) -> List<Text> {
+  claim if succeeds { result.all_distinct(name => name) }
+
   var names = List<Text>()
   for part in entry.value.split(',') {
     name = part.trim()
@@ -323,6 +326,8 @@ fn read_server_names(entry: Entry, servers: [Server]) -> List<Text> {
 
 // Returns 0 if nobody waits.
 fn read_stagger(line: Entry?, servers: [Text]) -> Size {
+  claim if succeeds { result * (servers.size - 1) <= 180 }
+
   entry = line else return 0
   number = match entry.value.words().list() {
     [digits, "minute" | "minutes"] => digits.parse_digits(10)
@@ -357,3 +362,24 @@ fn read_command(entry: Entry) -> Text {
 
   entry.value
 }
+
+// Each server waits one stagger more than the one before it, and starts the job just that long
+// after each minute that's meant. Its zone plays no part.
+pub proof fn each_server_waits_its_turn(
+  job: Job,
+  at: Size,
+  schedules: [Schedule],
+  year: Year,
+  workdays: Workdays,
+) {
+  require at < job.servers.size, job.servers.all_distinct(name => name)
+  require schedule.are_meant(job.runs, schedules, year, workdays)
+  require schedule.are_late(job.late_runs, schedules, year, workdays, job.last_wait())
+
+  claim if job.wait_on(job.servers[at]) returns wait { wait == at * job.stagger <= job.last_wait() }
+  claim if job.runs_on(job.servers[at], year) returns runs {
+    schedule.are_delayed(runs, schedules, year, workdays, at * job.stagger)
+  }
+}
+
+spec fn Job.last_wait(self) -> Int { @stagger * (@servers.size - 1) }

@@ -1,8 +1,9 @@
 // Expands a schedule into the minutes of the year at which it means a job to run.
 import bitset { BitSet }
 import time { Date }
-import ./clock { TimeOfDay, Year, Zone, midnight, minutes_per_day }
+import ./clock { TimeOfDay, Year, YearNumber, Zone, midnight, minutes_per_day }
 import ./days { Days, Exception, Workdays }
+import ./holidays { Holiday }
 import ./moves { Direction, Move }
 
 pub type Interval = Int where it >= 1
@@ -61,10 +62,26 @@ pub fn late_runs(schedules: [Schedule], year: Year, workdays: Workdays, wait: Si
 
   // The whole year is expanded, since a nonstop interval is counted from its start.
   last_year = year.previous() else return []
-  expand(schedules, last_year, workdays)
-    .list()
-    .map(run => last_year.start + run - year.start)
-    .filter(run => run >= -wait)
+  runs = expand(schedules, last_year, workdays)
+  var late = List<Int>()
+  for minute in -wait..0 {
+    if runs.has(year.start + minute - last_year.start) { late.push(minute) }
+  }
+
+  late
+}
+
+// A run belongs to the year in which its wait ends.
+pub fn delayed(runs: Runs, late: [Int], wait: Size, year: Year) -> Runs {
+  claim every minute: Int {
+    result.has(minute)
+      == (0 <= minute < year.size and (runs.has(minute - wait) or late.has(minute - wait)))
+  }
+
+  var found = Runs()
+  add_instants(edit found, late.map(run => year.start + run + wait), year)
+  add_instants(edit found, runs.list().map(run => year.start + run + wait), year)
+  found
 }
 
 // Returns the exceptions that leave out nothing. Each is judged as if it were the only one in
@@ -335,6 +352,88 @@ pub proof fn a_daily_job_runs_once(
   }
 }
 
+// Each of the first server's runs is started just once by a server that waits: by the same year's
+// table, or else by the next year's. Until the wait is over, that one starts nothing else.
+pub proof fn two_years_share_the_waits(
+  first: Runs,
+  before: Runs,
+  after: Runs,
+  wait: Size,
+  schedules: [Schedule],
+  office: Days,
+  all_holidays: [Holiday],
+  year: Year,
+  next: Year,
+  workdays: Workdays,
+  next_workdays: Workdays,
+) {
+  require year.precedes(next), next.is_whole(), wait <= 180
+  require holidays.are_known(workdays, office, all_holidays, year.number)
+  require holidays.are_known(next_workdays, office, all_holidays, next.number)
+  require are_meant(first, schedules, year, workdays)
+  require are_delayed(before, schedules, year, workdays, wait)
+  require are_delayed(after, schedules, next, next_workdays, wait)
+
+  claim every run in 0..year.size {
+    Int(before.has(run + wait)) + Int(after.has(year.start + run + wait - next.start))
+      == Int(first.has(run))
+  }
+
+  prove every instant in next.start - wait..next.start {
+    is_meant(instant, schedules, year, workdays)
+      == is_meant(instant, schedules, year, next_workdays)
+  } by {
+    prove every date: Date {
+      every schedule in schedules {
+        if date.year <= year.number {
+          schedule.means(instant, date, year, workdays)
+            == schedule.means(instant, date, year, next_workdays)
+        }
+      }
+    } by {
+      if date.year <= year.number and schedule.times.means(instant, date, year) {
+        both_years_know_december(
+          schedule, date, office, all_holidays, year.number, workdays, next_workdays,
+        )
+      }
+    }
+  }
+}
+
+// Both plans know the working days for a whole move on either side of the year's last days.
+proof fn both_years_know_december(
+  schedule: Schedule,
+  date: Date,
+  office: Days,
+  all_holidays: [Holiday],
+  year: YearNumber,
+  workdays: Workdays,
+  next_workdays: Workdays,
+) {
+  require holidays.are_known(workdays, office, all_holidays, year)
+  require holidays.are_known(next_workdays, office, all_holidays, year + 1)
+  require 0 < clock.new_year(year + 1).day_number() - date.day_number() <= 31
+
+  claim schedule.falls_on(date, workdays) == schedule.falls_on(date, next_workdays)
+
+  days.only_its_own_year_counts(schedule.days, date, workdays, next_workdays)
+  days.only_its_own_year_counts(schedule.office_days, date, workdays, next_workdays)
+  if schedule.move is some(direction) {
+    prove every due: Date {
+      (schedule.days.names(due, workdays)
+          and moves.lands_on(due, date, direction, schedule.days, workdays))
+        == (schedule.days.names(due, next_workdays)
+          and moves.lands_on(due, date, direction, schedule.days, next_workdays))
+    } by {
+      if -31 <= due.day_number() - date.day_number() <= 31 {
+        moves.two_years_agree(
+          due, date, direction, schedule.days, office, all_holidays, year, workdays, next_workdays,
+        )
+      }
+    }
+  }
+}
+
 // The rest says what a schedule means, for the claims above. It shares no code with them.
 
 // The runs are all the minutes of the year that a schedule means, and no others.
@@ -342,6 +441,26 @@ pub spec fn are_meant(runs: Runs, schedules: [Schedule], year: Year, workdays: W
   every minute: Int {
     runs.has(minute)
       == (0 <= minute < year.size and is_meant(year.start + minute, schedules, year, workdays))
+  }
+}
+
+// The runs are all the minutes of the year that come just `wait` after one that a schedule means,
+// this year or last.
+pub spec fn are_delayed(
+  runs: Runs,
+  schedules: [Schedule],
+  year: Year,
+  workdays: Workdays,
+  wait: Int,
+) -> Bool {
+  every minute: Int {
+    runs.has(minute)
+      == (0 <= minute < year.size
+        and if minute < wait {
+          was_meant(year.start + minute - wait, schedules, year, workdays)
+        } else {
+          is_meant(year.start + minute - wait, schedules, year, workdays)
+        })
   }
 }
 
