@@ -42,7 +42,8 @@ It may be in one file or several. A line that begins with `#` is a comment.
   calendar notes each holiday, and one with no date in your year gets a warning.
 - A zone has its first offset from UTC, and then each change: the time that the clocks were about to
   show, and the new offset. UTC needs no table.
-- A job may have several `when` lines, and several servers with commas between them.
+- A job may have several `when` lines, and several servers with commas between them. A `stagger` line
+  keeps those from all starting it at once.
 - A `run` command with two backslashes in a row is refused, since some timers may turn them into one. Put
   it in a script. Single backslashes stay as they are.
 - A server whose clocks change also needs a `timer` line. Say `timer vixie` if its timer makes up a
@@ -74,7 +75,8 @@ If it takes no run of the year from its sentence, you get one warning that it "l
 the files are written all the same. That catches last year's dates, and `on weekdays except July 5, and on
 Saturdays`, where the Saturdays are an exception too. On the `office hours` line, it has to take away some
 of the year's office hours. The office is still shut on holidays while an exception is judged. One that
-drops a due date that has nowhere to move to gets no warning.
+drops a due date that has nowhere to move to gets no warning, and nor does a sentence's exception that takes a
+run from a waiting server.
 
 A time is *unmarked* if its hour is from 1 to 12, with no leading zero and no am or pm. In any one `when`
 or `office hours` line, these are refused:
@@ -104,6 +106,21 @@ A move comes after all of a sentence's days, with their months, stretches and `s
 - A run belongs to the year that it lands in. You get a warning for each due date that moves out of your year,
   since the other year's tables have to run it. So **give both years' plans the same holidays around New Year**.
 - No move is over 31 days. If one from a date in your year would be, the job is refused.
+
+## Staggering a job
+    on cloud, pune, london
+    stagger 20 minutes
+
+The first server keeps the sentences' times. The second waits 20 real minutes, the third 40, and so on. One
+that's named twice keeps its first place, and with one server nothing changes.
+
+- The number is whole, from 1 to 180, and the last server may wait no more than 180 minutes.
+- The sentences pick the runs, and the wait is added afterwards. So a waiting server may start after office
+  hours, or on the next day, even if that's a holiday or an exception.
+- A waiting server's table says `# Starts 40 minutes after cloud.` The calendar lists the job for each server, as
+  in `backup (pune)`. Notes of moves, and warnings about sentences, come once for the whole job.
+- A run belongs to the year in which its wait ends. After a run at 23:50 on December 31, pune's is in the next
+  year's table, and you get no warning. So **keep such a job, with its stagger, in both years' plans**.
 
 ## Guards
 The fields hold only `*` and lists of numbers. A job's runs are first *folded* into such plain lines,
@@ -139,7 +156,7 @@ the first check, and no table is saved without passing the second. If one failed
 and write nothing. The reader is only tested. So is the rule for when five fields fire, which both use.
 
 **Proved.**
-- *Runs.* A job's runs are just the minutes of your year that its sentences mean, once they've been read.
+- *Runs.* Before any wait, a job's runs are just the minutes of your year that its sentences mean, once they've been read.
   That covers choosing the dates, the exceptions, times of day and intervals, for any clock changes.
 - *Working days.* In your year and those on both sides, the holidays are just the dates that their lines name or
   observe, and the working days are the office's other days. Positions count just those. Handing them to each
@@ -149,12 +166,18 @@ and write nothing. The reader is only tested. So is the rule for when five field
   both years' plans take it to the same day, given the same sentence, office days and holidays. The moves that
   are found for notes and warnings are just those from or to your year, each once. Printing those, and which
   date a refusal names, are only tested.
+- *Waits.* Each of a job's servers waits one stagger more than the one before it, and none over 180 minutes. Its
+  runs are just the minutes of your year that come that long after one that the sentences mean, this year or last.
+  So two years' plans give it each of the first server's runs just once, given the same sentences, wait, home zone
+  table, office days and holidays. Reading the number and the servers' order is only tested, and so is handing
+  each server's runs to its table and the calendar.
 - *Exceptions.* Those found to leave out nothing are just the ones that, alone, take no minute of the year
-  from their line, and drop no due date of the year that has nowhere to move to. Splitting a line into its
-  exceptions, and warning once of each that's found, are only tested.
+  from their line, take none from last year that a server is still waiting for, and drop no due date of the year
+  that has nowhere to move to. Splitting a line into its exceptions, handing them the job's longest wait, and
+  warning once of each that's found, are only tested.
 - *Daily jobs.* On each of its dates, a job with one time of day runs as the home clock reaches that
   time, and not again before that time on the next day. If clocks jump from there past New Year, that
-  run falls outside the year.
+  run falls outside the year. Any wait is added afterwards.
 - *Servers' clocks.* The minutes that the checks try are those of your year, as the server's clock shows
   them, with just the skipped and repeated times that a Vixie timer would see.
 - *The calendar.* What it has to list for a job is just the minutes at which the lines start it, each
@@ -184,4 +207,5 @@ The proofs are about runs of the program that finish. They don't rule out a cras
 - That timers, the shell and `date` act as the program expects. test/replay.py replays a year of chosen
   sentences on ten servers against a separate model, with the real shell and `date`, and reads the calendar
   back. test/replay_drawn.py does so for drawn sentences, in twelve home zones and various years, and
-  test/replay_moves.py for drawn holidays and moves, over two years in a row. No real cron daemon was run.
+  test/replay_moves.py and test/replay_stagger.py for drawn holidays, moves and staggers, over two years in a row.
+  No real cron daemon was run.
