@@ -155,55 +155,53 @@ job's limit, and hold nothing else but comments. It's proved that no lines are c
 the first check, and no table is saved without passing the second. If one failed, the program would stop
 and write nothing. The reader is only tested. So is the rule for when five fields fire, which both use.
 
-**Proved.**
-- *Runs.* Before any wait, a job's runs are just the minutes of your year that its sentences mean, once they've been read.
-  That covers choosing the dates, the exceptions, times of day and intervals, for any clock changes.
-- *Working days.* In your year and those on both sides, the holidays are just the dates that their lines name or
-  observe, and the working days are the office's other days. Positions count just those. Handing them to each
-  job is only tested, and so is keeping `during office hours` to them.
-- *Moves.* A due date that isn't excepted goes to just one day, the nearest that's allowed in its direction, and
-  a job is refused if one in your year has none within 31 days. If it's due and lands within two years in a row,
-  both years' plans take it to the same day, given the same sentence, office days and holidays. The moves that
-  are found for notes and warnings are just those from or to your year, each once. Printing those, and which
-  date a refusal names, are only tested.
-- *Waits.* Each of a job's servers waits one stagger more than the one before it, and none over 180 minutes. Its
-  runs are just the minutes of your year that come that long after one that the sentences mean, this year or last.
-  So two years' plans give it each of the first server's runs just once, given the same sentences, wait, home zone
-  table, office days and holidays. Reading the number and the servers' order is only tested, and so is handing
-  each server's runs to its table and the calendar.
-- *Exceptions.* Those found to leave out nothing are just the ones that, alone, take no minute of the year
-  from their line, take none from last year that a server is still waiting for, and drop no due date of the year
-  that has nowhere to move to. Splitting a line into its exceptions, handing them the job's longest wait, and
-  warning once of each that's found, are only tested.
+**Proved.** Each of these starts from your plan as it was read, and holds only if the program finishes. None rules
+out a misread sentence, a crash or a needless refusal.
+- *Runs.* Before any wait, a job's runs are just the minutes of your year that its sentences mean. That covers
+  dates, exceptions, times of day and intervals, for any clock changes. But where the clocks skip the end of an
+  interval's hours, what's proved is that it stops before they jump. So `every 2 hours from 10pm to 2am` **misses
+  its last run** on the night when 2:00 is skipped.
 - *Daily jobs.* On each of its dates, a job with one time of day runs as the home clock reaches that
   time, and not again before that time on the next day. If clocks jump from there past New Year, that
   run falls outside the year. Any wait is added afterwards.
+- *Working days.* In your year and those on both sides, the holidays are just the dates that their lines name or
+  observe, and the working days are the office's other days. "The first working day" and the like count just
+  those. Handing them to each job is only tested, and so is keeping `during office hours` to them.
+- *Moves.* A due date that isn't excepted goes to just one day, the nearest that's allowed in its direction.
+  A job is refused if a due date in your year has no such day within 31 days. Every move from or to your year is
+  found once, for its note or warning. Which date a refusal names is only tested.
+- *Waits.* Each of a job's servers waits one stagger more than the one before it, and none over 180 minutes. Its
+  runs are just the minutes of your year that come that long after one that the sentences mean, this year or last.
+  Handing each server's runs to its table and the calendar is only tested.
+- *New Year.* Two years' plans take a move across New Year to the same day, and between them they give a waiting
+  server each of the first server's runs just once. That needs the same sentences, holidays and `office hours`
+  line in both plans. A waiting server also needs the same wait, and the same table for the home zone.
+- *Exceptions.* One is found to leave out nothing just when, by itself, it does none of these: take a run of the
+  year from its line, take one from last year that a server is still waiting for, or drop a due date of the year
+  that has nowhere to move to. Splitting a line into its exceptions, judging them by the job's longest wait, and
+  warning once of each, are only tested.
 - *Servers' clocks.* The minutes that the checks try are those of your year, as the server's clock shows
   them, with just the skipped and repeated times that a Vixie timer would see.
 - *The calendar.* What it has to list for a job is just the minutes at which the lines start it, each
-  once and under its home date, and no range of times hides a change of offset. Putting that list into
-  words, under the right job and heading, is only tested.
+  once and under its home date, and no range of times hides a change of offset.
 - *The limit.* The lines chosen for a job are within its limit.
-- *Guards.* They have a guard only if no plain lines within the limit exist, or the search's solver said
-  that so many lines won't do. So the quick ways of ruling out plain lines are never wrong, and a job whose
-  search gives up is refused. That the solver is right is only tested. So is the way from there to you:
-  that the chosen lines are the ones printed.
-- *Refusals.* A job isn't refused again on the same server at the limit that its refusal advises, and the
-  folded number gives it plain lines. That there's always a limit to advise is only tested, and so is
-  putting it into the message.
+- *Guards.* The lines chosen for a job have a guard only if no plain lines within its limit exist, or the search's
+  solver said that none do. A job whose search gives up is refused. That the solver is right is only tested, and so
+  is that the chosen lines are the ones printed.
+- *Refusals.* A job isn't refused again on the same server at the limit that its refusal advises. If that's the
+  number of its folded lines, it gets plain lines. That there's always a limit to advise is only tested.
 - *Room to spare.* If folding or the search finds plain lines at one limit, the job gets plain lines at
   every higher limit too. They're the very same lines, or else the folded ones.
-- *Files.* A sentence that's refused stops the whole plan. No file is saved unless the whole plan has
+- *Files.* A `when` line that's refused stops the whole plan. No file is saved unless the whole plan has
   compiled, and a table is only ever saved under its own server's name.
 
-The proofs are about runs of the program that finish. They don't rule out a crash, or a needless refusal.
-
 **Only tested.**
-- Reading plans, zone tables and sentences, and which sentences are refused. The checks and proofs all
-  start from what was read, so they can't see a sentence that's misread. **Look over the calendar.**
+- Reading plans, zone tables and sentences, and which of them are refused. The checks on every run can't see a
+  misread line either, and REVIEWS.md lists some that are misread today. **Look over the calendar.**
 - The solver. It's given jobs made from known plain lines, on every kind of clock, and has to find as few.
 - That folded lines are few, and that a job either folds or is seen at once to be beyond any plain lines.
-- The calendar's words and notes, and the comments in the tables.
+- Putting what was found into words: the calendar, with each run under the right job and heading, its notes, the
+  warnings, the refusals and the comments in the tables.
 - That timers, the shell and `date` act as the program expects. test/replay.py replays a year of chosen
   sentences on ten servers against a separate model, with the real shell and `date`, and reads the calendar
   back. test/replay_drawn.py does so for drawn sentences, in twelve home zones and various years, and
