@@ -540,3 +540,40 @@ test "a staggered job's sentences get their warnings once" with scenarios {
     }
   })
 }
+
+const three_holidays = """
+  holiday Independence Day
+    when July 4 observed on the nearest weekday
+  holiday Thanksgiving
+    when the fourth Thursday of November
+  holiday Christmas
+    when December 25 observed on the nearest weekday
+  """
+
+// Compiles a job for each sentence, named job0, job1 and so on. The first sentence is on line 7.
+fn run_sentences(whens: [Text], more: Str = three_holidays) -> CommandResult {
+  var text = "year 2027\nhome UTC\nlimit 20\nserver cloud\n zone UTC\n"
+  for at, when in whens { text.add("job job{at}\n when {when}\n on cloud\n run go\n") }
+
+  write_file("plan", text + more)
+  run_command("plan -o tables")
+}
+
+fn expect_refused(when: Text, message: Str) {
+  with_tool(() => {
+    expect run_sentences([when])
+      == CommandResult { exit_code: 1, stderr: "timetables: plan:7: {message}\n" }
+    expect read_file("tables/cloud.cron") is none and read_file("tables/calendar.txt") is none
+  })
+}
+
+test "a narrowed list that joins holidays or working days to other days is refused" with scenarios {
+  expect_refused(
+    each(
+      "at 9am on weekdays except holidays and Fridays from June 1 to August 31",
+      "at 9am on working days and Saturdays in December",
+    ),
+    "it's unclear which days are narrowed, so give each its own months or \"starting\", and put "
+      + "any that have none last",
+  )
+}
