@@ -1,16 +1,26 @@
-// How phrases for days combine in a sentence. Any of these sentences may be refused, but one that's
-// accepted has to mean what a person would take it to.
+// How phrases for days combine in a sentence. Most of these sentences may be refused, but one
+// that's accepted has to mean what a person would take it to.
 import time { Date }
+import ./days { Workdays }
 import ./sentence
 
 fn all_dates() -> List<Date> {
   Date { year: 2027, month: 1, day: 1 }.through(Date { year: 2027, month: 12, day: 31 })
 }
 
+fn some_workdays() -> Workdays {
+  shut = ["2027-01-01", "2027-07-05", "2027-11-25", "2027-12-24"].filter_map(Date.parse)
+  working = all_dates().filter(date => date.weekday() <= 5 and not shut.has(date))
+  Workdays { holidays: Set.of(shut), working: Set.of(working) }
+}
+
+const workdays = some_workdays()
+
 // Returns none if the sentence is refused.
 fn read(text: Str) -> List<Date>? {
   found = sentence.parse(text) catch Mistake(_) { return none }
-  all_dates().filter(date => found.days.has(date) and found.office_days.has(date))
+  all_dates()
+    .filter(date => found.days.has(date, workdays) and found.office_days.has(date, workdays))
 }
 
 fn alone(phrase: Str) -> List<Date> { read(phrase) else panic("the phrase is clear by itself") }
@@ -24,6 +34,31 @@ fn expect_read_as(text: Str, meant: List<Date>) {
 fn expect_no_misreading(text: Str, meant: List<Date>) {
   expect_read_as(text, meant)
   expect_read_as("daily except {text}", all_dates().filter(date => not meant.has(date)))
+}
+
+// Returns the dates that any of the phrases names by itself.
+fn together(phrases: [Text]) -> List<Date> {
+  each_alone = phrases.map(phrase => alone(phrase))
+  all_dates().filter(date => each_alone.any(dates => dates.has(date)))
+}
+
+fn expect_accepted_as(text: Str, meant: List<Date>) {
+  refused = if read(text) is none { text } else { "" }
+  expect refused == ""
+  expect_read_as(text, meant)
+}
+
+// Tries the words as a job's days, and as its exceptions.
+fn expect_means(text: Str, meant: List<Date>) {
+  expect_accepted_as(text, meant)
+  expect_accepted_as("daily except {text}", all_dates().filter(date => not meant.has(date)))
+}
+
+fn expect_refused(text: Str) {
+  for whole in ["{text}", "daily except {text}"] {
+    accepted = if read(whole) is none { "" } else { whole }
+    expect accepted == ""
+  }
 }
 
 const ordinals: List<Text> = ["first", "second", "third", "fourth", "fifth"]
@@ -107,9 +142,7 @@ fn carries_on(before: Str, link: Str, item: Str) -> Bool {
 fn expect_all_are_added(listed: [Text], link: Str) {
   if any at in 1..listed.size { carries_on(listed[at - 1], link, listed[at]) } { return }
 
-  each_alone = listed.map(item => alone(item))
-  meant = all_dates().filter(date => each_alone.any(dates => dates.has(date)))
-  expect_no_misreading(listed.join(link), meant)
+  expect_no_misreading(listed.join(link), together(listed))
 }
 
 test "a list names the days of all its items, and no others" (picks: [u8; 4], size: u8) {
@@ -214,6 +247,46 @@ test "holidays and working days go just where weekdays can" {
         meant = groups(text.replace("DAYS", usual))
           .map(found => (replaced(found.0, before, after), replaced(found.1, before, after)))
         expect (text, groups(text.replace("DAYS", new))) == (text, meant)
+      }
+    }
+  }
+}
+
+const kinds: List<Text> = ["holidays", "working days", "Fridays", "Saturday to Monday"]
+
+const narrowings: List<Text> = [
+  "in December",
+  "of July and November",
+  "during March to August",
+  "from June 1 to August 31",
+  "starting 2027-07-01",
+]
+
+// Tries every list of one, two or three kinds.
+fn each_list_of_kinds() -> List<Text> {
+  List.filled_by(each(1..=3), _ => kinds[each(0..kinds.size)])
+}
+
+test "holidays and working days don't share their months with other days, as weekdays may" {
+  listed = each_list_of_kinds()
+  is_unclear = Set.of(listed).size > 1 and (listed.has("holidays") or listed.has("working days"))
+  for narrowing in narrowings {
+    meant = together(listed.map(kind => "{kind} {narrowing}"))
+    for text in ["{listed.join(" and ")} {narrowing}", "{listed.join(", ")} at 9am {narrowing}"] {
+      if is_unclear { expect_refused(text) } else { expect_accepted_as(text, meant) }
+    }
+  }
+}
+
+test "any days may have their own months, and those that have none may come last" {
+  listed = each_list_of_kinds()
+  for narrowing in narrowings {
+    narrowed = listed.map(kind => "{kind} {narrowing}")
+    for advised in [narrowed[..1] + listed[1..], narrowed] {
+      if narrowing.starts_with("starting") {
+        expect_accepted_as(advised.join(" and "), together(advised))  // No exception has a start.
+      } else {
+        expect_means(advised.join(" and "), together(advised))
       }
     }
   }
