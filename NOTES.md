@@ -61,6 +61,8 @@
 - Months, "from … to" and "starting" narrow the days just before them. "And" adds more days.
   They cover a whole list of like things, as in "Mondays and Fridays in March". "Sundays and the last Friday
   in March" could be read either way, and is refused, so days that aren't narrowed have to come last.
+- "Holidays" and "working days" are like no other days, nor like each other. So "holidays and Fridays in July" and
+  "Saturdays and working days starting …" are refused too.
 - After a date, a day such as "the 25th" needs its own month, or "of every month".
 - Days after "and" have to follow other days, so "during office hours and on Saturdays" is refused.
 - "In" and "of" take whole months. More months or stretches narrow the same days if they're worded alike, as

@@ -65,10 +65,7 @@ pub fn add(edit groups: List<WrittenGroup>, phrase: Phrase, wording: Wording) {
   if narrows(phrase, group)
       and groups.last() is some(earlier)
       and not earlier.meaning().is_narrowed() {
-    fail Mistake {
-      message: "it's unclear which days are narrowed, so give each its own months or "
-        + "\"starting\", and put any that have none last",
-    }
+    fail unclear_narrowing()
   }
 
   match phrase {
@@ -78,6 +75,20 @@ pub fn add(edit groups: List<WrittenGroup>, phrase: Phrase, wording: Wording) {
   }
 
   groups.push(group)
+}
+
+// "Mondays and Fridays in July" are all July's, but "holidays and Fridays in July" may not be.
+pub fn check_narrowing(group: Group) {
+  is_mixed = group.rules.any(rule => rule is :holidays | :working_days)
+    and group.rules.any(rule => rule != group.rules[0])
+  if is_mixed and group.is_narrowed() { fail unclear_narrowing() }
+}
+
+fn unclear_narrowing() -> Mistake {
+  Mistake {
+    message: "it's unclear which days are narrowed, so give each its own months or "
+      + "\"starting\", and put any that have none last",
+  }
 }
 
 fn begins_another(before: Group?, phrase: Phrase, link: Link) -> Bool {

@@ -219,6 +219,8 @@ fn Clauses.check_days(self) {
     }
   }
 
+  for group in @included + @excluded { day_lists.check_narrowing(group.meaning()) }
+
   is_monthly = not @included.is_empty() and @included.all(group => group.meaning().is_monthly())
 
   if @says_monthly and not is_monthly {
