@@ -577,3 +577,14 @@ test "a narrowed list that joins holidays or working days to other days is refus
       + "any that have none last",
   )
 }
+
+test "a month's name that's joined to a following date is refused" with scenarios {
+  expect_refused(
+    each(
+      "at 9am on January, April, July and October 15",
+      "at 9am daily except August and December 24",
+    ),
+    "a month before a date may share its day, so write \"the 15th of January, April, July and "
+      + "October\", or put \"in\" before whole months, as in \"July 5 and in August and December 24\"",
+  )
+}
