@@ -61,6 +61,8 @@ fn expect_refused(text: Str) {
   }
 }
 
+const list_links: List<Text> = [" and ", ", and ", ", "]
+
 const ordinals: List<Text> = ["first", "second", "third", "fourth", "fifth"]
 
 test "a date that's given with its weekday is just that date" (day_of_year: u16) {
@@ -147,7 +149,7 @@ fn expect_all_are_added(listed: [Text], link: Str) {
 
 test "a list names the days of all its items, and no others" (picks: [u8; 4], size: u8) {
   listed = picks[..2 + Int(size) % 3].map(pick => items[Int(pick) % items.size])
-  for link in [" and ", ", and ", ", "] { expect_all_are_added(listed, link) }
+  for link in list_links { expect_all_are_added(listed, link) }
 }
 
 test "any two items can be listed, in one order or the other" {
@@ -290,4 +292,56 @@ test "any days may have their own months, and those that have none may come last
       }
     }
   }
+}
+
+type Shape = month | month_and_day | other
+
+// Each of these can stand in a list with no word before it.
+const bare_items: List<(Text, Shape)> = [
+  ("January", :month),
+  ("Aug", :month),
+  ("October 15", :month_and_day),
+  ("Dec 24th", :month_and_day),
+  ("2027-03-05", :other),
+  ("April to May", :other),
+  ("June 20 to July 10", :other),
+]
+
+test "a month is never taken whole where it may share the day of the next date" {
+  listed = List.filled_by(3, _ => bare_items[each(0..bare_items.size)])
+  texts = listed.map(item => item.0)
+  may_share = any at in 1..3 {
+    listed[at - 1].1 is :month and listed[at].1 is :month_and_day
+  }
+
+  meant = together(texts)
+  for link in list_links {
+    text = "on {texts.join(link)}"
+    if may_share { expect_refused(text) } else { expect_means(text, meant) }
+  }
+}
+
+test "months before a date are whole after \"in\", \"of\" or \"during\", and else unclear" {
+  months = each("January", "January, April and July", "March to May and August")
+  date = each("October 15", "on Dec 24th")
+  for link in list_links {
+    for opening in ["", "on ", "July 5 and ", "Sundays and on ", "from February to March and "] {
+      expect_refused("{opening}{months}{link}{date}")
+    }
+  }
+
+  for days in ["in", "during", "July 5 and in", "Fridays in", "the 15th of"] {
+    expect_means("{days} {months} and {date}", together(["{days} {months}", date]))
+  }
+}
+
+test "the wording that's advised for months before a date gives the days that it says" {
+  expect_means("the 15th of January, April, July and October", together([
+    "January 15", "April 15", "July 15", "October 15",
+  ]))
+  expect_means("July 5 and in August and December 24", together([
+    "July 5",
+    "August 1 to August 31",
+    "December 24",
+  ]))
 }
