@@ -64,6 +64,8 @@
 - "Holidays" and "working days" are like no other days, nor like each other. So "holidays and Fridays in July" and
   "Saturdays and working days starting …" are refused too.
 - After a date, a day such as "the 25th" needs its own month, or "of every month".
+- A month's name is refused if "and" or a comma joins it to a date such as "October 15" or "on October 15" that comes
+  next. It's a whole month after "in", "of" or "during", at the end of a stretch, and before a stretch or "2027-10-15".
 - Days after "and" have to follow other days, so "during office hours and on Saturdays" is refused.
 - "In" and "of" take whole months. More months or stretches narrow the same days if they're worded alike, as
   in "Fridays in July and in August". "The 4th of July and in August" is refused.

@@ -36,6 +36,8 @@ pub fn take_phrase(edit words: Words) -> Phrase? {
     // In "Mondays in March and December 24 to January 2", those dates aren't among the months.
     is_within = opening is "in" | "of" | "during" | "from"
     listed = rest.take_list((edit item) => {
+      if opening is not "in" | "of" | "during" { check_month_is_whole(item) }
+
       period = try if opening is "in" | "of" {
         take_months(edit item)
       } else {
@@ -220,6 +222,23 @@ fn take_monthly(edit words: Words, is_every: Bool) -> List<Written<Rule>>? {
   rules
 }
 
+// In "January and July 1", the 1st may be January's too.
+fn check_month_is_whole(take words: Words) {
+  if month_named(words.peek()) is none { return }
+
+  words.skip()
+  if not words.take_phrase(", and|,|and") { return }
+
+  words.take_phrase("on")
+  if take_period(edit words) is some(:yearly(first, last)) and first == last {
+    fail Mistake {
+      message: "a month before a date may share its day, so write \"the 15th of January, April, July "
+        + "and October\", or put \"in\" before whole months, as in \"July 5 and in August and "
+        + "December 24\"",
+    }
+  }
+}
+
 // Takes "March" or "May to July".
 fn take_months(edit words: Words) -> Period? {
   var rest = words
@@ -251,10 +270,7 @@ fn take_single_period(edit words: Words) -> Period? {
     return :dated(date, date)
   }
 
-  month = 1 + try time.month_names.find_where(name => {
-    word.equals_no_case_ascii(name) or word.equals_no_case_ascii(name[..3])
-  })
-
+  month = try month_named(word)
   words.skip()
 
   most_days = time.days_in_month(2000, month)  // That was a leap year.
@@ -267,4 +283,10 @@ fn take_single_period(edit words: Words) -> Period? {
 
   words.skip()
   :yearly((month, day), (month, day))
+}
+
+fn month_named(word: Str) -> time.Month? {
+  1 + try time.month_names.find_where(name => {
+    word.equals_no_case_ascii(name) or word.equals_no_case_ascii(name[..3])
+  })
 }
