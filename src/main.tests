@@ -588,3 +588,19 @@ test "a month's name that's joined to a following date is refused" with scenario
       + "October\", or put \"in\" before whole months, as in \"July 5 and in August and December 24\"",
   )
 }
+
+test "office hours for part of the year keep the office shut at weekends" with scenarios {
+  with_tool(() => {
+    expect run_sentences(
+      ["at 9am on May 15 or the working day before", "hourly during office hours except Saturdays"],
+      "office hours 9:00 to 17:00 from January to June",
+    )
+      == CommandResult {
+        stderr: "timetables: warning: plan:11: the exception \"Saturdays\" leaves out nothing in 2027\n",
+      }
+
+    expect dates_with("job0") == "May 14"
+    expect written_calendar().contains("job1: 1,032 runs")
+    expect not written_calendar().contains("  Sat ") and not written_calendar().contains("  Sun ")
+  })
+}
