@@ -125,3 +125,73 @@ test "the office hours and holidays can't be given by working days or holidays" 
   )
   expect found.starts_with("plan:{line.lines().size}: this line helps to say which days")
 }
+
+// Lists the working days of 2027 with no holidays, where the office hours end with these words.
+fn open_dates(words: Str) -> List<Date> {
+  office = sentence.parse_office_hours("9:00 to 17:00 {words}")
+  found = workdays(office.days, [], 2027)
+  days.of_years(2027, 2027).filter(date => found.working.has(date))
+}
+
+// Lists the dates of 2027 on which a job with any of these sentences would run.
+fn job_dates(whens: [Text]) -> List<Date> {
+  each_one = whens.map(when => sentence.parse(when).days)
+  days.of_years(2027, 2027).filter(date => each_one.any(found => found.has(date)))
+}
+
+const parts_of_year: List<Text> = [
+  "from January to June",
+  "in March and October",
+  "during May",
+  "September",
+  "on December 18 to January 9",
+  "2027-05-01 to 2027-06-30",
+  "starting 2027-01-04",
+  "in May starting 2027-05-09",
+  "in May and from November 6 to November 21",
+]
+
+test "months, stretches and \"starting\" open the office on their weekdays alone" {
+  part = parts_of_year[each(0..parts_of_year.size)]
+  weekdays = job_dates([part]).filter(date => date.weekday() <= 5)
+  expect open_dates(part) == weekdays
+  expect open_dates("{part} except Fridays") == weekdays.filter(date => date.weekday() != 5)
+}
+
+// Each of these has a Saturday or a Sunday.
+const named_days: List<Text> = [
+  "on Saturdays",
+  "Sunday to Thursday",
+  "the 1st of every month",
+  "on July 4",
+  "on 2027-05-15 and 2027-08-01",
+  "weekends in August",
+  "every day from January to June",
+]
+
+test "the office is open on just the Saturdays and Sundays that its hours name" {
+  named = named_days[each(0..named_days.size)]
+  named_dates = job_dates([named])
+  expect open_dates(named) == named_dates
+
+  for part in parts_of_year {
+    // A month's name can't come just before a date.
+    if part == "September" and named == "on July 4" { continue }
+
+    expect open_dates("{part} and {named}")
+      == job_dates([part, named]).filter(date => date.weekday() <= 5 or named_dates.has(date))
+  }
+}
+
+test "months after other days add their weekdays, or their weekends if they've no more to add" {
+  added = each("in December", "December 18 to December 19")
+  for named in ["on Saturdays", "Monday to Thursday", "on July 4", "weekdays in May and July 4"] {
+    named_dates = job_dates([copy named])
+    expect open_dates("{named} and {added}")
+      == job_dates([named, added]).filter(date => date.weekday() <= 5 or named_dates.has(date))
+  }
+
+  for named in ["on weekdays", "Monday to Saturday", "Monday to Thursday and Fridays"] {
+    expect open_dates("{named} and {added}") == job_dates([named, added])
+  }
+}
