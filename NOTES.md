@@ -5,6 +5,10 @@
    So a server that waits 20 minutes after 23:50 on December 31 has that run in the next year's table, and this
    year's begins with the one left from last year. I give no warning, as for hours that run past midnight. But
    the run is lost if the job is dropped from the next year's plan, and repeated if last year's had no `stagger`.
+2. What do months mean in office hours that also name days? The ticket only covers a line that has nothing else. For
+   rule 12, I take `from January to June and on Saturdays` to add just those months' weekdays, and a stretch likewise.
+   But after all five weekdays, as in `on weekdays and in December`, they can only be there for their weekends, so I
+   take them to name every day, as they did. `Weekdays in December` and `every day in December` leave no doubt.
 
 ## Rules that must always hold
 1. Over my year, a server starts a job at every minute that I meant, once, and at no other minute.
@@ -22,6 +26,7 @@
 9. A plan with no holidays, working days or moves gets the same files and warnings as before they were added.
 10. A waiting server starts the job exactly its wait after the first server does, whatever their zones.
 11. A plan with no `stagger` line gets the same files and warnings as before it was added.
+12. A Saturday or Sunday is a working day only if the office hours name days that include it.
 
 ## Other rules
 - The year is mine: from New Year to New Year on the home clock, wherever the server is.
@@ -39,6 +44,7 @@
 - "From 9am to 5pm" includes 5pm. Office hours leave out the closing minute.
 - Working days are the office's days, less its exceptions and the holidays. "During office hours" keeps a job to
   them, and other sentences ignore holidays unless they name holidays, working days or a move.
+- A date in the office hours, such as "on May 15", opens the office then even at a weekend.
 - "Observed on the nearest weekday" covers all the days of its line, and adds to them, even across New Year.
   The added day may be a holiday already. A holiday with no date in my year, observed or not, gets a warning.
 - The office hours and holidays' own lines can't use working days, "holidays" or moves.

@@ -36,7 +36,9 @@ It may be in one file or several. A line that begins with `#` is a comment.
 
 - `home` is the zone that your sentences, the year and the calendar are in.
 - `limit` is the most lines that one job may take on one server. A job may have its own.
-- `office hours` is optional, and these are the usual ones. It may end with `except` and days.
+- `office hours` is optional, and these are the usual ones. It may end with `except` and days. Months, stretches
+  or `starting` alone narrow the usual weekdays, so `9:00 to 17:00 from January to June` is shut at weekends. To open
+  then too, say `every day from January to June`.
 - A `holiday` has one or more `when` lines of days, with no times or `except`. The optional ending
   `observed on the nearest weekday` adds the Friday before a Saturday and the Monday after a Sunday. The
   calendar notes each holiday, and one with no date in your year gets a warning.

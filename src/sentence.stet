@@ -54,9 +54,37 @@ pub fn parse_office_hours(text: Str) -> OfficeHours {
   var office = OfficeHours { window: Window { ..window, last: clock.time_of(window.last - 1) } }
   given = clauses.days()
   office.days.excluded = given.excluded
-  if not given.included.is_empty() { office.days.included = given.included }
+  if not given.included.is_empty() { office.days.included = open_days(given.included) }
 
   office
+}
+
+// Months, stretches and "starting" narrow the usual weekdays, unless they have days of their own.
+fn open_days(given: [Group]) -> List<Group> {
+  var groups = List<Group>(), has_weekdays = false
+  for group in given {
+    // In "on weekdays and in December", December can only be there for its weekends.
+    if not group.rules.is_empty() or has_weekdays {
+      groups.push(group)
+    } else {
+      groups.push(Group { ..group, rules: [:weekly(days.working_week)] })
+
+      // A date names its own day, even at a weekend.
+      dates = group.periods.filter(period => period.is_one_day())
+      if not dates.is_empty() { groups.push(Group { ..group, periods: dates }) }
+    }
+
+    if is_every_weekday(group) { has_weekdays = true }
+  }
+
+  groups
+}
+
+fn is_every_weekday(group: Group) -> Bool {
+  not group.is_narrowed()
+    and days.working_week.all(
+      day => group.rules.any(rule => rule is :weekly(named) and named.has(day))
+    )
 }
 
 // Reads "July 4 observed on the nearest weekday".
