@@ -604,3 +604,15 @@ test "office hours for part of the year keep the office shut at weekends" with s
     expect not written_calendar().contains("  Sat ") and not written_calendar().contains("  Sun ")
   })
 }
+
+test "after a counted weekday or working day, a count in words has to say what it counts"
+    with scenarios {
+  expect_refused(
+    each(
+      "at 9am on the first working day and the last",
+      "at 9am on the first Monday of the month and the third",
+    ),
+    "it's unclear what's counted, so say which days, as in \"the first and last working day\" or "
+      + "\"the last day\"",
+  )
+}
