@@ -51,6 +51,8 @@ fn expect_accepted_as(text: Str, meant: List<Date>) {
 // Tries the words as a job's days, and as its exceptions.
 fn expect_means(text: Str, meant: List<Date>) {
   expect_accepted_as(text, meant)
+  if text.contains("starting") { return }  // That has to come before "except".
+
   expect_accepted_as("daily except {text}", all_dates().filter(date => not meant.has(date)))
 }
 
@@ -285,11 +287,7 @@ test "any days may have their own months, and those that have none may come last
   for narrowing in narrowings {
     narrowed = listed.map(kind => "{kind} {narrowing}")
     for advised in [narrowed[..1] + listed[1..], narrowed] {
-      if narrowing.starts_with("starting") {
-        expect_accepted_as(advised.join(" and "), together(advised))  // No exception has a start.
-      } else {
-        expect_means(advised.join(" and "), together(advised))
-      }
+      expect_means(advised.join(" and "), together(advised))
     }
   }
 }
@@ -344,4 +342,54 @@ test "the wording that's advised for months before a date gives the days that it
     "August 1 to August 31",
     "December 24",
   ]))
+}
+
+const counted_days: List<Text> = [
+  "the first working day",
+  "on the 2nd business day of the month",
+  "the last weekday",
+  "the first Monday of every month",
+  "the second and fourth Tue and Thu",
+  "the first Friday starting 2027-03-01",
+  "the last Monday of May",
+]
+
+test "after a counted weekday or working day, a count in words never picks a day of the month" {
+  counted = counted_days[each(0..counted_days.size)]
+  for count in ordinals + ["last", "Last", "third and last", "15th and the last", "last and 15th"] {
+    for link in [" and ", " and the ", ", and on the ", ", the "] {
+      for ending in ["", " of the month", " of June", " at 9am", " and Sundays"] {
+        expect_refused("{counted}{link}{count}{ending}")
+      }
+    }
+  }
+}
+
+test "a count that's in figures, or says what it counts, is added to the days before it" {
+  counted = counted_days[each(0..counted_days.size)]
+  for added in [
+    "the last day",
+    "the last working day",
+    "the third weekday",
+    "the third and last Fri",
+    "the third day of every month",
+    "the 15th of every month",
+  ] {
+    expect_means("{counted} and {added}", together([counted, added]))
+  }
+}
+
+test "a count takes its noun from the next one, and after a day of the month it needs none" {
+  expect_means("the first and last working day", together([
+    "the first working day",
+    "the last working day",
+  ]))
+  expect_means("the last working day and the 15th", together([
+    "the last working day",
+    "the 15th day",
+  ]))
+  expect_means(
+    "{each("the first day", "the first", "the 1st of every month")} and the last",
+    together(["the first day", "the last day"]),
+  )
 }
