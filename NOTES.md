@@ -9,6 +9,9 @@
    rule 12, I take `from January to June and on Saturdays` to add just those months' weekdays, and a stretch likewise.
    But after all five weekdays, as in `on weekdays and in December`, they can only be there for their weekends, so I
    take them to name every day, as they did. `Weekdays in December` and `every day in December` leave no doubt.
+3. Should a count in words that doesn't say what it counts be refused anywhere else? I refuse it only as the next item
+   in a list. So `on working days except the last` and `the first and third Monday except the third of August` still
+   leave out a day of the month, as they did.
 
 ## Rules that must always hold
 1. Over my year, a server starts a job at every minute that I meant, once, and at no other minute.
@@ -70,6 +73,8 @@
 - "Holidays" and "working days" are like no other days, nor like each other. So "holidays and Fridays in July" and
   "Saturdays and working days starting …" are refused too.
 - After a date, a day such as "the 25th" needs its own month, or "of every month".
+- If the item before it in a list counts weekdays or working days, a count in words has to say what it counts, even
+  with a month. So "the last Monday of May and the fourth of July" is refused, and "… and the 4th of July" isn't.
 - A month's name is refused if "and" or a comma joins it to a date such as "October 15" or "on October 15" that comes
   next. It's a whole month after "in", "of" or "during", at the end of a stretch, and before a stretch or "2027-10-15".
 - Days after "and" have to follow other days, so "during office hours and on Saturdays" is refused.

@@ -13,7 +13,7 @@ pub data Wording {
   link: Link,
   opening_before: Text?,  // the first word of the clause before, if that was for days
   opening: Text,
-  last_word: Text,
+  own_words: List<Text>,
   word_after: Text,
 }
 
@@ -105,6 +105,15 @@ fn narrows(phrase: Phrase, group: WrittenGroup) -> Bool {
 }
 
 fn check_join(before: Group, phrase: Phrase, wording: Wording) {
+  // In "the first working day and the last", the last may be a working day too.
+  if before.rules.any(rule => counts_only_some_days(rule))
+      and day_phrases.has_bare_count(wording.own_words) {
+    fail Mistake {
+      message: "it's unclear what's counted, so say which days, as in \"the first and last working "
+        + "day\" or \"the last day\"",
+    }
+  }
+
   if lacks_its_month(before, phrase, wording) {
     fail Mistake { message: "give each date its month, or say \"of every month\"" }
   }
@@ -132,10 +141,14 @@ fn check_join(before: Group, phrase: Phrase, wording: Wording) {
   }
 }
 
+fn counts_only_some_days(rule: Rule) -> Bool {
+  rule is :monthly_working(_) or (rule is :monthly(_, weekdays) and weekdays.size < 7)
+}
+
 // In "December 24th and 25th", the last would otherwise be taken for the 25th of every month.
 fn lacks_its_month(before: Group, phrase: Phrase, wording: Wording) -> Bool {
   :rules(rules) = phrase else return false
-  if wording.last_word == "month" or wording.word_after is "of" | "in" { return false }
+  if wording.own_words.last() == "month" or wording.word_after is "of" | "in" { return false }
 
   is_date = not before.periods.is_empty() and before.rules.all(rule => is_day_number(rule))
   is_date and rules.any(rule => is_day_number(rule.value))

@@ -164,6 +164,14 @@ fn take_ordinal(edit words: Words) -> Ordinal? {
   Ordinal { position, is_numeral: numeral(word) is not none }
 }
 
+// "The last" and "the third of June" count in words, and don't say what they count.
+pub fn has_bare_count(phrase: [Text]) -> Bool {
+  phrase.any(word => word == "last" or ordinal_words.has(word))
+    and not phrase.any(
+      word => word is "day" | "days" | "weekday" or weekday_named(word) is not none
+    )
+}
+
 // The days of a month that an ordinal counts.
 type Counted = weekdays(List<Weekday>) | working_days
 

@@ -166,6 +166,7 @@ fn Clauses.take_clause(edit self, edit words: Words, link: Link, office: OfficeH
     fail Mistake { message: "a sentence can have only one \"except\"" }
   }
 
+  beginning = words
   opening = words.peek()
   phrase = day_phrases.take_phrase(edit words) else fail words.expected(
     if is_first_exception or link is :conjunction { "days" } else { "days or times" }
@@ -193,7 +194,7 @@ fn Clauses.take_clause(edit self, edit words: Words, link: Link, office: OfficeH
     link,
     opening_before,
     opening,
-    last_word: words.previous(),
+    own_words: words.read_since(beginning),
     word_after: words.peek(),
   }
 
