@@ -616,3 +616,14 @@ test "after a counted weekday or working day, a count in words has to say what i
       + "\"the last day\"",
   )
 }
+
+test "a day with no month is refused after any date, whatever follows" with scenarios {
+  expect_refused(
+    each(
+      "at 9am daily except the fourth Thursday of November and the 26th",
+      "at 9am daily except the last day of December and the 24th",
+      "hourly on December 23 and the 24th in office hours",
+    ),
+    "give each date its month, or say \"of every month\"",
+  )
+}
