@@ -393,3 +393,90 @@ test "a count takes its noun from the next one, and after a day of the month it 
     together(["the first day", "the last day"]),
   )
 }
+
+// Some dates in November, in each way that one can be worded.
+const november_dates: List<Text> = [
+  "November 25",
+  "2027-11-25",
+  "the 25th of November",
+  "the fourth Thursday of November",
+  "the 4th Thu in Nov",
+  "the last Friday during November",
+  "the first Monday from November 1 to November 7",
+  "the last day of November",
+  "the 1st and last day of November",
+  "the last weekday of November",
+  "the first working day in November",
+]
+
+// None of these gives a month to the day before it.
+const endings: List<Text> = [
+  "",
+  " at 9am",
+  " in office hours",
+  " during office hours",
+  " from 9am to 5pm",
+  " starting 2027-03-01",
+  " or the working day before",
+  " except Sundays",
+  " and in December",
+  " and Sundays",
+]
+
+test "a day with no month never follows a date, however that's worded and whatever comes next" {
+  date = november_dates[each(0..november_dates.size)]
+  for day in ["the 26th", "26th", "on the 26th and 27th", "the third day"] {
+    for ending in endings {
+      for link in list_links {
+        listed = "{date}{link}{day}{ending}"
+        expect_refused(listed)
+        expect_refused("{listed} hourly")
+      }
+    }
+  }
+}
+
+test "a day may follow any date if it has its own month, or is every month's" {
+  date = november_dates[each(0..november_dates.size)]
+  for day in [
+    "the 26th of November",
+    "the 26th in December",
+    "the 26th of every month",
+    "the 26th of the month",
+  ] {
+    expect_means("{date} and {day}", together([date, day]))
+
+    office = "hourly in office hours"
+    expect_accepted_as("hourly on {date} and {day} in office hours", together([
+      "{date} {office}",
+      "{day} {office}",
+    ]))
+  }
+}
+
+test "a day needs no month after days that aren't a date, and may have a stretch of its own" {
+  (before, day) = each(
+    ("the last Friday", "the 26th"),
+    ("Mondays in March", "the 26th"),
+    ("holidays in December", "the 26th"),
+    ("the last Friday from June to August", "the 26th from June to August"),
+    ("the last Friday during June", "the 26th during July"),
+  )
+  expect_means("{before} and {day}", together([before, day]))
+}
+
+test "\"in office hours\" means just what \"during office hours\" does, after any list" {
+  before = (november_dates + items)[each(0..november_dates.size + items.size)]
+  for last in ["the 26th", "the last day", "the fourth Thursday", "Fridays", "December 24"] {
+    for link in list_links {
+      text = "hourly {before}{link}{last}"
+      differs = if read("{text} in office hours") == read("{text} during office hours") {
+        ""
+      } else {
+        text
+      }
+
+      expect differs == ""
+    }
+  }
+}
