@@ -12,6 +12,8 @@
 3. Should a count in words that doesn't say what it counts be refused anywhere else? I refuse it only as the next item
    in a list. So `on working days except the last` and `the first and third Monday except the third of August` still
    leave out a day of the month, as they did.
+4. Should "the last day" need its month after a date, as "the 26th" does? It doesn't, since the ticket advises that
+   wording. So `except December 24 and the last day` still leaves out every month's last day.
 
 ## Rules that must always hold
 1. Over my year, a server starts a job at every minute that I meant, once, and at no other minute.
@@ -72,7 +74,9 @@
   in March" could be read either way, and is refused, so days that aren't narrowed have to come last.
 - "Holidays" and "working days" are like no other days, nor like each other. So "holidays and Fridays in July" and
   "Saturdays and working days starting …" are refused too.
-- After a date, a day such as "the 25th" needs its own month, or "of every month".
+- After a date, a day such as "the 25th" needs "of" or "in" and its own month straight after it, or else "of every
+  month". Months and stretches count as dates here. So does a counted day that has some, such as "the last Friday of
+  June" or "the last day in March and May", but after one of those "during" and "from … to" will do too.
 - If the item before it in a list counts weekdays or working days, a count in words has to say what it counts, even
   with a month. So "the last Monday of May and the fourth of July" is refused, and "… and the 4th of July" isn't.
 - A month's name is refused if "and" or a comma joins it to a date such as "October 15" or "on October 15" that comes

@@ -14,7 +14,7 @@ pub data Wording {
   opening_before: Text?,  // the first word of the clause before, if that was for days
   opening: Text,
   own_words: List<Text>,
-  word_after: Text,
+  months_opening: Text?,  // the first word of any months or stretches that come straight after it
 }
 
 // A group of days, with the words for each of its parts.
@@ -125,7 +125,7 @@ fn check_join(before: Group, phrase: Phrase, wording: Wording) {
   }
 
   if wording.link is :comma(word_before)
-      and not is_next_in_list(before, word_before, phrase, wording.word_after) {
+      and not is_next_in_list(before, word_before, phrase, wording) {
     fail Mistake {
       message: "this comma may add days or say which are meant, so use \"and\", or name them once",
     }
@@ -148,11 +148,16 @@ fn counts_only_some_days(rule: Rule) -> Bool {
 // In "December 24th and 25th", the last would otherwise be taken for the 25th of every month.
 fn lacks_its_month(before: Group, phrase: Phrase, wording: Wording) -> Bool {
   :rules(rules) = phrase else return false
-  if wording.own_words.last() == "month" or wording.word_after is "of" | "in" { return false }
+  if wording.own_words.last() == "month" or wording.has_its_month() { return false }
+  if before.periods.is_empty() or not rules.any(rule => is_day_number(rule.value)) { return false }
 
-  is_date = not before.periods.is_empty() and before.rules.all(rule => is_day_number(rule))
-  is_date and rules.any(rule => is_day_number(rule.value))
+  // Any months will do after a counted day, as in "the last Friday from June to August and the 15th
+  // from May to July".
+  before.rules.all(rule => is_day_number(rule))
+    or (before.is_monthly() and wording.months_opening is none)
 }
+
+fn Wording.has_its_month(self) -> Bool { @months_opening is some("of" | "in") }
 
 fn is_day_number(rule: Rule) -> Bool { rule is :monthly(:nth(_), weekdays) and weekdays.size == 7 }
 
@@ -176,12 +181,12 @@ fn is_holiday(group: Group) -> Bool {
 
 // A comma adds days only in a list of holidays, as in "Sundays, July 5 and the last Monday of May".
 // Elsewhere it may say which days are meant, as in "Friday, December 24" or "daily, on weekdays".
-fn is_next_in_list(before: Group, word_before: Str, phrase: Phrase, word_after: Str) -> Bool {
+fn is_next_in_list(before: Group, word_before: Str, phrase: Phrase, wording: Wording) -> Bool {
   match phrase {
     :within(_) | :starting(_) => true  // These add no days.
     :rules(rules) => is_holiday(before)
       and WrittenGroup { rules }.meaning().is_monthly()
-      and word_after is "of" | "in"
+      and wording.has_its_month()
     :dates(_) if is_holiday(before) => true
     :dates(periods) if periods.any(period => not period.value.is_one_day()) => false
     :dates(periods) if before.is_monthly() => {

@@ -63,6 +63,12 @@ pub fn take_phrase(edit words: Words) -> Phrase? {
   phrase
 }
 
+// Returns "in" if the words go on with "in March", and none if it's "in office hours".
+pub fn months_opening(take words: Words) -> Text? {
+  opening = words.peek()
+  if take_phrase(edit words) is some(:within(_)) { opening } else { none }
+}
+
 // Takes "every day", "every 10 days", "every 2 weeks on Monday" or "every other Friday".
 fn take_stride(edit words: Words) -> List<Written<Rule>>? {
   beginning = words

@@ -195,7 +195,7 @@ fn Clauses.take_clause(edit self, edit words: Words, link: Link, office: OfficeH
     opening_before,
     opening,
     own_words: words.read_since(beginning),
-    word_after: words.peek(),
+    months_opening: day_phrases.months_opening(words),
   }
 
   edit groups = if is_first_exception or not @excluded.is_empty() { @excluded } else { @included }
