@@ -627,3 +627,18 @@ test "a day with no month is refused after any date, whatever follows" with scen
     "give each date its month, or say \"of every month\"",
   )
 }
+
+test "the wordings that refusals advise give their runs, with no warning" with scenarios {
+  jobs: List<(Text, Int)> = [
+    ("at 9am on weekdays except Fridays from June 1 to August 31 and holidays", 245),
+    ("at 9am on Saturdays in December and working days", 262),
+    ("at 9am on the 15th of January, April, July and October", 4),
+    ("at 9am daily except in August and December 24", 333),
+    ("at 9am on the last working day and the 15th", 24),
+    ("at 9am daily except the fourth Thursday of November and the 26th of November", 363),
+  ]
+  with_tool(() => {
+    expect run_sentences(jobs.map(job => job.0)) == CommandResult {}
+    for at, (_, count) in jobs { expect written_calendar().contains("job{at}: {count} runs") }
+  })
+}
