@@ -21,8 +21,9 @@ pub fn written<T>(take value: T, parts: [Text]) -> Written<T> {
   Written { value, text: parts.filter(part => not part.is_empty()).join(" ") }
 }
 
-// The words keep their capitals, for quoting, but they're read in lower case.
-pub type Words { words: List<Text>, at: Size = 0 }
+// The words keep their capitals, for quoting, but they're read in lower case. They're shared, since
+// each look ahead makes a copy.
+pub type Words { words: Frozen<List<Text>>, at: Size = 0 }
 
 const number_words: List<Text> = [
   "one", "two", "three", "four", "five", "six", "seven", "eight", "nine", "ten", "eleven", "twelve",
@@ -30,7 +31,7 @@ const number_words: List<Text> = [
 
 pub fn Words.new(sentence: Str) -> Words {
   spaced = sentence.trim().trim_suffix(".").replace(",", " , ")
-  Words { words: spaced.words().map(word => copy word) }
+  Words { words: Frozen.of(spaced.words().map(word => copy word)) }
 }
 
 pub fn Words.is_done(self) -> Bool { @at >= @words.size }
@@ -61,8 +62,10 @@ pub fn Words.take_ending(edit self, ending: Str) -> Bool {
   var rest = Words { ..self, at: start }
   if not rest.take_phrase(ending) { return false }
 
-  @words.truncate(start)
-  if @words.last() == "," { _ = @words.pop() }
+  @words.edit_value(words => {
+    words.truncate(start)
+    if words.last() == "," { _ = words.pop() }
+  })
 
   true
 }
