@@ -32,6 +32,7 @@
 10. A waiting server starts the job exactly its wait after the first server does, whatever their zones.
 11. A plan with no `stagger` line gets the same files and warnings as before it was added.
 12. A Saturday or Sunday is a working day only if the office hours name days that include it.
+13. Wording that a refusal advises is accepted, and gives the days that it says.
 
 ## Other rules
 - The year is mine: from New Year to New Year on the home clock, wherever the server is.

@@ -65,7 +65,7 @@ pub fn add(edit groups: List<WrittenGroup>, phrase: Phrase, wording: Wording) {
   if narrows(phrase, group)
       and groups.last() is some(earlier)
       and not earlier.meaning().is_narrowed() {
-    fail unclear_narrowing()
+    fail unclear_narrowing(earlier.meaning())
   }
 
   match phrase {
@@ -81,14 +81,19 @@ pub fn add(edit groups: List<WrittenGroup>, phrase: Phrase, wording: Wording) {
 pub fn check_narrowing(group: Group) {
   is_mixed = group.rules.any(rule => rule is :holidays | :working_days)
     and group.rules.any(rule => rule != group.rules[0])
-  if is_mixed and group.is_narrowed() { fail unclear_narrowing() }
+  if is_mixed and group.is_narrowed() { fail unclear_narrowing(group) }
 }
 
-fn unclear_narrowing() -> Mistake {
-  Mistake {
-    message: "it's unclear which days are narrowed, so give each its own months or "
-      + "\"starting\", and put any that have none last",
+fn unclear_narrowing(unclear: Group) -> Mistake {
+  var message = "it's unclear which days are narrowed, so give each its own months or "
+    + "\"starting\", and put any that have none last"
+
+  // Once it's last, "the 15th" may follow a date.
+  if unclear.rules.any(rule => is_day_number(rule)) {
+    message += ", as in \"the last Friday of June and the 15th of every month\""
   }
+
+  Mistake { message }
 }
 
 fn begins_another(before: Group?, phrase: Phrase, link: Link) -> Bool {

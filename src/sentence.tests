@@ -148,6 +148,13 @@ test "a month or a start doesn't reach back over \"and\"" {
   expect refusal(sentence).starts_with("it's unclear which days are narrowed")
 }
 
+test "the advice to put a day of the month last says how it may follow a date" {
+  advised = "the last Friday of June and the 15th of every month"
+  expect refusal("the 15th day and the last Friday of June").ends_with("last, as in \"{advised}\"")
+  expect runs(advised, "2027-06-") == "15 00:00, 25 00:00"
+  expect runs(advised, "2027-07-") == "15 00:00"
+}
+
 test "a stretch of dates after a holiday isn't taken for more of its months" {
   christmas =
     "daily except the fourth Thursday of November{each(" and", ",")} December 21 to December 29"
