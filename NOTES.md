@@ -1,18 +1,14 @@
 # Notes
 
 ## Open questions
-1. What becomes of a wait that crosses New Year? The run belongs to the year that it lands in, as a moved one does.
-   So a server that waits 20 minutes after 23:50 on December 31 has that run in the next year's table, and this
-   year's begins with the one left from last year. I give no warning, as for hours that run past midnight. But
-   the run is lost if the job is dropped from the next year's plan, and repeated if last year's had no `stagger`.
-2. What do months mean in office hours that also name days? The ticket only covers a line that has nothing else. For
+1. What do months mean in office hours that also name days? The ticket only covers a line that has nothing else. For
    rule 12, I take `from January to June and on Saturdays` to add just those months' weekdays, and a stretch likewise.
    But after all five weekdays, as in `on weekdays and in December`, they can only be there for their weekends, so I
    take them to name every day, as they did. `Weekdays in December` and `every day in December` leave no doubt.
-3. Should a count in words that doesn't say what it counts be refused anywhere else? I refuse it only as the next item
+2. Should a count in words that doesn't say what it counts be refused anywhere else? I refuse it only as the next item
    in a list. So `on working days except the last` and `the first and third Monday except the third of August` still
    leave out a day of the month, as they did.
-4. Should "the last day" need its month after a date, as "the 26th" does? It doesn't, since the ticket advises that
+3. Should "the last day" need its month after a date, as "the 26th" does? It doesn't, since the ticket advises that
    wording. So `except December 24 and the last day` still leaves out every month's last day.
 
 ## Rules that must always hold
@@ -57,7 +53,8 @@
 - A move covers all the days before it, which are the due dates. Times may stand between them and the move,
   and only times and exceptions may follow it. "Starting" alone, or "during office hours", gives it no days.
 - A move after "except", or before its days' months or "starting", is refused, since it could be read two ways.
-- An excepted due date is dropped, and a move passes over its own sentence's excepted dates.
+- An excepted due date is dropped, with no warning, and a move passes over its own sentence's excepted dates. So "the
+  15th or the working day before except weekends" has no run in a month whose 15th is at a weekend.
 - A run belongs to the year that it lands in. A due date that moves out of my year gets a warning, even if
   its hours run past midnight and back into the year.
 - No move is over 31 days. If one from a date in my year would be, the job is refused, with the first such date
@@ -69,7 +66,9 @@
   README.md says. "Noon" and "midnight" don't count as having am or pm, so "at 9:00 and noon" is accepted.
 - Runs of one job that fall in the same minute are one run, as with 2:15 and 2:45 when both are skipped.
   Hours that are skipped altogether get one run, at the jump, so an exception for that day does leave out something.
-- A month that has no 31st, no fifth Friday or no 22nd working day is passed over.
+- A month that has no 31st, no fifth Friday or no 22nd working day is passed over, with no warning, even if the
+  sentence has a move.
+- Counts in a list share the noun after them, so "the 15th and the 3rd working day" are both working days.
 - Months, "from … to" and "starting" narrow the days just before them. "And" adds more days.
   They cover a whole list of like things, as in "Mondays and Fridays in March". "Sundays and the last Friday
   in March" could be read either way, and is refused, so days that aren't narrowed have to come last.
@@ -87,7 +86,8 @@
   in "Fridays in July and in August". "The 4th of July and in August" is refused.
 - A comma joins like things ("Mondays, Fridays") or lists dates ("Sundays, July 5, the last Monday of
   May"). One that may say which days are meant ("Friday, December 24", "daily, on weekdays") is refused.
-- "Except" leaves out whole days only, and all the days after it are exceptions.
+- "Except" leaves out whole days only, and all the days after it are exceptions. Months after an exception narrow it,
+  even with a time between them, as in "every day except Sundays at 9am from June to August".
 - Each item of a list after "except" is judged by itself. "Saturdays and Sundays" is two exceptions, and so are
   "the 24th and 25th of December" and "Fridays in July and August". "Weekends", "holidays" and "July to August"
   are one each.
@@ -105,6 +105,9 @@
 - A job that never runs in the year, on any of its servers, gets a warning and no lines.
 - A run that waits belongs to the day on which the first server starts it. So it may itself start after office
   hours, on a holiday or on an excepted date.
+- A run whose wait crosses New Year belongs to the year that it lands in, and gets no warning. So it's lost if the job
+  is dropped from the next year's plan, and repeated if last year's had no `stagger`. A new job's waiting server may
+  start it in the year's first hours, before the first server ever has.
 - The runs left from last year are those that this plan would give with last year's number. So an interval with no
   hours and no days counts them from the start of last year, by this plan's zone table. 1970 has none.
 - The number in a `stagger` line has to be from 1 to 180 even with one server. "Minute" and "minutes" both go with
@@ -113,11 +116,13 @@
   however many more the limit allows.
 - A refusal is about one job on one server. The job's next server may need a higher limit still.
 - Once a job needs guards, it's folded into as few lines as is easy, and each that needs a guard has one.
-- A zone's table that lists changes, but none in the stated year, is refused as another year's.
+- A zone's table that lists changes, but none in the stated year, is refused as another year's. One that ends the
+  year on another offset than it began with gets no warning.
 - A Vixie server is refused if its clocks change by under 5 minutes, or by 3 hours or more.
 - A command is written as for the shell. The table escapes `%`, so `\%` in a command is refused. One of
   over 999 bytes, with its guard, gets a warning.
 - A line with a control character other than a tab is refused, even in a comment.
-- Names of servers, jobs, holidays and zones may not differ only in case.
+- Names of servers, jobs, holidays and zones may not differ only in case. A job may be named "backup (pune)" beside a
+  staggered "backup", and the calendar then lists both under that name.
 - Each file is replaced whole. Other files in the folder are left, even a removed server's table.
   If one can't be saved, the exit code is 2 and those before it are already new, so install none until a run succeeds.

@@ -7,7 +7,8 @@ zones, and writes a calendar that you can check them by.
     out/timetables example/plan.txt example/zones.txt --out tmp/tables
 
 That writes calendar.txt, and a table such as london.cron for each server, to install there with
-`crontab`. Timer lines have no year, so **make new tables for each New Year**. The exit code is 1 for
+`crontab`. Timer lines have no year, so **make new tables for each year, and install them at New Year
+itself**. One that's installed early runs December's jobs on next year's dates. The exit code is 1 for
 a mistake in the plan, and then nothing is written. It's 2 for a wrong option or an unusable file.
 
 ## The plan
@@ -70,7 +71,21 @@ A sentence has times, days or both. With no time it means midnight, and with no 
 
 Join days with "and", and give a date without its weekday. Wording that could mean two things, such as
 `Friday, December 24` or `Sundays and the last Friday of June`, is refused. Write `December 24`, or
-`the last Friday of June and Sundays`.
+`the last Friday of June and Sundays`. These are refused too:
+
+| Refused | Write |
+|-|-|
+| `holidays and Fridays in July` | `Fridays in July and holidays`, or `holidays in July and Fridays in July` |
+| `January and July 15` | `the 15th of January and July`, or `in January and July 15` for all of January |
+| `the first working day and the last` | `the first and last working day`, or `the first working day and the last day` |
+| `the last Friday of May and the 26th` | the same, with `the 26th of May` or `the 26th of every month` |
+
+An interval with a `from` and no `to` stops at midnight. So `every 6 hours from 9am` runs at 9:00, 15:00 and
+21:00, and not at 3:00.
+
+`Every 2 weeks` counts 14 days at a time from its `starting` date. With weekdays, each one counts by itself, from
+the first such day on or after that date. So `every 2 weeks on Monday and Friday starting 2027-01-01`, a Friday, runs
+on January 1, 4, 15 and 18. To keep both days in one week, start on the Monday.
 
 Each date, stretch, month or kind of day after `except` is judged as if it were its line's only exception.
 If it takes no run of the year from its sentence, you get one warning that it "leaves out nothing", and
@@ -107,6 +122,8 @@ A move comes after all of a sentence's days, with their months, stretches and `s
   the 13th.
 - A run belongs to the year that it lands in. You get a warning for each due date that moves out of your year,
   since the other year's tables have to run it. So **give both years' plans the same holidays around New Year**.
+  A holiday that such a move still needs, such as 2027-12-31 in the plan for 2028, **stays in the plan** despite the
+  warning that it has no date in that year. Without it, the run may be in neither year's tables.
 - No move is over 31 days. If one from a date in your year would be, the job is refused.
 
 ## Staggering a job

@@ -1,5 +1,8 @@
 # Reviews
 
+Bugs 1, 2, 6, 7 and 8 below have been fixed, and 3, 4, 5, 9, 10 and 11 are open. The owner has settled all eleven
+questions: each stays as it's described, and README.md or NOTES.md gives the rule.
+
 ## 2027-01-09, at 8336171
 
 **Tried,** with the built program:
