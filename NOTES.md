@@ -1,14 +1,14 @@
 # Notes
 
 ## Open questions
-1. What do months mean in office hours that also name days? The ticket only covers a line that has nothing else. For
+1. What do months mean in office hours that also name days? You ruled only on a line that has nothing else. For
    rule 12, I take `from January to June and on Saturdays` to add just those months' weekdays, and a stretch likewise.
    But after all five weekdays, as in `on weekdays and in December`, they can only be there for their weekends, so I
    take them to name every day, as they did. `Weekdays in December` and `every day in December` leave no doubt.
 2. Should a count in words that doesn't say what it counts be refused anywhere else? I refuse it only as the next item
    in a list. So `on working days except the last` and `the first and third Monday except the third of August` still
    leave out a day of the month, as they did.
-3. Should "the last day" need its month after a date, as "the 26th" does? It doesn't, since the ticket advises that
+3. Should "the last day" need its month after a date, as "the 26th" does? It doesn't, since a refusal advises that
    wording. So `except December 24 and the last day` still leaves out every month's last day.
 
 ## Rules that must always hold
@@ -29,6 +29,7 @@
 11. A plan with no `stagger` line gets the same files and warnings as before it was added.
 12. A Saturday or Sunday is a working day only if the office hours name days that include it.
 13. Wording that a refusal advises is accepted, and gives the days that it says.
+14. Mending a misread wording changes no other plan's files or warnings. It's the only exception to rules 9 and 11.
 
 ## Other rules
 - The year is mine: from New Year to New Year on the home clock, wherever the server is.
