@@ -642,3 +642,45 @@ test "the wordings that refusals advise give their runs, with no warning" with s
     for at, (_, count) in jobs { expect written_calendar().contains("job{at}: {count} runs") }
   })
 }
+
+const unclear_exception = "it's unclear what this exception counts, so say \"the last Friday\" or "
+  + "\"the last day\", or use figures for a date, as in \"the 4th of July\""
+
+test "an exception to days of the week or working days has to say what it counts" with scenarios {
+  expect_refused(
+    each(
+      "every Friday at 4pm except the last of the month",
+      "at 6pm on working days except the last",
+      "every Tuesday except the first and third",
+      "every Tuesday at 9am except holidays and the first and third",
+      "every Thursday at 9am except the fourth in November",
+    ),
+    unclear_exception,
+  )
+}
+
+test "an exception to the office's days of the week has to say what it counts" with scenarios {
+  with_tool(() => {
+    expect run_sentences(
+      ["hourly during office hours"],
+      "office hours 9:00 to 17:00 on weekdays and Saturdays except the last",
+    ) == CommandResult { exit_code: 1, stderr: "timetables: plan:10: {unclear_exception}\n" }
+    expect read_file("tables/cloud.cron") is none and read_file("tables/calendar.txt") is none
+  })
+}
+
+test "exceptions whose counts are clear give their runs, with no warning" with scenarios {
+  jobs: List<(Text, Int)> = [
+    ("every Friday at 4pm except the last Friday of the month", 41),
+    ("at 6pm on working days except the last working day", 249),
+    ("every Monday at 9am except the first day of the month", 49),
+    ("every Monday at 9am except the 1st", 49),
+    ("at 9am daily except the last", 353),
+    ("at 9am on weekdays except the 5th of July", 260),
+    ("at 9am daily except December 24 and the last day", 352),
+  ]
+  with_tool(() => {
+    expect run_sentences(jobs.map(job => job.0), more: "") == CommandResult {}
+    for at, (_, count) in jobs { expect written_calendar().contains("job{at}: {count} runs") }
+  })
+}
