@@ -480,3 +480,136 @@ test "\"in office hours\" means just what \"during office hours\" does, after an
     }
   }
 }
+
+// Each of these names days of the week or working days, which an exception might go on to count.
+const countable_days: List<Text> = counted_days + [
+  "every Friday",
+  "on Tue and Thu",
+  "on weekdays",
+  "WEEKENDS",
+  "from Friday to Monday",
+  "Sunday to Saturday",
+  "Monday through Sunday",
+  "weekly on Monday",
+  "every other Friday starting 2027-01-08",
+  "every 3 weeks on Monday starting 2027-01-01",
+  "on working days",
+  "each business day in March",
+  "on holidays and Saturdays",
+  "on Fridays and July 4",
+  "on July 4 and Fridays",
+  "daily in December and on Mondays",
+  "on Fridays or the working day before",
+]
+
+const other_days: List<Text> = [
+  "at 9am",
+  "daily",
+  "Every Day",
+  "each day in March",
+  "every 1 day",
+  "every 7 days starting 2027-01-08",
+  "weekly starting 2027-01-08",
+  "on holidays",
+  "the first and last day",
+  "on July 4",
+  "from January to June",
+  "daily or the working day before",
+  "on the 15th or the business day after",
+  "hourly during office hours",
+]
+
+const bare_counts: List<Text> =
+  ordinals + ["the Last", "on the first and third", "the 15th and the last", "the last and 15th"]
+
+const places_in_exceptions: List<Text> = [
+  "except COUNT",
+  "except for COUNT of the month",
+  ", except COUNT of July",
+  "except COUNT in November and Sundays",
+  "except COUNT from June to August",
+  "except COUNT and Friday",
+  "except holidays and COUNT",
+  "except the last day, and COUNT and December 24",
+  "except December 24 and COUNT of every month",
+  "except December 24, COUNT of July",
+]
+
+fn job_refusal(text: Str) -> Text {
+  _ = sentence.parse(text) catch Mistake(mistake) { return mistake.message }
+  "accepted"
+}
+
+fn office_refusal(text: Str) -> Text {
+  _ = sentence.parse_office_hours("9am to 5pm {text}") catch Mistake(mistake) {
+    return mistake.message
+  }
+
+  "accepted"
+}
+
+// Tries the office hours too, if they can have those days.
+fn expect_unclear_count(before: Str, exceptions: Str) {
+  text = "{before} {exceptions}"
+  missed = if job_refusal(text).contains("what this exception counts") { "" } else { text }
+  expect missed == ""
+  if office_refusal(before) == "accepted" { expect office_refusal(text) == job_refusal(text) }
+}
+
+test "a count in words is never taken for a day of the month where it may count the line's days" {
+  before = countable_days[each(0..countable_days.size)]
+  for place in places_in_exceptions {
+    for count in bare_counts { expect_unclear_count(before, place.replace("COUNT", count)) }
+  }
+}
+
+test "no refusal advises \"of the month\" for a count that would still be unclear" {
+  expect_unclear_count(
+    "on weekdays",
+    each(
+      "except every third",
+      "except December 24 and the third",
+      "except the last Monday of May and the fourth",
+    ),
+  )
+}
+
+// Expects the count to leave out just what it would with "day" after it.
+fn expect_counts_all_days(before: Str, count: Str) {
+  for place in places_in_exceptions {
+    text = "{before} {place}"
+    meant = groups(text.replace("COUNT", "{count} day"))
+    expect (text, meant is none) == (text, false)
+    expect (text, groups(text.replace("COUNT", count))) == (text, meant)
+  }
+}
+
+test "a count in words is a day of the month in an exception to any other days" {
+  before = other_days[each(0..other_days.size)]
+  for count in bare_counts { expect_counts_all_days(before, count) }
+}
+
+test "a count in figures is a day of the month in any exception" {
+  for before in countable_days + other_days {
+    for count in ["the 1st", "on the 4th and 15th"] { expect_counts_all_days(before, count) }
+  }
+}
+
+test "the wording that's advised for an exception's count leaves out the days that it says" {
+  before = countable_days[each(0..countable_days.size)]
+  dates = alone(before)
+  expect_accepted_as(
+    "{before} except the last Friday",
+    dates.filter(
+      date => date.weekday() != 5 or date.day + 7 <= time.days_in_month(2027, date.month)
+    ),
+  )
+  expect_accepted_as(
+    "{before} except the last day",
+    dates.filter(date => date.day != time.days_in_month(2027, date.month)),
+  )
+  expect_accepted_as(
+    "{before} except the 4th of July",
+    dates.filter(date => date.month != 7 or date.day != 4),
+  )
+}

@@ -39,7 +39,7 @@ test "a holiday's line has just days" {
   times = each("December 24 at noon", "at midnight", "hourly on July 4", "July 4 from 9am to 1pm")
   expect refusal("holiday Off\n when {times}")
     == "plan:2: a holiday is whole days, so leave out the times"
-  expect refusal("holiday Off\n when in July except July 4")
+  expect refusal("holiday Off\n when {each("in July except July 4", "Fridays except the last")}")
     == "plan:2: a holiday can't have \"except\""
 }
 
@@ -194,4 +194,10 @@ test "months after other days add their weekdays, or their weekends if they've n
   for named in ["on weekdays", "Monday to Saturday", "Monday to Thursday and Fridays"] {
     expect open_dates("{named} and {added}") == job_dates([named, added])
   }
+}
+
+test "a count in words is a day of the month where the office hours name no days of the week" {
+  before = each("", "daily", "from January to June")
+  expect open_dates("{before} except the last")
+    == open_dates(before).filter(date => date != date.year_month().last_day())
 }
