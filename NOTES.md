@@ -5,9 +5,9 @@
    rule 12, I take `from January to June and on Saturdays` to add just those months' weekdays, and a stretch likewise.
    But after all five weekdays, as in `on weekdays and in December`, they can only be there for their weekends, so I
    take them to name every day, as they did. `Weekdays in December` and `every day in December` leave no doubt.
-2. Should a count in words that doesn't say what it counts be refused anywhere else? I refuse it only as the next item
-   in a list. So `on working days except the last` and `the first and third Monday except the third of August` still
-   leave out a day of the month, as they did.
+2. Should `office hours 9:00 to 17:00 except the last` be refused? Its weekdays are only the usual ones, and the line
+   doesn't name them. So it's accepted as it was, and shuts the office on the month's last day, not its last weekday.
+   With `on weekdays`, it's refused.
 3. Should "the last day" need its month after a date, as "the 26th" does? It doesn't, since a refusal advises that
    wording. So `except December 24 and the last day` still leaves out every month's last day.
 
@@ -80,6 +80,9 @@
   June" or "the last day in March and May", but after one of those "during" and "from … to" will do too.
 - If the item before it in a list counts weekdays or working days, a count in words has to say what it counts, even
   with a month. So "the last Monday of May and the fourth of July" is refused, and "… and the 4th of July" isn't.
+- So does one anywhere after "except", if any of its own line's days before "except" name days of the week or working
+  days, counted or not. "Weekends", "every other Friday" and even "Sunday to Saturday" name some. "Daily", "every 7 days",
+  "weekly" alone, "holidays", a move and "during office hours" don't, and nor do the other exceptions.
 - A month's name is refused if "and" or a comma joins it to a date such as "October 15" or "on October 15" that comes
   next. It's a whole month after "in", "of" or "during", at the end of a stretch, and before a stretch or "2027-10-15".
 - Days after "and" have to follow other days, so "during office hours and on Saturdays" is refused.

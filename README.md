@@ -79,6 +79,13 @@ Join days with "and", and give a date without its weekday. Wording that could me
 | `January and July 15` | `the 15th of January and July`, or `in January and July 15` for all of January |
 | `the first working day and the last` | `the first and last working day`, or `the first working day and the last day` |
 | `the last Friday of May and the 26th` | the same, with `the 26th of May` or `the 26th of every month` |
+| `every Friday except the last` | the same, with `the last Friday` or `the last day` |
+| `on weekdays except the fourth of July` | `on weekdays except the 4th of July` |
+
+A count in words anywhere after `except` has to say what it counts, if the line's days before `except` name days of
+the week or working days, counted or not. That goes for the office hours too. `Weekdays`, `weekends` and `every other
+Friday` name days of the week. `Daily`, `every day`, a move and `during office hours` don't, so `daily except the last`
+leaves out the month's last day. A count in figures is a day of the month too, as in `every Monday except the 1st`.
 
 An interval with a `from` and no `to` stops at midnight. So `every 6 hours from 9am` runs at 9:00, 15:00 and
 21:00, and not at 3:00.

@@ -14,6 +14,7 @@ pub data Wording {
   opening_before: Text?,  // the first word of the clause before, if that was for days
   opening: Text,
   own_words: List<Text>,
+  has_bare_count: Bool,
   months_opening: Text?,  // the first word of any months or stretches that come straight after it
 }
 
@@ -111,8 +112,7 @@ fn narrows(phrase: Phrase, group: WrittenGroup) -> Bool {
 
 fn check_join(before: Group, phrase: Phrase, wording: Wording) {
   // In "the first working day and the last", the last may be a working day too.
-  if before.rules.any(rule => counts_only_some_days(rule))
-      and day_phrases.has_bare_count(wording.own_words) {
+  if before.rules.any(rule => counts_only_some_days(rule)) and wording.has_bare_count {
     fail Mistake {
       message: "it's unclear what's counted, so say which days, as in \"the first and last working "
         + "day\" or \"the last day\"",
@@ -143,6 +143,27 @@ fn check_join(before: Group, phrase: Phrase, wording: Wording) {
       message: "these dates may narrow the days before them or add to them, so repeat the days, or "
         + "put the dates first",
     }
+  }
+}
+
+// In "every Friday except the last", the last may be a Friday too.
+pub fn check_bare_exception(included: [WrittenGroup]) {
+  if included.any(group => group.rules.any(rule => names_days_to_count(rule))) {
+    fail Mistake {
+      message: "it's unclear what this exception counts, so say \"the last Friday\" or \"the last "
+        + "day\", or use figures for a date, as in \"the 4th of July\"",
+    }
+  }
+}
+
+// Whether it names days of the week or working days, counted or not.
+fn names_days_to_count(rule: Written<Rule>) -> Bool {
+  match rule.value {
+    :weekly(_) => not day_phrases.is_daily(rule)
+    :every_nth_day(_, weekday) => weekday is not none
+    :monthly(_, _) | :monthly_working(_) => counts_only_some_days(rule.value)
+    :working_days => true
+    :holidays => false
   }
 }
 

@@ -10,6 +10,8 @@ pub type Phrase =
   | within(List<Written<Period>>)  // "in March", which narrows the rules before it
   | starting(Written<Date>)
 
+const openings = "on|every|each|in|of|during|from"
+
 pub fn take_phrase(edit words: Words) -> Phrase? {
   beginning = words
   if words.take_phrase("starting on|starting") {
@@ -24,7 +26,7 @@ pub fn take_phrase(edit words: Words) -> Phrase? {
   // follow.
   var rest = words
   opening = rest.peek()
-  rest.take_phrase("on|every|each|in|of|during|from")
+  rest.take_phrase(openings)
   prefix = rest.text_since(beginning)
   is_every = opening is "every" | "each"
   kinds = rest.take_list((edit item) => take_kind(edit item))
@@ -72,8 +74,7 @@ pub fn months_opening(take words: Words) -> Text? {
 // Takes "every day", "every 10 days", "every 2 weeks on Monday" or "every other Friday".
 fn take_stride(edit words: Words) -> List<Written<Rule>>? {
   beginning = words
-  days_apart = if words.take_phrase("daily") { 1 } else { words.take_every("days|day") }
-  if days_apart is some(count) {
+  if take_days_apart(edit words) is some(count) {
     rule: Rule = if count == 1 { :weekly(copy Weekday.all) } else { :every_nth_day(count, none) }
     return [written(rule, [words.text_since(beginning)])]
   }
@@ -88,6 +89,16 @@ fn take_stride(edit words: Words) -> List<Written<Rule>>? {
   }
 
   none
+}
+
+fn take_days_apart(edit words: Words) -> Int? {
+  if words.take_phrase("daily") { 1 } else { words.take_every("days|day") }
+}
+
+// "Daily" and "Sunday to Saturday" have the same rule, so only their words tell them apart.
+pub fn is_daily(rule: Written<Rule>) -> Bool {
+  var words = Words(rule.text)
+  take_days_apart(edit words) == 1
 }
 
 fn weeks_apart(weeks: Int, edit words: Words, beginning: Words) -> List<Written<Rule>> {
@@ -171,11 +182,12 @@ fn take_ordinal(edit words: Words) -> Ordinal? {
 }
 
 // "The last" and "the third of June" count in words, and don't say what they count.
-pub fn has_bare_count(phrase: [Text]) -> Bool {
-  phrase.any(word => word == "last" or ordinal_words.has(word))
-    and not phrase.any(
-      word => word is "day" | "days" | "weekday" or weekday_named(word) is not none
-    )
+pub fn starts_with_bare_count(take words: Words) -> Bool {
+  words.take_phrase(openings)
+  ordinals = words.take_list((edit item) => take_ordinal(edit item))
+  ordinals.any(ordinal => not ordinal.value.is_numeral)
+    and weekday_named(words.peek()) is none
+    and not words.take_phrase("days|day|weekday|{working_day}")
 }
 
 // The days of a month that an ordinal counts.

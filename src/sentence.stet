@@ -89,14 +89,15 @@ fn is_every_weekday(group: Group) -> Bool {
 
 // Reads "July 4 observed on the nearest weekday".
 pub fn parse_holiday(text: Str) -> Observance {
+  // This comes first, so that no refusal advises how to word a holiday's exception.
   var words = Words(text)
+  if words.has("except") { fail Mistake { message: "a holiday can't have \"except\"" } }
+
   is_observed = words.take_ending("observed on the nearest weekday")
   clauses = read_clauses(words, none)
   if clauses.at is not none or clauses.interval is not none or clauses.window is not none {
     fail Mistake { message: "a holiday is whole days, so leave out the times" }
   }
-
-  if not clauses.excluded.is_empty() { fail Mistake { message: "a holiday can't have \"except\"" } }
 
   Observance { days: clauses.days(), is_observed }
 }
@@ -166,13 +167,18 @@ fn Clauses.take_clause(edit self, edit words: Words, link: Link, office: OfficeH
     fail Mistake { message: "a sentence can have only one \"except\"" }
   }
 
+  // This comes before the phrase's own refusals, since adding "of the month" wouldn't mend it.
+  is_exception = is_first_exception or not @excluded.is_empty()
+  has_bare_count = day_phrases.starts_with_bare_count(words)
+  if is_exception and has_bare_count { day_lists.check_bare_exception(@included) }
+
   beginning = words
   opening = words.peek()
   phrase = day_phrases.take_phrase(edit words) else fail words.expected(
     if is_first_exception or link is :conjunction { "days" } else { "days or times" }
   )
 
-  if @move is not none and not is_first_exception and @excluded.is_empty() {
+  if @move is not none and not is_exception {
     fail Mistake {
       message: "a move covers all the days, so put them before it, with their months and \"starting\"",
     }
@@ -195,10 +201,11 @@ fn Clauses.take_clause(edit self, edit words: Words, link: Link, office: OfficeH
     opening_before,
     opening,
     own_words: words.read_since(beginning),
+    has_bare_count,
     months_opening: day_phrases.months_opening(words),
   }
 
-  edit groups = if is_first_exception or not @excluded.is_empty() { @excluded } else { @included }
+  edit groups = if is_exception { @excluded } else { @included }
 
   day_lists.add(edit groups, phrase, wording)
   @last_opening = opening

@@ -36,6 +36,8 @@ pub fn Words.new(sentence: Str) -> Words {
 
 pub fn Words.is_done(self) -> Bool { @at >= @words.size }
 
+pub fn Words.has(self, wanted: Str) -> Bool { @words.any(word => word.lower_ascii() == wanted) }
+
 // Returns a word that's still to be read, or "" past the end.
 pub fn Words.peek(self, ahead: Size = 0) -> Text { @words.get(@at + ahead)?.lower_ascii() else "" }
 
