@@ -1,15 +1,9 @@
 # Notes
 
 ## Open questions
-1. What do months mean in office hours that also name days? You ruled only on a line that has nothing else. For
-   rule 12, I take `from January to June and on Saturdays` to add just those months' weekdays, and a stretch likewise.
-   But after all five weekdays, as in `on weekdays and in December`, they can only be there for their weekends, so I
-   take them to name every day, as they did. `Weekdays in December` and `every day in December` leave no doubt.
-2. Should `office hours 9:00 to 17:00 except the last` be refused? Its weekdays are only the usual ones, and the line
+1. Should `office hours 9:00 to 17:00 except the last` be refused? Its weekdays are only the usual ones, and the line
    doesn't name them. So it's accepted as it was, and shuts the office on the month's last day, not its last weekday.
    With `on weekdays`, it's refused.
-3. Should "the last day" need its month after a date, as "the 26th" does? It doesn't, since a refusal advises that
-   wording. So `except December 24 and the last day` still leaves out every month's last day.
 
 ## Rules that must always hold
 1. Over my year, a server starts a job at every minute that I meant, once, and at no other minute.
@@ -48,6 +42,8 @@
 - Working days are the office's days, less its exceptions and the holidays. "During office hours" keeps a job to
   them, and other sentences ignore holidays unless they name holidays, working days or a move.
 - A date in the office hours, such as "on May 15", opens the office then even at a weekend.
+- Months or stretches that the office hours add to named days bring just their weekdays, as in "from January to June and
+  on Saturdays". But after all five weekdays, as in "on weekdays and in December", they bring their weekends too.
 - "Observed on the nearest weekday" covers all the days of its line, and adds to them, even across New Year.
   The added day may be a holiday already. A holiday with no date in my year, observed or not, gets a warning.
 - The office hours and holidays' own lines can't use working days, "holidays" or moves.
@@ -78,11 +74,12 @@
 - After a date, a day such as "the 25th" needs "of" or "in" and its own month straight after it, or else "of every
   month". Months and stretches count as dates here. So does a counted day that has some, such as "the last Friday of
   June" or "the last day in March and May", but after one of those "during" and "from … to" will do too.
+  "The last day" needs no month, and without one it's every month's.
 - If the item before it in a list counts weekdays or working days, a count in words has to say what it counts, even
   with a month. So "the last Monday of May and the fourth of July" is refused, and "… and the 4th of July" isn't.
 - So does one anywhere after "except", if any of its own line's days before "except" name days of the week or working
-  days, counted or not. "Weekends", "every other Friday" and even "Sunday to Saturday" name some. "Daily", "every 7 days",
-  "weekly" alone, "holidays", a move and "during office hours" don't, and nor do the other exceptions.
+  days, counted or not. "Weekends", "every other Friday" and even "Sunday to Saturday" name some. "Daily", "every 7
+  days", "weekly" alone, "holidays", a move and "during office hours" don't, and nor do the other exceptions.
 - A month's name is refused if "and" or a comma joins it to a date such as "October 15" or "on October 15" that comes
   next. It's a whole month after "in", "of" or "during", at the end of a stretch, and before a stretch or "2027-10-15".
 - Days after "and" have to follow other days, so "during office hours and on Saturdays" is refused.

@@ -87,6 +87,9 @@ the week or working days, counted or not. That goes for the office hours too. `W
 Friday` name days of the week. `Daily`, `every day`, a move and `during office hours` don't, so `daily except the last`
 leaves out the month's last day. A count in figures is a day of the month too, as in `every Monday except the 1st`.
 
+`The last day` doesn't take its month from a date before it. So `except December 24 and the last day` leaves out
+**every month's last day**. For just one, say `the last day of December`.
+
 An interval with a `from` and no `to` stops at midnight. So `every 6 hours from 9am` runs at 9:00, 15:00 and
 21:00, and not at 3:00.
 
