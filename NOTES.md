@@ -4,6 +4,8 @@
 1. Should `office hours 9:00 to 17:00 except the last` be refused? Its weekdays are only the usual ones, and the line
    doesn't name them. So it's accepted as it was, and shuts the office on the month's last day, not its last weekday.
    With `on weekdays`, it's refused.
+2. Should `every Tuesday except the first and the last day` be refused? Counts in a list share the noun after them, so I
+   take both to say what they count. It leaves out the month's first day as it did, and not its first Tuesday.
 
 ## Rules that must always hold
 1. Over my year, a server starts a job at every minute that I meant, once, and at no other minute.

@@ -613,3 +613,11 @@ test "the wording that's advised for an exception's count leaves out the days th
     dates.filter(date => date.month != 7 or date.day != 4),
   )
 }
+
+test "an exception's count may take its noun from the next one" {
+  noun = each("Tuesday", "working day", "day")
+  expect_accepted_as(
+    "every Tuesday except the first and {each("third", "the third")} {noun}",
+    alone("every Tuesday except the first {noun} and the third {noun}"),
+  )
+}
