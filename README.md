@@ -234,5 +234,6 @@ out a misread sentence, a crash or a needless refusal.
 - That timers, the shell and `date` act as the program expects. test/replay.py replays a year of chosen
   sentences on ten servers against a separate model, with the real shell and `date`, and reads the calendar
   back. test/replay_drawn.py does so for drawn sentences, in twelve home zones and various years, and
-  test/replay_moves.py and test/replay_stagger.py for drawn holidays, moves and staggers, over two years in a row.
-  No real cron daemon was run.
+  test/replay_moves.py and slow/replay_stagger.py for drawn holidays, moves and staggers, over two years in a row.
+  That last one is too slow for `stet test`, so run it by hand in an empty folder, with PROGRAM set to the built
+  program's full path. No real cron daemon was run.

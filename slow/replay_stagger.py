@@ -6,10 +6,12 @@ year's files have to hold just their share, so no run is lost or doubled at New 
 give a seed.
 """
 import collections
+import os
 import random
 import re
 import sys
 
+sys.path.insert(0, os.path.join(os.path.dirname(__file__), "..", "test"))
 from replaying import ZONES, Year, midnight, skip_without_gnu_date, time_text
 
 # The middle of three years. Among them are leap years and the last year allowed.
