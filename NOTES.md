@@ -1,12 +1,5 @@
 # Notes
 
-## Open questions
-1. Should `office hours 9:00 to 17:00 except the last` be refused? Its weekdays are only the usual ones, and the line
-   doesn't name them. So it's accepted as it was, and shuts the office on the month's last day, not its last weekday.
-   With `on weekdays`, it's refused.
-2. Should `every Tuesday except the first and the last day` be refused? Counts in a list share the noun after them, so I
-   take both to say what they count. It leaves out the month's first day as it did, and not its first Tuesday.
-
 ## Rules that must always hold
 1. Over my year, a server starts a job at every minute that I meant, once, and at no other minute.
 2. A daily job runs once on the night when clocks go forward and once when they go back, whether
@@ -20,12 +13,9 @@
 7. Every exception that leaves out nothing gets a warning, and no other does.
 8. A due date that isn't excepted gets its runs on exactly one working day, the nearest that's allowed in my
    direction. Two years' tables from the same sentences neither lose it nor run it twice.
-9. A plan with no holidays, working days or moves gets the same files and warnings as before they were added.
-10. A waiting server starts the job exactly its wait after the first server does, whatever their zones.
-11. A plan with no `stagger` line gets the same files and warnings as before it was added.
-12. A Saturday or Sunday is a working day only if the office hours name days that include it.
-13. Wording that a refusal advises is accepted, and gives the days that it says.
-14. Mending a misread wording changes no other plan's files or warnings. It's the only exception to rules 9 and 11.
+9. A waiting server starts the job exactly its wait after the first server does, whatever their zones.
+10. A Saturday or Sunday is a working day only if the office hours name days that include it.
+11. Wording that a refusal advises is accepted, and gives the days that it says.
 
 ## Other rules
 - The year is mine: from New Year to New Year on the home clock, wherever the server is.
@@ -67,7 +57,8 @@
   Hours that are skipped altogether get one run, at the jump, so an exception for that day does leave out something.
 - A month that has no 31st, no fifth Friday or no 22nd working day is passed over, with no warning, even if the
   sentence has a move.
-- Counts in a list share the noun after them, so "the 15th and the 3rd working day" are both working days.
+- Counts in a list share the noun after them, so "the 15th and the 3rd working day" are both working days. Likewise
+  "every Tuesday except the first and the last day" leaves out the month's first day, and not its first Tuesday.
 - Months, "from … to" and "starting" narrow the days just before them. "And" adds more days.
   They cover a whole list of like things, as in "Mondays and Fridays in March". "Sundays and the last Friday
   in March" could be read either way, and is refused, so days that aren't narrowed have to come last.
@@ -81,7 +72,8 @@
   with a month. So "the last Monday of May and the fourth of July" is refused, and "… and the 4th of July" isn't.
 - So does one anywhere after "except", if any of its own line's days before "except" name days of the week or working
   days, counted or not. "Weekends", "every other Friday" and even "Sunday to Saturday" name some. "Daily", "every 7
-  days", "weekly" alone, "holidays", a move and "during office hours" don't, and nor do the other exceptions.
+  days", "weekly" alone, "holidays", a move and "during office hours" don't, and nor do the other exceptions. Nor do
+  the office's usual weekdays, so "office hours 9:00 to 17:00 except the last" shuts it on the month's last day.
 - A month's name is refused if "and" or a comma joins it to a date such as "October 15" or "on October 15" that comes
   next. It's a whole month after "in", "of" or "during", at the end of a stretch, and before a stretch or "2027-10-15".
 - Days after "and" have to follow other days, so "during office hours and on Saturdays" is refused.
