@@ -2,6 +2,7 @@
 // that's accepted has to mean what a person would take it to.
 import time { Date }
 import ./days { Workdays }
+import ./samples { refusal }
 import ./sentence
 
 fn all_dates() -> List<Date> {
@@ -535,25 +536,15 @@ const places_in_exceptions: List<Text> = [
   "except December 24, COUNT of July",
 ]
 
-fn job_refusal(text: Str) -> Text {
-  _ = sentence.parse(text) catch Mistake(mistake) { return mistake.message }
-  "accepted"
-}
-
-fn office_refusal(text: Str) -> Text {
-  _ = sentence.parse_office_hours("9am to 5pm {text}") catch Mistake(mistake) {
-    return mistake.message
-  }
-
-  "accepted"
-}
-
 // Tries the office hours too, if they can have those days.
 fn expect_unclear_count(before: Str, exceptions: Str) {
   text = "{before} {exceptions}"
-  missed = if job_refusal(text).contains("what this exception counts") { "" } else { text }
+  message = refusal(() => sentence.parse(text))
+  missed = if message.contains("what this exception counts") { "" } else { text }
   expect missed == ""
-  if office_refusal(before) == "accepted" { expect office_refusal(text) == job_refusal(text) }
+  if refusal(() => sentence.parse_office_hours("9am to 5pm {before}")) == "accepted" {
+    expect refusal(() => sentence.parse_office_hours("9am to 5pm {text}")) == message
+  }
 }
 
 test "a count in words is never taken for a day of the month where it may count the line's days" {

@@ -1,3 +1,5 @@
+import ./samples { refusal }
+
 // A phrase without its words.
 type Meaning = rules(List<Rule>) | dates(List<Period>) | within(List<Period>) | starting(Date)
 
@@ -11,11 +13,6 @@ fn phrase(text: Str) -> Meaning? {
     :within(periods) => :within(periods.map(period => period.value))
     :starting(start) => :starting(start.value)
   }
-}
-
-fn refusal(text: Str) -> Text {
-  _ = phrase(text) catch Mistake(mistake) { return mistake.message }
-  "accepted"
 }
 
 fn date(text: Str) -> Date { Date.parse(text) else panic("not a date") }
@@ -46,7 +43,8 @@ test "strides" {
   expect phrase(each("every 3 weeks", "every three weeks")) == :rules([:every_nth_day(21, none)])
   expect phrase("weekly") == :rules([:every_nth_day(7, none)])
   expect phrase("weekly on Monday and Friday") == :rules([:weekly([:monday]), :weekly([:friday])])
-  expect refusal("every 9223372036854775807 weeks") == "that's too many weeks to count"
+  expect refusal(() => phrase("every 9223372036854775807 weeks"))
+    == "that's too many weeks to count"
   expect phrase("starting 2027-01-08") == :starting(date("2027-01-08"))
 }
 
@@ -69,13 +67,14 @@ test "months and dates" {
 }
 
 test "days that are unclear or don't exist are refused" {
-  expect refusal("every second Tuesday") == "say \"every other\", or add \"of the month\""
-  expect refusal("the 1st and the last Friday").starts_with("say \"the 1st day")
-  expect refusal("the 6th Friday") == "no month has 6 such days"
-  expect refusal("on February 30") == "February has no day 30"
-  expect refusal("from March").starts_with("\"from\" needs a \"to\"")
-  expect refusal("2027-05-02 to 2027-05-01") == "2027-05-01 comes before 2027-05-02"
-  expect refusal("May 1 to 2027-05-09").starts_with("give the year")
+  expect refusal(() => phrase("every second Tuesday"))
+    == "say \"every other\", or add \"of the month\""
+  expect refusal(() => phrase("the 1st and the last Friday")).starts_with("say \"the 1st day")
+  expect refusal(() => phrase("the 6th Friday")) == "no month has 6 such days"
+  expect refusal(() => phrase("on February 30")) == "February has no day 30"
+  expect refusal(() => phrase("from March")).starts_with("\"from\" needs a \"to\"")
+  expect refusal(() => phrase("2027-05-02 to 2027-05-01")) == "2027-05-01 comes before 2027-05-02"
+  expect refusal(() => phrase("May 1 to 2027-05-09")).starts_with("give the year")
   expect phrase(
     each("every January", "from March 1", "the 32nd", "2027-02-29", "on", "every other weekday")
   ) is none

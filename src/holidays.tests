@@ -1,18 +1,14 @@
-import ./plan
-import ./samples { run_dates, small_plan, sources, with_holidays }
+import ./plan { Plan }
+import ./samples { refusal, run_dates, small_plan, sources, with_holidays }
 import ./sentence
-import ./words { Mistake }
+
+// Reads the small plan with these lines at its top.
+fn plan_with(lines: Str) -> Plan { plan.read(sources("{lines}\n{small_plan}")) }
 
 // Lists the dates in 2027 of a holiday with these "when" lines, as "07-04 07-05".
 fn dates(whens: Str) -> Text {
-  [holiday] = plan.read(sources("holiday Off\n when {whens}\n{small_plan}")).holidays
-    else panic("there's one")
+  [holiday] = plan_with("holiday Off\n when {whens}").holidays else panic("there's one")
   holiday.dates_in(2027).map(date => "{date}".replace("2027-", "")).join(" ")
-}
-
-fn refusal(lines: Str) -> Text {
-  _ = plan.read(sources("{lines}\n{small_plan}")) catch Mistake(mistake) { return mistake.message }
-  "accepted"
 }
 
 test "a holiday has the days of all its lines, each once" {
@@ -37,10 +33,11 @@ test "a holiday is observed across New Year" {
 
 test "a holiday's line has just days" {
   times = each("December 24 at noon", "at midnight", "hourly on July 4", "July 4 from 9am to 1pm")
-  expect refusal("holiday Off\n when {times}")
+  expect refusal(() => plan_with("holiday Off\n when {times}"))
     == "plan:2: a holiday is whole days, so leave out the times"
-  expect refusal("holiday Off\n when {each("in July except July 4", "Fridays except the last")}")
-    == "plan:2: a holiday can't have \"except\""
+  expect refusal(
+    () => plan_with("holiday Off\n when {each("in July except July 4", "Fridays except the last")}")
+  ) == "plan:2: a holiday can't have \"except\""
 }
 
 test "a holiday's line that isn't understood is refused" {
@@ -51,16 +48,20 @@ test "a holiday's line that isn't understood is refused" {
     "July 4 observed on the nearest weekday and December 25",
     "July 4 during office hours",
   )
-  expect refusal("holiday Off\n when May 1\n when {when}").starts_with("plan:3: expected days")
+  expect refusal(() => plan_with("holiday Off\n when May 1\n when {when}"))
+    .starts_with("plan:3: expected days")
 }
 
 test "holidays are named as jobs are, and need a \"when\" line and no other" {
-  expect refusal("holiday May Day\n when May 1\nholiday MAY DAY\n when May 2")
+  expect refusal(() => plan_with("holiday May Day\n when May 1\nholiday MAY DAY\n when May 2"))
     == "plan:3: holiday MAY DAY is already given at plan:1"
-  expect refusal("holiday\n when May 1") == "plan:1: expected something after \"holiday\""
-  expect refusal("holiday Off") == "plan:1: holiday Off needs an indented \"when\" line"
-  expect refusal("holiday Off\n when May 1\n on cloud").starts_with("plan:3: expected when here")
-  expect refusal("holiday report\n when May 1") == "accepted"
+  expect refusal(() => plan_with("holiday\n when May 1"))
+    == "plan:1: expected something after \"holiday\""
+  expect refusal(() => plan_with("holiday Off"))
+    == "plan:1: holiday Off needs an indented \"when\" line"
+  expect refusal(() => plan_with("holiday Off\n when May 1\n on cloud"))
+    .starts_with("plan:3: expected when here")
+  expect refusal(() => plan_with("holiday report\n when May 1")) == "accepted"
 }
 
 test "a job may run on holidays, or leave them out" {
@@ -120,9 +121,14 @@ test "\"holidays\" is one exception" {
 test "the office hours and holidays can't be given by working days or holidays" {
   line =
     each("office hours 9:00 to 17:00", "office hours 9:00 to 17:00 except", "holiday Off\n when")
-  found = refusal(
-    "{line} {each("on working days", "holidays", "Sundays and business days", "the last working day", "July 4 or the working day after")}"
+  circular = each(
+    "on working days",
+    "holidays",
+    "Sundays and business days",
+    "the last working day",
+    "July 4 or the working day after",
   )
+  found = refusal(() => plan_with("{line} {circular}"))
   expect found.starts_with("plan:{line.lines().size}: this line helps to say which days")
 }
 

@@ -1,10 +1,4 @@
-import ./samples { run_dates, with_holidays }
-import ./words { Mistake }
-
-fn refusal(when: Str, office: Str = "9:00 to 17:00") -> Text {
-  _ = with_holidays(when, office) catch Mistake(mistake) { return mistake.message }
-  "accepted"
-}
+import ./samples { refusal, run_dates, with_holidays }
 
 test "a due date stays if it's a working day, and else moves to the nearest in its direction" {
   dates = "on July 4, July 7 and December 25"
@@ -49,14 +43,14 @@ test "a move may be 31 days, and no more" {
   when = "on July 15 or the working day {each("after", "before")}"
   expect run_dates(when, "2027-", "9:00 to 17:00 daily except June 15 to August 14")
     == if when.ends_with("after") { "08-15" } else { "06-14" }
-  expect refusal(when, "9:00 to 17:00 daily except June 14 to August 15")
+  expect refusal(() => with_holidays(when, "9:00 to 17:00 daily except June 14 to August 15"))
     == "plan:2: job sync is due on 2027-07-15, and would have to move over 31 days to a working day"
 }
 
 test "a refusal names the first date that can't move, in any of the job's sentences" {
   whens =
     "on July 20 or the working day after\n when on July 10 and July 5 or the working day after"
-  expect refusal(whens, "9:00 to 17:00 except in July and August")
+  expect refusal(() => with_holidays(whens, "9:00 to 17:00 except in July and August"))
     .starts_with("plan:3: job sync is due on 2027-07-05,")
 }
 
@@ -72,15 +66,18 @@ test "a date that can't move is no fault if it's excepted, or in another year" {
 
 test "a move has days before it, and only exceptions and times after it" {
   move = "or the working day before"
-  expect refusal("{each("", "at 9am", "hourly during office hours", "starting 2027-03-01")} {move}")
+  no_days = each("", "at 9am", "hourly during office hours", "starting 2027-03-01")
+  expect refusal(() => with_holidays("{no_days} {move}"))
     .starts_with("plan:2: a move needs days before it")
-  expect refusal(
-    "on the 15th {move}{each(" and the last day", ", July 4", " at 9am on Fridays", " in May", " starting 2027-03-01")}"
-  ).starts_with("plan:2: a move covers all the days")
-  expect refusal("daily except holidays {move}").starts_with("plan:2: put the move after its days")
-  expect refusal("on the 15th {move} {move}").contains("only one move")
-  expect refusal("on the 15th {each("and {move}", "or the working day", "{move} or after")}")
-    .starts_with("plan:2: expected")
+  more_days =
+    each(" and the last day", ", July 4", " at 9am on Fridays", " in May", " starting 2027-03-01")
+  expect refusal(() => with_holidays("on the 15th {move}{more_days}"))
+    .starts_with("plan:2: a move covers all the days")
+  expect refusal(() => with_holidays("daily except holidays {move}"))
+    .starts_with("plan:2: put the move after its days")
+  expect refusal(() => with_holidays("on the 15th {move} {move}")).contains("only one move")
+  garbled = each("and {move}", "or the working day", "{move} or after")
+  expect refusal(() => with_holidays("on the 15th {garbled}")).starts_with("plan:2: expected")
 }
 
 // Returns the exceptions that get a warning.

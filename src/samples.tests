@@ -6,6 +6,13 @@ import ./outline
 import ./plan { Plan }
 import ./schedule
 import ./sentence
+import ./words { Mistake }
+
+// Returns the message that something is refused with, or else "accepted".
+pub fn refusal<T>(read: fn() -> T fails Mistake) -> Text {
+  _ = read() catch Mistake(mistake) { return mistake.message }
+  "accepted"
+}
 
 // Reads "2027-03-14 02:00" as a wall time, or as an instant in UTC.
 pub fn at(text: Str) -> Int {
@@ -79,6 +86,12 @@ pub const small_plan = """
     on cloud
     run make-report # monthly
   """
+
+// Puts the small plan's job on some of three servers. Its "stagger" line is line 9.
+pub fn staggered(on: Str, stagger: Str) -> Text {
+  small_plan.replace("on cloud", "on {on}\n stagger {stagger}")
+    + "\nserver attic\n zone Kolkata\nserver shed\n zone UTC"
+}
 
 pub fn sources(plan: Str) -> List<outline.Source> {
   [outline.Source { name: "plan", text: plan }, outline.Source { name: "zones", text: zone_tables }]

@@ -1,11 +1,6 @@
-import ./samples { Place }
+import ./samples { Place, refusal }
 
 fn times(sentence: Str) -> Times { parse(sentence).times }
-
-fn refusal(sentence: Str) -> Text {
-  _ = parse(sentence) catch Mistake(mistake) { return mistake.message }
-  "accepted"
-}
 
 test "times of day" {
   expect times("at 2:30") == :at([150])
@@ -29,17 +24,19 @@ test "an interval with any days, or any exception, starts again at midnight" {
 }
 
 test "unclear times are refused" {
-  expect refusal("at 5") == "expected a time such as 17:30 or 5:30pm, but found \"5\""
-  expect refusal("at") == "expected a time such as 17:30 or 5:30pm, but the sentence ends"
-  expect refusal("every 0 minutes") == "nothing can run every 0 minutes"
-  expect refusal("every 9223372036854775807 hours") == "that's too many hours to count"
-  expect refusal("at 9:00 at 10:00").contains("only one \"at\"")
-  expect refusal("every hour at 9:00").contains("can't have an \"at\"")
-  expect refusal("from 9am to 5pm").contains("needs an interval")
-  expect refusal("hourly from 9am to 9am").contains("the same time")
-  expect refusal("every 24 hours from midnight").contains("too long")
-  expect refusal(each("", "at 9:00 and", "at 9:00 sharp", "every 1.5 hours", "hourly between 9am"))
-    .starts_with("expected")
+  expect refusal(() => parse("at 5")) == "expected a time such as 17:30 or 5:30pm, but found \"5\""
+  expect refusal(() => parse("at"))
+    == "expected a time such as 17:30 or 5:30pm, but the sentence ends"
+  expect refusal(() => parse("every 0 minutes")) == "nothing can run every 0 minutes"
+  expect refusal(() => parse("every 9223372036854775807 hours")) == "that's too many hours to count"
+  expect refusal(() => parse("at 9:00 at 10:00")).contains("only one \"at\"")
+  expect refusal(() => parse("every hour at 9:00")).contains("can't have an \"at\"")
+  expect refusal(() => parse("from 9am to 5pm")).contains("needs an interval")
+  expect refusal(() => parse("hourly from 9am to 9am")).contains("the same time")
+  expect refusal(() => parse("every 24 hours from midnight")).contains("too long")
+  expect refusal(
+    () => parse(each("", "at 9:00 and", "at 9:00 sharp", "every 1.5 hours", "hourly between 9am"))
+  ).starts_with("expected")
 }
 
 // Lists a sentence's runs in 2027 that begin with `prefix`, and leaves that out.
@@ -107,16 +104,21 @@ test "each exception is kept by itself, in the author's words" {
 }
 
 test "unclear days are refused" {
-  expect refusal(each("every Friday the 13th", "in March, every Monday", "in March on Mondays"))
-    .starts_with("join days")
-  expect refusal("daily except December 24th and 25th").starts_with("give each date its month")
-  expect refusal("every other Friday").starts_with("say when the count begins")
-  expect refusal(each("monthly", "every month on Friday")).starts_with("say which day")
-  expect refusal("hourly except Sundays from 2am to 4am").starts_with("only whole days")
-  expect refusal("daily except Sundays, in August").starts_with("in a list of exceptions")
-  expect refusal("daily except Sundays except Mondays").contains("only one \"except\"")
-  expect refusal("daily except Sundays starting 2027-03-01").starts_with("put \"starting\"")
-  expect refusal("hourly except at noon") == "expected days, but found \"at\""
+  expect refusal(
+    () => parse(each("every Friday the 13th", "in March, every Monday", "in March on Mondays"))
+  ).starts_with("join days")
+  expect refusal(() => parse("daily except December 24th and 25th"))
+    .starts_with("give each date its month")
+  expect refusal(() => parse("every other Friday")).starts_with("say when the count begins")
+  expect refusal(() => parse(each("monthly", "every month on Friday"))).starts_with("say which day")
+  expect refusal(() => parse("hourly except Sundays from 2am to 4am"))
+    .starts_with("only whole days")
+  expect refusal(() => parse("daily except Sundays, in August"))
+    .starts_with("in a list of exceptions")
+  expect refusal(() => parse("daily except Sundays except Mondays")).contains("only one \"except\"")
+  expect refusal(() => parse("daily except Sundays starting 2027-03-01"))
+    .starts_with("put \"starting\"")
+  expect refusal(() => parse("hourly except at noon")) == "expected days, but found \"at\""
 }
 
 test "a comma that may say which days are meant isn't taken for \"and\"" {
@@ -128,7 +130,7 @@ test "a comma that may say which days are meant isn't taken for \"and\"" {
     "every 2 weeks, on Friday, starting 2027-01-04",
     "at 9am except July 5, on weekdays",
   )
-  expect refusal(sentence).starts_with("this comma")
+  expect refusal(() => parse(sentence)).starts_with("this comma")
 }
 
 test "a list of holidays may have commas" {
@@ -145,12 +147,13 @@ test "a month or a start doesn't reach back over \"and\"" {
     "every Monday and every other Friday starting 2027-06-04",
     "daily except Sundays and every other Friday starting 2027-06-04",
   )
-  expect refusal(sentence).starts_with("it's unclear which days are narrowed")
+  expect refusal(() => parse(sentence)).starts_with("it's unclear which days are narrowed")
 }
 
 test "the advice to put a day of the month last says how it may follow a date" {
   advised = "the last Friday of June and the 15th of every month"
-  expect refusal("the 15th day and the last Friday of June").ends_with("last, as in \"{advised}\"")
+  expect refusal(() => parse("the 15th day and the last Friday of June"))
+    .ends_with("last, as in \"{advised}\"")
   expect runs(advised, "2027-06-") == "15 00:00, 25 00:00"
   expect runs(advised, "2027-07-") == "15 00:00"
 }
@@ -164,8 +167,8 @@ test "a stretch of dates after a holiday isn't taken for more of its months" {
     "daily except the 4th of July and in August",
     "daily except Fridays in August and from December 24 to December 31",
   )
-  expect refusal(sentence).starts_with("these dates may narrow")
-  expect refusal("daily except the 24th of December to January 2") != "accepted"
+  expect refusal(() => parse(sentence)).starts_with("these dates may narrow")
+  expect refusal(() => parse("daily except the 24th of December to January 2")) != "accepted"
 }
 
 test "\"and\" after times or hours doesn't take days away" {
@@ -174,13 +177,13 @@ test "\"and\" after times or hours doesn't take days away" {
     "hourly from 9am to 5pm and on weekends",
     "on weekdays except July 5 at 9am and on Saturdays",
   )
-  expect refusal(sentence).starts_with("\"and\" joins days")
+  expect refusal(() => parse(sentence)).starts_with("\"and\" joins days")
   expect parse_office_hours("9:00 to 17:00 and on Saturdays") fails Mistake { .. }
 }
 
 test "a day with no month isn't taken for every month's, however the date before it is written" {
   dates = each("the 24th of December and 25th", "December 24 to December 26 and the 31st")
-  expect refusal("daily except {dates}").starts_with("give each date its month")
+  expect refusal(() => parse("daily except {dates}")).starts_with("give each date its month")
 }
 
 // Between them, these have every kind of clause.
@@ -198,7 +201,7 @@ const understood: List<Text> = [
 
 test "no word is passed over, wherever it stands" {
   sentence = understood[each(0..understood.size)]
-  expect refusal(sentence) == "accepted"
+  expect refusal(() => parse(sentence)) == "accepted"
 
   all = sentence.words().map(word => copy word)
   strays: List<Text> = ["not", "or", "only", "x", "9.5", "Fridayish", ";"]
@@ -208,11 +211,11 @@ test "no word is passed over, wherever it stands" {
         changed = (all[..at] + [stray] + rest).join(" ")
         if changed == sentence { continue }  // An "or" was put in place of itself.
 
-        expect "{refusal(changed)}: {changed}" != "accepted: {changed}"
+        expect "{refusal(() => parse(changed))}: {changed}" != "accepted: {changed}"
       }
     }
 
-    expect refusal("{sentence} {stray} .") != "accepted"
+    expect refusal(() => parse("{sentence} {stray} .")) != "accepted"
   }
 }
 

@@ -1,4 +1,4 @@
-import ./samples { small_plan, sources }
+import ./samples { small_plan, sources, staggered }
 
 fn table_of(text_of_plan: Str) -> Text {
   found = plan.read(sources(text_of_plan))
@@ -139,23 +139,17 @@ test "a command reaches the shell as it was written on any timer, or else is ref
   expect (found.jobs[0].command, is_intact) == (command, true)
 }
 
-// Puts the small plan's job on other servers before it's on cloud.
-fn waiting(on: Str, stagger: Str) -> Text {
-  small_plan.replace("on cloud", "on {on}\n stagger {stagger}")
-    + "\nserver attic\n zone Kolkata\nserver shed\n zone UTC"
-}
-
 test "a waiting server's table says how long it waits for the first" {
   (on, stagger, ending) = each(
     ("cloud, attic", "20 minutes", "0 21"),
     ("attic, cloud, attic", "1 minute", "# Starts 1 minute after attic.\n1 21"),
     ("shed, shed, attic, cloud", "90 minutes", "# Starts 180 minutes after shed.\n0 0"),
   )
-  expect table_of(waiting(on, stagger).replace("the month", "May"))
+  expect table_of(staggered(on, stagger).replace("the month", "May"))
     .contains("\n# report: the last Friday of May at 5pm\n{ending} ")
 }
 
 test "the wait comes straight after the job's comment, even if its lines are guarded" {
-  tight = waiting("attic, cloud", "5 minutes").replace("limit 12", "limit 2")
+  tight = staggered("attic, cloud", "5 minutes").replace("limit 12", "limit 2")
   expect table_of(tight).contains(" at 5pm\n# Starts 5 minutes after attic.\n# Guarded,")
 }

@@ -1,13 +1,7 @@
-import ./samples { Place }
-import ./words { Mistake }
+import ./samples { Place, refusal }
 
 fn zone(details: Str) -> Zone {
   read(outline.read([outline.Source { name: "zones", text: "zone Here\n{details}" }])[0])
-}
-
-fn refusal(details: Str) -> Text {
-  _ = zone(details) catch Mistake(mistake) { return mistake.message }
-  "accepted"
 }
 
 test "a change is given on the clock that it ends" {
@@ -17,19 +11,22 @@ test "a change is given on the clock that it ends" {
 }
 
 test "a mistake is named with its line" {
-  expect refusal("") == "zones:1: zone Here needs an indented \"offset\" line"
-  expect refusal(" offset {each("5", "05:00", "+24:00", "+5pm")}")
+  expect refusal(() => zone("")) == "zones:1: zone Here needs an indented \"offset\" line"
+  expect refusal(() => zone(" offset {each("5", "05:00", "+24:00", "+5pm")}"))
     == "zones:2: expected an offset such as -05:00"
-  expect refusal(" offset") == "zones:2: expected something after \"offset\""
-  expect refusal(" ofset +1:00") == "zones:2: expected offset or change here, but found \"ofset\""
-  expect refusal(" offset +1:00\n offset +1:00")
+  expect refusal(() => zone(" offset")) == "zones:2: expected something after \"offset\""
+  expect refusal(() => zone(" ofset +1:00"))
+    == "zones:2: expected offset or change here, but found \"ofset\""
+  expect refusal(() => zone(" offset +1:00\n offset +1:00"))
     == "zones:3: \"offset\" is already given at zones:2"
-  expect refusal(" offset\u{1b} +1:00") == "zones:2: this line has a control character"
-  expect refusal(" offset +1:00\n change 2027-02-30 02:00 to +2:00")
+  expect refusal(() => zone(" offset\u{1b} +1:00")) == "zones:2: this line has a control character"
+  expect refusal(() => zone(" offset +1:00\n change 2027-02-30 02:00 to +2:00"))
     .starts_with("zones:3: expected a change")
-  expect refusal(" offset +1:00\n change 2027-03-28 02:00 to +1:00")
+  expect refusal(() => zone(" offset +1:00\n change 2027-03-28 02:00 to +1:00"))
     == "zones:3: the clocks already have this offset"
   expect refusal(
-    " offset +1:00\n change 2027-03-28 02:00 to +2:00\n change 2027-03-28 03:00 to +1:00"
+    () => zone(
+      " offset +1:00\n change 2027-03-28 02:00 to +2:00\n change 2027-03-28 03:00 to +1:00"
+    )
   ) == "zones:4: this change isn't later than the one above it"
 }
