@@ -1,5 +1,7 @@
 // How phrases for days combine in a sentence. Most of these sentences may be refused, but one
 // that's accepted has to mean what a person would take it to.
+//
+// A helper whose name has "both ways" tries the words as a job's days, and as its exceptions.
 import time { Date }
 import ./days { Workdays }
 import ./samples { refusal }
@@ -26,15 +28,14 @@ fn read(text: Str) -> List<Date>? {
 
 fn alone(phrase: Str) -> List<Date> { read(phrase) else panic("the phrase is clear by itself") }
 
-fn expect_read_as(text: Str, meant: List<Date>) {
+fn expect_refused_or_read_as(text: Str, meant: List<Date>) {
   misread = if (read(text) else meant) == meant { "" } else { text }
   expect misread == ""
 }
 
-// Tries the words as a job's days, and as its exceptions.
-fn expect_no_misreading(text: Str, meant: List<Date>) {
-  expect_read_as(text, meant)
-  expect_read_as("daily except {text}", all_dates().filter(date => not meant.has(date)))
+fn expect_refused_or_read_both_ways_as(text: Str, meant: List<Date>) {
+  expect_refused_or_read_as(text, meant)
+  expect_refused_or_read_as("daily except {text}", all_dates().filter(date => not meant.has(date)))
 }
 
 // Returns the dates that any of the phrases names by itself.
@@ -43,21 +44,20 @@ fn together(phrases: [Text]) -> List<Date> {
   all_dates().filter(date => each_alone.any(dates => dates.has(date)))
 }
 
-fn expect_accepted_as(text: Str, meant: List<Date>) {
+fn expect_read_as(text: Str, meant: List<Date>) {
   refused = if read(text) is none { text } else { "" }
   expect refused == ""
-  expect_read_as(text, meant)
+  expect_refused_or_read_as(text, meant)
 }
 
-// Tries the words as a job's days, and as its exceptions.
-fn expect_means(text: Str, meant: List<Date>) {
-  expect_accepted_as(text, meant)
+fn expect_read_both_ways_as(text: Str, meant: List<Date>) {
+  expect_read_as(text, meant)
   if text.contains("starting") { return }  // That has to come before "except".
 
-  expect_accepted_as("daily except {text}", all_dates().filter(date => not meant.has(date)))
+  expect_read_as("daily except {text}", all_dates().filter(date => not meant.has(date)))
 }
 
-fn expect_refused(text: Str) {
+fn expect_refused_both_ways(text: Str) {
   for whole in ["{text}", "daily except {text}"] {
     accepted = if read(whole) is none { "" } else { whole }
     expect accepted == ""
@@ -75,9 +75,9 @@ test "a date that's given with its weekday is just that date" (day_of_year: u16)
   position = if date.day > 24 { "last" } else { ordinals[(date.day - 1) / 7] }
   for name in ["{weekday}", "{weekday[..3]}", "the {position} {weekday}"] {
     for spelled in ["{month} {date.day}", "{date}", "the {date.day}th of {month}"] {
-      expect_no_misreading("{name}, {spelled}", [date])
-      expect_no_misreading("{name} at 5pm, {spelled}", [date])
-      expect_no_misreading("{spelled}, {name}", [date])
+      expect_refused_or_read_both_ways_as("{name}, {spelled}", [date])
+      expect_refused_or_read_both_ways_as("{name} at 5pm, {spelled}", [date])
+      expect_refused_or_read_both_ways_as("{spelled}, {name}", [date])
     }
   }
 }
@@ -108,8 +108,8 @@ test "days with a comma and then narrower ones are just those in both" {
   for narrower in narrower_days {
     narrow_dates = alone(narrower)
     both = alone(broad).filter(date => narrow_dates.has(date))
-    expect_no_misreading("{broad}, {narrower}", both)
-    expect_no_misreading("{broad} at 9am, {narrower}", both)
+    expect_refused_or_read_both_ways_as("{broad}, {narrower}", both)
+    expect_refused_or_read_both_ways_as("{broad} at 9am, {narrower}", both)
   }
 }
 
@@ -144,21 +144,21 @@ fn carries_on(before: Str, link: Str, item: Str) -> Bool {
   before.contains(" from ") and item.contains(" to ") and not item.contains(" from ")
 }
 
-fn expect_all_are_added(listed: [Text], link: Str) {
+fn expect_refused_or_all_added(listed: [Text], link: Str) {
   if any at in 1..listed.size { carries_on(listed[at - 1], link, listed[at]) } { return }
 
-  expect_no_misreading(listed.join(link), together(listed))
+  expect_refused_or_read_both_ways_as(listed.join(link), together(listed))
 }
 
 test "a list names the days of all its items, and no others" (picks: [u8; 4], size: u8) {
   listed = picks[..2 + Int(size) % 3].map(pick => items[Int(pick) % items.size])
-  for link in list_links { expect_all_are_added(listed, link) }
+  for link in list_links { expect_refused_or_all_added(listed, link) }
 }
 
 test "any two items can be listed, in one order or the other" {
   first = items[each(0..items.size)]
   for second in items {
-    expect_all_are_added([first, second], " and ")
+    expect_refused_or_all_added([first, second], " and ")
     expect read("{first} and {second}") is not none or read("{second} and {first}") is not none
   }
 }
@@ -169,7 +169,7 @@ test "a stretch that begins with its day before its month isn't cut down to that
   [first, last] = ends.map(end => all_dates()[Int(end) % 365]).sorted() else return
   from = "the {first.day}th of {time.month_names[first.month - 1]}"
   to = "{time.month_names[last.month - 1]} {last.day}"
-  expect_no_misreading("{from} to {to}", first.through(last))
+  expect_refused_or_read_both_ways_as("{from} to {to}", first.through(last))
 }
 
 const beginnings: List<Text> = [
@@ -189,7 +189,7 @@ test "days after \"and\" are added to whatever was said before it" {
   for item in items {
     added = alone(item)
     meant = all_dates().filter(date => before.has(date) or added.has(date))
-    for link in [" and ", ", and "] { expect_read_as("{beginning}{link}{item}", meant) }
+    for link in [" and ", ", and "] { expect_refused_or_read_as("{beginning}{link}{item}", meant) }
   }
 }
 
@@ -211,7 +211,7 @@ test "a day that follows a date is in that date's month, unless it has its own" 
   ] {
     meant = alone(spelled) + [later]
     for link in [" and ", " and the ", " and on the ", ", "] {
-      expect_no_misreading("{spelled}{link}{later.day}th", meant)
+      expect_refused_or_read_both_ways_as("{spelled}{link}{later.day}th", meant)
     }
 
     expect read("{spelled} and the {later.day}th of {month}") == meant
@@ -278,7 +278,7 @@ test "holidays and working days don't share their months with other days, as wee
   for narrowing in narrowings {
     meant = together(listed.map(kind => "{kind} {narrowing}"))
     for text in ["{listed.join(" and ")} {narrowing}", "{listed.join(", ")} at 9am {narrowing}"] {
-      if is_unclear { expect_refused(text) } else { expect_accepted_as(text, meant) }
+      if is_unclear { expect_refused_both_ways(text) } else { expect_read_as(text, meant) }
     }
   }
 }
@@ -288,7 +288,7 @@ test "any days may have their own months, and those that have none may come last
   for narrowing in narrowings {
     narrowed = listed.map(kind => "{kind} {narrowing}")
     for advised in [narrowed[..1] + listed[1..], narrowed] {
-      expect_means(advised.join(" and "), together(advised))
+      expect_read_both_ways_as(advised.join(" and "), together(advised))
     }
   }
 }
@@ -316,7 +316,7 @@ test "a month is never taken whole where it may share the day of the next date" 
   meant = together(texts)
   for link in list_links {
     text = "on {texts.join(link)}"
-    if may_share { expect_refused(text) } else { expect_means(text, meant) }
+    if may_share { expect_refused_both_ways(text) } else { expect_read_both_ways_as(text, meant) }
   }
 }
 
@@ -325,20 +325,20 @@ test "months before a date are whole after \"in\", \"of\" or \"during\", and els
   date = each("October 15", "on Dec 24th")
   for link in list_links {
     for opening in ["", "on ", "July 5 and ", "Sundays and on ", "from February to March and "] {
-      expect_refused("{opening}{months}{link}{date}")
+      expect_refused_both_ways("{opening}{months}{link}{date}")
     }
   }
 
   for days in ["in", "during", "July 5 and in", "Fridays in", "the 15th of"] {
-    expect_means("{days} {months} and {date}", together(["{days} {months}", date]))
+    expect_read_both_ways_as("{days} {months} and {date}", together(["{days} {months}", date]))
   }
 }
 
 test "the wording that's advised for months before a date gives the days that it says" {
-  expect_means("the 15th of January, April, July and October", together([
+  expect_read_both_ways_as("the 15th of January, April, July and October", together([
     "January 15", "April 15", "July 15", "October 15",
   ]))
-  expect_means("July 5 and in August and December 24", together([
+  expect_read_both_ways_as("July 5 and in August and December 24", together([
     "July 5",
     "August 1 to August 31",
     "December 24",
@@ -360,7 +360,7 @@ test "after a counted weekday or working day, a count in words never picks a day
   for count in ordinals + ["last", "Last", "third and last", "15th and the last", "last and 15th"] {
     for link in [" and ", " and the ", ", and on the ", ", the "] {
       for ending in ["", " of the month", " of June", " at 9am", " and Sundays"] {
-        expect_refused("{counted}{link}{count}{ending}")
+        expect_refused_both_ways("{counted}{link}{count}{ending}")
       }
     }
   }
@@ -376,20 +376,20 @@ test "a count that's in figures, or says what it counts, is added to the days be
     "the third day of every month",
     "the 15th of every month",
   ] {
-    expect_means("{counted} and {added}", together([counted, added]))
+    expect_read_both_ways_as("{counted} and {added}", together([counted, added]))
   }
 }
 
 test "a count takes its noun from the next one, and after a day of the month it needs none" {
-  expect_means("the first and last working day", together([
+  expect_read_both_ways_as("the first and last working day", together([
     "the first working day",
     "the last working day",
   ]))
-  expect_means("the last working day and the 15th", together([
+  expect_read_both_ways_as("the last working day and the 15th", together([
     "the last working day",
     "the 15th day",
   ]))
-  expect_means(
+  expect_read_both_ways_as(
     "{each("the first day", "the first", "the 1st of every month")} and the last",
     together(["the first day", "the last day"]),
   )
@@ -430,8 +430,8 @@ test "a day with no month never follows a date, however that's worded and whatev
     for ending in endings {
       for link in list_links {
         listed = "{date}{link}{day}{ending}"
-        expect_refused(listed)
-        expect_refused("{listed} hourly")
+        expect_refused_both_ways(listed)
+        expect_refused_both_ways("{listed} hourly")
       }
     }
   }
@@ -445,10 +445,10 @@ test "a day may follow any date if it has its own month, or is every month's" {
     "the 26th of every month",
     "the 26th of the month",
   ] {
-    expect_means("{date} and {day}", together([date, day]))
+    expect_read_both_ways_as("{date} and {day}", together([date, day]))
 
     office = "hourly in office hours"
-    expect_accepted_as("hourly on {date} and {day} in office hours", together([
+    expect_read_as("hourly on {date} and {day} in office hours", together([
       "{date} {office}",
       "{day} {office}",
     ]))
@@ -463,7 +463,7 @@ test "a day needs no month after days that aren't a date, and may have a stretch
     ("the last Friday from June to August", "the 26th from June to August"),
     ("the last Friday during June", "the 26th during July"),
   )
-  expect_means("{before} and {day}", together([before, day]))
+  expect_read_both_ways_as("{before} and {day}", together([before, day]))
 }
 
 test "\"in office hours\" means just what \"during office hours\" does, after any list" {
@@ -589,17 +589,17 @@ test "a count in figures is a day of the month in any exception" {
 test "the wording that's advised for an exception's count leaves out the days that it says" {
   before = countable_days[each(0..countable_days.size)]
   dates = alone(before)
-  expect_accepted_as(
+  expect_read_as(
     "{before} except the last Friday",
     dates.filter(
       date => date.weekday() != 5 or date.day + 7 <= time.days_in_month(2027, date.month)
     ),
   )
-  expect_accepted_as(
+  expect_read_as(
     "{before} except the last day",
     dates.filter(date => date.day != time.days_in_month(2027, date.month)),
   )
-  expect_accepted_as(
+  expect_read_as(
     "{before} except the 4th of July",
     dates.filter(date => date.month != 7 or date.day != 4),
   )
@@ -607,7 +607,7 @@ test "the wording that's advised for an exception's count leaves out the days th
 
 test "an exception's count may take its noun from the next one" {
   noun = each("Tuesday", "working day", "day")
-  expect_accepted_as(
+  expect_read_as(
     "every Tuesday except the first and {each("third", "the third")} {noun}",
     alone("every Tuesday except the first {noun} and the third {noun}"),
   )
