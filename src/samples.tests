@@ -93,6 +93,11 @@ pub fn staggered(on: Str, stagger: Str) -> Text {
     + "\nserver attic\n zone Kolkata\nserver shed\n zone UTC"
 }
 
+// A job whose sentence is on its second line, and whose command is on its fourth.
+pub fn job_text(when: Str, name: Str = "sync", on: Str = "cloud", run: Str = "go") -> Text {
+  "job {name}\n when {when}\n on {on}\n run {run}\n limit 20\n"
+}
+
 pub fn sources(plan: Str) -> List<outline.Source> {
   [outline.Source { name: "plan", text: plan }, outline.Source { name: "zones", text: zone_tables }]
 }
