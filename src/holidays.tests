@@ -40,6 +40,14 @@ test "a holiday's line has just days" {
   ) == "plan:2: a holiday can't have \"except\""
 }
 
+test "only a job's hours may have no end" {
+  expect refusal(() => plan_with("holiday Off\n when July 4 from 9am"))
+    == "plan:2: expected \"to\", but the sentence ends"
+  expect refusal(() => plan_with("office hours 9am"))
+    == "plan:1: expected \"to\", but the sentence ends"
+  expect refusal(() => with_holidays("hourly from 9am")) == "accepted"
+}
+
 test "a holiday's line that isn't understood is refused" {
   when = each(
     "observed on the nearest weekday",

@@ -87,6 +87,36 @@ test "writes the tables and the calendar" with scenarios {
   })
 }
 
+// Lists the lines of a server's table that start a command.
+fn lines_starting(command: Str, server: Str = "cloud") -> List<Text> {
+  written_table(server).lines().filter(line => line.ends_with(" {command}")).map(line => copy line)
+}
+
+test "the spec's two sentences get guards at a tight limit" with scenarios {
+  with_tool(() => {
+    more = job_text("every 90 minutes during office hours").replace("limit 20", "limit 4")
+    expect run_plan(more, small_plan.replace("limit 12", "limit 4").replace(" at 5pm", ""))
+      == CommandResult {}
+    expect written_calendar().contains("sync: 1,566 runs")
+    expect written_calendar().contains("report: 12 runs")
+    expect lines_starting("go").map(line => line.contains("case")) == [true; 4]
+    expect lines_starting("make-report # monthly").map(line => line.contains("case")) == [true; 2]
+  })
+}
+
+test "a daily job runs once in the hours that a literal timer repeats and skips" with scenarios {
+  with_tool(() => {
+    more = "server attic\n zone New_York\n timer literal\n"
+      + job_text("every day at 1:30am", "early", "attic", "run-early")
+      + job_text("every day at 2:30am", "late", "attic", "run-late")
+    expect run_plan(more) == CommandResult {}
+    expect written_calendar().count(": 365 runs on attic") == 2
+    expect lines_starting("run-early", "attic")
+      == [`30 1 * * * case $(date +\%F\%z) in 2027-11-07-0500) exit 0;; esac; run-early`]
+    expect lines_starting("run-late", "attic") == ["30 2 * * * run-late", "0 3 14 3 * run-late"]
+  })
+}
+
 test "a mistake exits with 1, and writes nothing" with scenarios {
   with_tool(() => {
     expect why_refused(job_text("soon"))
@@ -132,8 +162,9 @@ test "an input is never overwritten" with scenarios {
 
 test "a wrong command line or an unusable file exits with 2" with scenarios {
   with_tool(() => {
-    expect run_command("x -o tables")
+    expect run_command("{each("x", "plan zones x")} -o tables")
       == CommandResult { exit_code: 2, stderr: "timetables: \"x\": no such file or folder\n" }
+    expect_nothing_written()
     expect run_command("plan zones").exit_code == 2
     expect run_command("-o tables").exit_code == 2
     expect run_command("plan zones -o plan").exit_code == 2
@@ -158,6 +189,13 @@ test "a time that may be meant for the other half of the day is refused" with sc
     expect why_refused(more)
       == "timetables: more:{line}: \"{unclear}\" could be {unclear}am or {unclear}pm, "
         + "so write this line's times with am or pm\n"
+  })
+}
+
+test "another year's table of clock changes is refused" with scenarios {
+  with_tool(() => {
+    expect why_refused("", small_plan.replace("2027", "2028"))
+      .starts_with("timetables: plan:2: the table for New_York has no change in 2028")
   })
 }
 
@@ -194,6 +232,13 @@ fn expect_refused(when: Str, message: Str) {
   with_tool(() => {
     expect why_refused(job_text(when), utc_plan) == "timetables: more:2: {message}\n"
   })
+}
+
+test "a date that's given with its weekday is refused" with scenarios {
+  expect_refused(
+    "on Friday, December 24 at 5pm",
+    "this comma may add days or say which are meant, so use \"and\", or name them once",
+  )
 }
 
 test "a narrowed list that joins holidays or working days to other days is refused" with scenarios {
@@ -252,6 +297,7 @@ test "an exception to days of the week or working days has to say what it counts
       "every Tuesday except the first and third",
       "every Tuesday at 9am except holidays and the first and third",
       "every Thursday at 9am except the fourth in November",
+      "on weekdays except every third",
     ),
     unclear_exception,
   )
@@ -298,6 +344,14 @@ test "exceptions whose counts are clear give their runs, with no warning" with s
     ("at 9am daily except the last", 353),
     ("at 9am on weekdays except the 5th of July", 260),
     ("at 9am daily except December 24 and the last day", 352),
+  ])
+}
+
+test "the office's usual weekdays and a shared \"day\" leave a count among all the month's days"
+    with scenarios {
+  expect_run_counts("office hours 9:00 to 17:00 except the last", [
+    ("at 6pm on working days", 253),
+    ("every Tuesday at 9am except the first and the last day", 49),
   ])
 }
 
@@ -398,6 +452,27 @@ test "a job that never runs, or has a very long command, gets a warning" with sc
     expect run_plan(more) == warned([
       "more:1: job leap never runs in 2027",
       "more:6: job long on cloud has a command of over 999 bytes, which some timers cut short",
+    ])
+    expect written_calendar().contains("leap: 0 runs")
+    expect lines_starting("go").is_empty()
+  })
+}
+
+test "warnings come in order: the office's, the holidays', each job's and then each table's"
+    with scenarios {
+  with_tool(() => {
+    more = job_text("on May 1 except May 2", "long", run: "x".repeat(1000))
+      + job_text("on 2027-01-01 or the working day before except May 3", "lost")
+      + "holiday Retreat\n when 2026-04-03\n"
+      + "office hours 9:00 to 17:00 except January 1 and July 4"
+    expect run_plan(more) == warned([
+      idle_warning(13, "July 4"),
+      "more:11: holiday Retreat has no date in 2027",
+      idle_warning(2, "May 2"),
+      idle_warning(7, "May 3"),
+      "more:6: job lost is due on 2027-01-01, but moves out of 2027, to 2026-12-31",
+      "more:6: job lost never runs in 2027",
+      "more:1: job long on cloud has a command of over 999 bytes, which some timers cut short",
     ])
   })
 }

@@ -287,6 +287,42 @@ test "a day with no month isn't taken for every month's, however the date before
   expect refusal(() => parse("daily except {dates}")).starts_with("give each date its month")
 }
 
+// Each of these has two mistakes, and is given with how its refusal begins.
+const two_mistakes: List<(Text, Text)> = [
+  ("on weekdays except July 5 except the last", "a sentence can have only one \"except\""),
+  ("on weekdays except every third", "it's unclear what this exception counts"),
+  ("on weekdays except from the third", "it's unclear what this exception counts"),
+  ("from January and July 1", "a month before a date"),
+  ("every January and July 1", "a month before a date"),
+  ("January and July 1 and February 30", "a month before a date"),
+  ("every 1st and last Friday", "say \"the 1st day"),
+  ("every 6th Friday", "say \"every other\""),
+  ("from the 6th Friday", "no month has 6"),
+  ("on the 15th or the working day before from March", "\"from\" needs"),
+  ("on the 15th or the working day before and Fridays", "a move covers all"),
+  ("at 9am and on Fridays February 30", "\"and\" joins days"),
+  ("daily except Sundays, in August from March", "in a list of exceptions"),
+  ("Friday, December 24 February 30", "February has no day 30"),
+  ("Friday, December 24 from March", "\"from\" needs"),
+  ("on weekdays except Fridays every third", "say \"every other\""),
+  ("Friday, December 24 and from March", "this comma"),
+  ("the last Monday of May the 26th and last", "it's unclear what's counted"),
+  ("December 24 the 26th", "give each date its month"),
+  ("in March, on Mondays", "join days"),
+  ("Mondays and the last Friday of June and in July", "it's unclear which days are narrowed"),
+  ("daily starting 2027-01-01 and Fridays of June and in July", "these dates may narrow"),
+  ("every other Friday at 5", "expected a time"),
+  ("every other Friday except Sundays starting 2027-03-01", "say when the count begins"),
+  ("holidays and Fridays in July except Sundays starting 2027-03-01", "put \"starting\""),
+  ("monthly on holidays and Fridays in July", "it's unclear which days are narrowed"),
+  ("monthly from 9am to 5pm", "say which day of the month"),
+]
+
+test "a line with two mistakes is refused for the one that's checked first" {
+  (text, beginning) = two_mistakes[each(0..two_mistakes.size)]
+  expect (text, refusal(() => parse(text)).first_bytes(beginning.size)) == (text, beginning)
+}
+
 // Between them, these have every kind of clause.
 const understood: List<Text> = [
   "every 90 minutes during office hours except July 5 and in August",
