@@ -16,9 +16,9 @@ pub fn is_hopeless(runs: Runs, ticks: [Tick]) -> Bool {
   }
 
   // A time may be shown again in a repeated hour, or at the other end of the year.
-  days_off = QuietDays(ticks, runs, has_star: false)
+  quiet_days = QuietDays(ticks, runs, has_star: false)
   shown_runs = runs_on_the_clock(runs, ticks)
-  if shown_runs.first_where(at => not days_off.can_share(ticks[at].shown, ticks[at].shown))
+  if shown_runs.first_where(at => not quiet_days.can_share(ticks[at].shown, ticks[at].shown))
       is some(at) {
     prove every lines: List<Line> { not say_plainly(lines, ticks, runs) } by {
       if say_plainly(lines, ticks, runs) { a_run_has_a_line(at, lines, ticks, runs) }
@@ -47,9 +47,9 @@ fn stars_clash(second_passes: [Size], runs: Runs, ticks: [Tick]) -> Bool {
     every lines: List<Line> { not say_plainly(lines, ticks, runs) }
   }
 
-  days_off = QuietDays(ticks, runs, has_star: true)
-  whole_hours = second_passes.filter(at => not can_star_hours(ticks[at].shown, days_off))
-  all_day = second_passes.filter(at => not can_star_minutes(ticks[at].shown, days_off))
+  quiet_days = QuietDays(ticks, runs, has_star: true)
+  whole_hours = second_passes.filter(at => not can_star_hours(ticks[at].shown, quiet_days))
+  all_day = second_passes.filter(at => not can_star_minutes(ticks[at].shown, quiet_days))
   if whole_hours.is_empty() or all_day.is_empty() { return false }
 
   for crossing, tick in ticks {
@@ -80,22 +80,22 @@ fn stars_clash(second_passes: [Size], runs: Runs, ticks: [Tick]) -> Bool {
   false
 }
 
-fn can_star_hours(run: Reading, days_off: QuietDays) -> Bool {
+fn can_star_hours(run: Reading, quiet_days: QuietDays) -> Bool {
   claim every fields: Fields {
-    if days_off.suit(fields) and fields.matches(run) and fields.hours is none { result }
+    if quiet_days.suit(fields) and fields.matches(run) and fields.hours is none { result }
   }
 
   all_hours: List<time.Hour> = List.filled_by(24, hour => hour)
-  days_off.can_match([run], all_hours, [run.minute])
+  quiet_days.can_match([run], all_hours, [run.minute])
 }
 
-fn can_star_minutes(run: Reading, days_off: QuietDays) -> Bool {
+fn can_star_minutes(run: Reading, quiet_days: QuietDays) -> Bool {
   claim every fields: Fields {
-    if days_off.suit(fields) and fields.matches(run) and fields.minutes is none { result }
+    if quiet_days.suit(fields) and fields.matches(run) and fields.minutes is none { result }
   }
 
   all_minutes: List<time.MinuteOrSecond> = List.filled_by(60, minute => minute)
-  days_off.can_match([run], [run.hour], all_minutes)
+  quiet_days.can_match([run], [run.hour], all_minutes)
 }
 
 const tries = 30_000
@@ -108,7 +108,7 @@ pub fn loners(runs: Runs, ticks: [Tick]) -> List<Size> {
     if say_plainly(lines, ticks, runs) { result.size <= lines.size }
   }
 
-  days_off = QuietDays(ticks, runs, has_star: false)
+  quiet_days = QuietDays(ticks, runs, has_star: false)
   candidates = runs_on_the_clock(runs, ticks)
   var found = List<Size>(), rng = random.new(1)
   for _ in 0..tries {
@@ -117,7 +117,7 @@ pub fn loners(runs: Runs, ticks: [Tick]) -> List<Size> {
     candidate = rng.choice(candidates) else break
     if found.has(candidate) { continue }
 
-    partners = found.filter(at => days_off.can_share(ticks[at].shown, ticks[candidate].shown))
+    partners = found.filter(at => quiet_days.can_share(ticks[at].shown, ticks[candidate].shown))
     if partners.size > 1 { continue }
 
     // A swap gains nothing by itself, but may make room for another.

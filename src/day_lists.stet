@@ -193,27 +193,25 @@ fn lacks_and(before: Group, phrase: Phrase, link: Link) -> Bool {
   match phrase {
     :starting(_) => false
     :within(_) => not before.periods.is_empty()
-    :rules(_) | :dates(_) =>
-      link is :nothing or (before.rules.is_empty() and not is_holiday(before))
+    :rules(_) | :dates(_) => link is :nothing or (before.rules.is_empty() and not is_date(before))
   }
 }
 
 // As with "July 5" or "the last Monday of May".
-fn is_holiday(group: Group) -> Bool {
+fn is_date(group: Group) -> Bool {
   if group.rules.is_empty() { return group.periods.any(period => period.is_one_day()) }
 
   group.is_monthly() and not group.periods.is_empty()
 }
 
-// A comma adds days only in a list of holidays, as in "Sundays, July 5 and the last Monday of May".
+// A comma adds days only in a list of dates, as in "Sundays, July 5 and the last Monday of May".
 // Elsewhere it may say which days are meant, as in "Friday, December 24" or "daily, on weekdays".
 fn is_next_in_list(before: Group, word_before: Str, phrase: Phrase, wording: Wording) -> Bool {
   match phrase {
     :within(_) | :starting(_) => true  // These add no days.
-    :rules(rules) => is_holiday(before)
-      and WrittenGroup { rules }.meaning().is_monthly()
-      and wording.has_its_month()
-    :dates(_) if is_holiday(before) => true
+    :rules(rules) =>
+      is_date(before) and WrittenGroup { rules }.meaning().is_monthly() and wording.has_its_month()
+    :dates(_) if is_date(before) => true
     :dates(periods) if periods.any(period => not period.value.is_one_day()) => false
     :dates(periods) if before.is_monthly() => {
       not before.rules.any(rule => could_be_on(rule, periods[0].value.first_day()))

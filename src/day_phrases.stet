@@ -14,7 +14,7 @@ const openings = "on|every|each|in|of|during|from"
 
 pub fn take_phrase(edit words: Words) -> Phrase? {
   beginning = words
-  if words.take_phrase("starting on|starting") {
+  if words.take_one_of("starting on|starting") {
     start = Date.parse(words.peek()) else fail words.expected("a date such as 2027-01-08")
     words.skip()
     return :starting(written(start, [words.text_since(beginning)]))
@@ -26,7 +26,7 @@ pub fn take_phrase(edit words: Words) -> Phrase? {
   // follow.
   var rest = words
   opening = rest.peek()
-  rest.take_phrase(openings)
+  rest.take_one_of(openings)
   prefix = rest.text_since(beginning)
   is_every = opening is "every" | "each"
   kinds = rest.take_list((edit item) => take_kind(edit item))
@@ -79,20 +79,20 @@ fn take_stride(edit words: Words) -> List<Written<Rule>>? {
     return [written(rule, [words.text_since(beginning)])]
   }
 
-  if words.take_phrase("weekly") { return weeks_apart(1, edit words, beginning) }
+  if words.take_one_of("weekly") { return weeks_apart(1, edit words, beginning) }
   if words.take_every("weeks|week") is some(count) {
     return weeks_apart(count, edit words, beginning)
   }
 
   if words.peek(1) == "other" and weekday_named(words.peek(2)) is not none {
-    if words.take_phrase("every other") { return weeks_apart(2, edit words, beginning) }
+    if words.take_one_of("every other") { return weeks_apart(2, edit words, beginning) }
   }
 
   none
 }
 
 fn take_days_apart(edit words: Words) -> Int? {
-  if words.take_phrase("daily") { 1 } else { words.take_every("days|day") }
+  if words.take_one_of("daily") { 1 } else { words.take_every("days|day") }
 }
 
 // "Daily" and "Sunday to Saturday" have the same rule, so only their words tell them apart.
@@ -103,7 +103,7 @@ pub fn is_daily(rule: Written<Rule>) -> Bool {
 
 fn weeks_apart(weeks: Int, edit words: Words, beginning: Words) -> List<Written<Rule>> {
   stride = weeks.checked_mul(7) else fail Mistake { message: "that's too many weeks to count" }
-  has_on = words.take_phrase("on")
+  has_on = words.take_one_of("on")
   prefix = words.text_since(beginning)
   weekdays = words.take_list((edit item) => take_weekday(edit item))
   if weekdays.is_empty() {
@@ -137,20 +137,20 @@ pub const working_day = "working day|business day"
 
 // Takes "holidays", "working days" or some days of the week.
 fn take_kind(edit words: Words) -> Rule? {
-  if words.take_phrase("holidays|holiday") { return :holidays }
-  if words.take_phrase("working days|business days|{working_day}") { return :working_days }
+  if words.take_one_of("holidays|holiday") { return :holidays }
+  if words.take_one_of("working days|business days|{working_day}") { return :working_days }
 
   :weekly(try take_weekdays(edit words))
 }
 
 // Takes "Monday", "Mondays", "Friday to Monday", "weekdays" or "weekends".
 fn take_weekdays(edit words: Words) -> List<Weekday>? {
-  if words.take_phrase("weekdays|weekday") { return days.working_week }
-  if words.take_phrase("weekends|weekend") { return [:saturday, :sunday] }
+  if words.take_one_of("weekdays|weekday") { return days.working_week }
+  if words.take_one_of("weekends|weekend") { return [:saturday, :sunday] }
 
   first = try weekday_named(words.peek().trim_suffix("s"))
   words.skip()
-  if not words.take_phrase("to|through|until") { return [first] }
+  if not words.take_one_of("to|through|until") { return [first] }
 
   last = take_weekday(edit words) else fail words.expected("a day such as Friday")
   List.filled_by(
@@ -183,11 +183,11 @@ fn take_ordinal(edit words: Words) -> Ordinal? {
 
 // "The last" and "the third of June" count in words, and don't say what they count.
 pub fn starts_with_bare_count(take words: Words) -> Bool {
-  words.take_phrase(openings)
+  words.take_one_of(openings)
   ordinals = words.take_list((edit item) => take_ordinal(edit item))
   ordinals.any(ordinal => not ordinal.value.is_numeral)
     and weekday_named(words.peek()) is none
-    and not words.take_phrase("days|day|weekday|{working_day}")
+    and not words.take_one_of("days|day|weekday|{working_day}")
 }
 
 // The days of a month that an ordinal counts.
@@ -212,16 +212,16 @@ fn take_monthly(edit words: Words, is_every: Bool) -> List<Written<Rule>>? {
     .take_list((edit item) => take_weekday(edit item))
     .map(day => written(Counted.weekdays([day.value]), [day.text]))
   after_lists = words
-  if kinds.is_empty() and words.take_phrase("weekday") {
+  if kinds.is_empty() and words.take_one_of("weekday") {
     kinds = [written(Counted.weekdays(days.working_week), [])]
   }
 
-  if kinds.is_empty() and words.take_phrase(working_day) {
+  if kinds.is_empty() and words.take_one_of(working_day) {
     kinds = [written(Counted.working_days, [])]
   }
 
   if kinds.is_empty() {
-    words.take_phrase("days|day")
+    words.take_one_of("days|day")
     kinds = [written(Counted.weekdays(copy Weekday.all), [])]
   } else if ordinals.any(ordinal => ordinal.value.is_numeral != ordinals[0].value.is_numeral) {
     fail Mistake {
@@ -229,7 +229,7 @@ fn take_monthly(edit words: Words, is_every: Bool) -> List<Written<Rule>>? {
     }
   }
 
-  if not words.take_phrase("of the month|of every month|of each month") and is_every {
+  if not words.take_one_of("of the month|of every month|of each month") and is_every {
     fail Mistake { message: "say \"every other\", or add \"of the month\"" }
   }
 
@@ -253,9 +253,9 @@ fn check_month_is_whole(take words: Words) {
   if month_named(words.peek()) is none { return }
 
   words.skip()
-  if not words.take_phrase(", and|,|and") { return }
+  if not words.take_one_of(", and|,|and") { return }
 
-  words.take_phrase("on")
+  words.take_one_of("on")
   if take_period(edit words) is some(:yearly(first, last)) and first == last {
     fail Mistake {
       message: "a month before a date may share its day, so write \"the 15th of January, April, July "
@@ -278,7 +278,7 @@ fn take_months(edit words: Words) -> Period? {
 // Takes a month, a day of the year or a full date, or two of a kind with "to" between them.
 fn take_period(edit words: Words) -> Period? {
   first = try take_single_period(edit words)
-  if not words.take_phrase("to|through|until") { return first }
+  if not words.take_one_of("to|through|until") { return first }
 
   last = take_single_period(edit words) else fail words.expected("a month or a date")
   match (first, last) {

@@ -130,12 +130,12 @@ const weekday_names: List<Text> = [
 test "with room to spare, any weekly job that plain lines can say folds into a few" (
   home: Place,
   server: Place,
-  days_off: [u8; 3],
+  excepted: [u8; 3],
   pace: u8,
 ) {
   set_time_limit(120s)
   interval = [60, 30, 20, 15, 10, 5][Int(pace) % 6]
-  except = days_off.map(day => weekday_names[Int(day) % 7]).join(" and ")
+  except = excepted.map(day => weekday_names[Int(day) % 7]).join(" and ")
   runs = runs_of("every {interval} minutes except on {except}", home)
   ticks = timeline.ticks(home.year(), server.zone(), :vixie)
   if plain.fold(runs, ticks) is some(lines) {

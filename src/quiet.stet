@@ -6,10 +6,11 @@ import ./mask { Mask, Member }
 import ./schedule { Runs }
 import ./timeline { Reading, Tick }
 
-data DaysOff { days: Mask = Mask {}, weekdays: Mask = Mask {} }
+// The days and the weekdays on which one time of day is ever quiet in one month.
+data QuietCell { days: Mask = Mask {}, weekdays: Mask = Mask {} }
 
-// For each month and time of day, the days and the weekdays on which that time is ever quiet.
-pub type QuietDays { cells: List<DaysOff> }
+// It has a cell for each month and time of day.
+pub type QuietDays { cells: List<QuietCell> }
   claim @cells.size == 12 * minutes_per_day
 
 fn cell(month: Month, hour: Hour, minute: MinuteOrSecond) -> Size {
@@ -22,7 +23,7 @@ pub fn QuietDays.new(ticks: [Tick], runs: Runs, has_star: Bool) -> QuietDays {
     if keeps_quiet(fields, ticks, runs, has_star) { result.suit(fields) }
   }
 
-  var cells = List.filled(12 * minutes_per_day, DaysOff {})
+  var cells = List.filled(12 * minutes_per_day, QuietCell {})
   for at, tick in ticks {
     if runs.has(at) or (tick.is_repeat and not has_star) { continue }
 
@@ -32,7 +33,7 @@ pub fn QuietDays.new(ticks: [Tick], runs: Runs, has_star: Bool) -> QuietDays {
   QuietDays { cells }
 }
 
-fn DaysOff.add(edit self, shown: Reading) {
+fn QuietCell.add(edit self, shown: Reading) {
   claim every dates: DateFields {
     if (old self).suit(dates) and not takes_date(dates, shown) { @suit(dates) }
   }
@@ -41,12 +42,12 @@ fn DaysOff.add(edit self, shown: Reading) {
   @weekdays.add(shown.weekday)
 }
 
-fn DaysOff.union(self, other: DaysOff) -> DaysOff {
+fn QuietCell.union(self, other: QuietCell) -> QuietCell {
   claim every dates: DateFields {
     if @suit(dates) and other.suit(dates) { result.suit(dates) }
   }
 
-  DaysOff { days: @days.union(other.days), weekdays: @weekdays.union(other.weekdays) }
+  QuietCell { days: @days.union(other.days), weekdays: @weekdays.union(other.weekdays) }
 }
 
 pub fn QuietDays.can_share(self, a: Reading, b: Reading) -> Bool {
@@ -69,18 +70,20 @@ pub fn QuietDays.can_match(
     if @suit(fields) and has_all(fields, runs, hours, minutes) { result }
   }
 
-  var off = DaysOff {}
+  var quiet = QuietCell {}
   for run in runs {
     invariant every fields: Fields {
-      if @suit(fields) and has_all(fields, runs, hours, minutes) { off.suit(fields.dates) }
+      if @suit(fields) and has_all(fields, runs, hours, minutes) { quiet.suit(fields.dates) }
     }
 
     for hour in hours {
-      for minute in minutes { off = off.union(@cells[cell(run.date.month, hour, minute)]) }
+      for minute in minutes {
+        quiet = quiet.union(@cells[cell(run.date.month, hour, minute)])
+      }
     }
   }
 
-  runs.all(run => not off.days.has(run.date.day) or not off.weekdays.has(run.weekday))
+  runs.all(run => not quiet.days.has(run.date.day) or not quiet.weekdays.has(run.weekday))
 }
 
 // The rest is for the claims above.
@@ -105,17 +108,17 @@ pub spec fn has_all(
 // At each time that the fields allow, they take no day or weekday that's ever quiet then.
 pub spec fn QuietDays.suit(self, fields: Fields) -> Bool { all_suit(@cells, fields) }
 
-spec fn all_suit(cells: [DaysOff], fields: Fields) -> Bool {
-  every at, off in cells {
+spec fn all_suit(cells: [QuietCell], fields: Fields) -> Bool {
+  every at, quiet in cells {
     if allows(fields.dates.months, at / minutes_per_day % 12 + 1)
         and allows(fields.hours, at / 60 % 24)
         and allows(fields.minutes, at % 60) {
-      off.suit(fields.dates)
+      quiet.suit(fields.dates)
     }
   }
 }
 
-spec fn DaysOff.suit(self, dates: DateFields) -> Bool {
+spec fn QuietCell.suit(self, dates: DateFields) -> Bool {
   every number: Member {
     not (@days.has(number) and takes_day(dates, number))
       and not (@weekdays.has(number) and takes_weekday(dates, number))

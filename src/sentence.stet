@@ -111,9 +111,9 @@ fn read_clauses(take words: Words, office: OfficeHours?) -> Clauses {
     if words.is_done() { break }
 
     word_before = words.previous()
-    link = if words.take_phrase(", and|and") {
+    link = if words.take_one_of(", and|and") {
       :conjunction
-    } else if words.take_phrase(",") {
+    } else if words.take_one_of(",") {
       :comma(word_before)
     } else {
       :nothing
@@ -157,12 +157,12 @@ fn Clauses.take_clause(edit self, edit words: Words, link: Link, office: OfficeH
     return
   }
 
-  if words.take_phrase("every month|each month|monthly") {
+  if words.take_one_of("every month|each month|monthly") {
     @says_monthly = true
     return
   }
 
-  is_first_exception = words.take_phrase("except for|except")
+  is_first_exception = words.take_one_of("except for|except")
   if is_first_exception and not @excluded.is_empty() {
     fail Mistake { message: "a sentence can have only one \"except\"" }
   }
@@ -213,7 +213,7 @@ fn Clauses.take_clause(edit self, edit words: Words, link: Link, office: OfficeH
 
 fn take_move(edit words: Words) -> Direction? {
   var rest = words
-  if not rest.take_phrase("or the") or not rest.take_phrase(day_phrases.working_day) { return none }
+  if not rest.take_one_of("or the") or not rest.take_one_of(day_phrases.working_day) { return none }
 
   direction = Direction.from_name(rest.peek()) else fail rest.expected("\"before\" or \"after\"")
   rest.skip()
@@ -265,7 +265,7 @@ fn Clauses.check_days(self) {
 }
 
 fn Clauses.take_time_clause(edit self, edit words: Words, office: OfficeHours?) -> Bool {
-  if words.take_phrase("at") {
+  if words.take_one_of("at") {
     times = words.take_list((edit rest) => rest.take_time())
     if times.is_empty() { fail words.expected(a_time) }
 
@@ -274,7 +274,7 @@ fn Clauses.take_time_clause(edit self, edit words: Words, office: OfficeHours?) 
     set_once(edit @interval, interval, "interval")
   } else if take_window(edit words, needs_end: office is none) is some(window) {
     @set_window(window)
-  } else if office is some(hours) and words.take_phrase("during office hours|in office hours") {
+  } else if office is some(hours) and words.take_one_of("during office hours|in office hours") {
     @set_window(hours.window)
     @office_days = hours.days.less_holidays()
   } else {
@@ -294,8 +294,8 @@ fn Clauses.set_window(edit self, window: Window) {
 }
 
 fn take_interval(edit words: Words) -> Interval? {
-  if words.take_phrase("hourly") { return 60 }
-  if words.take_phrase("every half hour|every half an hour") { return 30 }
+  if words.take_one_of("hourly") { return 60 }
+  if words.take_one_of("every half hour|every half an hour") { return 30 }
   if words.take_every("minutes|minute") is some(minutes) { return minutes }
 
   hours = try words.take_every("hours|hour")
@@ -304,12 +304,12 @@ fn take_interval(edit words: Words) -> Interval? {
 
 fn take_window(edit words: Words, needs_end: Bool) -> Window? {
   var rest = words
-  is_between = rest.take_phrase("between")
-  if not is_between and not rest.take_phrase("from") { return none }
+  is_between = rest.take_one_of("between")
+  if not is_between and not rest.take_one_of("from") { return none }
 
   first = try rest.take_time()
   words = rest
-  if not words.take_phrase(if is_between { "and" } else { "to|through|until" }) {
+  if not words.take_one_of(if is_between { "and" } else { "to|through|until" }) {
     if is_between { fail words.expected("\"and\"") }
     if needs_end { fail words.expected("\"to\"") }
 

@@ -234,11 +234,11 @@ test "a comma that may say which days are meant isn't taken for \"and\"" {
   expect refusal(() => parse(sentence)).starts_with("this comma")
 }
 
-test "a list of holidays may have commas" {
+test "a list of dates may have commas" {
   expect runs("daily except Sundays, December 24 and 2027-12-28", "2027-12-2")
     == "0 00:00, 1 00:00, 2 00:00, 3 00:00, 5 00:00, 7 00:00, 9 00:00"
-  holidays = "January 1, the last Monday of May, the first Monday in September, on December 24"
-  expect runs(holidays, "2027-") == "01-01 00:00, 05-31 00:00, 09-06 00:00, 12-24 00:00"
+  dates = "January 1, the last Monday of May, the first Monday in September, on December 24"
+  expect runs(dates, "2027-") == "01-01 00:00, 05-31 00:00, 09-06 00:00, 12-24 00:00"
 }
 
 test "a month or a start doesn't reach back over \"and\"" {
@@ -259,7 +259,7 @@ test "the advice to put a day of the month last says how it may follow a date" {
   expect runs(advised, "2027-07-") == "15 00:00"
 }
 
-test "a stretch of dates after a holiday isn't taken for more of its months" {
+test "a stretch after a date isn't taken for more of its months" {
   christmas =
     "daily except the fourth Thursday of November{each(" and", ",")} December 21 to December 29"
   expect runs(christmas, "2027-12-2") == "0 00:00"

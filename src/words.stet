@@ -45,8 +45,8 @@ pub fn Words.previous(self) -> Text { @words[@at - 1].lower_ascii() }
 
 pub fn Words.skip(edit self, count: Size = 1) { @at += count }
 
-// Takes a word, or several in a row. Choices are split by a bar, as in "to|through".
-pub fn Words.take_phrase(edit self, choices: Str) -> ignorable Bool {
+// Each choice is a word or several in a row, and a bar splits them, as in "at noon|at midday".
+pub fn Words.take_one_of(edit self, choices: Str) -> ignorable Bool {
   for choice in choices.split('|') {
     phrase = choice.words().list()
     if every ahead in 0..phrase.size { @peek(ahead) == phrase[ahead] } {
@@ -62,7 +62,7 @@ pub fn Words.take_phrase(edit self, choices: Str) -> ignorable Bool {
 pub fn Words.take_ending(edit self, ending: Str) -> Bool {
   start = Size.of(@words.size - ending.words().count()) else return false
   var rest = Words { ..self, at: start }
-  if not rest.take_phrase(ending) { return false }
+  if not rest.take_one_of(ending) { return false }
 
   @words.edit_value(words => {
     words.truncate(start)
@@ -94,7 +94,7 @@ pub fn Words.take_list<T>(
     item = take_item(edit self) else break
     end = @at
     items.push(written(item, @words[start..end]))
-    if not @take_phrase(", and|,|and") { break }
+    if not @take_one_of(", and|,|and") { break }
   }
 
   @at = end
@@ -104,10 +104,10 @@ pub fn Words.take_list<T>(
 // Takes "every 3 days" or "every other day", and returns the number. "every day" gives 1.
 pub fn Words.take_every(edit self, units: Str) -> Int? {
   start = @at
-  if not @take_phrase("every|each") { return none }
+  if not @take_one_of("every|each") { return none }
 
-  count = if @take_phrase("other") { 2 } else { @take_number() else 1 }
-  if not @take_phrase(units) {
+  count = if @take_one_of("other") { 2 } else { @take_number() else 1 }
+  if not @take_one_of(units) {
     @at = start
     return none
   }
@@ -137,8 +137,8 @@ pub fn Time.is_unmarked(self) -> Bool {
 
 // Takes "17:30", "5:30pm", "5 pm", "noon" or "midnight". A bare "5" could be either end of the day.
 pub fn Words.take_time(edit self) -> Time? {
-  if @take_phrase("noon|midday") { return Time { of_day: 12 * 60, text: @previous() } }
-  if @take_phrase("midnight") { return Time { of_day: 0, text: @previous() } }
+  if @take_one_of("noon|midday") { return Time { of_day: 12 * 60, text: @previous() } }
+  if @take_one_of("midnight") { return Time { of_day: 0, text: @previous() } }
 
   size = if @peek(1) is "am" | "pm" { 2 } else { 1 }
   text = if size == 2 { @peek() + @peek(1) } else { @peek() }
