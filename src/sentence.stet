@@ -19,6 +19,24 @@ pub fn OfficeHours.every_minute(self) -> Schedule {
   Schedule { times: :repeating(1, @window), days: @days, office_days: Days {}.less_holidays() }
 }
 
+// The line that's being read. Only a job's can refer to the office hours.
+type LineKind = job(OfficeHours) | office_hours | holiday
+
+fn LineKind.defines_working_days(self) -> Bool {
+  match self {
+    :office_hours | :holiday => true
+    :job(_) => false
+  }
+}
+
+// A job's "from 9am" goes on until midnight.
+fn LineKind.hours_need_an_end(self) -> Bool {
+  match self {
+    :office_hours | :holiday => true
+    :job(_) => false
+  }
+}
+
 // What a sentence has said so far.
 data Clauses {
   at: List<TimeOfDay>? = none,
@@ -35,7 +53,7 @@ data Clauses {
 const a_time = "a time such as 17:30 or 5:30pm"
 
 pub fn parse(sentence: Str, office: OfficeHours = OfficeHours {}) -> Schedule {
-  clauses = read_clauses(Words(sentence), office)
+  clauses = read_clauses(Words(sentence), :job(office))
   Schedule {
     times: clauses.times(),
     days: clauses.days(),
@@ -46,7 +64,7 @@ pub fn parse(sentence: Str, office: OfficeHours = OfficeHours {}) -> Schedule {
 
 // Reads "9:00 to 17:00 on weekdays". The office is shut in its closing minute.
 pub fn parse_office_hours(text: Str) -> OfficeHours {
-  clauses = read_clauses(Words("from {text.trim_prefix("from ")}"), none)
+  clauses = read_clauses(Words("from {text.trim_prefix("from ")}"), :office_hours)
   if clauses.window is not some(window) or clauses.at is not none or clauses.interval is not none {
     fail Mistake { message: "office hours look like \"9:00 to 17:00 on weekdays\"" }
   }
@@ -94,7 +112,7 @@ pub fn parse_holiday(text: Str) -> Observance {
   if words.has("except") { fail Mistake { message: "a holiday can't have \"except\"" } }
 
   is_observed = words.take_ending("observed on the nearest weekday")
-  clauses = read_clauses(words, none)
+  clauses = read_clauses(words, :holiday)
   if clauses.at is not none or clauses.interval is not none or clauses.window is not none {
     fail Mistake { message: "a holiday is whole days, so leave out the times" }
   }
@@ -102,12 +120,11 @@ pub fn parse_holiday(text: Str) -> Observance {
   Observance { days: clauses.days(), is_observed }
 }
 
-// `office` is none for the lines that say when the office is open: its hours, and the holidays.
-fn read_clauses(take words: Words, office: OfficeHours?) -> Clauses {
+fn read_clauses(take words: Words, line: LineKind) -> Clauses {
   var clauses = Clauses {}, link = Link.nothing
   check_one_clock(words.times())
   loop {
-    clauses.take_clause(edit words, link, office)
+    clauses.take_clause(edit words, link, line)
     if words.is_done() { break }
 
     word_before = words.previous()
@@ -120,7 +137,7 @@ fn read_clauses(take words: Words, office: OfficeHours?) -> Clauses {
     }
   }
 
-  if office is none and clauses.needs_workdays() { fail circular() }
+  if line.defines_working_days() and clauses.needs_workdays() { fail circular() }
 
   clauses.check_days()
   clauses
@@ -146,12 +163,12 @@ fn am_or_pm(unmarked: Time) -> Mistake {
   }
 }
 
-fn Clauses.take_clause(edit self, edit words: Words, link: Link, office: OfficeHours?) {
+fn Clauses.take_clause(edit self, edit words: Words, link: Link, line: LineKind) {
   opening_before = @last_opening.take()
-  if link is not :conjunction and @take_time_clause(edit words, office) { return }
+  if link is not :conjunction and @take_time_clause(edit words, line) { return }
 
   if link is not :conjunction and take_move(edit words) is some(direction) {
-    if office is none { fail circular() }
+    if line.defines_working_days() { fail circular() }
 
     @set_move(direction)
     return
@@ -264,7 +281,7 @@ fn Clauses.check_days(self) {
   }
 }
 
-fn Clauses.take_time_clause(edit self, edit words: Words, office: OfficeHours?) -> Bool {
+fn Clauses.take_time_clause(edit self, edit words: Words, line: LineKind) -> Bool {
   if words.take_one_of("at") {
     times = words.take_list((edit rest) => rest.take_time())
     if times.is_empty() { fail words.expected(a_time) }
@@ -272,11 +289,11 @@ fn Clauses.take_time_clause(edit self, edit words: Words, office: OfficeHours?) 
     set_once(edit @at, times.map(time => time.value.of_day), "\"at\"")
   } else if take_interval(edit words) is some(interval) {
     set_once(edit @interval, interval, "interval")
-  } else if take_window(edit words, needs_end: office is none) is some(window) {
+  } else if take_window(edit words, line.hours_need_an_end()) is some(window) {
     @set_window(window)
-  } else if office is some(hours) and words.take_one_of("during office hours|in office hours") {
-    @set_window(hours.window)
-    @office_days = hours.days.less_holidays()
+  } else if line is :job(office) and words.take_one_of("during office hours|in office hours") {
+    @set_window(office.window)
+    @office_days = office.days.less_holidays()
   } else {
     return false
   }
