@@ -6,16 +6,14 @@ import ./days { Exception, Group, Period, Rule }
 import ./words { Mistake, Written, written }
 
 // What stands between a clause and the one before it.
-pub type Link = nothing | comma(word_before: Text) | conjunction
+pub type Link = nothing | comma | conjunction
 
-// The words in and around a phrase that show how it goes with the days before it.
+// What's around a phrase, which shows how it goes with the days before it.
 pub data Wording {
   link: Link,
-  opening_before: Text?,  // the first word of the clause before, if that was for days
-  opening: Text,
-  own_words: List<Text>,
+  previous: Phrase?,  // the clause before, if that was for days
   has_bare_count: Bool,
-  months_opening: Text?,  // the first word of any months or stretches that come straight after it
+  next: Phrase?,  // any days that come straight after it
 }
 
 // A group of days, with the words for each of its parts.
@@ -23,6 +21,7 @@ pub data WrittenGroup {
   rules: List<Written<Rule>> = [],
   periods: List<Written<Period>> = [],
   start: Written<Date>? = none,
+  is_daily: Bool = false,
 }
 
 pub fn WrittenGroup.meaning(self) -> Group {
@@ -57,7 +56,7 @@ pub fn add(edit groups: List<WrittenGroup>, phrase: Phrase, wording: Wording) {
   if before is some(last) { check_join(last, phrase, wording) }
 
   var group = if begins_another(before, phrase, wording.link) {
-    WrittenGroup {}
+    WrittenGroup { is_daily: phrase.is_daily }
   } else {
     groups.pop() else panic("there are days to go on from")
   }
@@ -69,7 +68,7 @@ pub fn add(edit groups: List<WrittenGroup>, phrase: Phrase, wording: Wording) {
     fail unclear_narrowing(earlier.meaning())
   }
 
-  match phrase {
+  match phrase.named {
     :rules(rules) => group.rules.extend(rules)
     :dates(periods) | :within(periods) => group.periods.extend(periods)
     :starting(date) => words.set_once(edit group.start, date, "\"starting\" for the same days")
@@ -99,7 +98,7 @@ fn unclear_narrowing(unclear: Group) -> Mistake {
 
 fn begins_another(before: Group?, phrase: Phrase, link: Link) -> Bool {
   group = before else return true
-  match phrase {
+  match phrase.named {
     :starting(_) => false
     :within(_) => group.periods.is_empty() and link is :conjunction
     :rules(_) | :dates(_) => true
@@ -107,7 +106,7 @@ fn begins_another(before: Group?, phrase: Phrase, link: Link) -> Bool {
 }
 
 fn narrows(phrase: Phrase, group: WrittenGroup) -> Bool {
-  phrase is :starting(_) or (phrase is :within(_) and not group.rules.is_empty())
+  phrase.named is :starting(_) or (phrase.named is :within(_) and not group.rules.is_empty())
 }
 
 fn check_join(before: Group, phrase: Phrase, wording: Wording) {
@@ -129,8 +128,7 @@ fn check_join(before: Group, phrase: Phrase, wording: Wording) {
     }
   }
 
-  if wording.link is :comma(word_before)
-      and not is_next_in_list(before, word_before, phrase, wording) {
+  if wording.link is :comma and not is_next_in_list(before, phrase, wording) {
     fail Mistake {
       message: "this comma may add days or say which are meant, so use \"and\", or name them once",
     }
@@ -138,7 +136,7 @@ fn check_join(before: Group, phrase: Phrase, wording: Wording) {
 
   // "Fridays in July and in August" are all Fridays. "The 4th of July and in August" is unclear.
   has_months = not before.rules.is_empty() and not before.periods.is_empty()
-  if phrase is :within(_) and has_months and wording.opening != wording.opening_before {
+  if phrase.named is :within(_) and has_months and phrase.opening != wording.previous?.opening {
     fail Mistake {
       message: "these dates may narrow the days before them or add to them, so repeat the days, or "
         + "put the dates first",
@@ -148,7 +146,9 @@ fn check_join(before: Group, phrase: Phrase, wording: Wording) {
 
 // In "every Friday except the last", the last may be a Friday too.
 pub fn check_bare_exception(included: [WrittenGroup]) {
-  if included.any(group => group.rules.any(rule => names_days_to_count(rule))) {
+  if included.any(
+    group => not group.is_daily and group.rules.any(rule => names_days_to_count(rule.value))
+  ) {
     fail Mistake {
       message: "it's unclear what this exception counts, so say \"the last Friday\" or \"the last "
         + "day\", or use figures for a date, as in \"the 4th of July\"",
@@ -157,12 +157,11 @@ pub fn check_bare_exception(included: [WrittenGroup]) {
 }
 
 // Whether it names days of the week or working days, counted or not.
-fn names_days_to_count(rule: Written<Rule>) -> Bool {
-  match rule.value {
-    :weekly(_) => not day_phrases.is_daily(rule)
+fn names_days_to_count(rule: Rule) -> Bool {
+  match rule {
+    :weekly(_) | :working_days => true
     :every_nth_day(_, weekday) => weekday is not none
-    :monthly(_, _) | :monthly_working(_) => counts_only_some_days(rule.value)
-    :working_days => true
+    :monthly(_, _) | :monthly_working(_) => counts_only_some_days(rule)
     :holidays => false
   }
 }
@@ -173,24 +172,26 @@ fn counts_only_some_days(rule: Rule) -> Bool {
 
 // In "December 24th and 25th", the last would otherwise be taken for the 25th of every month.
 fn lacks_its_month(before: Group, phrase: Phrase, wording: Wording) -> Bool {
-  :rules(rules) = phrase else return false
-  if wording.own_words.last() == "month" or wording.has_its_month() { return false }
+  :rules(rules) = phrase.named else return false
+  if phrase.says_of_the_month or wording.has_its_month() { return false }
   if before.periods.is_empty() or not rules.any(rule => is_day_number(rule.value)) { return false }
 
   // Any months will do after a counted day, as in "the last Friday from June to August and the 15th
   // from May to July".
   before.rules.all(rule => is_day_number(rule))
-    or (before.is_monthly() and wording.months_opening is none)
+    or (before.is_monthly() and wording.next?.named is not some(:within(_)))
 }
 
-fn Wording.has_its_month(self) -> Bool { @months_opening is some("of" | "in") }
+fn Wording.has_its_month(self) -> Bool {
+  @next is some(months) and months.named is :within(_) and months.opening is some(:of | :in)
+}
 
 fn is_day_number(rule: Rule) -> Bool { rule is :monthly(:nth(_), weekdays) and weekdays.size == 7 }
 
 fn lacks_and(before: Group, phrase: Phrase, link: Link) -> Bool {
   if link is :conjunction { return false }
 
-  match phrase {
+  match phrase.named {
     :starting(_) => false
     :within(_) => not before.periods.is_empty()
     :rules(_) | :dates(_) => link is :nothing or (before.rules.is_empty() and not is_date(before))
@@ -206,8 +207,8 @@ fn is_date(group: Group) -> Bool {
 
 // A comma adds days only in a list of dates, as in "Sundays, July 5 and the last Monday of May".
 // Elsewhere it may say which days are meant, as in "Friday, December 24" or "daily, on weekdays".
-fn is_next_in_list(before: Group, word_before: Str, phrase: Phrase, wording: Wording) -> Bool {
-  match phrase {
+fn is_next_in_list(before: Group, phrase: Phrase, wording: Wording) -> Bool {
+  match phrase.named {
     :within(_) | :starting(_) => true  // These add no days.
     :rules(rules) =>
       is_date(before) and WrittenGroup { rules }.meaning().is_monthly() and wording.has_its_month()
@@ -216,8 +217,7 @@ fn is_next_in_list(before: Group, word_before: Str, phrase: Phrase, wording: Wor
     :dates(periods) if before.is_monthly() => {
       not before.rules.any(rule => could_be_on(rule, periods[0].value.first_day()))
     }
-    :dates(_) if word_before == "days" and before.rules.has(:working_days) => true
-    :dates(_) => not before.periods.is_empty() or day_phrases.is_plural(word_before)
+    :dates(_) => not before.periods.is_empty() or wording.previous?.ends_in_plural == true
   }
 }
 

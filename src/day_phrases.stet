@@ -4,104 +4,85 @@ import ./days { MonthAndDay, Period, Position, Rule, Weekday }
 import ./words { Mistake, Words, Written, written }
 
 // Each rule or period has the words that name it alone, such as "in June" for "in March and June".
-pub type Phrase =
+pub type Named =
   | rules(List<Written<Rule>>)     // "on Mondays"
   | dates(List<Written<Period>>)   // "on December 24"
   | within(List<Written<Period>>)  // "in March", which narrows the rules before it
   | starting(Written<Date>)
 
-const openings = "on|every|each|in|of|during|from"
+// The little word that a list of days may begin with.
+pub type Opening = on | every | each | in | of | during | from
 
+// The days that a phrase names, and what its wording shows that they don't.
+pub data Phrase {
+  named: Named,
+  opening: Opening? = none,
+  is_daily: Bool = false,           // "daily", which has the same rule as "Sunday to Saturday"
+  ends_in_plural: Bool = false,     // "Sundays" or "working days"
+  says_of_the_month: Bool = false,  // or "of every month"
+}
+
+// Leaves the words unread if they don't go on with days.
 pub fn take_phrase(edit words: Words) -> Phrase? {
   beginning = words
   if words.take_one_of("starting on|starting") {
     start = Date.parse(words.peek()) else fail words.expected("a date such as 2027-01-08")
     words.skip()
-    return :starting(written(start, [words.text_since(beginning)]))
+    return Phrase { named: :starting(written(start, [words.text_since(beginning)])) }
   }
 
-  if take_stride(edit words) is some(rules) { return :rules(rules) }
+  if take_stride(edit words) is some(phrase) { return phrase }
 
-  // Each of these may have a little word before it, which is left unread if the rest doesn't
-  // follow.
   var rest = words
-  opening = rest.peek()
-  rest.take_one_of(openings)
+  opening = take_opening(edit rest)
   prefix = rest.text_since(beginning)
-  is_every = opening is "every" | "each"
-  kinds = rest.take_list((edit item) => take_kind(edit item))
-  phrase: Phrase = if not kinds.is_empty() {
-    :rules(kinds.map(kind => written(kind.value, [prefix, kind.text])))
-  } else if take_monthly(edit rest, is_every) is some(rules) {
-    :rules(rules.map(rule => written(rule.value, [prefix, rule.text])))
-  } else {
-    // In "Mondays in March and December 24 to January 2", those dates aren't among the months.
-    is_within = opening is "in" | "of" | "during" | "from"
-    listed = rest.take_list((edit item) => {
-      if opening is not "in" | "of" | "during" { check_month_is_whole(item) }
-
-      period = try if opening is "in" | "of" {
-        take_months(edit item)
-      } else {
-        take_period(edit item)
-      }
-
-      if is_within and period.is_one_day() { none } else { period }
-    })
-
-    if listed.is_empty() or is_every { return none }
-
-    periods = listed.map(period => written(period.value, [prefix, period.text]))
-    if is_within { :within(periods) } else { :dates(periods) }
-  }
+  listed = take_kinds(edit rest, prefix)
+    else take_monthly(edit rest, prefix, opening)
+    else take_periods(edit rest, prefix, opening)
+    else return none
 
   // "From March" would be taken for that one month.
-  if opening == "from"
+  if opening == :from
       and not rest.read_since(words).any(word => word is "to" | "through" | "until") {
     fail Mistake { message: "\"from\" needs a \"to\", or else say \"starting\" and a full date" }
   }
 
   words = rest
-  phrase
+  Phrase { ..listed, opening }
 }
 
-// Returns "in" if the words go on with "in March", and none if it's "in office hours".
-pub fn months_opening(take words: Words) -> Text? {
-  opening = words.peek()
-  if take_phrase(edit words) is some(:within(_)) { opening } else { none }
+fn take_opening(edit words: Words) -> Opening? {
+  opening = try Opening.from_name(words.peek())
+  words.skip()
+  opening
 }
 
 // Takes "every day", "every 10 days", "every 2 weeks on Monday" or "every other Friday".
-fn take_stride(edit words: Words) -> List<Written<Rule>>? {
+fn take_stride(edit words: Words) -> Phrase? {
   beginning = words
   if take_days_apart(edit words) is some(count) {
-    rule: Rule = if count == 1 { :weekly(copy Weekday.all) } else { :every_nth_day(count, none) }
-    return [written(rule, [words.text_since(beginning)])]
+    is_daily = count == 1
+    rule: Rule = if is_daily { :weekly(copy Weekday.all) } else { :every_nth_day(count, none) }
+    return Phrase { named: :rules([written(rule, [words.text_since(beginning)])]), is_daily }
   }
 
-  if words.take_one_of("weekly") { return weeks_apart(1, edit words, beginning) }
-  if words.take_every("weeks|week") is some(count) {
-    return weeks_apart(count, edit words, beginning)
-  }
-
-  if words.peek(1) == "other" and weekday_named(words.peek(2)) is not none {
-    if words.take_one_of("every other") { return weeks_apart(2, edit words, beginning) }
-  }
-
-  none
+  weeks = try take_weeks_apart(edit words)
+  Phrase { named: :rules(weekly_rules(weeks, edit words, beginning)) }
 }
 
 fn take_days_apart(edit words: Words) -> Int? {
   if words.take_one_of("daily") { 1 } else { words.take_every("days|day") }
 }
 
-// "Daily" and "Sunday to Saturday" have the same rule, so only their words tell them apart.
-pub fn is_daily(rule: Written<Rule>) -> Bool {
-  var words = Words(rule.text)
-  take_days_apart(edit words) == 1
+fn take_weeks_apart(edit words: Words) -> Int? {
+  if words.take_one_of("weekly") { return 1 }
+  if weekday_named(words.peek(2)) is not none and words.take_one_of("every other") { return 2 }
+
+  words.take_every("weeks|week")
 }
 
-fn weeks_apart(weeks: Int, edit words: Words, beginning: Words) -> List<Written<Rule>> {
+// Takes any weekdays that follow "every 2 weeks" or the like.
+fn weekly_rules(weeks: Int, edit words: Words, beginning: Words) -> List<Written<Rule>> {
   stride = weeks.checked_mul(7) else fail Mistake { message: "that's too many weeks to count" }
   has_on = words.take_one_of("on")
   prefix = words.text_since(beginning)
@@ -122,11 +103,6 @@ fn weekday_named(word: Str) -> Weekday? {
   Weekday.all.first_where(day => word == day.name or word == day.name[..3])
 }
 
-pub fn is_plural(word: Str) -> Bool {
-  one = word.strip_suffix("s") else return false
-  one is "weekday" | "weekend" | "holiday" or Weekday.all.any(day => one == day.name)
-}
-
 fn take_weekday(edit words: Words) -> Weekday? {
   weekday = try weekday_named(words.peek())
   words.skip()
@@ -134,6 +110,22 @@ fn take_weekday(edit words: Words) -> Weekday? {
 }
 
 pub const working_day = "working day|business day"
+
+// Takes a list such as "Mondays, weekends and holidays".
+fn take_kinds(edit words: Words, prefix: Text) -> Phrase? {
+  kinds = words.take_list((edit item) => take_kind(edit item))
+  if kinds.is_empty() { return none }
+
+  Phrase {
+    named: :rules(kinds.map(kind => written(kind.value, [prefix, kind.text]))),
+    ends_in_plural: is_plural(words.previous()),
+  }
+}
+
+fn is_plural(word: Str) -> Bool {
+  one = word.strip_suffix("s") else return false
+  one is "weekday" | "weekend" | "holiday" | "day" or Weekday.all.any(day => one == day.name)
+}
 
 // Takes "holidays", "working days" or some days of the week.
 fn take_kind(edit words: Words) -> Rule? {
@@ -183,7 +175,7 @@ fn take_ordinal(edit words: Words) -> Ordinal? {
 
 // "The last" and "the third of June" count in words, and don't say what they count.
 pub fn starts_with_bare_count(take words: Words) -> Bool {
-  words.take_one_of(openings)
+  _ = take_opening(edit words)
   ordinals = words.take_list((edit item) => take_ordinal(edit item))
   ordinals.any(ordinal => not ordinal.value.is_numeral)
     and weekday_named(words.peek()) is none
@@ -203,7 +195,7 @@ fn Counted.rule(self, position: Position) -> Rule {
 }
 
 // Takes "the 1st and 15th", "the last working day" or "the first and third Tuesday of the month".
-fn take_monthly(edit words: Words, is_every: Bool) -> List<Written<Rule>>? {
+fn take_monthly(edit words: Words, prefix: Text, opening: Opening?) -> Phrase? {
   ordinals = words.take_list((edit item) => take_ordinal(edit item))
   if ordinals.is_empty() { return none }
 
@@ -229,7 +221,8 @@ fn take_monthly(edit words: Words, is_every: Bool) -> List<Written<Rule>>? {
     }
   }
 
-  if not words.take_one_of("of the month|of every month|of each month") and is_every {
+  says_of_the_month = words.take_one_of("of the month|of every month|of each month")
+  if opening is some(:every | :each) and not says_of_the_month {
     fail Mistake { message: "say \"every other\", or add \"of the month\"" }
   }
 
@@ -238,6 +231,7 @@ fn take_monthly(edit words: Words, is_every: Bool) -> List<Written<Rule>>? {
   for kind in kinds {
     for ordinal in ordinals {
       rules.push(written(kind.value.rule(ordinal.value.position), [
+        prefix,
         ordinal.text,
         kind.text,
         suffix,
@@ -245,7 +239,29 @@ fn take_monthly(edit words: Words, is_every: Bool) -> List<Written<Rule>>? {
     }
   }
 
-  rules
+  Phrase { named: :rules(rules), says_of_the_month }
+}
+
+// Takes a list of months, dates or stretches.
+fn take_periods(edit words: Words, prefix: Text, opening: Opening?) -> Phrase? {
+  // In "Mondays in March and December 24 to January 2", those dates aren't among the months.
+  is_within = opening is some(:in | :of | :during | :from)
+  listed = words.take_list((edit item) => {
+    if opening is not some(:in | :of | :during) { check_month_is_whole(item) }
+
+    period = try if opening is some(:in | :of) {
+      take_months(edit item)
+    } else {
+      take_period(edit item)
+    }
+
+    if is_within and period.is_one_day() { none } else { period }
+  })
+
+  if listed.is_empty() or opening is some(:every | :each) { return none }
+
+  periods = listed.map(period => written(period.value, [prefix, period.text]))
+  Phrase { named: if is_within { :within(periods) } else { :dates(periods) } }
 }
 
 // In "January and July 1", the 1st may be January's too.

@@ -7,7 +7,7 @@ fn phrase(text: Str) -> Meaning? {
   var words = Words(text)
   found = take_phrase(edit words)
   expect words.is_done() == (found is not none)
-  match try found {
+  match (try found).named {
     :rules(rules) => :rules(rules.map(rule => rule.value))
     :dates(periods) => :dates(periods.map(period => period.value))
     :within(periods) => :within(periods.map(period => period.value))

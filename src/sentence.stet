@@ -2,7 +2,7 @@
 // order. A wrong guess would run a job at the wrong time, so whatever is unclear is refused.
 import ./clock { TimeOfDay }
 import ./day_lists { Link, Wording, WrittenGroup }
-import ./day_phrases
+import ./day_phrases { Phrase }
 import ./days { Days, Group }
 import ./holidays { Observance }
 import ./moves { Direction }
@@ -47,7 +47,7 @@ data Clauses {
   office_days: Days = Days {},
   move: Direction? = none,
   says_monthly: Bool = false,
-  last_opening: Text? = none,  // the first word of the latest clause, if that was for days
+  last_phrase: Phrase? = none,  // the latest clause, if that was for days
 }
 
 const a_time = "a time such as 17:30 or 5:30pm"
@@ -127,11 +127,10 @@ fn read_clauses(take words: Words, line: LineKind) -> Clauses {
     clauses.take_clause(edit words, link, line)
     if words.is_done() { break }
 
-    word_before = words.previous()
     link = if words.take_one_of(", and|and") {
       :conjunction
     } else if words.take_one_of(",") {
-      :comma(word_before)
+      :comma
     } else {
       :nothing
     }
@@ -164,7 +163,7 @@ fn am_or_pm(unmarked: Time) -> Mistake {
 }
 
 fn Clauses.take_clause(edit self, edit words: Words, link: Link, line: LineKind) {
-  opening_before = @last_opening.take()
+  previous = @last_phrase.take()
   if link is not :conjunction and @take_time_clause(edit words, line) { return }
 
   if link is not :conjunction and take_move(edit words) is some(direction) {
@@ -189,8 +188,6 @@ fn Clauses.take_clause(edit self, edit words: Words, link: Link, line: LineKind)
   has_bare_count = day_phrases.starts_with_bare_count(words)
   if is_exception and has_bare_count { day_lists.check_bare_exception(@included) }
 
-  beginning = words
-  opening = words.peek()
   phrase = day_phrases.take_phrase(edit words) else fail words.expected(
     if is_first_exception or link is :conjunction { "days" } else { "days or times" }
   )
@@ -202,30 +199,23 @@ fn Clauses.take_clause(edit self, edit words: Words, link: Link, line: LineKind)
   }
 
   // In "during office hours and on Saturdays", the Saturdays would become the only days.
-  if link is :conjunction and opening_before is none and not is_first_exception {
+  if link is :conjunction and previous is none and not is_first_exception {
     fail Mistake {
       message: "\"and\" joins days to the days just before it, so move it, leave it out, or add "
         + "another \"when\" line",
     }
   }
 
-  if not @excluded.is_empty() and link is :comma(_) and phrase is :within(_) {
+  if not @excluded.is_empty() and link is :comma and phrase.named is :within(_) {
     fail Mistake { message: "in a list of exceptions, say \"and in\", or leave out the comma" }
   }
 
-  wording = Wording {
-    link,
-    opening_before,
-    opening,
-    own_words: words.read_since(beginning),
-    has_bare_count,
-    months_opening: day_phrases.months_opening(words),
-  }
-
+  var rest = copy words
+  wording = Wording { link, previous, has_bare_count, next: day_phrases.take_phrase(edit rest) }
   edit groups = if is_exception { @excluded } else { @included }
 
   day_lists.add(edit groups, phrase, wording)
-  @last_opening = opening
+  @last_phrase = phrase
 }
 
 fn take_move(edit words: Words) -> Direction? {
