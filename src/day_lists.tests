@@ -6,6 +6,7 @@ import time { Date }
 import ./days { Workdays }
 import ./samples { refusal }
 import ./sentence
+import ./words { Mistake }
 
 fn all_dates() -> List<Date> {
   Date { year: 2027, month: 1, day: 1 }.through(Date { year: 2027, month: 12, day: 31 })

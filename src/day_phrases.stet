@@ -1,4 +1,5 @@
 // Reads the phrases that name days, such as "the last Friday of the month" or "in March and June".
+// It notes how each is worded, and leaves day_refusals.stet to say whether that's clear.
 import time { Date }
 import ./days { MonthAndDay, Period, Position, Rule, Weekday }
 import ./words { Mistake, Words, Written, written }
@@ -17,9 +18,17 @@ pub type Opening = on | every | each | in | of | during | from
 pub data Phrase {
   named: Named,
   opening: Opening? = none,
-  is_daily: Bool = false,           // "daily", which has the same rule as "Sunday to Saturday"
-  ends_in_plural: Bool = false,     // "Sundays" or "working days"
-  says_of_the_month: Bool = false,  // or "of every month"
+  is_daily: Bool = false,               // "daily", which has the same rule as "Sunday to Saturday"
+  ends_in_plural: Bool = false,         // "Sundays" or "working days"
+  has_range: Bool = false,              // "Monday to Friday" or "May through July"
+  has_bare_count: Bool = false,         // "the last", which is in words and has no noun
+  has_mixed_counts: Bool = false,       // "the 1st and last", in both figures and words
+  says_of_the_month: Bool = false,      // or "of every month"
+  has_month_before_date: Bool = false,  // "January and July 1"
+}
+
+pub fn Phrase.has_rule(self, is_wanted: fn(Rule) -> Bool) -> Bool {
+  @named is :rules(rules) and rules.any(rule => is_wanted(rule.value))
 }
 
 // Leaves the words unread if they don't go on with days.
@@ -37,18 +46,13 @@ pub fn take_phrase(edit words: Words) -> Phrase? {
   opening = take_opening(edit rest)
   prefix = rest.text_since(beginning)
   listed = take_kinds(edit rest, prefix)
-    else take_monthly(edit rest, prefix, opening)
+    else take_monthly(edit rest, prefix)
     else take_periods(edit rest, prefix, opening)
     else return none
 
-  // "From March" would be taken for that one month.
-  if opening == :from
-      and not rest.read_since(words).any(word => word is "to" | "through" | "until") {
-    fail Mistake { message: "\"from\" needs a \"to\", or else say \"starting\" and a full date" }
-  }
-
+  has_range = rest.read_since(words).any(word => word is "to" | "through" | "until")
   words = rest
-  Phrase { ..listed, opening }
+  Phrase { ..listed, opening, has_range }
 }
 
 fn take_opening(edit words: Words) -> Opening? {
@@ -173,29 +177,18 @@ fn take_ordinal(edit words: Words) -> Ordinal? {
   Ordinal { position, is_numeral: numeral(word) is not none }
 }
 
-// "The last" and "the third of June" count in words, and don't say what they count.
-pub fn starts_with_bare_count(take words: Words) -> Bool {
-  _ = take_opening(edit words)
-  ordinals = words.take_list((edit item) => take_ordinal(edit item))
-  ordinals.any(ordinal => not ordinal.value.is_numeral)
-    and weekday_named(words.peek()) is none
-    and not words.take_one_of("days|day|weekday|{working_day}")
-}
-
 // The days of a month that an ordinal counts.
 type Counted = weekdays(List<Weekday>) | working_days
 
 fn Counted.rule(self, position: Position) -> Rule {
-  :weekdays(weekdays) = self else return :monthly_working(position)
-  if position is :nth(number) and number > 28 / 7 * weekdays.size + min(weekdays.size, 3) {
-    fail Mistake { message: "no month has {number} such days" }
+  match self {
+    :weekdays(weekdays) => :monthly(position, weekdays)
+    :working_days => :monthly_working(position)
   }
-
-  :monthly(position, weekdays)
 }
 
 // Takes "the 1st and 15th", "the last working day" or "the first and third Tuesday of the month".
-fn take_monthly(edit words: Words, prefix: Text, opening: Opening?) -> Phrase? {
+fn take_monthly(edit words: Words, prefix: Text) -> Phrase? {
   ordinals = words.take_list((edit item) => take_ordinal(edit item))
   if ordinals.is_empty() { return none }
 
@@ -212,20 +205,10 @@ fn take_monthly(edit words: Words, prefix: Text, opening: Opening?) -> Phrase? {
     kinds = [written(Counted.working_days, [])]
   }
 
-  if kinds.is_empty() {
-    words.take_one_of("days|day")
-    kinds = [written(Counted.weekdays(copy Weekday.all), [])]
-  } else if ordinals.any(ordinal => ordinal.value.is_numeral != ordinals[0].value.is_numeral) {
-    fail Mistake {
-      message: "say \"the 1st day and the last Friday\", or \"the first and last Friday\"",
-    }
-  }
+  has_noun = not kinds.is_empty() or words.take_one_of("days|day")
+  if kinds.is_empty() { kinds = [written(Counted.weekdays(copy Weekday.all), [])] }
 
   says_of_the_month = words.take_one_of("of the month|of every month|of each month")
-  if opening is some(:every | :each) and not says_of_the_month {
-    fail Mistake { message: "say \"every other\", or add \"of the month\"" }
-  }
-
   suffix = words.text_since(after_lists)
   var rules = List<Written<Rule>>()
   for kind in kinds {
@@ -239,16 +222,25 @@ fn take_monthly(edit words: Words, prefix: Text, opening: Opening?) -> Phrase? {
     }
   }
 
-  Phrase { named: :rules(rules), says_of_the_month }
+  has_words = ordinals.any(ordinal => not ordinal.value.is_numeral)
+  Phrase {
+    named: :rules(rules),
+    has_bare_count: has_words and not has_noun,
+    has_mixed_counts: has_words and ordinals.any(ordinal => ordinal.value.is_numeral),
+    says_of_the_month,
+  }
 }
 
 // Takes a list of months, dates or stretches.
 fn take_periods(edit words: Words, prefix: Text, opening: Opening?) -> Phrase? {
   // In "Mondays in March and December 24 to January 2", those dates aren't among the months.
   is_within = opening is some(:in | :of | :during | :from)
+  var has_month_before_date = false
   listed = words.take_list((edit item) => {
-    if opening is not some(:in | :of | :during) { check_month_is_whole(item) }
+    // The list stops there, so that no later mistake in it is reported first.
+    if has_month_before_date { return none }
 
+    has_month_before_date = opening is not some(:in | :of | :during) and is_month_before_date(item)
     period = try if opening is some(:in | :of) {
       take_months(edit item)
     } else {
@@ -258,27 +250,27 @@ fn take_periods(edit words: Words, prefix: Text, opening: Opening?) -> Phrase? {
     if is_within and period.is_one_day() { none } else { period }
   })
 
-  if listed.is_empty() or opening is some(:every | :each) { return none }
+  if listed.is_empty() { return none }
+
+  // "Every January" names no days, but a month before a date is the mistake to report.
+  if opening is some(:every | :each) and not has_month_before_date { return none }
 
   periods = listed.map(period => written(period.value, [prefix, period.text]))
-  Phrase { named: if is_within { :within(periods) } else { :dates(periods) } }
+  Phrase {
+    named: if is_within { :within(periods) } else { :dates(periods) },
+    has_month_before_date,
+  }
 }
 
-// In "January and July 1", the 1st may be January's too.
-fn check_month_is_whole(take words: Words) {
-  if month_named(words.peek()) is none { return }
+// The date may be another phrase's, as in "January and on July 1".
+fn is_month_before_date(take words: Words) -> Bool {
+  if month_named(words.peek()) is none { return false }
 
   words.skip()
-  if not words.take_one_of(", and|,|and") { return }
+  if not words.take_one_of(", and|,|and") { return false }
 
   words.take_one_of("on")
-  if take_period(edit words) is some(:yearly(first, last)) and first == last {
-    fail Mistake {
-      message: "a month before a date may share its day, so write \"the 15th of January, April, July "
-        + "and October\", or put \"in\" before whole months, as in \"July 5 and in August and "
-        + "December 24\"",
-    }
-  }
+  take_period(edit words) is some(:yearly(first, last)) and first == last
 }
 
 // Takes "March" or "May to July".

@@ -66,13 +66,8 @@ test "months and dates" {
     == :dates([:yearly((7, 4), (7, 4)), :dated(date("2027-11-25"), date("2027-11-25"))])
 }
 
-test "days that are unclear or don't exist are refused" {
-  expect refusal(() => phrase("every second Tuesday"))
-    == "say \"every other\", or add \"of the month\""
-  expect refusal(() => phrase("the 1st and the last Friday")).starts_with("say \"the 1st day")
-  expect refusal(() => phrase("the 6th Friday")) == "no month has 6 such days"
+test "days that can't be read or don't exist are refused" {
   expect refusal(() => phrase("on February 30")) == "February has no day 30"
-  expect refusal(() => phrase("from March")).starts_with("\"from\" needs a \"to\"")
   expect refusal(() => phrase("2027-05-02 to 2027-05-01")) == "2027-05-01 comes before 2027-05-02"
   expect refusal(() => phrase("May 1 to 2027-05-09")).starts_with("give the year")
   expect phrase(

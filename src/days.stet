@@ -93,7 +93,7 @@ pub fn Group.has(self, date: Date, workdays: Workdays) -> Bool {
 pub fn Group.is_narrowed(self) -> Bool { not @periods.is_empty() or @start is not none }
 
 pub fn Group.is_monthly(self) -> Bool {
-  not @rules.is_empty() and @rules.all(rule => rule is :monthly(_, _) | :monthly_working(_))
+  not @rules.is_empty() and @rules.all(rule => rule.is_monthly())
 }
 
 // Returns the day of the month on which it begins.
@@ -121,6 +121,8 @@ fn Period.has(self, date: Date) -> Bool {
     :dated(first, last) => not date.is_before(first) and not date.is_after(last)
   }
 }
+
+pub fn Rule.is_monthly(self) -> Bool { self is :monthly(_, _) | :monthly_working(_) }
 
 pub fn Rule.needs_workdays(self) -> Bool {
   match self {

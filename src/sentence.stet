@@ -1,8 +1,9 @@
 // Reads a sentence such as "every 90 minutes during office hours". Its clauses may come in any
 // order. A wrong guess would run a job at the wrong time, so whatever is unclear is refused.
 import ./clock { TimeOfDay }
-import ./day_lists { Link, Wording, WrittenGroup }
+import ./day_lists { DayLists, Link }
 import ./day_phrases { Phrase }
+import ./day_refusals { Context }
 import ./days { Days, Group }
 import ./holidays { Observance }
 import ./moves { Direction }
@@ -42,8 +43,7 @@ data Clauses {
   at: List<TimeOfDay>? = none,
   interval: Interval? = none,
   window: Window? = none,
-  included: List<WrittenGroup> = [],
-  excluded: List<WrittenGroup> = [],
+  lists: DayLists = DayLists {},
   office_days: Days = Days {},
   move: Direction? = none,
   says_monthly: Bool = false,
@@ -56,7 +56,7 @@ pub fn parse(sentence: Str, office: OfficeHours = OfficeHours {}) -> Schedule {
   clauses = read_clauses(Words(sentence), :job(office))
   Schedule {
     times: clauses.times(),
-    days: clauses.days(),
+    days: clauses.lists.days(),
     office_days: clauses.office_days,
     move: clauses.move,
   }
@@ -70,7 +70,7 @@ pub fn parse_office_hours(text: Str) -> OfficeHours {
   }
 
   var office = OfficeHours { window: Window { ..window, last: clock.time_of(window.last - 1) } }
-  given = clauses.days()
+  given = clauses.lists.days()
   office.days.excluded = given.excluded
   if not given.included.is_empty() { office.days.included = open_days(given.included) }
 
@@ -117,7 +117,7 @@ pub fn parse_holiday(text: Str) -> Observance {
     fail Mistake { message: "a holiday is whole days, so leave out the times" }
   }
 
-  Observance { days: clauses.days(), is_observed }
+  Observance { days: clauses.lists.days(), is_observed }
 }
 
 fn read_clauses(take words: Words, line: LineKind) -> Clauses {
@@ -136,9 +136,9 @@ fn read_clauses(take words: Words, line: LineKind) -> Clauses {
     }
   }
 
-  if line.defines_working_days() and clauses.needs_workdays() { fail circular() }
+  if line.defines_working_days() and clauses.lists.needs_workdays() { fail circular() }
 
-  clauses.check_days()
+  day_refusals.check_line(clauses.lists, clauses.says_monthly)
   clauses
 }
 
@@ -179,42 +179,34 @@ fn Clauses.take_clause(edit self, edit words: Words, link: Link, line: LineKind)
   }
 
   is_first_exception = words.take_one_of("except for|except")
-  if is_first_exception and not @excluded.is_empty() {
+  if is_first_exception and not @lists.excluded.is_empty() {
     fail Mistake { message: "a sentence can have only one \"except\"" }
   }
 
-  // This comes before the phrase's own refusals, since adding "of the month" wouldn't mend it.
-  is_exception = is_first_exception or not @excluded.is_empty()
-  has_bare_count = day_phrases.starts_with_bare_count(words)
-  if is_exception and has_bare_count { day_lists.check_bare_exception(@included) }
+  @take_days(edit words, Context {
+    link: if is_first_exception { :except } else { link },
+    previous,
+    is_after_move: @move is not none,
+  })
+}
 
-  phrase = day_phrases.take_phrase(edit words) else fail words.expected(
-    if is_first_exception or link is :conjunction { "days" } else { "days or times" }
+// Takes a phrase, and any more that follow it with no link, as in "Mondays in March".
+fn Clauses.take_days(edit self, edit words: Words, take context: Context) {
+  var phrase = day_phrases.take_phrase(edit words) else fail words.expected(
+    if context.link is :except | :conjunction { "days" } else { "days or times" }
   )
 
-  if @move is not none and not is_exception {
-    fail Mistake {
-      message: "a move covers all the days, so put them before it, with their months and \"starting\"",
-    }
+  loop {
+    day_refusals.check_phrase(phrase, context, @lists)
+    next = day_phrases.take_phrase(edit words)
+    day_refusals.check_join(phrase, next, context, @lists)
+    @lists.add(phrase, context.link)
+
+    following = next else break
+    context = Context { ..context, link: :nothing, previous: phrase }
+    phrase = following
   }
 
-  // In "during office hours and on Saturdays", the Saturdays would become the only days.
-  if link is :conjunction and previous is none and not is_first_exception {
-    fail Mistake {
-      message: "\"and\" joins days to the days just before it, so move it, leave it out, or add "
-        + "another \"when\" line",
-    }
-  }
-
-  if not @excluded.is_empty() and link is :comma and phrase.named is :within(_) {
-    fail Mistake { message: "in a list of exceptions, say \"and in\", or leave out the comma" }
-  }
-
-  var rest = copy words
-  wording = Wording { link, previous, has_bare_count, next: day_phrases.take_phrase(edit rest) }
-  edit groups = if is_exception { @excluded } else { @included }
-
-  day_lists.add(edit groups, phrase, wording)
   @last_phrase = phrase
 }
 
@@ -230,45 +222,18 @@ fn take_move(edit words: Words) -> Direction? {
 
 fn Clauses.set_move(edit self, direction: Direction) {
   // In "daily except holidays or the working day before", both days may be left out.
-  if not @excluded.is_empty() {
+  if not @lists.excluded.is_empty() {
     fail Mistake { message: "put the move after its days, and before \"except\"" }
   }
 
   // "Starting 2027-03-01" alone names no days, and the move would seem to be the start's.
-  if @included.all(group => group.rules.is_empty() and group.periods.is_empty()) {
+  if @lists.included.all(group => group.rules.is_empty() and group.periods.is_empty()) {
     fail Mistake {
       message: "a move needs days before it, as in \"on the 15th or the working day before\"",
     }
   }
 
   set_once(edit @move, direction, "move")
-}
-
-fn Clauses.needs_workdays(self) -> Bool {
-  (@included + @excluded).any(group => group.rules.any(rule => rule.value.needs_workdays()))
-}
-
-fn Clauses.check_days(self) {
-  for group in @included + @excluded {
-    if group.start is none and group.rules.any(rule => rule.value is :every_nth_day(_, _)) {
-      fail Mistake { message: "say when the count begins, as in \"starting 2027-01-08\"" }
-    }
-  }
-
-  // In "daily except Sundays starting 2027-03-01", it's unclear what starts then.
-  for group in @excluded {
-    if group.start is not none and not group.rules.any(rule => rule.value is :every_nth_day(_, _)) {
-      fail Mistake { message: "put \"starting\" before \"except\"" }
-    }
-  }
-
-  for group in @included + @excluded { day_lists.check_narrowing(group.meaning()) }
-
-  is_monthly = not @included.is_empty() and @included.all(group => group.meaning().is_monthly())
-
-  if @says_monthly and not is_monthly {
-    fail Mistake { message: "say which day of the month, as in \"on the 1st\"" }
-  }
 }
 
 fn Clauses.take_time_clause(edit self, edit words: Words, line: LineKind) -> Bool {
@@ -293,7 +258,7 @@ fn Clauses.take_time_clause(edit self, edit words: Words, line: LineKind) -> Boo
 
 fn Clauses.set_window(edit self, window: Window) {
   // In "except on Sundays from 2am to 4am", the hours would seem to be part of the exception.
-  if not @excluded.is_empty() {
+  if not @lists.excluded.is_empty() {
     fail Mistake { message: "only whole days can be left out, so put the hours before \"except\"" }
   }
 
@@ -334,13 +299,6 @@ fn take_window(edit words: Words, needs_end: Bool) -> Window? {
   Window { first: first.of_day, last: last.of_day }
 }
 
-fn Clauses.days(self) -> Days {
-  Days {
-    included: @included.map(group => group.meaning()),
-    excluded: @excluded.flat_map(group => group.exceptions()),
-  }
-}
-
 fn Clauses.times(self) -> Times {
   interval = @interval else {
     if @window is not none {
@@ -354,7 +312,7 @@ fn Clauses.times(self) -> Times {
     fail Mistake { message: "an interval can't have an \"at\", so say \"from\" for its first run" }
   }
 
-  if @window is none and @days().is_unrestricted() { return :nonstop(interval) }
+  if @window is none and @lists.days().is_unrestricted() { return :nonstop(interval) }
 
   window = @window else whole_day
   if interval >= window.size() {
