@@ -1,8 +1,10 @@
-// Moves a run from the date on which it's due to a working day. Throughout, `days` picks the due
-// dates, and a move passes over its exceptions.
+// Moves a run from the date on which it's due to a working day, and lists a year's moves.
+// Throughout, `days` picks the due dates, and a move passes over its exceptions.
 import time { Date }
+import ./clock { Year }
 import ./days { Days, Workdays }
 import ./holidays { Holiday }
+import ./schedule { Schedule }
 
 pub const longest_move = 31
 
@@ -54,6 +56,61 @@ pub fn any_lands_on(date: Date, direction: Direction, days: Days, workdays: Work
   false
 }
 
+// Lists the moves from or to a date in the year, each once.
+pub fn in_year(schedules: [Schedule], year: Year, workdays: Workdays) -> List<Move> {
+  claim are_moves(result, schedules, year, workdays)
+
+  var found = Set<Move>()
+  for done, schedule in schedules {
+    invariant every move: Move {
+      found.has(move)
+        == ((move.due.year == year.number or move.lands.year == year.number)
+          and any earlier in schedules[..done] { makes(earlier, move, workdays) })
+    }
+
+    found.extend(moves_of(schedule, year, workdays))
+  }
+
+  found.keys().sorted_by(move => move.due)
+}
+
+fn moves_of(schedule: Schedule, year: Year, workdays: Workdays) -> List<Move> {
+  claim every move: Move {
+    result.has(move)
+      == ((move.due.year == year.number or move.lands.year == year.number)
+        and makes(schedule, move, workdays))
+  }
+
+  days.of_years(year.number - 1, year.number + 1)
+    .filter_map(due => moved_from(schedule, due, workdays).map(lands => Move { due, lands }))
+    .filter(move => move.due.year == year.number or move.lands.year == year.number)
+}
+
+// Returns none if nothing is due then, or it stays where it is.
+fn moved_from(schedule: Schedule, due: Date, workdays: Workdays) -> Date? {
+  claim every lands: Date {
+    (result == lands) == makes(schedule, Move { due, lands }, workdays)
+  }
+
+  direction = try schedule.move
+  if not schedule.days.has(due, workdays) { return none }
+
+  lands = try landing(due, direction, schedule.days, workdays)
+  if lands == due { none } else { lands }
+}
+
+// Lists the year's due dates that have no working day near enough to move to.
+pub fn stranded_dates(schedule: Schedule, year: Year, workdays: Workdays) -> List<Date> {
+  claim every due: Date {
+    result.has(due) == (due.year == year.number and strands(schedule, due, workdays))
+  }
+
+  direction = schedule.move else return []
+  days.of_years(year.number, year.number).filter(due => {
+    schedule.days.has(due, workdays) and landing(due, direction, schedule.days, workdays) is none
+  })
+}
+
 // Whichever of two years in a row a date is due in or lands in, both years' plans take it to the
 // same one day. Each plan runs just the days of its own year, so it's neither lost nor run twice.
 pub proof fn two_years_agree(
@@ -89,6 +146,32 @@ pub proof fn two_years_agree(
 }
 
 // The rest says what a move means, for the claims above. It shares no code with them.
+
+pub spec fn are_moves(
+  found: [Move],
+  schedules: [Schedule],
+  year: Year,
+  workdays: Workdays,
+) -> Bool {
+  found.all_distinct(move => move) and every move: Move {
+    found.has(move)
+      == ((move.due.year == year.number or move.lands.year == year.number)
+        and any schedule in schedules { makes(schedule, move, workdays) })
+  }
+}
+
+spec fn makes(schedule: Schedule, move: Move, workdays: Workdays) -> Bool {
+  schedule.move is some(direction)
+    and schedule.days.names(move.due, workdays)
+    and move.lands != move.due
+    and lands_on(move.due, move.lands, direction, schedule.days, workdays)
+}
+
+pub spec fn strands(schedule: Schedule, due: Date, workdays: Workdays) -> Bool {
+  schedule.move is some(direction)
+    and schedule.days.names(due, workdays)
+    and every date: Date { not lands_on(due, date, direction, schedule.days, workdays) }
+}
 
 pub spec fn gets_a_run(date: Date, direction: Direction, days: Days, workdays: Workdays) -> Bool {
   any due: Date {

@@ -225,7 +225,7 @@ fn read_job(
   }
 
   claim if succeeds {
-    schedule.are_moves(
+    moves.are_moves(
       result.moves,
       result.sentences.map(when => sentence.parse(when, office)),
       year,
@@ -250,7 +250,9 @@ fn read_job(
   claim if succeeds {
     every when in result.sentences {
       every due: Date {
-        if due.year == year.number { not sentence.parse(when, office).strands(due, workdays) }
+        if due.year == year.number {
+          not moves.strands(sentence.parse(when, office), due, workdays)
+        }
       }
     }
   }
@@ -284,7 +286,7 @@ fn read_job(
     },
     stagger,
     late_runs: schedule.late_runs(schedules, year, workdays, last_wait),
-    moves: schedule.moves_in(schedules, year, workdays),
+    moves: moves.in_year(schedules, year, workdays),
     warnings,
   }
 }
@@ -293,13 +295,13 @@ fn read_job(
 fn check_moves(job: Entry, whens: [Entry], schedules: [Schedule], year: Year, workdays: Workdays) {
   claim succeeds == every meaning in schedules {
     every due: Date {
-      if due.year == year.number { not meaning.strands(due, workdays) }
+      if due.year == year.number { not moves.strands(meaning, due, workdays) }
     }
   }
 
   var stranded = List<(Date, Size)>()
   for at, meaning in schedules {
-    stranded.extend(meaning.stranded_dates(year, workdays).map(due => (due, at)))
+    stranded.extend(moves.stranded_dates(meaning, year, workdays).map(due => (due, at)))
   }
 
   (due, at) = stranded.min() else return

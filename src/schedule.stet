@@ -4,7 +4,7 @@ import time { Date }
 import ./clock { TimeOfDay, Year, YearNumber, Zone, midnight, minutes_per_day }
 import ./days { Days, Exception, Workdays }
 import ./holidays { Holiday }
-import ./moves { Direction, Move }
+import ./moves { Direction }
 
 pub type Interval = Int where it >= 1
 
@@ -102,7 +102,7 @@ pub fn Schedule.idle_exceptions(
   if @days.excluded.is_empty() { return [] }
 
   all_runs = expand([@excepting([])], year, workdays)
-  stranded = @excepting([]).stranded_dates(year, workdays)
+  stranded = moves.stranded_dates(@excepting([]), year, workdays)
   all_late = late_runs([@excepting([])], year, workdays, wait)
   @days.excluded.filter(exception => {
     not @loses_any(all_runs, exception, year, workdays)
@@ -149,65 +149,12 @@ fn Schedule.drops_any(
   workdays: Workdays,
 ) -> Bool {
   proved require every due: Date {
-    stranded.has(due) == (due.year == year.number and @excepting([]).strands(due, workdays))
+    stranded.has(due) == (due.year == year.number and moves.strands(@excepting([]), due, workdays))
   }
 
   claim result == @is_rescued_by(exception, year, workdays)
 
   stranded.any(date => exception.value.has(date, workdays))
-}
-
-// Lists the moves from or to a date in the year, each once.
-pub fn moves_in(schedules: [Schedule], year: Year, workdays: Workdays) -> List<Move> {
-  claim are_moves(result, schedules, year, workdays)
-
-  var found = Set<Move>()
-  for done, schedule in schedules {
-    invariant every move: Move {
-      found.has(move)
-        == ((move.due.year == year.number or move.lands.year == year.number)
-          and any earlier in schedules[..done] { earlier.makes(move, workdays) })
-    }
-
-    found.extend(schedule.moves_in(year, workdays))
-  }
-
-  found.keys().sorted_by(move => move.due)
-}
-
-fn Schedule.moves_in(self, year: Year, workdays: Workdays) -> List<Move> {
-  claim every move: Move {
-    result.has(move)
-      == ((move.due.year == year.number or move.lands.year == year.number)
-        and @makes(move, workdays))
-  }
-
-  days.of_years(year.number - 1, year.number + 1)
-    .filter_map(due => @moved_from(due, workdays).map(lands => Move { due, lands }))
-    .filter(move => move.due.year == year.number or move.lands.year == year.number)
-}
-
-// Returns none if nothing is due then, or it stays where it is.
-fn Schedule.moved_from(self, due: Date, workdays: Workdays) -> Date? {
-  claim every lands: Date { (result == lands) == @makes(Move { due, lands }, workdays) }
-
-  direction = try @move
-  if not @days.has(due, workdays) { return none }
-
-  lands = try moves.landing(due, direction, @days, workdays)
-  if lands == due { none } else { lands }
-}
-
-// Lists the year's due dates that have no working day near enough to move to.
-pub fn Schedule.stranded_dates(self, year: Year, workdays: Workdays) -> List<Date> {
-  claim every due: Date {
-    result.has(due) == (due.year == year.number and @strands(due, workdays))
-  }
-
-  direction = @move else return []
-  days.of_years(year.number, year.number).filter(due => {
-    @days.has(due, workdays) and moves.landing(due, direction, @days, workdays) is none
-  })
 }
 
 fn Schedule.excepting(self, take excluded: List<Exception>) -> Schedule {
@@ -528,7 +475,7 @@ pub spec fn Schedule.is_rescued_by(
   with_none = Schedule { ..self, days: Days { ..@days, excluded: [] } }
   any due: Date {
     due.year == year.number
-      and with_none.strands(due, workdays)
+      and moves.strands(with_none, due, workdays)
       and exception.value.names(due, workdays)
   }
 }
@@ -549,32 +496,6 @@ spec fn Schedule.falls_on(self, date: Date, workdays: Workdays) -> Bool {
     none => @days.names(date, workdays)
     some(direction) => moves.gets_a_run(date, direction, @days, workdays)
   }
-}
-
-pub spec fn are_moves(
-  found: [Move],
-  schedules: [Schedule],
-  year: Year,
-  workdays: Workdays,
-) -> Bool {
-  found.all_distinct(move => move) and every move: Move {
-    found.has(move)
-      == ((move.due.year == year.number or move.lands.year == year.number)
-        and any schedule in schedules { schedule.makes(move, workdays) })
-  }
-}
-
-spec fn Schedule.makes(self, move: Move, workdays: Workdays) -> Bool {
-  @move is some(direction)
-    and @days.names(move.due, workdays)
-    and move.lands != move.due
-    and moves.lands_on(move.due, move.lands, direction, @days, workdays)
-}
-
-pub spec fn Schedule.strands(self, due: Date, workdays: Workdays) -> Bool {
-  @move is some(direction)
-    and @days.names(due, workdays)
-    and every date: Date { not moves.lands_on(due, date, direction, @days, workdays) }
 }
 
 spec fn Times.means(self, instant: Int, date: Date, year: Year) -> Bool {
