@@ -8,6 +8,7 @@ import ./outline { Entry, Source }
 import ./schedule { Runs, Schedule }
 import ./sentence { OfficeHours }
 import ./timeline { Timer }
+import ./waits
 import ./words { Mistake }
 import ./zone_table
 
@@ -39,7 +40,7 @@ pub fn Job.wait_on(self, server: Str) -> Size {
 
 pub fn Job.runs_on(self, server: Str, year: Year) -> Runs {
   wait = @wait_on(server)
-  if wait == 0 { @runs } else { schedule.delayed(@runs, @late_runs, wait, year) }
+  if wait == 0 { @runs } else { waits.delayed(@runs, @late_runs, wait, year) }
 }
 
 pub data Plan {
@@ -237,7 +238,7 @@ fn read_job(
   claim if succeeds {
     result.servers.all_distinct(name => name)
       and result.last_wait() <= 180
-      and schedule.are_late(
+      and waits.are_late(
         result.late_runs,
         result.sentences.map(when => sentence.parse(when, office)),
         year,
@@ -285,7 +286,7 @@ fn read_job(
       usual_limit
     },
     stagger,
-    late_runs: schedule.late_runs(schedules, year, workdays, last_wait),
+    late_runs: waits.late_runs(schedules, year, workdays, last_wait),
     moves: moves.in_year(schedules, year, workdays),
     warnings,
   }
@@ -376,11 +377,11 @@ pub proof fn each_server_waits_its_turn(
 ) {
   require at < job.servers.size, job.servers.all_distinct(name => name)
   require schedule.are_meant(job.runs, schedules, year, workdays)
-  require schedule.are_late(job.late_runs, schedules, year, workdays, job.last_wait())
+  require waits.are_late(job.late_runs, schedules, year, workdays, job.last_wait())
 
   claim if job.wait_on(job.servers[at]) returns wait { wait == at * job.stagger <= job.last_wait() }
   claim if job.runs_on(job.servers[at], year) returns runs {
-    schedule.are_delayed(runs, schedules, year, workdays, at * job.stagger)
+    waits.are_delayed(runs, schedules, year, workdays, at * job.stagger)
   }
 }
 

@@ -1,10 +1,10 @@
 // Expands a schedule into the minutes of the year at which it means a job to run.
 import bitset { BitSet }
 import time { Date }
-import ./clock { TimeOfDay, Year, YearNumber, Zone, midnight, minutes_per_day }
+import ./clock { TimeOfDay, Year, Zone, midnight, minutes_per_day }
 import ./days { Days, Exception, Workdays }
-import ./holidays { Holiday }
 import ./moves { Direction }
+import ./waits
 
 pub type Interval = Int where it >= 1
 
@@ -53,37 +53,6 @@ pub fn expand(schedules: [Schedule], year: Year, workdays: Workdays = Workdays {
   runs
 }
 
-// Lists the runs in last year's final `wait` minutes, which a server that waits so long starts in
-// this one. They're counted from the start of this year, so they're negative.
-pub fn late_runs(schedules: [Schedule], year: Year, workdays: Workdays, wait: Size) -> List<Int> {
-  claim are_late(result, schedules, year, workdays, wait)
-
-  if wait == 0 { return [] }
-
-  // The whole year is expanded, since a nonstop interval is counted from its start.
-  last_year = year.previous() else return []
-  runs = expand(schedules, last_year, workdays)
-  var late = List<Int>()
-  for minute in -wait..0 {
-    if runs.has(year.start + minute - last_year.start) { late.push(minute) }
-  }
-
-  late
-}
-
-// A run belongs to the year in which its wait ends.
-pub fn delayed(runs: Runs, late: [Int], wait: Size, year: Year) -> Runs {
-  claim every minute: Int {
-    result.has(minute)
-      == (0 <= minute < year.size and (runs.has(minute - wait) or late.has(minute - wait)))
-  }
-
-  var found = Runs()
-  add_instants(edit found, late.map(run => year.start + run + wait), year)
-  add_instants(edit found, runs.list().map(run => year.start + run + wait), year)
-  found
-}
-
 // Returns the exceptions that leave out nothing. Each is judged as if it were the only one in
 // `days`, so two that overlap are fine. Those in `office_days` are another line's, and stay.
 // `wait` is the longest that any of the job's servers waits.
@@ -103,7 +72,7 @@ pub fn Schedule.idle_exceptions(
 
   all_runs = expand([@excepting([])], year, workdays)
   stranded = moves.stranded_dates(@excepting([]), year, workdays)
-  all_late = late_runs([@excepting([])], year, workdays, wait)
+  all_late = waits.late_runs([@excepting([])], year, workdays, wait)
   @days.excluded.filter(exception => {
     not @loses_any(all_runs, exception, year, workdays)
       and not @drops_any(stranded, exception, year, workdays)
@@ -132,12 +101,12 @@ fn Schedule.loses_any_late(
   workdays: Workdays,
   wait: Size,
 ) -> Bool {
-  proved require are_late(all_late, [@excepting([])], year, workdays, wait)
+  proved require waits.are_late(all_late, [@excepting([])], year, workdays, wait)
   claim result == @loses_a_late_run_to(exception, year, workdays, wait)
 
   if all_late.is_empty() { return false }
 
-  kept = late_runs([@excepting([exception])], year, workdays, wait)
+  kept = waits.late_runs([@excepting([exception])], year, workdays, wait)
   all_late.any(run => not kept.has(run))
 }
 
@@ -188,7 +157,7 @@ fn Schedule.runs_on(self, date: Date, workdays: Workdays) -> Bool {
   is_chosen and @office_days.has(date, workdays)
 }
 
-fn add_instants(edit runs: Runs, instants: [Int], year: Year) {
+pub fn add_instants(edit runs: Runs, instants: [Int], year: Year) {
   claim every minute: Int {
     runs.has(minute)
       == ((old runs).has(minute) or 0 <= minute < year.size and instants.has(year.start + minute))
@@ -299,88 +268,6 @@ pub proof fn a_daily_job_runs_once(
   }
 }
 
-// Each of the first server's runs is started just once by a server that waits: by the same year's
-// table, or else by the next year's. Until the wait is over, that one starts nothing else.
-pub proof fn two_years_share_the_waits(
-  first: Runs,
-  before: Runs,
-  after: Runs,
-  wait: Size,
-  schedules: [Schedule],
-  office: Days,
-  all_holidays: [Holiday],
-  year: Year,
-  next: Year,
-  workdays: Workdays,
-  next_workdays: Workdays,
-) {
-  require year.precedes(next), next.is_whole(), wait <= 180
-  require holidays.are_known(workdays, office, all_holidays, year.number)
-  require holidays.are_known(next_workdays, office, all_holidays, next.number)
-  require are_meant(first, schedules, year, workdays)
-  require are_delayed(before, schedules, year, workdays, wait)
-  require are_delayed(after, schedules, next, next_workdays, wait)
-
-  claim every run in 0..year.size {
-    Int(before.has(run + wait)) + Int(after.has(year.start + run + wait - next.start))
-      == Int(first.has(run))
-  }
-
-  prove every instant in next.start - wait..next.start {
-    is_meant(instant, schedules, year, workdays)
-      == is_meant(instant, schedules, year, next_workdays)
-  } by {
-    prove every date: Date {
-      every schedule in schedules {
-        if date.year <= year.number {
-          schedule.means(instant, date, year, workdays)
-            == schedule.means(instant, date, year, next_workdays)
-        }
-      }
-    } by {
-      if date.year <= year.number and schedule.times.means(instant, date, year) {
-        both_years_know_december(
-          schedule, date, office, all_holidays, year.number, workdays, next_workdays,
-        )
-      }
-    }
-  }
-}
-
-// Both plans know the working days for a whole move on either side of the year's last days.
-proof fn both_years_know_december(
-  schedule: Schedule,
-  date: Date,
-  office: Days,
-  all_holidays: [Holiday],
-  year: YearNumber,
-  workdays: Workdays,
-  next_workdays: Workdays,
-) {
-  require holidays.are_known(workdays, office, all_holidays, year)
-  require holidays.are_known(next_workdays, office, all_holidays, year + 1)
-  require 0 < clock.new_year(year + 1).day_number() - date.day_number() <= 31
-
-  claim schedule.falls_on(date, workdays) == schedule.falls_on(date, next_workdays)
-
-  days.only_its_own_year_counts(schedule.days, date, workdays, next_workdays)
-  days.only_its_own_year_counts(schedule.office_days, date, workdays, next_workdays)
-  if schedule.move is some(direction) {
-    prove every due: Date {
-      (schedule.days.names(due, workdays)
-          and moves.lands_on(due, date, direction, schedule.days, workdays))
-        == (schedule.days.names(due, next_workdays)
-          and moves.lands_on(due, date, direction, schedule.days, next_workdays))
-    } by {
-      if -31 <= due.day_number() - date.day_number() <= 31 {
-        moves.two_years_agree(
-          due, date, direction, schedule.days, office, all_holidays, year, workdays, next_workdays,
-        )
-      }
-    }
-  }
-}
-
 // The rest says what a schedule means, for the claims above. It shares no code with them.
 
 // The runs are all the minutes of the year that a schedule means, and no others.
@@ -388,48 +275,6 @@ pub spec fn are_meant(runs: Runs, schedules: [Schedule], year: Year, workdays: W
   every minute: Int {
     runs.has(minute)
       == (0 <= minute < year.size and is_meant(year.start + minute, schedules, year, workdays))
-  }
-}
-
-// The runs are all the minutes of the year that come just `wait` after one that a schedule means,
-// this year or last.
-pub spec fn are_delayed(
-  runs: Runs,
-  schedules: [Schedule],
-  year: Year,
-  workdays: Workdays,
-  wait: Int,
-) -> Bool {
-  every minute: Int {
-    runs.has(minute)
-      == (0 <= minute < year.size
-        and if minute < wait {
-          was_meant(year.start + minute - wait, schedules, year, workdays)
-        } else {
-          is_meant(year.start + minute - wait, schedules, year, workdays)
-        })
-  }
-}
-
-// The runs are all the minutes that a schedule meant last year, within `wait` of its end.
-pub spec fn are_late(
-  runs: [Int],
-  schedules: [Schedule],
-  year: Year,
-  workdays: Workdays,
-  wait: Int,
-) -> Bool {
-  every minute: Int {
-    runs.has(minute)
-      == (-wait <= minute < 0 and was_meant(year.start + minute, schedules, year, workdays))
-  }
-}
-
-spec fn was_meant(instant: Int, schedules: [Schedule], year: Year, workdays: Workdays) -> Bool {
-  any last_year: Year {
-    last_year.precedes(year)
-      and last_year.start <= instant < last_year.start + last_year.size
-      and is_meant(instant, schedules, last_year, workdays)
   }
 }
 
@@ -459,8 +304,8 @@ pub spec fn Schedule.loses_a_late_run_to(
   with_none = Schedule { ..self, days: Days { ..@days, excluded: [] } }
   with_one = Schedule { ..self, days: Days { ..@days, excluded: [exception] } }
   any minute in -wait..0 {
-    was_meant(year.start + minute, [with_none], year, workdays)
-      and not was_meant(year.start + minute, [with_one], year, workdays)
+    waits.was_meant(year.start + minute, [with_none], year, workdays)
+      and not waits.was_meant(year.start + minute, [with_one], year, workdays)
   }
 }
 
@@ -480,25 +325,25 @@ pub spec fn Schedule.is_rescued_by(
   }
 }
 
-spec fn is_meant(instant: Int, schedules: [Schedule], year: Year, workdays: Workdays) -> Bool {
+pub spec fn is_meant(instant: Int, schedules: [Schedule], year: Year, workdays: Workdays) -> Bool {
   any date: Date {
     (date.year == year.number or date == Date { year: year.number - 1, month: 12, day: 31 })
       and any schedule in schedules { schedule.means(instant, date, year, workdays) }
   }
 }
 
-spec fn Schedule.means(self, instant: Int, date: Date, year: Year, workdays: Workdays) -> Bool {
+pub spec fn Schedule.means(self, instant: Int, date: Date, year: Year, workdays: Workdays) -> Bool {
   @falls_on(date, workdays) and @times.means(instant, date, year)
 }
 
-spec fn Schedule.falls_on(self, date: Date, workdays: Workdays) -> Bool {
+pub spec fn Schedule.falls_on(self, date: Date, workdays: Workdays) -> Bool {
   @office_days.names(date, workdays) and match @move {
     none => @days.names(date, workdays)
     some(direction) => moves.gets_a_run(date, direction, @days, workdays)
   }
 }
 
-spec fn Times.means(self, instant: Int, date: Date, year: Year) -> Bool {
+pub spec fn Times.means(self, instant: Int, date: Date, year: Year) -> Bool {
   home = year.home
   begins = date.day_number() * minutes_per_day
   match self {
