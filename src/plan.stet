@@ -2,6 +2,7 @@
 import time { Date }
 import ./clock { Year, YearNumber, Zone }
 import ./days { Workdays }
+import ./exceptions
 import ./holidays { Holiday }
 import ./moves { Move, longest_move }
 import ./outline { Entry, Source }
@@ -167,7 +168,7 @@ fn idle_warnings(
   workdays: Workdays,
   wait: Size = 0,
 ) -> List<Text> {
-  meaning.idle_exceptions(year, workdays, wait).map(exception => {
+  exceptions.idle_in(meaning, year, workdays, wait).map(exception => {
     "{line.place}: the exception \"{exception.text}\" leaves out nothing in {year.number}"
   })
 }

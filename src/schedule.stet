@@ -2,9 +2,8 @@
 import bitset { BitSet }
 import time { Date }
 import ./clock { TimeOfDay, Year, Zone, midnight, minutes_per_day }
-import ./days { Days, Exception, Workdays }
+import ./days { Days, Workdays }
 import ./moves { Direction }
-import ./waits
 
 pub type Interval = Int where it >= 1
 
@@ -51,83 +50,6 @@ pub fn expand(schedules: [Schedule], year: Year, workdays: Workdays = Workdays {
   }
 
   runs
-}
-
-// Returns the exceptions that leave out nothing. Each is judged as if it were the only one in
-// `days`, so two that overlap are fine. Those in `office_days` are another line's, and stay.
-// `wait` is the longest that any of the job's servers waits.
-pub fn Schedule.idle_exceptions(
-  self,
-  year: Year,
-  workdays: Workdays = Workdays {},
-  wait: Size = 0,
-) -> List<Exception> {
-  claim result == @days.excluded.filter(
-    exception => not @loses_a_run_to(exception, year, workdays)
-      and not @is_rescued_by(exception, year, workdays)
-      and not @loses_a_late_run_to(exception, year, workdays, wait)
-  )
-
-  if @days.excluded.is_empty() { return [] }
-
-  all_runs = expand([@excepting([])], year, workdays)
-  stranded = moves.stranded_dates(@excepting([]), year, workdays)
-  all_late = waits.late_runs([@excepting([])], year, workdays, wait)
-  @days.excluded.filter(exception => {
-    not @loses_any(all_runs, exception, year, workdays)
-      and not @drops_any(stranded, exception, year, workdays)
-      and not @loses_any_late(all_late, exception, year, workdays, wait)
-  })
-}
-
-fn Schedule.loses_any(
-  self,
-  all_runs: Runs,
-  exception: Exception,
-  year: Year,
-  workdays: Workdays,
-) -> Bool {
-  proved require are_meant(all_runs, [@excepting([])], year, workdays)
-  claim result == @loses_a_run_to(exception, year, workdays)
-
-  not expand([@excepting([exception])], year, workdays).has_all(all_runs)
-}
-
-fn Schedule.loses_any_late(
-  self,
-  all_late: [Int],
-  exception: Exception,
-  year: Year,
-  workdays: Workdays,
-  wait: Size,
-) -> Bool {
-  proved require waits.are_late(all_late, [@excepting([])], year, workdays, wait)
-  claim result == @loses_a_late_run_to(exception, year, workdays, wait)
-
-  if all_late.is_empty() { return false }
-
-  kept = waits.late_runs([@excepting([exception])], year, workdays, wait)
-  all_late.any(run => not kept.has(run))
-}
-
-fn Schedule.drops_any(
-  self,
-  stranded: [Date],
-  exception: Exception,
-  year: Year,
-  workdays: Workdays,
-) -> Bool {
-  proved require every due: Date {
-    stranded.has(due) == (due.year == year.number and moves.strands(@excepting([]), due, workdays))
-  }
-
-  claim result == @is_rescued_by(exception, year, workdays)
-
-  stranded.any(date => exception.value.has(date, workdays))
-}
-
-fn Schedule.excepting(self, take excluded: List<Exception>) -> Schedule {
-  Schedule { ..self, days: Days { included: @days.included, excluded } }
 }
 
 fn add_runs(edit runs: Runs, schedules: [Schedule], date: Date, year: Year, workdays: Workdays) {
@@ -275,53 +197,6 @@ pub spec fn are_meant(runs: Runs, schedules: [Schedule], year: Year, workdays: W
   every minute: Int {
     runs.has(minute)
       == (0 <= minute < year.size and is_meant(year.start + minute, schedules, year, workdays))
-  }
-}
-
-// Some minute of the year is meant with no exceptions, but not with just this one.
-pub spec fn Schedule.loses_a_run_to(
-  self,
-  exception: Exception,
-  year: Year,
-  workdays: Workdays,
-) -> Bool {
-  with_none = Schedule { ..self, days: Days { ..@days, excluded: [] } }
-  with_one = Schedule { ..self, days: Days { ..@days, excluded: [exception] } }
-  any minute in 0..year.size {
-    is_meant(year.start + minute, [with_none], year, workdays)
-      and not is_meant(year.start + minute, [with_one], year, workdays)
-  }
-}
-
-// The same, for a minute that a server is still waiting for when the year begins.
-pub spec fn Schedule.loses_a_late_run_to(
-  self,
-  exception: Exception,
-  year: Year,
-  workdays: Workdays,
-  wait: Int,
-) -> Bool {
-  with_none = Schedule { ..self, days: Days { ..@days, excluded: [] } }
-  with_one = Schedule { ..self, days: Days { ..@days, excluded: [exception] } }
-  any minute in -wait..0 {
-    waits.was_meant(year.start + minute, [with_none], year, workdays)
-      and not waits.was_meant(year.start + minute, [with_one], year, workdays)
-  }
-}
-
-// The exception drops a due date that has nowhere to move to. That takes no run, but the job would
-// be refused without it.
-pub spec fn Schedule.is_rescued_by(
-  self,
-  exception: Exception,
-  year: Year,
-  workdays: Workdays,
-) -> Bool {
-  with_none = Schedule { ..self, days: Days { ..@days, excluded: [] } }
-  any due: Date {
-    due.year == year.number
-      and moves.strands(with_none, due, workdays)
-      and exception.value.names(due, workdays)
   }
 }
 

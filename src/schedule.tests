@@ -1,5 +1,4 @@
 import ./samples { Place }
-import ./sentence
 
 fn walls(schedule: Schedule, place: Place) -> List<Text> {
   year = place.year()
@@ -52,18 +51,4 @@ test "a nonstop interval never has a short or a long gap" (place: Place, interva
 test "two schedules that meet in a minute run once" {
   noon = Schedule { times: :at([720]) }
   expect expand([noon, Schedule { times: :nonstop(720) }], Place.utc.year()).count() == 730
-}
-
-fn idle(when: Str, year: Year = Place.new_york.year()) -> List<Text> {
-  sentence.parse(when).idle_exceptions(year).map(exception => exception.text)
-}
-
-test "an exception that only makes an interval start again each day leaves out nothing" {
-  expect idle("every 50 minutes except 2026-11-26 and 2027-11-25") == ["2026-11-26"]
-}
-
-test "an exception leaves out nothing if another day gives the same run" {
-  jump = clock.Change { at: samples.at("2027-12-30 10:00"), offset: 14 * 60 }
-  samoa = Year(2027, Zone { first_offset: -10 * 60, changes: [jump] })  // It skips December 30.
-  expect idle("at midnight except December 29 and December 30", samoa) == ["December 30"]
 }
