@@ -1,6 +1,7 @@
 import ./plan { Plan }
 import ./samples { refusal, run_dates, small_plan, sources, with_holidays }
 import ./sentence
+import ./warnings
 
 // Reads the small plan with these lines at its top.
 fn plan_with(lines: Str) -> Plan { plan.read(sources("{lines}\n{small_plan}")) }
@@ -111,8 +112,10 @@ test "the office is still shut on holidays when an exception is judged" {
     "hourly during office hours except May 31 and June 1",
     "9:00 to 17:00 except July 5 and July 6",
   )
-  expect found.jobs[0].warnings == ["plan:2: the exception \"May 31\" leaves out nothing in 2027"]
-  expect found.office_warnings == ["plan:5: the exception \"July 5\" leaves out nothing in 2027"]
+  expect warnings.about(found) == [
+    "plan:5: the exception \"July 5\" leaves out nothing in 2027",
+    "plan:2: the exception \"May 31\" leaves out nothing in 2027",
+  ]
 }
 
 test "other sentences ignore holidays" {
@@ -121,8 +124,8 @@ test "other sentences ignore holidays" {
 }
 
 test "\"holidays\" is one exception" {
-  expect with_holidays("on Thursdays except holidays").jobs[0].warnings.is_empty()
-  expect with_holidays("on {each("Tuesdays", "working days")} except holidays").jobs[0].warnings
+  expect warnings.about(with_holidays("on Thursdays except holidays")).is_empty()
+  expect warnings.about(with_holidays("on {each("Tuesdays", "working days")} except holidays"))
     == ["plan:2: the exception \"holidays\" leaves out nothing in 2027"]
 }
 

@@ -8,6 +8,7 @@ import ./calendar
 import ./outline { Source }
 import ./plan { Plan, Server }
 import ./table
+import ./warnings
 import ./words { Mistake }
 
 // Compiles plainly worded job schedules into a timer table for each server, and a calendar.
@@ -36,7 +37,7 @@ spec fn Output.is_table_of(self, server: Server, found: Plan) -> Bool {
   @name == "{server.name}.cron" and table.is_right(@text, found, server)
 }
 
-fn compile(sources: [Source], edit warnings: List<Text>) -> List<Output> {
+fn compile(sources: [Source], edit all_warnings: List<Text>) -> List<Output> {
   // The tables and the calendar are all of the same plan.
   claim if succeeds {
     plan.read(sources) returns found
@@ -45,25 +46,7 @@ fn compile(sources: [Source], edit warnings: List<Text>) -> List<Output> {
   }
 
   found = plan.read(sources)
-  warnings.extend(found.office_warnings)
-  for holiday in found.holidays {
-    if holiday.dates_in(found.year.number).is_empty() {
-      warnings.push("{holiday.place}: holiday {holiday.name} has no date in {found.year.number}")
-    }
-  }
-
-  for job in found.jobs {
-    warnings.extend(job.warnings)
-    for move in job.moves.filter(move => move.lands.year != found.year.number) {
-      warnings.push(
-        "{job.place}: job {job.name} is due on {move.due}, but moves out of {found.year.number}, to {move.lands}"
-      )
-    }
-
-    if job.runs.is_empty() and job.late_runs.is_empty() {
-      warnings.push("{job.place}: job {job.name} never runs in {found.year.number}")
-    }
-  }
+  all_warnings.extend(warnings.about(found))
 
   var outputs = List<Output>()
   for done, server in found.servers {
@@ -72,7 +55,7 @@ fn compile(sources: [Source], edit warnings: List<Text>) -> List<Output> {
 
     outputs.push(Output {
       name: "{server.name}.cron",
-      text: table.text(found, server, edit warnings),
+      text: table.text(found, server, edit all_warnings),
     })
   }
 
@@ -91,9 +74,9 @@ fn run(options: Options) {
 
   sources =
     options.files.map(file => Source { name: "{file.path()}", text: io.read_text(file.path()) })
-  var warnings = List<Text>()
-  outputs = compile(sources, edit warnings)
-  for warning in warnings { io.print_error("timetables: warning: {warning}") }
+  var all_warnings = List<Text>()
+  outputs = compile(sources, edit all_warnings)
+  for warning in all_warnings { io.print_error("timetables: warning: {warning}") }
 
   for output in outputs {
     if options.files.any(file => io.is_same_file(file.path(), options.path_of(output))) {

@@ -82,7 +82,7 @@ test "a move has days before it, and only exceptions and times after it" {
 
 // Returns the exceptions that get a warning.
 fn idle(when: Str, office: Str = "9:00 to 17:00") -> List<Text> {
-  with_holidays(when, office).jobs[0].warnings.map(warning => copy warning.split('"').list()[1])
+  with_holidays(when, office).jobs[0].idle_exceptions.map(exception => exception.text)
 }
 
 test "an exception leaves out something if it drops a due date's run, or makes it move further" {

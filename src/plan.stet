@@ -21,6 +21,9 @@ const longest_wait = 180
 
 pub data Server { name: Text, zone_name: Text, zone: Zone, timer: Timer }
 
+// An exception that leaves out nothing, with its line's place and the author's words for it.
+pub data IdleException { place: Text, text: Text }
+
 pub data Job {
   name: Text,
   place: Text,
@@ -32,7 +35,7 @@ pub data Job {
   stagger: Size = 0,          // how many minutes each server waits after the one before
   late_runs: List<Int> = [],  // last year's, for which a server is still waiting at New Year
   moves: List<Move> = [],     // from or to a date in the year
-  warnings: List<Text> = [],  // about its sentences
+  idle_exceptions: List<IdleException> = [],
 }
 
 pub fn Job.wait_on(self, server: Str) -> Size {
@@ -50,7 +53,7 @@ pub data Plan {
   servers: List<Server>,
   jobs: List<Job>,
   holidays: List<Holiday> = [],
-  office_warnings: List<Text> = [],
+  idle_office_exceptions: List<IdleException> = [],
 }
 
 pub fn read(sources: [Source]) -> Plan {
@@ -78,15 +81,22 @@ pub fn read(sources: [Source]) -> Plan {
   office_entry = outline.setting(entries, "office")
   office = read_office_hours(office_entry)
   workdays = holidays.workdays(office.days, all_holidays, number)
-  office_warnings = if office_entry is some(entry) {
-    idle_warnings(entry, office.every_minute(), year, workdays)
+  idle_office_exceptions = if office_entry is some(entry) {
+    idle_on_line(entry, office.every_minute(), year, workdays)
   } else {
     []
   }
 
   servers = named(entries, "server").map(entry => read_server(entry, zones, year))
   jobs = named(entries, "job").map(entry => read_job(entry, year, office, workdays, servers, limit))
-  Plan { year, home_name: home.value, servers, jobs, holidays: all_holidays, office_warnings }
+  Plan {
+    year,
+    home_name: home.value,
+    servers,
+    jobs,
+    holidays: all_holidays,
+    idle_office_exceptions,
+  }
 }
 
 fn required(entries: [Entry], key: Str, example: Str) -> Entry {
@@ -161,16 +171,15 @@ fn read_office_hours(line: Entry?) -> OfficeHours {
   }
 }
 
-fn idle_warnings(
+fn idle_on_line(
   line: Entry,
   meaning: Schedule,
   year: Year,
   workdays: Workdays,
   wait: Size = 0,
-) -> List<Text> {
-  exceptions.idle_in(meaning, year, workdays, wait).map(exception => {
-    "{line.place}: the exception \"{exception.text}\" leaves out nothing in {year.number}"
-  })
+) -> List<IdleException> {
+  exceptions.idle_in(meaning, year, workdays, wait)
+    .map(exception => IdleException { place: line.place, text: exception.text })
 }
 
 const server_name_bytes =
@@ -269,9 +278,9 @@ fn read_job(
   names = read_server_names(entry.detail("on"), servers)
   stagger = read_stagger(outline.setting(entry.details, "stagger"), names)
   last_wait = stagger * (names.size - 1)
-  var warnings = List<Text>()
+  var idle_exceptions = List<IdleException>()
   for at, when in whens {
-    warnings.extend(idle_warnings(when, schedules[at], year, workdays, last_wait))
+    idle_exceptions.extend(idle_on_line(when, schedules[at], year, workdays, last_wait))
   }
 
   Job {
@@ -289,7 +298,7 @@ fn read_job(
     stagger,
     late_runs: waits.late_runs(schedules, year, workdays, last_wait),
     moves: moves.in_year(schedules, year, workdays),
-    warnings,
+    idle_exceptions,
   }
 }
 
