@@ -98,6 +98,9 @@ fn can_star_minutes(run: Reading, quiet_days: QuietDays) -> Bool {
   quiet_days.can_match([run], [run.hour], all_minutes)
 }
 
+// How many runs `loners` draws. It can't tell when it has found the most, so it stops at a count
+// that's quick beside a search. Any count gives a true bound, but the search starts from that
+// bound, so changing this changes which jobs it gives up on.
 const tries = 30_000
 
 // Looks for runs of which no two can share a plain line, so that each needs its own. Returns their

@@ -18,7 +18,7 @@ data Variable {
 }
 
 pub type Solver {
-  // counts clauses added and visited, so a run gives the same answer on any machine
+  // counts steps and not seconds, so a run gives the same answer on any machine
   work_left: Int,
   variables: List<Variable> = [],
   clauses: List<List<Literal>> = [],
@@ -30,6 +30,12 @@ pub type Solver {
   bump: F64 = 1.0,
   is_impossible: Bool = false,
 }
+
+// What each step costs in work. These are rough weights, which keep the work near to the time
+// that's taken. Changing one changes which jobs the search gives up on.
+const work_to_visit_a_clause = 1  // This is the commonest step, so it's the unit.
+const work_to_make_active = 5  // The variable has also been put in a set, and will be queued again.
+const work_to_add_a_clause = 20  // It's copied, sorted and watched.
 
 const conflicts_per_restart = 200
 
@@ -56,7 +62,7 @@ pub fn Solver.has_given_up(self) -> Bool { @work_left < 0 }
 // Requires that at least one of the literals holds.
 pub fn Solver.add(edit self, literals: [Literal]) {
   @undo_to(0)
-  @spend(20)
+  @spend(work_to_add_a_clause)
   if literals.any(literal => @holds(literal)) { return }
 
   var open = literals.filter(literal => not @holds(negated(literal))).sorted()
@@ -136,7 +142,7 @@ fn Solver.propagate(edit self) -> Size? {
     failed = negated(literal)
     var at = 0
     while @watchers[failed].get(at) is some(number) {
-      @spend(1)
+      @spend(work_to_visit_a_clause)
       if @clauses[number][0] == failed { @clauses[number].swap(0, 1) }
 
       first = @clauses[number][0]
@@ -202,7 +208,7 @@ fn Solver.learn_from(edit self, conflict: Size) {
 // The variable has a value now, and goes back in the queue with its new activity when that's
 // undone.
 fn Solver.make_active(edit self, number: Size) {
-  @spend(5)
+  @spend(work_to_make_active)
   @variables[number].activity += @bump
   @variables[number].is_queued = false
 }

@@ -17,6 +17,17 @@ pub type Outcome = found(List<Fields>) | impossible | unsettled
 // The question is NP-hard in general. This much work takes some ten seconds.
 pub const usual_work = 150_000_000
 
+// The solver counts only its own work, so the search charges it for the rest. These are rough
+// weights, in the units of sat.stet. Changing either changes which jobs the search gives up on.
+//
+// Each round tries every line at every tick, which is far simpler work than visiting a clause. If
+// it were free, a search with many easy rounds could go on far past its time.
+const ticks_per_unit_of_work = 16
+
+// A line's literals take time and memory, though it has few clauses at first. With this charge, the
+// usual work runs out before 15,000 lines have been made.
+const work_per_line = 10_000
+
 const corrections_per_round = 120
 
 // Tries the fewest lines that might do, then one more, and so on. The limit only says when to stop,
@@ -120,7 +131,8 @@ fn solve(runs: Runs, ticks: [Tick], loners: [Size], line_count: Int, work: Int) 
       return :found(lines.filter_map(fields => trimmed(fields, runs, ticks)))
     }
 
-    puzzle.solver.spend(ticks.size / 16 * (lines.size + 1))
+    // The extra one is for going through the ticks themselves.
+    puzzle.solver.spend(ticks.size / ticks_per_unit_of_work * (lines.size + 1))
     for at in rng.sample(wrong, min(wrong.size, corrections_per_round)) {
       puzzle.require_minute(ticks[at], runs.has(at))
     }
@@ -209,7 +221,7 @@ fn Puzzle.add_line(edit self, minute_twins: [Size], hour_twins: [Size]) {
   all_minutes = @all_of(line.minutes)
   all_hours = @all_of(line.hours)
   @solver.add([negated(line.has_star), all_minutes, all_hours])
-  @solver.spend(10_000)
+  @solver.spend(work_per_line)
   @lines.push(line)
 }
 
