@@ -3,22 +3,21 @@
 
 The first server's runs are worked out for three years, and each server's wait is added to them all. Each
 year's files have to hold just their share, so no run is lost or doubled at New Year. To try other draws,
-give a seed.
+give a seed, and then a number of jobs for each year. The usual two are the fewest that meet the closing
+check, and slow/replay_stagger.sh draws five.
 """
 import collections
-import os
 import random
 import re
 import sys
 
-sys.path.insert(0, os.path.join(os.path.dirname(__file__), "..", "test"))
 from replaying import ZONES, Year, midnight, skip_without_gnu_date, time_text
 
 # The middle of three years. Among them are leap years and the last year allowed.
 MIDDLE_YEARS = [(2027, "New_York"), (2028, "Lord_Howe"), (2029, "Havana"), (9997, "Kiritimati")]
-JOBS_FOR_EACH = 5
 
 draw = random.Random(int(sys.argv[1]) if len(sys.argv) > 1 else 1)
+JOBS_FOR_EACH = int(sys.argv[2]) if len(sys.argv) > 2 else 2
 
 
 def draw_times():
