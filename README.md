@@ -1,60 +1,152 @@
 # timetables
 
-Compiles plainly worded job schedules into five-field timer (cron) lines for servers in other time
-zones, and writes a calendar that you can check them by.
+This command turns job schedules that are written in plain English, such as "the last Friday of the month",
+into timer (cron) tables. You write the schedules in your own time zone. It works out every run of one year,
+and writes a table for each server in that server's zone, with the clock changes allowed for. It also writes a
+calendar of the runs, so that you can check that it understood you.
 
-    stet release -o out/timetables
-    out/timetables example/plan.txt example/zones.txt --out tmp/tables
-
-That writes calendar.txt, and a table such as london.cron for each server, to install there with
-`crontab`. Timer lines have no year, so **make new tables for each year, and install them at New Year
-itself**. One that's installed early runs December's jobs on next year's dates. The exit code is 1 for
-a mistake in the plan, and then nothing is written. It's 2 for a wrong option or an unusable file.
-
-## The plan
-It may be in one file or several. A line that begins with `#` is a comment.
+## An example
+You describe your servers and jobs in a *plan*. This one is in example/plan.txt:
 
     year 2027
     home New_York
     limit 8
     office hours 9:00 to 17:00 on weekdays
 
-    holiday Independence Day
-      when July 4 observed on the nearest weekday
+    server cloud
+      zone UTC
+
+    server london
+      zone London
+      timer vixie
+
+    server pune
+      zone Kolkata
+
+    job donor sync
+      when every 90 minutes during office hours
+      on london
+      run sync-donors
+
+    job board report
+      when the last Friday of the month
+      on cloud
+      run make-report --month "$(date +%m)"
+
+    job backup
+      when every day at 2:30am
+      on cloud, pune
+      run backup /srv
+
+The program has no time zones built in, apart from UTC, so example/zones.txt describes the other three like this:
 
     zone New_York
       offset -05:00
       change 2027-03-14 02:00 to -04:00
       change 2027-11-07 02:00 to -05:00
 
-    server cloud
-      zone UTC
+From the top of this project, build the program and give it both files:
 
-    job donor sync
-      when every 90 minutes during office hours
-      on cloud
-      run sync-donors
+    stet release -o out/timetables
+    out/timetables example/plan.txt example/zones.txt --out tmp/tables
 
-- `home` is the zone that your sentences, the year and the calendar are in.
-- `limit` is the most lines that one job may take on one server. A job may have its own.
-- `office hours` is optional, and these are the usual ones. It may end with `except` and days. Months, stretches
-  or `starting` alone narrow the usual weekdays, so `9:00 to 17:00 from January to June` is shut at weekends. To open
-  then too, say `every day from January to June`.
-- A `holiday` has one or more `when` lines of days, with no times or `except`. The optional ending
-  `observed on the nearest weekday` adds the Friday before a Saturday and the Monday after a Sunday. The
-  calendar notes each holiday, and one with no date in your year gets a warning.
-- A zone has its first offset from UTC, and then each change: the time that the clocks were about to
-  show, and the new offset. UTC needs no table.
-- A job may have several `when` lines, and several servers with commas between them. A `stagger` line
-  keeps those from all starting it at once.
-- A `run` command with two backslashes in a row is refused, since some timers may turn them into one. Put
-  it in a script. Single backslashes stay as they are.
-- A server whose clocks change also needs a `timer` line. Say `timer vixie` if its timer makes up a
-  skipped time and passes over a repeated one, as the cron of most Linux servers does (`man 8 cron`
-  says). Say `timer literal` if it just fires whenever the clock matches.
+The second command prints nothing, and writes four files in tmp/tables. **Look over calendar.txt first.** It
+lists each day's runs on your own clock:
 
-## Sentences
-A sentence has times, days or both. With no time it means midnight, and with no days, every day.
+    January 2027
+      Fri  1  donor sync    09:00, 10:30, 12:00, 13:30, 15:00, 16:30
+              backup        02:30
+      Sat  2  backup        02:30
+
+The other three are cloud.cron, london.cron and pune.cron, which you install on those servers with `crontab`.
+Each holds ordinary timer lines, such as these from cloud.cron:
+
+    # backup: every day at 2:30am
+    30 7 * 1,2,12 * backup /srv
+
+Timer lines have no year, so **make new tables for each year, and install them at New Year itself**. A table
+that's installed early runs December's jobs on next year's dates.
+
+If the plan has a mistake, the program says what it is, writes nothing and exits with 1. It exits with 2 for a
+wrong option or a file that it can't use. A warning doesn't stop the files from being written.
+
+## What is proved and what is only tested
+The proofs and the checks start from your plan as the program read it, so none of them can notice a misread
+sentence. Nor do they rule out a crash or a needless refusal. Moves, staggers and guards are explained further down.
+
+**These are checked on every run.** Each job's lines are tried against every minute of the year, and have to
+start the job once at each of its runs and never otherwise. Then separate code reads each printed table back, and
+tries it in the same way. If either check fails, the program stops and writes nothing. It's proved that neither
+check can be skipped.
+
+**These are proved:**
+- Before any stagger, a job's runs are just the minutes of your year that its sentences mean, whatever the clocks do.
+  The proof takes an interval to stop before a jump that skips the end of its hours, so it allows bug 4 below.
+- A job with one time of day runs once on each of its dates, as your clock reaches that time. The one exception is
+  a run that a clock change pushes past New Year.
+- The holidays are just the dates that their lines name or observe, and the working days are the office's other days.
+- A run that has to move goes to just one day, the nearest that's allowed in its direction. If one that's due in your
+  year has no such day within 31 days, the job is refused. Each move from or to your year is found once.
+- Each server of a staggered job runs it exactly one stagger later than the one before, and none waits over 180 minutes.
+- Two years' plans neither lose nor repeat a run that moves or waits across New Year, if they have the same
+  sentences, holidays, office hours, waits and table for the home zone.
+- An exception is found to leave out nothing just when, by itself, it takes away no run of the year, none that a
+  server is still waiting for from last year, and no due date that has nowhere to move to.
+- The minutes that the checks try are those of your year as the server's clock shows them, with the times that it
+  skips and repeats.
+- The runs that the calendar has to list are just those that the lines start, each once and under its home date.
+- The lines chosen for a job are within its limit. They have a date guard only if no plain lines fit, or if the
+  search's solver said that none do.
+- If plain lines are found for a job at one limit, it gets plain lines at every higher limit too. A job that's refused
+  isn't refused again on that server at the limit that it's advised to use.
+- A `when` line that's refused stops the whole plan. No file is saved unless the whole plan has compiled, and a
+  table is saved only under its own server's name.
+
+**These are only tested:**
+- The program reads plans, zone tables and sentences correctly, and refuses the unclear ones.
+- The solver's answers are right, the lines are few, and a refused job always has a limit to advise.
+- The proved steps are joined up correctly. For example, each job is given the working days, `during office hours`
+  keeps to them, each exception is judged with the job's longest wait, and each server's runs and chosen lines reach
+  its table and the calendar.
+- The calendar, the warnings, the refusals and the tables' comments put what was found into the right words, and
+  a job that can't move is refused for its first such date.
+- The checks read a table correctly, and timers, the shell and `date` act as they expect. The replay scripts in
+  test/ compare whole years of tables with a separate model, using the real shell and `date`. No real cron daemon
+  was run.
+
+To check all this, run `stet prove --thorough` and `stet test --thorough --scripts`. A longer replay is in
+slow/replay_stagger.sh, which says how to run it.
+
+## Known bugs
+Each of these is accepted with no warning. They keep the numbers that their reviews gave them.
+
+| Bug | What goes wrong | What to write instead |
+|-|-|-|
+| 3 | `in December starting 2027-12-15 and in March` has no runs in March, because `starting` takes away the other months and dates in its list. | `from 2027-12-15 to 2027-12-31 and in March` |
+| 4 | `every 2 hours from 10pm to 2am` misses its last run on the night when the clocks skip 2:00. | `at 10pm, midnight and 2am` |
+| 5 | `the first working day, April 1` runs in every month, where it should be refused for its comma. So does `the first weekday, April 1`. | `April 1`, or `the first working day of April` |
+| 9 | `on weekdays except Fridays during August and December 24 to January 2` leaves out only the Fridays of that last stretch. So does the same with `Fridays from June to August`. | The same, with `Fridays in August` or `Fridays in June to August` |
+| 10 | `the first Mon and Tues` runs on every Tuesday. `Weds` is misread in the same way. | `the first Mon and Tue` |
+| 11 | A job that needs a long search is searched again for each server, even if their tables are alike. Twenty such servers can take minutes. | No wording avoids it. |
+
+## The finer rules
+This part has what you need to write your own plan. NOTES.md has the rules for rarer cases.
+
+### The plan
+A plan may be in one file or several, and a line that begins with `#` is a comment.
+
+- `home` is the zone of your sentences, your year and the calendar.
+- `limit` is the most lines that one job may take on one server. A job may have a `limit` line of its own.
+- `office hours` may be left out, and then it's as in the example. It may end with `except` and some days.
+- A `zone` gives its first offset from UTC. Each `change` gives the time that the clocks were about to show, and
+  the new offset.
+- A `server` whose clocks change needs a `timer` line. Say `timer vixie` if its timer makes up a skipped time and
+  passes over a repeated one, as the cron of most Linux servers does (see `man 8 cron`). Say `timer literal` if
+  it just fires whenever the clock matches.
+- A `job` may have several `when` lines. Write its `run` command as you would for the shell.
+
+### Sentences
+A sentence has times, days or both. With no time it means midnight, and with no days it means every day.
 
 | For | Write |
 |-|-|
@@ -69,12 +161,21 @@ A sentence has times, days or both. With no time it means midnight, and with no 
 | Moves | `on the 15th and the last day or the working day before`, `on July 4 or the working day after` |
 | Exceptions | `on weekdays at 9am except July 5, December 24 and in August` |
 
-Join days with "and", and give a date without its weekday. Wording that could mean two things, such as
-`Friday, December 24` or `Sundays and the last Friday of June`, is refused. Write `December 24`, or
-`the last Friday of June and Sundays`. These are refused too:
+A time without am or pm is on the 24-hour clock, so **`at 5:00` is 5am**. A time that your clocks skip runs as they
+jump, and one that they repeat runs the first time. An interval counts real minutes. If it has a `from` and no `to`,
+it stops at midnight, so `every 6 hours from 9am` doesn't run at 3:00.
+
+All the days after `except` are exceptions, and you get a warning for each that leaves out nothing. `The last day`
+doesn't take its month from a date before it, so `except December 24 and the last day` leaves out **every month's
+last day**. For just one, say `the last day of December`.
+
+Wording that could mean two things is refused. These are the usual cases:
 
 | Refused | Write |
 |-|-|
+| `from 9:00 to 5pm` or `from 9:00 to 5:00` | `from 9am to 5pm` |
+| `Friday, December 24` | `December 24` |
+| `Sundays and the last Friday of June` | `the last Friday of June and Sundays` |
 | `holidays and Fridays in July` | `Fridays in July and holidays`, or `holidays in July and Fridays in July` |
 | `January and July 15` | `the 15th of January and July`, or `in January and July 15` for all of January |
 | `the first working day and the last` | `the first and last working day`, or `the first working day and the last day` |
@@ -82,158 +183,50 @@ Join days with "and", and give a date without its weekday. Wording that could me
 | `every Friday except the last` | the same, with `the last Friday` or `the last day` |
 | `on weekdays except the fourth of July` | `on weekdays except the 4th of July` |
 
-A count in words anywhere after `except` has to say what it counts, if the line's days before `except` name days of
-the week or working days, counted or not. That goes for the office hours too. `Weekdays`, `weekends` and `every other
-Friday` name days of the week. `Daily`, `every day`, a move and `during office hours` don't, so `daily except the last`
-leaves out the month's last day. A count in figures is a day of the month too, as in `every Monday except the 1st`.
+### Holidays, working days and moves
 
-`The last day` doesn't take its month from a date before it. So `except December 24 and the last day` leaves out
-**every month's last day**. For just one, say `the last day of December`.
+    holiday Independence Day
+      when July 4 observed on the nearest weekday
 
-An interval with a `from` and no `to` stops at midnight. So `every 6 hours from 9am` runs at 9:00, 15:00 and
-21:00, and not at 3:00.
+A holiday has one or more `when` lines of days, with no times or `except`. The optional ending adds the Friday before
+a Saturday, or the Monday after a Sunday. The calendar notes each holiday.
 
-`Every 2 weeks` counts 14 days at a time from its `starting` date. With weekdays, each one counts by itself, from
-the first such day on or after that date. So `every 2 weeks on Monday and Friday starting 2027-01-01`, a Friday, runs
-on January 1, 4, 15 and 18. To keep both days in one week, start on the Monday.
+*Working days*, or business days, are the office's days without its exceptions and the holidays. `During office
+hours` keeps to them. Other sentences ignore holidays, unless they name holidays, working days or a move.
 
-Each date, stretch, month or kind of day after `except` is judged as if it were its line's only exception.
-If it takes no run of the year from its sentence, you get one warning that it "leaves out nothing", and
-the files are written all the same. That catches last year's dates, and `on weekdays except July 5, and on
-Saturdays`, where the Saturdays are an exception too. On the `office hours` line, it has to take away some
-of the year's office hours. The office is still shut on holidays while an exception is judged. One that
-drops a due date that has nowhere to move to gets no warning, and nor does a sentence's exception that takes a
-run from a waiting server.
+In `on the 15th or the working day before`, the 15th is the *due* date. If it isn't a working day, its runs move to the
+nearest one in that direction, and the calendar notes where they came from. Put the move after all the days, with their
+months and `starting`, and before any `except`. An excepted due date is dropped, and a move passes over excepted dates.
 
-A time is *unmarked* if its hour is from 1 to 12, with no leading zero and no am or pm. In any one `when`
-or `office hours` line, these are refused:
-- an unmarked time when another has am or pm, even in `from 9:00 to 5pm`;
-- hours that begin before 13:00, run past midnight and end at an unmarked time, as in `9:00 to 5:00`.
+A run belongs to the year that it lands in, and you get a warning for each due date that moves out of your year. The
+other year's tables have to run it, so **give both years' plans the same holidays around New Year**. Keep such a holiday
+even if you're warned that it has no date in that year, or the run may be in neither year's tables.
 
-Any other time without am or pm is on the 24-hour clock, as in `9:00 to 17:00`, `22:00 to 6:00` and
-`9:00 to 05:00`. So **a lone `at 5:00` is still 5am**.
+### Staggering a job
+A `stagger` line keeps a job's servers from all starting it at once:
 
-A time that your clocks skip runs as they jump, and one that they repeat runs the first time. An
-interval counts real minutes. NOTES.md has the finer rules.
-
-## Working days and moves
-*Working days* are the office's days, less its exceptions and the holidays. You may say "business" for
-"working". `During office hours` keeps to them. Other sentences ignore holidays, unless they name holidays,
-working days or a move. The `office hours` line and the holidays' own lines can't name any of those.
-
-A move comes after all of a sentence's days, with their months, stretches and `starting`, and before any
-`except`. Those days are the *due* dates.
-
-    when at 9am on the 15th or the working day before except 2027-05-14 and in August
-
-- A due date that's a working day stays. Any other moves, with all its times, to the nearest working day in
-  that direction, and the calendar notes where it came from. Runs that land in the same minute are one run.
-- An excepted due date is dropped, and a move passes over excepted dates. Above, Saturday, May 15 moves to
-  the 13th.
-- A run belongs to the year that it lands in. You get a warning for each due date that moves out of your year,
-  since the other year's tables have to run it. So **give both years' plans the same holidays around New Year**.
-  A holiday that such a move still needs, such as 2027-12-31 in the plan for 2028, **stays in the plan** despite the
-  warning that it has no date in that year. Without it, the run may be in neither year's tables.
-- No move is over 31 days. If one from a date in your year would be, the job is refused.
-
-## Staggering a job
     on cloud, pune, london
     stagger 20 minutes
 
-The first server keeps the sentences' times. The second waits 20 real minutes, the third 40, and so on. One
-that's named twice keeps its first place, and with one server nothing changes.
+The first server keeps the sentences' times. The second waits 20 real minutes, and the third waits 40. The last may wait
+no more than 180. The wait is added after the runs are picked, so a waiting server may start after office hours, or on a
+holiday or an excepted date. Its table says how long it waits, and the calendar lists the job for each server.
 
-- The number is whole, from 1 to 180, and the last server may wait no more than 180 minutes.
-- The sentences pick the runs, and the wait is added afterwards. So a waiting server may start after office
-  hours, or on the next day, even if that's a holiday or an exception.
-- A waiting server's table says `# Starts 40 minutes after cloud.` The calendar lists the job for each server, as
-  in `backup (pune)`. Notes of moves, and warnings about sentences, come once for the whole job.
-- A run belongs to the year in which its wait ends. After a run at 23:50 on December 31, pune's is in the next
-  year's table, and you get no warning. So **keep such a job, with its stagger, in both years' plans**.
+A run belongs to the year in which its wait ends, and you get no warning when a wait crosses New Year. So **keep a job that
+runs late on December 31, with its stagger, in both years' plans**.
 
-## Guards
-The fields hold only `*` and lists of numbers. A job's runs are first *folded* into such plain lines,
-which is quick and tidy, though not always the fewest. If those are over its limit, a search looks for
-fewer. If no plain lines can say a job within its limit, it gets fewer, broader lines, with a little
-shell that checks the date first:
+### Limits and guards
+A *plain* line has only `*` and lists of numbers in its five fields. If no plain lines can say a job within its limit, it
+gets fewer, broader lines with a *guard*, which is a little shell that checks the date first:
 
     0 5 * 1,2 5 case $(date +\%F) in 2027-01-29|2027-02-26) ;; *) exit 0;; esac; make-report
 
-On the night of a server's own clock change, a guard may check the offset or the hour too. If a job
-is over its limit even with guards, it's refused, with the number of lines that it would take. Guarded
-lines aren't always the fewest, so that number can be higher than it need be.
+Before it uses guards, the program searches for plain lines that would fit. That search can give up, usually after 10 to 30
+seconds, and the job is then refused. So a job that has guards at one limit may be refused at a slightly higher one. A job
+that's over its limit even with guards is refused too. Either message advises a limit that will work, if one is known.
 
-The search can give up, usually after 10 to 30 seconds. The job is then refused, since its guards might be
-needless. So a job that has guards at one limit may be refused at a slightly higher one. The message names
-the number of its folded lines, if it folds, and that limit is sure to give it plain lines on that server.
-For a tangled job, it may be twice the fewest lines that would do, or more. A job that's over its limit
-even with guards is told that number too, if the search might give up with just enough room for the guards.
-
-## What a server has to do
-- **Take either a day or a weekday as enough.** Many lines list both, and `0 9 1 * 1` has to fire on
-  the 1st and on every Monday. POSIX asks that of cron, and `man 5 crontab` says so on Linux. A timer
-  that wants both at once would miss runs, so don't give it these tables.
-- Count Sunday as weekday 0, read `\%` in a command as `%`, and leave other single backslashes alone.
-- Run a command with a POSIX shell, whose `date` is in the same zone as the timer.
-
-## How sure this is
-**Checked on every run.** Each job's lines are tried against every minute of the year, and have to
-start it once at each of its runs and never otherwise. Then each table's printed text, with its fields,
-guards and commands, is read back by separate code and tried in the same way. It also has to keep to each
-job's limit, and hold nothing else but comments. It's proved that no lines are chosen without passing
-the first check, and no table is saved without passing the second. If one failed, the program would stop
-and write nothing. The reader is only tested. So is the rule for when five fields fire, which both use.
-
-**Proved.** Each of these starts from your plan as it was read, and holds only if the program finishes. None rules
-out a misread sentence, a crash or a needless refusal.
-- *Runs.* Before any wait, a job's runs are just the minutes of your year that its sentences mean. That covers
-  dates, exceptions, times of day and intervals, for any clock changes. But where the clocks skip the end of an
-  interval's hours, what's proved is that it stops before they jump. So `every 2 hours from 10pm to 2am` **misses
-  its last run** on the night when 2:00 is skipped.
-- *Daily jobs.* On each of its dates, a job with one time of day runs as the home clock reaches that
-  time, and not again before that time on the next day. If clocks jump from there past New Year, that
-  run falls outside the year. Any wait is added afterwards.
-- *Working days.* In your year and those on both sides, the holidays are just the dates that their lines name or
-  observe, and the working days are the office's other days. "The first working day" and the like count just
-  those. Handing them to each job is only tested, and so is keeping `during office hours` to them.
-- *Moves.* A due date that isn't excepted goes to just one day, the nearest that's allowed in its direction.
-  A job is refused if a due date in your year has no such day within 31 days. Every move from or to your year is
-  found once, for its note or warning. Which date a refusal names is only tested.
-- *Waits.* Each of a job's servers waits one stagger more than the one before it, and none over 180 minutes. Its
-  runs are just the minutes of your year that come that long after one that the sentences mean, this year or last.
-  Handing each server's runs to its table and the calendar is only tested.
-- *New Year.* Two years' plans take a move across New Year to the same day, and between them they give a waiting
-  server each of the first server's runs just once. That needs the same sentences, holidays and `office hours`
-  line in both plans. A waiting server also needs the same wait, and the same table for the home zone.
-- *Exceptions.* One is found to leave out nothing just when, by itself, it does none of these: take a run of the
-  year from its line, take one from last year that a server is still waiting for, or drop a due date of the year
-  that has nowhere to move to. Splitting a line into its exceptions, judging them by the job's longest wait, and
-  warning once of each, are only tested.
-- *Servers' clocks.* The minutes that the checks try are those of your year, as the server's clock shows
-  them, with just the skipped and repeated times that a Vixie timer would see.
-- *The calendar.* What it has to list for a job is just the minutes at which the lines start it, each
-  once and under its home date, and no range of times hides a change of offset.
-- *The limit.* The lines chosen for a job are within its limit.
-- *Guards.* The lines chosen for a job have a guard only if no plain lines within its limit exist, or the search's
-  solver said that none do. A job whose search gives up is refused. That the solver is right is only tested, and so
-  is that the chosen lines are the ones printed.
-- *Refusals.* A job isn't refused again on the same server at the limit that its refusal advises. If that's the
-  number of its folded lines, it gets plain lines. That there's always a limit to advise is only tested.
-- *Room to spare.* If folding or the search finds plain lines at one limit, the job gets plain lines at
-  every higher limit too. They're the very same lines, or else the folded ones.
-- *Files.* A `when` line that's refused stops the whole plan. No file is saved unless the whole plan has
-  compiled, and a table is only ever saved under its own server's name.
-
-**Only tested.**
-- Reading plans, zone tables and sentences, and which of them are refused. The checks on every run can't see a
-  misread line either, and REVIEWS.md lists some that are misread today. **Look over the calendar.**
-- The solver. It's given jobs made from known plain lines, on every kind of clock, and has to find as few.
-- That folded lines are few, and that a job either folds or is seen at once to be beyond any plain lines.
-- Putting what was found into words: the calendar, with each run under the right job and heading, its notes, the
-  warnings, the refusals and the comments in the tables.
-- That timers, the shell and `date` act as the program expects. test/replay.py replays a year of chosen
-  sentences on ten servers against a separate model, with the real shell and `date`, and reads the calendar
-  back. test/replay_drawn.py does so for drawn sentences, in twelve home zones and various years, and
-  test/replay_moves.py and slow/replay_stagger.py for drawn holidays, moves and staggers, over two years in a row.
-  That last one is too slow for `stet test`, so run it by hand in an empty folder, with PROGRAM set to the built
-  program's full path. No real cron daemon was run.
+### What a server has to do
+- **Its timer has to take either a day or a weekday as enough,** so that `0 9 1 * 1` fires on the 1st and on every Monday.
+  POSIX asks that of cron (see `man 5 crontab`). A timer that wants both at once would miss runs.
+- Its timer has to count Sunday as weekday 0, read `\%` in a command as `%`, and leave other single backslashes alone.
+- It has to run commands with a POSIX shell, whose `date` is in the same zone as the timer.

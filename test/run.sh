@@ -30,6 +30,12 @@ test ! -s err
 test "$(ls tables | tr '\n' ' ')" = 'calendar.txt cloud.cron london.cron pune.cron '
 test "$(grep -c 'esac; sync-donors$' tables/london.cron)" = 4
 
+# Apart from its two commands, each line that it shows is in the files that were read or written.
+sed -n '/^## An example/,/^## What/s/^    //p' "$example/../README.md" | grep -v 'out/timetables' > shown
+cat "$example"/* tables/* > real
+test -s shown
+test -z "$(grep -vxFf real shown)"
+
 # This job needs 10 plain lines and folds into 12. A solver that's given 11 gives up.
 sed -e 's/^home UTC/home New_York/' -e 's/^limit 6/limit 11/' -e 's/zone UTC/zone Kolkata/' \
   -e 's/every day at 2:30am/every 30 minutes except on Mondays/' plan > tight
